@@ -1,0 +1,58 @@
+// The caller's outline, once it's known to be a simple polygon.
+
+import ./geometry { Point, Segment }
+import ./problem { Problem }
+import ./ring { Ring }
+
+// Beyond this, the product of two lengths could overflow.
+const max_coordinate = 1e150
+
+// `source` is the caller's number for this corner, and for the edge that starts at it.
+pub data TracedCorner { at: Point, source: Size, is_pinned: Bool }
+
+// Repeated points are left out, so every edge has a length. Edge i runs from corner i to the next.
+// The methods take positions past the end, and count on around the outline.
+pub type Outline { pub readonly corners: List<TracedCorner> } where corners.size >= 3
+
+pub fn Outline.new(points: [Point], pinned: [Int]) -> Outline fails Problem {
+  if points.find_where(point => not is_in_range(point)) is some(i) { fail :bad_coordinate(i) }
+  if pinned.first_where(pin => not (0 <= pin < points.size)) is some(pin) {
+    fail :no_such_corner(pin)
+  }
+
+  // The last of several equal points is kept, since that's where the next real edge starts.
+  var corners = List<TracedCorner>()
+  for source, at in points {
+    if at != points[(source + 1) % points.size] {
+      corners.push(TracedCorner { at, source, is_pinned: false })
+    }
+  }
+
+  if corners.size < 3 { fail :too_few_corners }
+  if Ring(corners.map(corner => corner.at)).find_any_clash() is some((first, second)) {
+    fail :crosses_itself(corners[first].source, corners[second].source)
+  }
+
+  for pin in pinned {
+    kept = corners.partition_point(corner => corner.source < pin) % corners.size
+    corners[kept].is_pinned = true
+  }
+
+  Outline { corners }
+}
+
+fn is_in_range(point: Point) -> Bool {
+  point.x.abs() <= max_coordinate and point.y.abs() <= max_coordinate
+}
+
+pub fn Outline.edge_count(self) -> Size { @corners.size }
+
+pub fn Outline.wrap(self, position: Int) -> Size { position.floor_mod(@corners.size) }
+
+pub fn Outline.point(self, corner: Int) -> Point { @corners[@wrap(corner)].at }
+
+pub fn Outline.is_pinned(self, corner: Int) -> Bool { @corners[@wrap(corner)].is_pinned }
+
+pub fn Outline.edge(self, edge: Int) -> Segment {
+  Segment { from: @point(edge), to: @point(edge + 1) }
+}
