@@ -17,6 +17,8 @@ pub fn Point.distance_to(self, other: Point) -> F64 { (other - self).length() }
 // Scales a step that isn't zero to a length of 1.
 pub fn Point.unit(self) -> Point { self / @length() }
 
+pub fn Point.turned_left(self) -> Point { Point { x: -@y, y: @x } }
+
 pub data Segment { from: Point, to: Point }
 
 pub fn Segment.step(self) -> Point { @to - @from }
