@@ -25,6 +25,14 @@ pub fn Segment.step(self) -> Point { @to - @from }
 
 pub fn Segment.length(self) -> F64 { @step().length() }
 
+// Returns the distance from a point to the nearest part of a segment, which must have a length.
+pub fn Segment.distance_to(self, point: Point) -> F64 {
+  along = @step().unit()
+  if (point - @from).dot(along) <= 0.0 { return point.distance_to(@from) }
+  if (point - @to).dot(along) >= 0.0 { return point.distance_to(@to) }
+  (point - @from).dot(along.turned_left()).abs()
+}
+
 // Left is the turn from the x axis toward the y axis.
 pub type Turn = left | straight | right
 

@@ -1,0 +1,61 @@
+import ../shapes { points, rectangle }
+import ./compass { Compass, Heading }
+
+fn snapped(first: Size, count: Size, heading: Heading, offset: F64) -> Side {
+  compass = Compass { direction: 0.0, tolerance: 10.0, has_diagonals: true }
+  Side { first, count, line: Line(compass, heading, offset) }
+}
+
+fn Draft.points(self) -> List<Point> { @all_sides().map(side => @corner(side.first)) }
+
+// Tries one side, and checks that a refusal changes nothing.
+fn refusal(traced: [Point], side: Side, max_move: F64, pinned: [Int] = []) -> Obstacle? {
+  var draft = Draft(Outline(traced, pinned), max_move)
+  obstacle = try draft.try_side(side)
+  expect draft.points() == traced and draft.ring.find_any_clash() is none
+  obstacle
+}
+
+test "a corner slides along an edge that isn't snapped" {
+  var draft = Draft(Outline(points([(0, 0), (10, 0), (14, 8), (0, 8)]), []), 2.0)
+  expect draft.try_side(snapped(0, 1, 0, 1.0)) is none
+  expect draft.points() == points([(0, 1), (10.5, 1), (14, 8), (0, 8)])
+}
+
+test "two snapped sides meet where their lines do" {
+  var draft = Draft(Outline(rectangle(), []), 1.0)
+  expect draft.try_side(snapped(0, 1, 0, 0.1)) is none
+  expect draft.try_side(snapped(1, 1, 90, -10.3)) is none
+  expect draft.points() == points([(0, 0.1), (10.3, 0.1), (10.3, 6), (0, 6)])
+}
+
+test "a side that covers several edges drops the corners between them" {
+  traced = points([(5, 0.5), (10, 0), (10, 6), (0, 6), (0, 0)])
+  var draft = Draft(Outline(traced, []), 0.5)
+  expect draft.try_side(snapped(4, 2, 0, 0.0)) is none
+  expect draft.points() == points([(10, 0), (10, 6), (0, 6), (0, 0)])
+  expect refusal(traced, snapped(4, 2, 0, 0.0), 0.4) == :too_far
+}
+
+test "a corner may move as far as the limit, unless it's pinned" {
+  expect refusal(rectangle(), snapped(0, 1, 0, 0.5), 0.5) is none
+  expect refusal(rectangle(), snapped(0, 1, 0, 0.51), 0.5) == :too_far
+  expect refusal(rectangle(), snapped(0, 1, 0, 0.1), 0.5, [1]) == :pinned
+}
+
+test "a side may not cross, touch or squeeze another" {
+  notched = points([(0, 0), (10, 0), (10, 6), (5, 1), (0, 6)])
+  expect refusal(notched, snapped(0, 1, 0, 0.9), 9.0) is none
+  expect refusal(notched, snapped(0, 1, 0, each(1.0, 1.1)), 9.0) == :would_cross
+  expect refusal(rectangle(), snapped(0, 1, 0, each(4.6, 7.0)), 9.0) == :would_collapse
+
+  // Here it lands on the far wall.
+  expect refusal(rectangle(), snapped(0, 1, 0, 6.0), 9.0) == :would_cross
+}
+
+test "a side may not swing past its neighbor at a sharp corner" {
+  traced = points([(0, 0), (10, 1), (10, 0.5)])
+  var draft = Draft(Outline(traced, []), 9.0)
+  draft.put([snapped(0, 1, 0, 0.0)])
+  expect draft.is_inverted(0)
+}

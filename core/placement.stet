@@ -1,0 +1,87 @@
+// Chooses the offset of a wall's line. These are only proposals, which the draft then checks.
+
+import ./draft { Draft, Side }
+import ./geometry { Point }
+import ./line { Line }
+import ./walls { Survey, Wall }
+
+// The offsets from `low` to `high`.
+pub data Range { low: F64, high: F64 }
+
+fn around(middle: F64, radius: F64) -> Range {
+  Range { low: middle - radius, high: middle + radius }
+}
+
+pub fn Range.intersect(self, other: Range) -> Range {
+  Range { low: max(@low, other.low), high: min(@high, other.high) }
+}
+
+pub fn Range.is_empty(self, slack: F64) -> Bool { @low > @high + slack }
+
+// Returns the offset nearest to `wanted`, leaving room for rounding at the ends.
+pub fn Range.nearest(self, wanted: F64, slack: F64) -> F64 {
+  if @low + slack >= @high - slack { return (@low + @high) / 2.0 }
+  wanted.clamp(@low + slack, @high - slack)
+}
+
+pub fn side_for(survey: Survey, wall: Wall, offset: F64) -> Side {
+  Side { first: wall.first, count: wall.count, line: Line(survey.compass, wall.heading, offset) }
+}
+
+pub fn across(survey: Survey, wall: Wall) -> Point {
+  survey.compass.along(wall.heading).turned_left()
+}
+
+// Returns the offset that cuts off as much area as it adds. Where the limit allows it, a wall
+// that's placed here keeps the size of the room.
+pub fn balanced_offset(survey: Survey, wall: Wall) -> F64 {
+  normal = across(survey, wall)
+  along = survey.compass.along(wall.heading)
+  start = normal.dot(survey.outline.point(wall.first))
+
+  var mean = 0.0, total = 0.0
+  for index in wall.first..wall.end() {
+    edge = survey.outline.edge(index)
+    weight = edge.step().dot(along)
+    total += weight
+    middle = (normal.dot(edge.from) + normal.dot(edge.to)) / 2.0 - start
+    mean += (middle - mean) * (weight / total)
+  }
+
+  start + mean
+}
+
+// Returns the offsets that keep a wall within the limit of its corners, and on those that are
+// pinned.
+pub fn own_range(survey: Survey, draft: Draft, wall: Wall) -> Range {
+  normal = across(survey, wall)
+  var range = around(0.0, F64.infinity())
+  for corner in wall.first..=wall.end() {
+    reach = if survey.outline.is_pinned(corner) { 0.0 } else { draft.max_move }
+    range = range.intersect(around(normal.dot(survey.outline.point(corner)), reach))
+  }
+
+  range
+}
+
+// Returns the part of a wall's own range where it also meets its neighbors within the limit.
+pub fn open_range(survey: Survey, draft: Draft, wall: Wall) -> Range {
+  normal = across(survey, wall)
+  own_range(survey, draft, wall)
+    .intersect(sliding_range(draft, wall.first, draft.side_at(wall.first - 1), normal))
+    .intersect(sliding_range(draft, wall.end(), draft.side_at(wall.end()), normal))
+}
+
+// Returns the offsets that a corner can reach by sliding along a neighbor, within the limit.
+fn sliding_range(draft: Draft, corner: Int, neighbor: Side, normal: Point) -> Range {
+  traced = draft.outline.point(corner)
+  line = neighbor.line else {
+    course = draft.traced_segment(neighbor).step().unit()
+    return around(normal.dot(traced), draft.max_move * normal.dot(course).abs())
+  }
+
+  // Getting to the neighbor's line uses up part of the limit.
+  gap = line.gap_from(traced)
+  slide = max(draft.max_move - gap.abs(), 0.0).sqrt() * (draft.max_move + gap.abs()).sqrt()
+  around(normal.dot(traced + line.across() * gap), slide * normal.dot(line.along).abs())
+}

@@ -1,0 +1,58 @@
+import ../shapes { points }
+import ./compass { Compass }
+import ./geometry { Point }
+import ./outline { Outline }
+
+data Snapped { corners: List<Point>, given_up: List<(Int, Obstacle)> }
+
+// Snaps an outline to the axes, with a tolerance of 10 degrees.
+fn snap(traced: [Point], max_move: F64, pinned: [Int] = []) -> Snapped {
+  outline = Outline(traced, pinned)
+  survey = Survey(outline, Compass { direction: 0.0, tolerance: 10.0, has_diagonals: true })
+  var draft = Draft(outline, max_move), given_up = List<(Int, Obstacle)>()
+  for edge, met in snap_walls(survey, edit draft) {
+    if met is some(obstacle) and draft.side_at(edge).line is none {
+      given_up.push((edge, obstacle))
+    }
+  }
+
+  Snapped { corners: draft.all_sides().map(side => draft.corner(side.first)), given_up }
+}
+
+fn Snapped.is_near(self, expected: [(F64, F64)]) -> Bool {
+  @corners.size == expected.size
+    and points(expected).all(point => @corners.any(corner => corner.distance_to(point) < 1e-9))
+}
+
+test "a wall is placed where it keeps the area" {
+  snapped = snap(points([(0, 0), (2, 0.2), (10, 0), (10, 6), (0, 6)]), 0.5)
+  expect snapped.is_near([(0, 0.1), (10, 0.1), (10, 6), (0, 6)])
+}
+
+test "a wall turns about a pinned corner" {
+  snapped = snap(points([(0, 0), (10, 0.4), (10, 6), (0, 6)]), 0.5, [1])
+  expect snapped.is_near([(0, 0.4), (10, 0.4), (10, 6), (0, 6)])
+}
+
+test "a wall shifts so that a corner needn't slide too far" {
+  // The second edge rises 1 in 3, so its corner slides three times as far as the wall moves.
+  snapped = snap(points([(0, 0), (10, 0.4), (19, 3.4), (19, 6), (0, 6)]), 0.1 * 10.0.sqrt())
+  expect snapped.is_near([(0, 0.3), (9.7, 0.3), (19, 3.4), (19, 6), (0, 6)])
+}
+
+test "a snap is given up if it would move a corner too far, or a pinned one at all" {
+  traced = points([(0, 0), (10, 0.8), (10, 6), (0, 6)])
+  expect snap(traced, 0.41).given_up == []
+  expect snap(traced, 0.39) == Snapped { corners: traced, given_up: [(0, :too_far)] }
+  expect snap(traced, 9.0, [0, 1]) == Snapped { corners: traced, given_up: [(0, :pinned)] }
+}
+
+test "a snap is given up if it would cross the outline" {
+  traced = points([(0, 0), (10, 0.4), (10, 6), (5, 6), (2, 0.3), (0, 6)])
+  expect snap(traced, 0.5, [1]) == Snapped { corners: traced, given_up: [(0, :would_cross)] }
+}
+
+test "a wall turns about its end if that keeps it clear of the outline" {
+  traced = points([(0, 0), (10, 0.4), (10, 6), (5, 6), (2, 0.15), (0, 6)])
+  expect snap(traced, 0.5).is_near([(0, 0), (10, 0), (10, 6), (5, 6), (2, 0.15), (0, 6)])
+}
