@@ -1,3 +1,131 @@
 // Straightens a roughly traced outline, within a limit on how far its corners move.
+//
+// An outline is a list of points, in any unit. Edge i runs from point i to the next, and the last
+// edge runs back to the first point. Angles are in degrees, from the x axis toward the y axis.
 
 pub module
+
+import ./core/compass { Compass }
+import ./core/direction { mean_direction }
+import ./core/draft { Draft, Side }
+import ./core/geometry
+import ./core/outline { Outline }
+import ./core/problem
+import ./core/snapping { snap_walls }
+import ./core/walls { Survey }
+
+// A position, with the fields x and y.
+pub type Point = geometry.Point
+
+// An angle from the main direction: 0, 90, 180 or 270 if it's square, or else 45, 135, 225 or 315.
+pub type Heading = compass.Heading
+
+// Why a snap was given up: too_far, pinned, would_cross or would_collapse.
+pub type Obstacle = draft.Obstacle
+
+// Why a call was refused.
+pub type Problem = problem.Problem
+
+pub data Options {
+  // How many degrees an edge may be from a heading and still be snapped to it, from 0 to 45.
+  tolerance: F64,
+  // The farthest that a corner may move, in the outline's unit.
+  max_move: F64,
+  // The positions in the outline of the corners that have to stay where they are.
+  pinned: List<Int> = [],
+  // Whether edges are snapped to diagonal headings as well as square ones.
+  diagonals: Bool = true,
+  // The main direction, from -360 to 360, if you know it. Otherwise it's estimated.
+  direction: F64? = none,
+}
+
+// A corner that survived. `source` is its position in the traced outline.
+pub data Corner { at: Point, source: Size }
+
+// What became of a traced edge.
+pub type Fate =
+  | snapped(Heading)             // It now runs along this heading.
+  | merged                       // It had no length, and is gone.
+  | outside_tolerance            // It's near no heading, and stays on the line where it was traced.
+  | given_up(Heading, Obstacle)  // It's near this heading, but stays on its line too.
+
+// A traced edge. It's now part of the tidied edge that starts at `corners[tidied_edge]`.
+pub data Edge { fate: Fate, tidied_edge: Size }
+
+// A snap that couldn't be made. `edge` is a position in the traced outline.
+pub data GivenUp { edge: Size, heading: Heading, obstacle: Obstacle }
+
+pub data Squared {
+  // The angle that headings are measured from. An estimate is from -45 to 45.
+  direction: F64,
+  // The tidied outline, in the order that it was traced. The first corner isn't repeated.
+  corners: List<Corner>,
+  // One entry for each traced edge, in order.
+  edges: List<Edge>,
+}
+
+// Returns the tidied outline as plain points.
+pub fn Squared.points(self) -> List<Point> { @corners.map(corner => corner.at) }
+
+// Returns each traced edge's heading, or none if it wasn't snapped.
+pub fn Squared.headings(self) -> List<Heading?> {
+  @edges.map(edge => if edge.fate is :snapped(heading) { some(heading) } else { none })
+}
+
+// Returns the snaps that had to be given up, in order of their edges.
+pub fn Squared.given_up(self) -> List<GivenUp> {
+  var snaps = List<GivenUp>()
+  for edge, Edge { fate, .. } in @edges {
+    if fate is :given_up(heading, obstacle) { snaps.push(GivenUp { edge, heading, obstacle }) }
+  }
+
+  snaps
+}
+
+// Tidies an outline, which may run either way around and may repeat a point, as when its last point
+// is its first. It fails if the outline crosses or touches itself, or a number is out of range.
+pub fn square_up(traced: [Point], options: Options) -> Squared fails Problem {
+  check_options(options)
+  outline = Outline(traced, options.pinned)
+
+  direction = options.direction else mean_direction(outline, options.tolerance, options.diagonals)
+  compass = Compass { direction, tolerance: options.tolerance, has_diagonals: options.diagonals }
+  survey = Survey(outline, compass)
+
+  var draft = Draft(outline, options.max_move)
+  obstacles = snap_walls(survey, edit draft)
+  report(survey, draft, obstacles, traced.size)
+}
+
+fn check_options(options: Options) fails Problem {
+  if not (0.0 <= options.tolerance <= 45.0) { fail :bad_tolerance }
+  if not is_distance(options.max_move) { fail :bad_max_move }
+  if options.direction is some(angle) and not (angle.abs() <= 360.0) { fail :bad_direction }
+}
+
+fn is_distance(number: F64) -> Bool { number.is_finite() and number >= 0.0 }
+
+fn report(survey: Survey, draft: Draft, obstacles: [Obstacle?], edge_count: Size) -> Squared {
+  corners = draft.all_sides().map(side => {
+    Corner { at: draft.corner(side.first), source: survey.outline.corners[side.first].source }
+  })
+
+  // An edge between two equal points isn't in the outline, so it stays merged.
+  var fates = List<Fate>.filled(edge_count, :merged)
+  for edge, start in survey.outline.corners {
+    fates[start.source] = fate_of(survey.heading(edge), draft.side_at(edge), obstacles[edge])
+  }
+
+  edges = List.filled_by(edge_count, edge => {
+    started = corners.partition_point(corner => corner.source <= edge)
+    Edge { fate: fates[edge], tidied_edge: (started - 1).floor_mod(corners.size) }
+  })
+
+  Squared { direction: survey.compass.direction, corners, edges }
+}
+
+fn fate_of(nearest: Heading?, side: Side, obstacle: Obstacle?) -> Fate {
+  if side.line is some(line) { return :snapped(line.heading) }
+  heading = nearest else return :outside_tolerance
+  :given_up(heading, obstacle else panic("each edge that has a heading is tried"))
+}

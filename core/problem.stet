@@ -5,6 +5,9 @@ pub type Problem =
   | bad_coordinate(Size)
   | no_such_corner(Int)
   | crosses_itself(Size, Size)
+  | bad_tolerance
+  | bad_max_move
+  | bad_direction
 
 pub Problem is Shown {
   fn text(self) -> Text {
@@ -13,6 +16,9 @@ pub Problem is Shown {
       :bad_coordinate(corner) => "corner {corner} needs coordinates from -1e150 to 1e150"
       :no_such_corner(pin) => "there's no corner {pin} to pin"
       :crosses_itself(first, second) => "edges {first} and {second} cross or touch"
+      :bad_tolerance => "tolerance has to be from 0 to 45 degrees"
+      :bad_max_move => "max_move has to be a finite number, 0 or more"
+      :bad_direction => "direction has to be from -360 to 360 degrees"
     }
   }
 }

@@ -1,0 +1,70 @@
+import ./shapes { points, rectangle, rotated }
+
+const usual = Options { tolerance: 10.0, max_move: 0.3 }
+const level = Options { ..usual, direction: 0.0 }
+
+fn Squared.fates(self) -> List<Fate> { @edges.map(edge => edge.fate) }
+
+fn Squared.sources(self) -> List<Size> { @corners.map(corner => corner.source) }
+
+test "a rough room comes out with right angles, whichever way it faces" {
+  degrees = each(-40.0, 0.0, 17.0)
+  room = rotated(points([(0, 0.1), (10, -0.1), (10.2, 6), (5, 6.1), (-0.1, 5.9)]), degrees)
+  squared = square_up(room, usual)
+
+  expect squared.direction.is_near(degrees, 1.0)
+  expect squared.headings() == [0, 90, 180, 180, 270]
+  expect squared.edges.map(edge => edge.tidied_edge) == [0, 1, 2, 2, 3]
+  expect squared.sources() == [0, 1, 2, 4]
+  expect squared.given_up() == []
+
+  corners = squared.points()
+  for i, corner in corners {
+    expect (corners[(i + 1) % 4] - corner).dot(corners[(i + 3) % 4] - corner).abs() < 1e-12
+  }
+}
+
+test "an outline that's already square comes back as it was" {
+  far_away = Point { x: 500_000.1, y: 5_400_000.7 }
+  room = rotated(rectangle(), each(0.0, 30.0, 45.0)).map(point => point + far_away)
+  squared = square_up(room, Options { ..usual, max_move: each(0.0, 0.3) })
+  expect squared.points() == room and squared.given_up() == []
+}
+
+test "a cut corner is snapped to a diagonal, unless those are turned off" {
+  room = points([(0, 0), (10, 0), (10, 4), (8, 6.1), (0, 6)])
+  expect square_up(room, usual).fates()[2] == :snapped(135)
+  expect square_up(room, Options { ..usual, diagonals: false }).fates()[2] == :outside_tolerance
+}
+
+test "a snap that was given up is reported with its reason" {
+  room = points([(0, 0), (10, 1), (10, 6), (0, 6)])
+  expect square_up(room, level).given_up() == [GivenUp { edge: 0, heading: 0, obstacle: :too_far }]
+  expect square_up(room, level).headings() == [none, 90, 180, 270]
+  expect square_up(room, Options { ..level, pinned: [0, 1] }).fates()[0] == :given_up(0, :pinned)
+}
+
+test "an edge between repeated points is merged" {
+  squared = square_up(points([(0, 0), (0, 0), (10, 0), (10, 6), (0, 6), (0, 0)]), usual)
+  expect squared.points() == rectangle() and squared.sources() == [1, 2, 3, 4]
+  expect squared.headings() == [none, 0, 90, 180, 270, none]
+  expect squared.edges[0] == Edge { fate: :merged, tidied_edge: 3 }
+  expect squared.edges[5] == Edge { fate: :merged, tidied_edge: 3 }
+}
+
+test "an option that's out of range is refused" {
+  room = rectangle()
+  bad = each(-361.0, F64.nan(), F64.infinity())
+  expect square_up(room, Options { ..usual, tolerance: bad }) fails :bad_tolerance
+  expect square_up(room, Options { ..usual, tolerance: 45.1 }) fails :bad_tolerance
+  expect square_up(room, Options { ..usual, max_move: bad }) fails :bad_max_move
+  expect square_up(room, Options { ..usual, direction: bad }) fails :bad_direction
+}
+
+test "a refusal says what's wrong" {
+  message = "{square_up(points([(0, 0), (4, 4), (4, 0), (0, 4)]), usual).direction}" catch e {
+    "{e}"
+  }
+
+  expect message == "edges 0 and 2 cross or touch"
+}
