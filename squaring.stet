@@ -20,7 +20,7 @@ pub type Point = geometry.Point
 // An angle from the main direction: 0, 90, 180 or 270 if it's square, or else 45, 135, 225 or 315.
 pub type Heading = compass.Heading
 
-// Why a snap was given up: too_far, pinned, would_cross or would_collapse.
+// Why a snap was given up: too_far, pinned, would_cross or would_distort.
 pub type Obstacle = draft.Obstacle
 
 // Why a call was refused.

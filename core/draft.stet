@@ -1,7 +1,7 @@
 // An outline that's being tidied. It's a ring of sides, and each of its corners is worked out from
 // the two sides that meet there.
 
-import ./geometry { Point, Segment, turn }
+import ./geometry { Point, Segment, Turn, turn }
 import ./line { Line }
 import ./outline { Outline }
 import ./ring { Link, Ring }
@@ -11,10 +11,10 @@ const min_share_kept = 0.25
 
 // What stands in the way of a snap.
 pub type Obstacle =
-  | too_far         // A corner would move farther than the limit.
-  | pinned          // A pinned corner would move.
-  | would_cross     // The outline would cross or touch itself.
-  | would_collapse  // An edge would be reversed, or squeezed to a sliver.
+  | too_far        // A corner would move farther than the limit.
+  | pinned         // A pinned corner would move.
+  | would_cross    // The outline would cross or touch itself.
+  | would_distort  // An edge would be reversed, squeezed to a sliver or drawn out to a spike.
 
 // An edge of the tidied outline, which stands for `count` traced edges. One that has no line is a
 // single edge that isn't snapped. It stays on the line where it was traced.
@@ -28,6 +28,7 @@ pub type Draft {
   pub readonly outline: Outline,
   pub readonly max_move: F64,
   pub readonly slack: F64,  // A point this near to a line is on it, as far as rounding can tell.
+  winding: Turn,            // Which way around the traced outline runs.
   sides: List<Side>,        // The side that each traced edge belongs to.
   ring: Ring,               // Each side's segment, in the slot of its first edge.
 }
@@ -36,7 +37,11 @@ pub fn Draft.new(outline: Outline, max_move: F64) -> Draft {
   points = outline.corners.map(corner => corner.at)
   largest = points.map(point => point.length()).max() else 0.0
   sides = List.filled_by(points.size, traced_side)
-  Draft { outline, max_move, slack: 32.0 * F64.epsilon() * largest, sides, ring: Ring(points) }
+
+  ring = Ring(points)
+  leftmost = ring.leftmost_slot()
+  winding = turn(outline.point(leftmost - 1), outline.point(leftmost), outline.point(leftmost + 1))
+  Draft { outline, max_move, slack: 32.0 * F64.epsilon() * largest, winding, sides, ring }
 }
 
 fn traced_side(edge: Size) -> Side { Side { first: edge, count: 1, line: none } }
@@ -94,14 +99,17 @@ pub fn Draft.try_side(edit self, side: Side) -> Obstacle? {
   replaced = @sides_under(side)
   @put([side])
 
+  obstacle = try @obstacle_around(side)
+  @put(replaced)
+  obstacle
+}
+
+fn Draft.obstacle_around(self, side: Side) -> Obstacle? {
   for affected in @with_neighbors(side) {
-    if @obstacle_to(affected) is some(obstacle) {
-      @put(replaced)
-      return obstacle
-    }
+    if @obstacle_to(affected) is some(obstacle) { return obstacle }
   }
 
-  none
+  if @is_inside_out() { :would_cross } else { none }
 }
 
 fn Draft.with_neighbors(self, side: Side) -> [Side; 3] {
@@ -143,9 +151,9 @@ fn Draft.redraw(edit self, side: Side) {
 fn Draft.obstacle_to(self, side: Side) -> Obstacle? {
   if @meeting(side.first) is :blocked(obstacle) { return obstacle }
   if @meeting(side.end()) is :blocked(obstacle) { return obstacle }
-  if @is_squeezed(side) { return :would_collapse }
+  if @is_squeezed(side) { return :would_distort }
+  if @is_drawn_out(side.first) or @is_drawn_out(side.end()) { return :would_distort }
   if @strands_a_corner(side) { return :too_far }
-  if @is_inverted(side.first) or @is_inverted(side.end()) { return :would_cross }
   if @ring.find_clash(side.first) is not none { return :would_cross }
   none
 }
@@ -155,6 +163,13 @@ fn Draft.is_squeezed(self, side: Side) -> Bool {
   along = side.line?.along else traced.unit()
   length = @segment(side).step().dot(along)
   not (length > 0.0 and length >= min_share_kept * traced.dot(along))
+}
+
+// Sides that are nearly parallel can meet a long way off, and a generous limit wouldn't stop that.
+fn Draft.is_drawn_out(self, corner: Int) -> Bool {
+  before = @traced_segment(@side_at(corner - 1))
+  after = @traced_segment(@side_at(corner))
+  @corner(corner).distance_to(@outline.point(corner)) > max(before.length(), after.length())
 }
 
 // Says whether a corner that this side drops is too far from it.
@@ -167,14 +182,11 @@ fn Draft.strands_a_corner(self, side: Side) -> Bool {
   false
 }
 
-// Says whether the sides of a sharp corner have swung past each other. That can turn a thin outline
-// inside out, with no crossing left to show for it.
-fn Draft.is_inverted(self, corner: Int) -> Bool {
-  before = @side_at(corner - 1)
-  after = @side_at(corner)
-  into = @traced_segment(before)
-  onward = @traced_segment(after)
-  into.step().unit().dot(onward.step().unit()) < 0.0
-    and turn(into.from, into.to, onward.to)
-      != turn(@corner(before.first), @corner(corner), @corner(after.end()))
+// Says whether the outline now runs the other way around. One side of a thin outline can jump right
+// over the other, and leave no crossing to show for it.
+fn Draft.is_inside_out(self) -> Bool {
+  // A simple polygon is convex at its leftmost corner.
+  side = @side_at(@ring.leftmost_slot())
+  before = @side_at(side.first - 1)
+  turn(@corner(before.first), @corner(side.first), @corner(side.end())) != @winding
 }

@@ -47,15 +47,18 @@ test "a side may not cross, touch or squeeze another" {
   notched = points([(0, 0), (10, 0), (10, 6), (5, 1), (0, 6)])
   expect refusal(notched, snapped(0, 1, 0, 0.9), 9.0) is none
   expect refusal(notched, snapped(0, 1, 0, each(1.0, 1.1)), 9.0) == :would_cross
-  expect refusal(rectangle(), snapped(0, 1, 0, each(4.6, 7.0)), 9.0) == :would_collapse
+  expect refusal(rectangle(), snapped(0, 1, 0, each(4.6, 7.0)), 9.0) == :would_distort
 
   // Here it lands on the far wall.
   expect refusal(rectangle(), snapped(0, 1, 0, 6.0), 9.0) == :would_cross
 }
 
-test "a side may not swing past its neighbor at a sharp corner" {
-  traced = points([(0, 0), (10, 1), (10, 0.5)])
-  var draft = Draft(Outline(traced, []), 9.0)
-  draft.put([snapped(0, 1, 0, 0.0)])
-  expect draft.is_inverted(0)
+test "a side may not jump over the rest of a thin outline" {
+  crescent = points([(0, 0), (5, -0.2), (10, 0), (5, -0.1)])
+  expect refusal(crescent, snapped(0, 2, 0, 0.0), 0.5) == :would_cross
+}
+
+test "a corner isn't drawn out to a spike, however generous the limit is" {
+  expect refusal(points([(0, 0), (10, -1), (10, 0.01)]), snapped(0, 1, 0, -0.5), 1e9)
+    == :would_distort
 }

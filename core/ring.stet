@@ -5,15 +5,31 @@ import ./geometry { Bounds, Point, Segment, doubles_back }
 // One segment of a ring, and the slot of the link that starts where this one ends.
 pub data Link { segment: Segment, next: Size }
 
-// A slot is empty if its link was removed. `tree` is a complete binary tree of the links' bounds,
-// with its root at 1 and the slots as its leaves. Neighboring slots are close together on the page,
-// so a search skips most of the ring.
-pub type Ring { links: List<Link?>, tree: List<Bounds> }
+// Sums up the links in a run of slots. `leftmost` is the start with the least x, and then the least
+// y.
+type Node { bounds: Bounds, leftmost: Point }
 
-const nowhere = Bounds {
-  low: Point { x: F64.infinity(), y: F64.infinity() },
-  high: Point { x: -F64.infinity(), y: -F64.infinity() },
+const beyond = Point { x: F64.infinity(), y: F64.infinity() }
+const nowhere = Node { bounds: Bounds { low: beyond, high: -beyond }, leftmost: beyond }
+
+fn leaf(link: Link?) -> Node {
+  segment = link?.segment else return nowhere
+  Node { bounds: segment.bounds(), leftmost: segment.from }
 }
+
+fn parent(a: Node, b: Node) -> Node {
+  is_a_first =
+    a.leftmost.x < b.leftmost.x or (a.leftmost.x == b.leftmost.x and a.leftmost.y < b.leftmost.y)
+  Node {
+    bounds: a.bounds.including(b.bounds),
+    leftmost: if is_a_first { a.leftmost } else { b.leftmost },
+  }
+}
+
+// A slot is empty if its link was removed. `tree` is a complete binary tree, with its root at 1 and
+// the slots as its leaves. Neighboring slots are close together on the page, so a search skips most
+// of the ring.
+pub type Ring { links: List<Link?>, tree: List<Node> }
 
 // Makes the ring through these corners. Slot i holds the link that starts at corner i.
 pub fn Ring.new(corners: [Point]) -> Ring {
@@ -33,24 +49,34 @@ pub fn Ring.set(edit self, slot: Size, link: Link?) {
   @links[slot] = link
 
   var node = @first_leaf() + slot
-  @tree[node] = if link is some(present) { present.segment.bounds() } else { nowhere }
+  @tree[node] = leaf(link)
   while node > 1 {
     node /= 2
-    bounds = @tree[2 * node].including(@tree[2 * node + 1])
-    if bounds == @tree[node] { break }
-    @tree[node] = bounds
+    updated = parent(@tree[2 * node], @tree[2 * node + 1])
+    if updated == @tree[node] { break }
+    @tree[node] = updated
   }
 }
 
 fn Ring.first_leaf(self) -> Size { @tree.size / 2 }
 
+// Returns the slot of the link that starts at the leftmost corner, or the lowest of those.
+pub fn Ring.leftmost_slot(self) -> Size {
+  var node = 1
+  while node < @first_leaf() {
+    node = if @tree[2 * node].leftmost == @tree[node].leftmost { 2 * node } else { 2 * node + 1 }
+  }
+
+  node - @first_leaf()
+}
+
 // Returns the first slot whose link crosses, touches or runs back over the link in this one.
 pub fn Ring.find_clash(self, slot: Size) -> Size? {
-  bounds = @tree[@first_leaf() + slot]
+  bounds = @tree[@first_leaf() + slot].bounds
 
   var node = 1
   while node > 0 {
-    if @tree[node].overlaps(bounds) {
+    if @tree[node].bounds.overlaps(bounds) {
       if node < @first_leaf() {
         node *= 2
         continue

@@ -29,3 +29,10 @@ test "a search sees links that were changed or removed" {
   ring.set(1, none)
   expect ring.find_any_clash() is none
 }
+
+test "the leftmost corner is found" (spots: List<Spot>) {
+  corners = spots.map(point_at)
+  if corners.find_min_by(corner => (corner.x, corner.y)) is some(slot) {
+    expect Ring(corners).leftmost_slot() == slot
+  }
+}

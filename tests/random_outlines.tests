@@ -1,0 +1,102 @@
+// The rules hold for outlines of many kinds, whatever the options are.
+
+import random { Rng }
+import squaring { Options, Point, square_up }
+import ../shapes { rotated }
+import ./rules { expect_rules, is_simple }
+
+const outlines_per_seed = 20
+
+fn pick(edit rng: Rng, choices: [F64]) -> F64 { choices[rng.below(choices.size)] }
+
+// A row of rooms of different depths, with steps, slots and slanted walls.
+fn building(edit rng: Rng) -> List<Point> {
+  var front = List<Point>(), back = List<Point>(), x = 0.0
+  for _ in 0..rng.between(1, 6) {
+    width = pick(edit rng, [0.15, 1.0, 3.0, 8.0])
+    near = pick(edit rng, [0.0, 0.0, 0.1, 0.25, 2.0])
+    far = pick(edit rng, [2.2, 5.0, 5.0, 5.2, 9.0])
+    slant = pick(edit rng, [0.0, 0.0, 0.0, 0.5, 1.0]) * min(width, 2.0)
+    front.extend([Point { x, y: near }, Point { x: x + width, y: near }])
+    back.extend([Point { x, y: far + slant }, Point { x: x + width, y: far }])
+    x += width
+  }
+
+  var corners = front + back.reversed()
+  corners.dedup()
+  shaken(edit rng, corners)
+}
+
+// Adds points along the edges and near the corners, and moves every point a little.
+fn shaken(edit rng: Rng, corners: [Point]) -> List<Point> {
+  noise = pick(edit rng, [0.0, 0.01, 0.05, 0.2])
+  var traced = List<Point>()
+  for i, corner in corners {
+    step = corners[(i + 1) % corners.size] - corner
+    parts = if step.length() < 1.0 { 1 } else { rng.between(1, 4) }
+    for part in 0..parts { traced.push(corner + step * (F64(part) / F64(parts))) }
+    if step.length() > 1.0 and rng.chance(0.2) { traced.push(corner + step * 0.96) }
+  }
+
+  traced.map(point => point + Point { x: rng.float() - 0.5, y: rng.float() - 0.5 } * noise)
+}
+
+// Spikes around a center, which may be squashed until the whole outline is a sliver.
+fn star(edit rng: Rng) -> List<Point> {
+  count = rng.between(3, 24)
+  spikiness = pick(edit rng, [0.0, 0.05, 0.95])
+  squash = pick(edit rng, [1.0, 0.1, 0.02])
+  List.filled_by(count, i => {
+    angle = (360.0 * (F64(i) + 0.9 * rng.float()) / F64(count)).to_radians()
+    Point { x: angle.cos(), y: angle.sin() * squash } * (8.0 - 8.0 * spikiness * rng.float())
+  })
+}
+
+// Points on a small grid, which are often repeated, collinear or exactly at the tolerance.
+fn scribble(edit rng: Rng) -> List<Point> {
+  List.filled_by(rng.between(3, 7), _ => Point { x: F64(rng.below(6)), y: F64(rng.below(4)) })
+}
+
+fn try_outline(edit rng: Rng, shape: [Point]) {
+  scale = pick(edit rng, [1.0, 1.0, 1.0, 1e-170, 1e140])
+  origin = Point { x: 0.1, y: 1.0 } * pick(edit rng, [0.0, 0.0, 5e6])
+  degrees = if rng.chance(0.3) { 0.0 } else { 360.0 * rng.float() }
+  var traced = rotated(shape, degrees).map(point => (point + origin) * scale)
+  if rng.chance(0.5) { traced.reverse() }
+  if rng.chance(0.2) { traced.push(traced[0]) }
+
+  options = Options {
+    tolerance: pick(edit rng, [0.0, 3.0, 10.0, 10.0, 22.5, 45.0]),
+    max_move: pick(edit rng, [0.0, 0.05, 0.3, 0.3, 1.0, 1e160]) * scale,
+    pinned: List.filled_by(max(0, rng.between(-3, 4)), _ => rng.below(traced.size)),
+    diagonals: rng.chance(0.7),
+    direction: if rng.chance(0.2) { degrees } else { none },
+  }
+
+  var distinct = copy traced
+  distinct.dedup()
+  if distinct.size > 1 and distinct.last() == distinct.first() { _ = distinct.pop() }
+
+  if distinct.size < 3 {
+    expect square_up(traced, options) fails :too_few_corners
+  } else if not is_simple(distinct) {
+    expect square_up(traced, options) fails :crosses_itself(_, _)
+  } else {
+    expect_rules(traced, options, square_up(traced, options))
+  }
+}
+
+test "buildings keep the rules" (seed: Int) {
+  var rng = random.new(seed)
+  for _ in 0..outlines_per_seed { try_outline(edit rng, building(edit rng)) }
+}
+
+test "stars, curves and slivers keep the rules" (seed: Int) {
+  var rng = random.new(seed)
+  for _ in 0..outlines_per_seed { try_outline(edit rng, star(edit rng)) }
+}
+
+test "scribbles keep the rules, or are refused for the right reason" (seed: Int) {
+  var rng = random.new(seed)
+  for _ in 0..outlines_per_seed { try_outline(edit rng, scribble(edit rng)) }
+}

@@ -1,0 +1,146 @@
+// Checks an answer against the rules in NOTES.md. It's slow and plain, and shares no geometry with
+// the package.
+
+import big { Integer }
+import squaring { Options, Point, Squared }
+
+pub fn expect_rules(traced: [Point], options: Options, squared: Squared) {
+  tidied = squared.points()
+  rounding = 1e-12 * (traced.map(point => distance(point, point * 0.0)).max() else 0.0)
+
+  for corner in squared.corners {
+    expect distance(corner.at, traced[corner.source]) <= options.max_move
+  }
+
+  for pin in options.pinned { expect tidied.has(traced[pin]) }
+  expect is_simple(tidied)
+  expect twice_area(tidied).sign() == twice_area(traced).sign()
+
+  expect_each_edge_once(traced, squared)
+  for i, edge in squared.edges {
+    from = traced[i]
+    to = traced[(i + 1) % traced.size]
+    start = tidied[edge.tidied_edge]
+    end = tidied[(edge.tidied_edge + 1) % tidied.size]
+    expect distance_to_segment(from, start, end) <= options.max_move + rounding
+
+    headings = if options.diagonals {
+      [0, 45, 90, 135, 180, 225, 270, 315][..]
+    } else {
+      [0, 90, 180, 270][..]
+    }
+
+    errors = headings.map(heading => degrees_off(to - from, squared.direction + F64(heading)))
+    least_error = errors.min() else 0.0
+
+    match edge.fate {
+      :snapped(heading) | :given_up(heading, _) => {
+        error = errors[headings.find(heading) else panic("that heading wasn't asked for")]
+        expect error <= min(options.tolerance, least_error) + 1e-9
+      }
+      :outside_tolerance => expect least_error > options.tolerance - 1e-9
+      :merged => {}
+    }
+
+    match edge.fate {
+      :snapped(heading) => {
+        expect runs_along(end - start, step_at(squared.direction + F64(heading)), rounding)
+      }
+      :outside_tolerance | :given_up(_, _) => {
+        along = (to - from) / distance(from, to)
+        expect runs_along(end - start, along, rounding)
+        expect cross(along, start - from).abs() <= rounding
+      }
+      :merged => expect from == to
+    }
+  }
+}
+
+// Going around the tidied outline passes each traced edge once, in order.
+fn expect_each_edge_once(traced: [Point], squared: Squared) {
+  sources = squared.corners.map(corner => corner.source)
+  expect squared.edges.size == traced.size and sources.size >= 3 and sources.is_sorted()
+
+  var passed = 0
+  for k, source in sources {
+    var edge = source, is_real = false
+    while edge != sources[(k + 1) % sources.size] {
+      expect squared.edges[edge].tidied_edge == k
+      is_real = is_real or squared.edges[edge].fate != :merged
+      edge = (edge + 1) % traced.size
+      passed += 1
+    }
+
+    expect is_real
+  }
+
+  expect passed == traced.size
+}
+
+fn distance(a: Point, b: Point) -> F64 { (a.x - b.x).hypot(a.y - b.y) }
+
+fn dot(a: Point, b: Point) -> F64 { a.x * b.x + a.y * b.y }
+
+fn cross(a: Point, b: Point) -> F64 { a.x * b.y - a.y * b.x }
+
+fn step_at(degrees: F64) -> Point {
+  Point { x: degrees.to_radians().cos(), y: degrees.to_radians().sin() }
+}
+
+fn degrees_off(step: Point, degrees: F64) -> F64 {
+  cross(step, step_at(degrees)).atan2(dot(step, step_at(degrees))).to_degrees().abs()
+}
+
+fn runs_along(step: Point, along: Point, rounding: F64) -> Bool {
+  dot(step, along) > 0.0 and cross(step, along).abs() <= rounding
+}
+
+fn distance_to_segment(point: Point, from: Point, to: Point) -> F64 {
+  along = (to - from) / distance(from, to)
+  distance(point, from + along * dot(point - from, along).clamp(0.0, distance(from, to)))
+}
+
+// Tries every pair of edges, in exact arithmetic. No point may be the same as the next.
+pub fn is_simple(corners: [Point]) -> Bool {
+  n = corners.size
+  for i in 0..n {
+    (a, b, after) = (corners[i], corners[(i + 1) % n], corners[(i + 2) % n])
+    if lies_on(after, a, b) or lies_on(a, b, after) { return false }
+
+    for j in i + 2..(if i == 0 { n - 1 } else { n }) {
+      if meets(a, b, corners[j], corners[(j + 1) % n]) { return false }
+    }
+  }
+
+  true
+}
+
+fn meets(a: Point, b: Point, c: Point, d: Point) -> Bool {
+  if max(a.x, b.x) < min(c.x, d.x) or max(c.x, d.x) < min(a.x, b.x) { return false }
+  if max(a.y, b.y) < min(c.y, d.y) or max(c.y, d.y) < min(a.y, b.y) { return false }
+  if lies_on(a, c, d) or lies_on(b, c, d) or lies_on(c, a, b) or lies_on(d, a, b) { return true }
+  twice_area([a, b, c]).sign() * twice_area([a, b, d]).sign() < 0
+    and twice_area([c, d, a]).sign() * twice_area([c, d, b]).sign() < 0
+}
+
+fn lies_on(point: Point, a: Point, b: Point) -> Bool {
+  min(a.x, b.x) <= point.x <= max(a.x, b.x)
+    and min(a.y, b.y) <= point.y <= max(a.y, b.y)
+    and twice_area([a, b, point]).is_zero()
+}
+
+// The area is scaled by a power of two, and is negative if the corners run clockwise.
+fn twice_area(corners: [Point]) -> Integer {
+  var total = Integer.from_int(0)
+  for i, a in corners {
+    b = corners[(i + 1) % corners.size]
+    total = total.add(whole(a.x).mul(whole(b.y))).sub(whole(a.y).mul(whole(b.x)))
+  }
+
+  total
+}
+
+fn whole(number: F64) -> Integer {
+  (fraction, exponent) = number.frexp()
+  Integer.from_int(fraction.ldexp(53).to_int() else panic("not finite")).shl(exponent + 1100)
+}
