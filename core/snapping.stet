@@ -1,18 +1,47 @@
 // Decides which walls are snapped. Longer walls go first, since they show the most.
 
-import ./draft { Draft, Obstacle }
+import ./draft { Draft, Obstacle, Side }
 import ./placement { across, balanced_offset, open_range, side_for }
 import ./walls { Survey, Wall }
 
-// Snaps as many walls as it can. Returns the last obstacle that each edge met, if it met one.
+// Snaps as many walls as it can, whole or else in pieces. Returns the obstacle for each edge that
+// was refused even by itself.
 pub fn snap_walls(survey: Survey, edit draft: Draft) -> List<Obstacle?> {
   var obstacles = List<Obstacle?>.filled(survey.outline.edge_count(), none)
-  for wall in survey.walls() {
-    obstacle = try_wall(survey, edit draft, wall)
-    for edge in wall.first..wall.end() { obstacles[survey.outline.wrap(edge)] = obstacle }
+  var waiting = Heap.of(survey.walls().map(wall => queued(survey, wall)), is_longer)
+  while waiting.pop(is_longer) is some(Queued { wall, .. }) {
+    obstacle = try_wall(survey, edit draft, joined_to_neighbors(draft, wall)) else continue
+    if wall.count == 1 { obstacles[wall.first] = obstacle }
+    for piece in survey.pieces(wall) { waiting.push(queued(survey, piece), is_longer) }
   }
 
   obstacles
+}
+
+data Queued { wall: Wall, length: F64 }
+
+fn queued(survey: Survey, wall: Wall) -> Queued { Queued { wall, length: survey.length(wall) } }
+
+fn is_longer(a: Queued, b: Queued) -> Bool { a.length > b.length }
+
+// Neighbors with one heading have to share a line, so a wall takes in any that's already snapped.
+fn joined_to_neighbors(draft: Draft, wall: Wall) -> Wall {
+  var joined = wall
+  before = draft.side_at(wall.first - 1)
+  if can_join(draft, joined, before, wall.first) {
+    joined.first = before.first
+    joined.count += before.count
+  }
+
+  after = draft.side_at(wall.end())
+  if can_join(draft, joined, after, wall.end()) { joined.count += after.count }
+  joined
+}
+
+fn can_join(draft: Draft, wall: Wall, neighbor: Side, shared_corner: Int) -> Bool {
+  neighbor.line?.heading == wall.heading
+    and not draft.outline.is_pinned(shared_corner)
+    and wall.count + neighbor.count < draft.outline.edge_count()
 }
 
 // Snaps one wall and leaves the others' lines alone. If it can't, it returns what was in the way of

@@ -56,3 +56,20 @@ test "a wall turns about its end if that keeps it clear of the outline" {
   traced = points([(0, 0), (10, 0.4), (10, 6), (5, 6), (2, 0.15), (0, 6)])
   expect snap(traced, 0.5).is_near([(0, 0), (10, 0), (10, 6), (5, 6), (2, 0.15), (0, 6)])
 }
+
+test "the straight part of a bent wall is snapped, and the rest is given up" {
+  traced = points([(0, 0), (5, 0.1), (10, 0), (15, 0.1), (20, 0), (30, 1.5), (30, 9), (0, 9)])
+  snapped = snap(traced, 0.4)
+  expect snapped.given_up == [(4, :too_far)]
+  expect snapped.is_near([(0, 0.05), (20.0 + 1.0 / 3.0, 0.05), (30, 1.5), (30, 9), (0, 9)])
+}
+
+test "a wall that would cross is snapped as far as it's clear" {
+  // The tip at (7, -0.05) reaches into a dip in the wall.
+  traced = points([(0, 0), (5, 0), (7, -0.2), (9, 0), (9, 6), (7, -0.05), (5, 6), (0, 6)])
+  snapped = snap(traced, 0.3, [0])
+
+  // The edge into the dip is left to join the two levels.
+  expect snapped.given_up == [(1, :too_far)]
+  expect snapped.corners[2].y == snapped.corners[3].y and snapped.corners[3].y < -0.05
+}

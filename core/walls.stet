@@ -38,6 +38,19 @@ pub fn Survey.walls(self) -> List<Wall> {
   @runs(start, start + @outline.edge_count()).sorted_by(run => -@length(run))
 }
 
+// Breaks up a wall that can't be snapped whole. A single edge has no pieces.
+pub fn Survey.pieces(self, wall: Wall) -> List<Wall> {
+  if wall.count == 1 { return [] }
+
+  // It doesn't matter much where the cut is, since pieces that fit on one line are joined again.
+  middle = wall.first + wall.count / 2
+  [@part(wall, wall.first, middle), @part(wall, middle, wall.end())]
+}
+
+fn Survey.part(self, wall: Wall, start: Int, end: Int) -> Wall {
+  Wall { first: @outline.wrap(start), count: end - start, heading: wall.heading }
+}
+
 // Returns each stretch of edges from `start` to `end` that share a heading.
 fn Survey.runs(self, start: Int, end: Int) -> List<Wall> {
   var runs = List<Wall>()
