@@ -35,6 +35,8 @@ pub data Options {
   pinned: List<Int> = [],
   // Whether edges are snapped to diagonal headings as well as square ones.
   diagonals: Bool = true,
+  // The longest step in a wall, or nick in a corner, that's merged away. It defaults to max_move.
+  max_jog: F64? = none,
   // The main direction, from -360 to 360, if you know it. Otherwise it's estimated.
   direction: F64? = none,
 }
@@ -45,7 +47,7 @@ pub data Corner { at: Point, source: Size }
 // What became of a traced edge.
 pub type Fate =
   | snapped(Heading)             // It now runs along this heading.
-  | merged                       // It had no length, and is gone.
+  | merged                       // It was in a tiny jog or had no length, and is gone.
   | outside_tolerance            // It's near no heading, and stays on the line where it was traced.
   | given_up(Heading, Obstacle)  // It's near this heading, but stays on its line too.
 
@@ -90,7 +92,7 @@ pub fn square_up(traced: [Point], options: Options) -> Squared fails Problem {
 
   direction = options.direction else mean_direction(outline, options.tolerance, options.diagonals)
   compass = Compass { direction, tolerance: options.tolerance, has_diagonals: options.diagonals }
-  survey = Survey(outline, compass)
+  survey = Survey(outline, compass, options.max_jog else options.max_move)
 
   var draft = Draft(outline, options.max_move)
   obstacles = snap_walls(survey, edit draft)
@@ -100,6 +102,7 @@ pub fn square_up(traced: [Point], options: Options) -> Squared fails Problem {
 fn check_options(options: Options) fails Problem {
   if not (0.0 <= options.tolerance <= 45.0) { fail :bad_tolerance }
   if not is_distance(options.max_move) { fail :bad_max_move }
+  if options.max_jog is some(length) and not is_distance(length) { fail :bad_max_jog }
   if options.direction is some(angle) and not (angle.abs() <= 360.0) { fail :bad_direction }
 }
 
@@ -125,7 +128,10 @@ fn report(survey: Survey, draft: Draft, obstacles: [Obstacle?], edge_count: Size
 }
 
 fn fate_of(nearest: Heading?, side: Side, obstacle: Obstacle?) -> Fate {
-  if side.line is some(line) { return :snapped(line.heading) }
+  if side.line is some(line) {
+    return if nearest == line.heading { :snapped(line.heading) } else { :merged }
+  }
+
   heading = nearest else return :outside_tolerance
   :given_up(heading, obstacle else panic("each edge that has a heading is tried"))
 }

@@ -44,6 +44,35 @@ test "a snap that was given up is reported with its reason" {
   expect square_up(room, Options { ..level, pinned: [0, 1] }).fates()[0] == :given_up(0, :pinned)
 }
 
+fn stepped_room(step: F64) -> List<Point> {
+  points([(0, 0), (5, 0), (5, step), (10, step), (10, 6), (0, 6)])
+}
+
+test "a tiny jog is merged into its wall" {
+  squared = square_up(stepped_room(0.25), usual)
+  expect squared.points() == points([(0, 0.125), (10, 0.125), (10, 6), (0, 6)])
+  expect squared.fates()[..3] == [:snapped(0), :merged, :snapped(0)]
+}
+
+test "a step is kept if it isn't tiny, or can't be merged within the limit" {
+  (step, options) = each(
+    (0.4, usual),
+    (0.25, Options { ..usual, max_jog: 0.0 }),
+    (2.0, Options { ..usual, max_move: 100.0 }),
+    (0.7, Options { ..usual, max_jog: 1.0 }),
+    (0.25, Options { ..usual, pinned: [0, 3] }),
+  )
+
+  squared = square_up(stepped_room(step), options)
+  expect squared.points() == stepped_room(step)
+  expect squared.headings() == [0, 90, 0, 90, 180, 270]
+}
+
+test "a nicked corner is made sharp" {
+  squared = square_up(points([(0, 0), (9.9, 0), (10, 0.2), (10, 6), (0, 6)]), usual)
+  expect squared.points() == rectangle() and squared.fates()[1] == :merged
+}
+
 test "an edge between repeated points is merged" {
   squared = square_up(points([(0, 0), (0, 0), (10, 0), (10, 6), (0, 6), (0, 0)]), usual)
   expect squared.points() == rectangle() and squared.sources() == [1, 2, 3, 4]
@@ -58,6 +87,7 @@ test "an option that's out of range is refused" {
   expect square_up(room, Options { ..usual, tolerance: bad }) fails :bad_tolerance
   expect square_up(room, Options { ..usual, tolerance: 45.1 }) fails :bad_tolerance
   expect square_up(room, Options { ..usual, max_move: bad }) fails :bad_max_move
+  expect square_up(room, Options { ..usual, max_jog: bad }) fails :bad_max_jog
   expect square_up(room, Options { ..usual, direction: bad }) fails :bad_direction
 }
 

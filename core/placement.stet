@@ -41,6 +41,7 @@ pub fn balanced_offset(survey: Survey, wall: Wall) -> F64 {
 
   var mean = 0.0, total = 0.0
   for index in wall.first..wall.end() {
+    if survey.is_jog(wall, index) { continue }
     edge = survey.outline.edge(index)
     weight = edge.step().dot(along)
     total += weight

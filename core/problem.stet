@@ -7,6 +7,7 @@ pub type Problem =
   | crosses_itself(Size, Size)
   | bad_tolerance
   | bad_max_move
+  | bad_max_jog
   | bad_direction
 
 pub Problem is Shown {
@@ -18,6 +19,7 @@ pub Problem is Shown {
       :crosses_itself(first, second) => "edges {first} and {second} cross or touch"
       :bad_tolerance => "tolerance has to be from 0 to 45 degrees"
       :bad_max_move => "max_move has to be a finite number, 0 or more"
+      :bad_max_jog => "max_jog has to be a finite number, 0 or more"
       :bad_direction => "direction has to be from -360 to 360 degrees"
     }
   }

@@ -8,7 +8,8 @@ data Snapped { corners: List<Point>, given_up: List<(Int, Obstacle)> }
 // Snaps an outline to the axes, with a tolerance of 10 degrees.
 fn snap(traced: [Point], max_move: F64, pinned: [Int] = []) -> Snapped {
   outline = Outline(traced, pinned)
-  survey = Survey(outline, Compass { direction: 0.0, tolerance: 10.0, has_diagonals: true })
+  survey =
+    Survey(outline, Compass { direction: 0.0, tolerance: 10.0, has_diagonals: true }, max_move)
   var draft = Draft(outline, max_move), given_up = List<(Int, Obstacle)>()
   for edge, met in snap_walls(survey, edit draft) {
     if met is some(obstacle) and draft.side_at(edge).line is none {

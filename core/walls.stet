@@ -3,7 +3,12 @@
 import ./compass { Compass, Heading }
 import ./outline { Outline }
 
-// `count` consecutive edges, with no pinned corner between them.
+// A step is only tiny beside a wall that's this many times as long. Otherwise a generous limit
+// would flatten the wings of a building.
+const min_wall_to_jog = 4.0
+
+// `count` consecutive edges, with no pinned corner between them. At least one has the wall's
+// heading, and those that don't are jogs.
 pub data Wall { first: Size, count: Size, heading: Heading }
 
 pub fn Wall.end(self) -> Int { @first + @count }
@@ -12,14 +17,15 @@ pub fn Wall.end(self) -> Int { @first + @count }
 pub type Survey {
   pub readonly outline: Outline,
   pub readonly compass: Compass,
+  max_jog: F64,
   headings: List<Heading?>,
 }
 
-pub fn Survey.new(outline: Outline, compass: Compass) -> Survey {
+pub fn Survey.new(outline: Outline, compass: Compass, max_jog: F64) -> Survey {
   headings =
     List.filled_by(outline.edge_count(), edge => { compass.heading_of(outline.edge(edge).step()) })
 
-  Survey { outline, compass, headings }
+  Survey { outline, compass, max_jog, headings }
 }
 
 pub fn Survey.heading(self, edge: Int) -> Heading? { @headings[@outline.wrap(edge)] }
@@ -29,22 +35,124 @@ pub fn Survey.length(self, wall: Wall) -> F64 {
   @outline.point(wall.first).distance_to(@outline.point(wall.end()))
 }
 
-// Returns the walls, longest first. Each edge that has a heading is in exactly one.
+pub fn Survey.is_jog(self, wall: Wall, edge: Int) -> Bool { @heading(edge) != wall.heading }
+
+// Says whether a step is small enough to be a slip of the hand, beside a wall of this length.
+pub fn Survey.is_tiny(self, step: F64, wall_length: F64) -> Bool {
+  step <= @max_jog and step * min_wall_to_jog <= wall_length
+}
+
+// Returns the walls. Each edge that has a heading is in exactly one, and any other is in at most
+// one.
 pub fn Survey.walls(self) -> List<Wall> {
   // Edges with one heading can't close a loop, so a run starts somewhere.
   var start = 0
   while @continues_run(start) { start += 1 }
 
-  @runs(start, start + @outline.edge_count()).sorted_by(run => -@length(run))
+  // The longest runs get the first chance to take in the jogs beside them.
+  runs = @runs(start, start + @outline.edge_count()).sorted_by(run => -@length(run))
+  var walls = List<Wall>(), is_taken = List.filled(@outline.edge_count(), false)
+  for run in runs {
+    if is_taken[run.first] { continue }
+    for edge in run.first..run.end() { is_taken[@outline.wrap(edge)] = true }
+
+    var wall = run
+    @grow(edit wall, :forward, edit is_taken)
+    @grow(edit wall, :backward, edit is_taken)
+    walls.push(wall)
+  }
+
+  walls
 }
 
-// Breaks up a wall that can't be snapped whole. A single edge has no pieces.
+table Way  | step: Int {
+  forward  | 1
+  backward | -1
+}
+
+// Returns the corner that's passed on the way into an edge.
+fn Way.entrance(self, edge: Int) -> Int {
+  if self == :forward { edge } else { edge + 1 }
+}
+
+fn Survey.grow(self, edit wall: Wall, way: Way, edit is_taken: List<Bool>) {
+  loop {
+    next = if way == :forward { wall.end() } else { wall.first - 1 }
+    count = @edges_to_take(wall, next, way, is_taken)
+    for i in 0..count { is_taken[@outline.wrap(next + i * way.step)] = true }
+    wall.count += count
+    if way == :backward { wall.first = @outline.wrap(wall.first - count) }
+
+    // A jog that doesn't lead back to the wall's heading is the end of the wall.
+    if count == 0 or @is_jog(wall, next + (count - 1) * way.step) { return }
+  }
+}
+
+// Counts the edges from `next` that belong to a wall. They're either a tiny jog and an edge that
+// carries on after it, or a tiny nick in the corner where the wall ends.
+fn Survey.edges_to_take(self, wall: Wall, next: Int, way: Way, is_taken: [Bool]) -> Size {
+  var nick = 0, length = 0.0
+  for passed in 0..@outline.edge_count() {
+    edge = next + passed * way.step
+    if passed > 0 and @ends_nick(wall, length, edge, way) { nick = passed }
+    if is_taken[@outline.wrap(edge)] or @outline.is_pinned(way.entrance(edge)) { break }
+    if not @is_jog(wall, edge) { return passed + 1 }
+
+    length += @outline.edge(edge).length()
+    if not @is_tiny(length, @length(wall)) { break }
+  }
+
+  nick
+}
+
+// Says whether a run starts at this edge that a nick of this length is tiny beside. If that run
+// went back the way that the wall came, the nick would be the end of something narrow.
+fn Survey.ends_nick(self, wall: Wall, nick_length: F64, edge: Int, way: Way) -> Bool {
+  if @continues_run(way.entrance(edge)) { return false }
+  if @heading(edge) == (wall.heading + 180) % 360 { return false }
+
+  var last = edge, length = @outline.edge(edge).length()
+  while not @is_tiny(nick_length, length) {
+    last += way.step
+    if not @continues_run(way.entrance(last)) { return false }
+    length += @outline.edge(last).length()
+  }
+
+  true
+}
+
+// Breaks up a wall that can't be snapped whole, at its longest jog if it has one. A single edge has
+// no pieces.
 pub fn Survey.pieces(self, wall: Wall) -> List<Wall> {
+  if @longest_jog(wall) is some((start, end)) {
+    around = [@part(wall, wall.first, start), @part(wall, end, wall.end())]
+    return around.filter(piece => piece.count > 0) + @runs(start, end)
+  }
+
   if wall.count == 1 { return [] }
 
   // It doesn't matter much where the cut is, since pieces that fit on one line are joined again.
   middle = wall.first + wall.count / 2
   [@part(wall, wall.first, middle), @part(wall, middle, wall.end())]
+}
+
+// Returns the corners at its ends. A tie goes to the jog nearest the middle, so that a long flight
+// of equal steps is halved.
+fn Survey.longest_jog(self, wall: Wall) -> (Int, Int)? {
+  var jogs = List<(Int, Int)>()
+  for edge in wall.first..wall.end() {
+    if not @is_jog(wall, edge) { continue }
+    if edit jogs.last() is some(jog) and jog.1 == edge {
+      jog.1 += 1
+    } else {
+      jogs.push((edge, edge + 1))
+    }
+  }
+
+  middle = wall.first + wall.count / 2
+  jogs.max_by(((start, end)) => {
+    (@outline.point(start).distance_to(@outline.point(end)), -(start - middle).abs())
+  })
 }
 
 fn Survey.part(self, wall: Wall, start: Int, end: Int) -> Wall {

@@ -4,7 +4,7 @@ import ./geometry { Point }
 // Returns each wall's first edge, count and heading.
 fn walls_of(traced: [Point], pinned: [Int] = []) -> List<(Int, Int, Int)> {
   compass = Compass { direction: 0.0, tolerance: 10.0, has_diagonals: true }
-  Survey(Outline(traced, pinned), compass)
+  Survey(Outline(traced, pinned), compass, 0.3)
     .walls()
     .map(wall => { (Int(wall.first), Int(wall.count), Int(wall.heading)) })
 }
@@ -17,4 +17,19 @@ test "edges with one heading make one wall, even across the start of the list" {
 test "a pinned corner ends a wall" {
   traced = points([(4, 0.1), (10, 0), (10, 3), (0, 7), (0, 0)])
   expect walls_of(traced, [0]) == [(3, 1, 270), (0, 1, 0), (4, 1, 0), (1, 1, 90)]
+}
+
+test "a wall takes in a tiny step, and the edges after it" {
+  stepped = points([(0, 0), (4, 0), (4, 0.2), (10, 0.2), (10, 3), (0, 7)])
+  expect walls_of(stepped) == [(5, 1, 270), (0, 3, 0), (3, 1, 90)]
+  expect walls_of(stepped, [1]).has((1, 2, 0))
+}
+
+test "the longer wall takes a nick in a corner" {
+  nicked = points([(0, 0), (9.9, 0), (10, 0.2), (10, 3), (0, 7)])
+  expect walls_of(nicked) == [(0, 2, 0), (4, 1, 270), (2, 1, 90)]
+}
+
+test "the end of something narrow isn't a nick" {
+  expect walls_of(points([(0, 0), (10, 0), (10, 0.2), (0, 0.2)])).all(wall => wall.1 == 1)
 }

@@ -70,6 +70,7 @@ fn try_outline(edit rng: Rng, shape: [Point]) {
     max_move: pick(edit rng, [0.0, 0.05, 0.3, 0.3, 1.0, 1e160]) * scale,
     pinned: List.filled_by(max(0, rng.between(-3, 4)), _ => rng.below(traced.size)),
     diagonals: rng.chance(0.7),
+    max_jog: if rng.chance(0.3) { pick(edit rng, [0.0, 0.2, 2.0]) * scale } else { none },
     direction: if rng.chance(0.2) { degrees } else { none },
   }
 

@@ -51,7 +51,7 @@ pub fn expect_rules(traced: [Point], options: Options, squared: Squared) {
         expect runs_along(end - start, along, rounding)
         expect cross(along, start - from).abs() <= rounding
       }
-      :merged => expect from == to
+      :merged => expect distance(from, to) <= (options.max_jog else options.max_move)
     }
   }
 }
