@@ -104,6 +104,55 @@ pub fn Draft.try_side(edit self, side: Side) -> Obstacle? {
   obstacle
 }
 
+// Puts in sides that don't overlap all at once, and then takes some out again until the rules hold.
+// This gets past obstacles that stop each side by itself, as with the two walls of a narrow
+// passage. No side may have been snapped yet.
+pub fn Draft.try_together(edit self, sides: [Side]) {
+  for side in sides { @put([side]) }
+
+  var unchecked = @all_sides().map(side => Int(side.first))
+  while unchecked.pop() is some(edge) {
+    side = @side_at(edge)
+    if @obstacle_to(side) is none { continue }
+
+    culprit = @suspects(side).min_by(suspect => @traced_segment(suspect).length()) else {
+      panic("sides that are as they were traced keep the rules")
+    }
+
+    @release(culprit)
+    for changed in culprit.first - 1..=culprit.end() { unchecked.push(changed) }
+    unchecked.push(edge)
+  }
+
+  if @is_inside_out() {
+    for side in sides { @release(side) }
+  }
+}
+
+// Returns the snapped sides that are most likely to be why this one breaks a rule.
+fn Draft.suspects(self, side: Side) -> List<Side> {
+  for corner in [Int(side.first), side.end()] {
+    if @meeting(corner) is :blocked(_) {
+      return only_snapped([@side_at(corner - 1), @side_at(corner)])
+    }
+  }
+
+  other = @ring.find_clash(side.first) else return only_snapped(@with_neighbors(side))
+  @movers_of(side) + @movers_of(@side_at(other))
+}
+
+// A side that isn't snapped only moves when its neighbors drag its ends along.
+fn Draft.movers_of(self, side: Side) -> List<Side> {
+  if side.line is none { only_snapped(@with_neighbors(side)) } else { [side] }
+}
+
+fn only_snapped(sides: [Side]) -> List<Side> { sides.filter(side => side.line is not none) }
+
+// Puts a side's edges back as they were traced.
+fn Draft.release(edit self, side: Side) {
+  @put(List.filled_by(side.count, i => traced_side(@outline.wrap(side.first + i))))
+}
+
 fn Draft.obstacle_around(self, side: Side) -> Obstacle? {
   for affected in @with_neighbors(side) {
     if @obstacle_to(affected) is some(obstacle) { return obstacle }

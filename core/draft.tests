@@ -62,3 +62,18 @@ test "a corner isn't drawn out to a spike, however generous the limit is" {
   expect refusal(points([(0, 0), (10, -1), (10, 0.01)]), snapped(0, 1, 0, -0.5), 1e9)
     == :would_distort
 }
+
+test "when sides that go in together clash, the shorter is taken out" {
+  // The bottom wall is raised and the floor of the notch is lowered, each past the other.
+  notched = points([(0, 0), (10, 0), (10, 6), (7, 6), (6, 1), (4, 1), (3, 6), (0, 6)])
+  var draft = Draft(Outline(notched, []), 1.0)
+  draft.try_together([snapped(0, 1, 0, 0.6), snapped(2, 1, 180, -6.1), snapped(4, 1, 180, -0.4)])
+  expect draft.all_sides().filter(side => side.line is not none).map(side => side.first) == [0, 2]
+}
+
+test "sides that together turn the outline inside out are taken out" {
+  crescent = points([(0, 0), (5, -0.2), (10, 0), (5, -0.1)])
+  var draft = Draft(Outline(crescent, []), 0.5)
+  draft.try_together([snapped(0, 2, 0, 0.0)])
+  expect draft.points() == crescent
+}

@@ -1,14 +1,19 @@
-// Decides which walls are snapped. Longer walls go first, since they show the most.
+// Decides which walls are snapped. They're tried all together, and then the ones that are left over
+// are tried one at a time. Longer walls win, since they show the most.
 
 import ./draft { Draft, Obstacle, Side }
-import ./placement { across, balanced_offset, open_range, side_for }
+import ./placement { across, balanced_offset, open_range, own_range, side_for }
 import ./walls { Survey, Wall }
 
 // Snaps as many walls as it can, whole or else in pieces. Returns the obstacle for each edge that
 // was refused even by itself.
 pub fn snap_walls(survey: Survey, edit draft: Draft) -> List<Obstacle?> {
+  walls = survey.walls()
+  draft.try_together(walls.filter_map(wall => ideal_side(survey, draft, wall)))
+
+  left_over = walls.filter(wall => draft.side_at(wall.first).line is none)
   var obstacles = List<Obstacle?>.filled(survey.outline.edge_count(), none)
-  var waiting = Heap.of(survey.walls().map(wall => queued(survey, wall)), is_longer)
+  var waiting = Heap.of(left_over.map(wall => queued(survey, wall)), is_longer)
   while waiting.pop(is_longer) is some(Queued { wall, .. }) {
     obstacle = try_wall(survey, edit draft, joined_to_neighbors(draft, wall)) else continue
     if wall.count == 1 { obstacles[wall.first] = obstacle }
@@ -16,6 +21,13 @@ pub fn snap_walls(survey: Survey, edit draft: Draft) -> List<Obstacle?> {
   }
 
   obstacles
+}
+
+// Returns the side that a wall would become if its neighbors didn't matter.
+fn ideal_side(survey: Survey, draft: Draft, wall: Wall) -> Side? {
+  range = own_range(survey, draft, wall)
+  if range.is_empty(draft.slack) { return none }
+  side_for(survey, wall, range.nearest(balanced_offset(survey, wall), draft.slack))
 }
 
 data Queued { wall: Wall, length: F64 }

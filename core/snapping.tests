@@ -74,3 +74,15 @@ test "a wall that would cross is snapped as far as it's clear" {
   expect snapped.given_up == [(1, :too_far)]
   expect snapped.corners[2].y == snapped.corners[3].y and snapped.corners[3].y < -0.05
 }
+
+test "the walls of a narrow passage are snapped together, though either alone would cross" {
+  snapped = snap(points([(0, 0), (10, 0.4), (10, 0.5), (0, 0.1)]), 0.3)
+  expect snapped.is_near([(0, 0.2), (10, 0.2), (10, 0.3), (0, 0.3)]) and snapped.given_up == []
+}
+
+test "walls of short edges are snapped together, though either alone would reverse an edge" {
+  traced =
+    points([(0, 0), (10, 0.4), (10, 0.45), (10.4, 6), (10.35, 6), (0, 6.4), (0, 6.35), (0, 0.05)])
+  snapped = snap(traced, 0.4)
+  expect snapped.corners.size == 4 and snapped.given_up == []
+}
