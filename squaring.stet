@@ -5,6 +5,7 @@
 
 pub module
 
+import ./core/aligning { align_walls }
 import ./core/compass { Compass }
 import ./core/direction { mean_direction }
 import ./core/draft { Draft, Side }
@@ -35,7 +36,8 @@ pub data Options {
   pinned: List<Int> = [],
   // Whether edges are snapped to diagonal headings as well as square ones.
   diagonals: Bool = true,
-  // The longest step in a wall, or nick in a corner, that's merged away. It defaults to max_move.
+  // The longest step in a wall or nick in a corner that's merged away, and the farthest out of line
+  // that walls may be and still be aligned. It defaults to max_move.
   max_jog: F64? = none,
   // The main direction, from -360 to 360, if you know it. Otherwise it's estimated.
   direction: F64? = none,
@@ -96,6 +98,7 @@ pub fn square_up(traced: [Point], options: Options) -> Squared fails Problem {
 
   var draft = Draft(outline, options.max_move)
   obstacles = snap_walls(survey, edit draft)
+  align_walls(survey, edit draft)
   report(survey, draft, obstacles, traced.size)
 }
 

@@ -1,0 +1,109 @@
+// Puts snapped walls that are nearly collinear on one line, such as a front on each side of a
+// porch.
+
+import ./compass { Heading }
+import ./draft { Draft, Side }
+import ./placement { Range, open_range, side_for }
+import ./walls { Survey, Wall }
+
+// A snapped wall, measured along and across an axis. `sign` is -1 if it runs against the axis, in
+// which case its own line measures offsets the other way.
+data Member { side: Side, wall: Wall, sign: F64, offset: F64, start: F64, end: F64 }
+
+fn Member.length(self) -> F64 { @end - @start }
+
+pub fn align_walls(survey: Survey, edit draft: Draft) {
+  for axis in [0, 45, 90, 135] {
+    members = draft.all_sides()
+      .filter_map(side => member_of(draft, side, axis))
+      .sorted_by(member => member.offset)
+
+    var is_taken = List.filled(members.size, false)
+    for leader in List.filled_by(members.size, i => i).sorted_by(i => -members[i].length()) {
+      if is_taken[leader] { continue }
+      is_taken[leader] = true
+
+      var row = Row(survey, draft, members[leader])
+      for other in nearly_collinear(survey, members, leader) {
+        if not is_taken[other] and row.add(survey, draft, members[other]) { is_taken[other] = true }
+      }
+
+      if row.members.size > 1 { row.line_up(survey, edit draft) }
+    }
+  }
+}
+
+fn member_of(draft: Draft, side: Side, axis: Heading) -> Member? {
+  line = try side.line
+  if line.heading % 180 != axis { return none }
+
+  sign = if line.heading == axis { 1.0 } else { -1.0 }
+  segment = draft.segment(side)
+  from = sign * line.along.dot(segment.from)
+  to = sign * line.along.dot(segment.to)
+  wall = Wall { first: side.first, count: side.count, heading: line.heading }
+  Member { side, wall, sign, offset: sign * line.offset, start: min(from, to), end: max(from, to) }
+}
+
+// Returns the members that are only a tiny step from the leader's line, nearest first.
+fn nearly_collinear(survey: Survey, members: [Member], leader: Size) -> List<Int> {
+  offset = members[leader].offset
+  length = members[leader].length()
+  start = members.partition_point(
+    m => m.offset < offset and not survey.is_tiny(offset - m.offset, length)
+  )
+  end = members.partition_point(m => survey.is_tiny(m.offset - offset, length))
+  List.filled_by(end - start, i => start + i).sorted_by(i => (members[i].offset - offset).abs())
+}
+
+// Walls that can share a line, in order along it, and the offsets that all of them can reach.
+type Row { members: List<Member>, range: Range }
+
+fn Row.new(survey: Survey, draft: Draft, leader: Member) -> Row {
+  Row { members: [leader], range: leader.range(survey, draft) }
+}
+
+fn Member.range(self, survey: Survey, draft: Draft) -> Range {
+  Range { low, high } = open_range(survey, draft, @wall)
+  if @sign > 0.0 { Range { low, high } } else { Range { low: -high, high: -low } }
+}
+
+// Returns false if the wall doesn't fit in the row.
+fn Row.add(edit self, survey: Survey, draft: Draft, member: Member) -> Bool {
+  at = @members.partition_point(other => other.start < member.start)
+  if at > 0 and not are_apart(@members[at - 1], member, draft.slack) { return false }
+  if at < @members.size and not are_apart(member, @members[at], draft.slack) { return false }
+
+  range = @range.intersect(member.range(survey, draft))
+  if range.is_empty(draft.slack) { return false }
+
+  @members.insert(at, member)
+  @range = range
+  true
+}
+
+// The walls have to be farther apart along the line than across it. Otherwise they're the two sides
+// of something narrow, and aligning them would pinch it shut.
+fn are_apart(first: Member, second: Member, slack: F64) -> Bool {
+  second.start - first.end > (second.offset - first.offset).abs() + slack
+}
+
+// Moves the walls toward their mean line, in which the longer ones count for more.
+fn Row.line_up(self, survey: Survey, edit draft: Draft) {
+  var mean = 0.0, total = 0.0
+  for member in @members {
+    total += member.length()
+    mean += (member.offset - mean) * (member.length() / total)
+  }
+
+  offset = @range.nearest(mean, draft.slack)
+  var moved = List<Member>()
+  for member in @members {
+    if draft.try_side(side_for(survey, member.wall, member.sign * offset)) is none {
+      moved.push(member)
+    }
+  }
+
+  // A wall that none of the others could join was better off where it was.
+  if moved is [alone] { _ = draft.try_side(alone.side) }
+}

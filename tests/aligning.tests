@@ -1,0 +1,65 @@
+import squaring { Options, Point, square_up }
+import ../shapes { points, rotated }
+
+const level = Options { tolerance: 10.0, max_move: 0.3, direction: 0.0 }
+
+// A front that's 6 long at y = 0 and 2 long at y = step, with a porch between.
+fn house(step: F64) -> List<Point> {
+  points([(0, 0), (6, 0), (6, -2), (8, -2), (8, step), (10, step), (10, 6), (0, 6)])
+}
+
+// Returns the levels of the two parts of the front.
+fn fronts(traced: [Point], options: Options) -> (F64, F64) {
+  corners = square_up(traced, options).points()
+  (corners[0].y, corners[4].y)
+}
+
+test "walls on each side of a porch are aligned, and the longer moves less" {
+  expect fronts(house(0.25), level) == (0.0625, 0.0625)
+}
+
+test "walls are aligned whichever way the house faces" {
+  degrees = each(30.0, 45.0, 90.0, 200.0)
+  squared = square_up(rotated(house(0.25), degrees), Options { ..level, direction: none })
+  corners = rotated(squared.points(), -degrees)
+  expect corners[0].y.is_near(0.0625, 1e-9) and corners[4].y.is_near(0.0625, 1e-9)
+}
+
+test "walls that are too far out of line are left" {
+  expect fronts(house(0.35), level) == (0.0, 0.35)
+  expect fronts(house(0.25), Options { ..level, max_jog: 0.2 }) == (0.0, 0.25)
+  expect fronts(house(0.7), Options { ..level, max_jog: 1.0 }) == (0.0, 0.7)
+}
+
+test "a wall is aligned to a pinned one, and two pinned ones are left" {
+  expect fronts(house(0.25), Options { ..level, pinned: [5] }) == (0.25, 0.25)
+  expect fronts(house(0.25), Options { ..level, pinned: [0, 5] }) == (0.0, 0.25)
+}
+
+test "walls that face opposite ways are aligned" {
+  z = points([(0, 0), (4, 0), (4, -4), (10, -4), (10, 0.25), (6, 0.25), (6, 4), (0, 4)])
+  expect fronts(z, level) == (0.125, 0.125)
+}
+
+test "a narrow neck isn't pinched shut" {
+  z = points([(0, 0), (5, 0), (5, -4), (10, -4), (10, 0.25), (5.01, 0.25), (5.01, 4), (0, 4)])
+  expect fronts(z, level) == (0.0, 0.25)
+}
+
+test "neither wall moves if one would cross the outline" {
+  // The tip at (9, -0.2) is just behind the shorter wall.
+  traced = points([
+    (0, 0),
+    (6, 0),
+    (6, -2),
+    (8, -2),
+    (8, -0.25),
+    (10, -0.25),
+    (10, 6),
+    (9.5, 6),
+    (9, -0.2),
+    (3, 9),
+    (0, 9),
+  ])
+  expect fronts(traced, Options { ..level, tolerance: 1.0 }) == (0.0, -0.25)
+}
