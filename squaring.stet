@@ -5,15 +5,13 @@
 
 pub module
 
-import ./core/aligning { align_walls }
 import ./core/compass { Compass }
 import ./core/direction { mean_direction }
-import ./core/draft { Draft, Side }
+import ./core/draft { Side }
 import ./core/geometry
 import ./core/outline { Outline }
 import ./core/problem
-import ./core/snapping { snap_walls }
-import ./core/walls { Survey }
+import ./core/tidying { Tidied, tidy, tidy_near }
 
 // A position, with the fields x and y.
 pub type Point = geometry.Point
@@ -94,12 +92,14 @@ pub fn square_up(traced: [Point], options: Options) -> Squared fails Problem {
 
   direction = options.direction else mean_direction(outline, options.tolerance, options.diagonals)
   compass = Compass { direction, tolerance: options.tolerance, has_diagonals: options.diagonals }
-  survey = Survey(outline, compass, options.max_jog else options.max_move)
+  max_jog = options.max_jog else options.max_move
+  tidied = if options.direction is none {
+    tidy_near(outline, compass, options.max_move, max_jog)
+  } else {
+    tidy(outline, compass, options.max_move, max_jog)
+  }
 
-  var draft = Draft(outline, options.max_move)
-  obstacles = snap_walls(survey, edit draft)
-  align_walls(survey, edit draft)
-  report(survey, draft, obstacles, traced.size)
+  report(tidied, traced.size)
 }
 
 fn check_options(options: Options) fails Problem {
@@ -111,7 +111,8 @@ fn check_options(options: Options) fails Problem {
 
 fn is_distance(number: F64) -> Bool { number.is_finite() and number >= 0.0 }
 
-fn report(survey: Survey, draft: Draft, obstacles: [Obstacle?], edge_count: Size) -> Squared {
+fn report(tidied: Tidied, edge_count: Size) -> Squared {
+  Tidied { survey, draft, obstacles } = tidied
   corners = draft.all_sides().map(side => {
     Corner { at: draft.corner(side.first), source: survey.outline.corners[side.first].source }
   })

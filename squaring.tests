@@ -44,6 +44,20 @@ test "a snap that was given up is reported with its reason" {
   expect square_up(room, Options { ..level, pinned: [0, 1] }).fates()[0] == :given_up(0, :pinned)
 }
 
+test "one skewed wall doesn't cost the others their snaps" {
+  room = points([(0, 0), (20, 2.8), (20, 12), (0, 12)])
+  squared = square_up(room, Options { ..usual, max_move: 0.1 })
+  expect squared.direction.is_near(0.0, 1e-12)
+  expect squared.headings() == [none, 90, 180, 270]
+}
+
+test "a wall that's pinned at both ends sets the direction" {
+  room = points([(0, 0), (5, 0.2), (10, 0.1), (10, 6), (0, 6)])
+  squared = square_up(room, Options { ..usual, pinned: [0, 2] })
+  expect squared.direction.is_near(0.1.atan2(10.0).to_degrees(), 1e-12)
+  expect squared.given_up() == [] and squared.sources() == [0, 2, 3, 4]
+}
+
 fn stepped_room(step: F64) -> List<Point> {
   points([(0, 0), (5, 0), (5, step), (10, step), (10, 6), (0, 6)])
 }

@@ -3,6 +3,7 @@
 import ./compass { Compass, angle_of, is_square, nearest_zero }
 import ./geometry { Point }
 import ./outline { Outline }
+import ./walls { Survey, Wall }
 
 // A window much wider than this holds most of the edges wherever it's put, and so tells us nothing.
 const max_window_radius = 15.0
@@ -65,4 +66,32 @@ fn mean_deviation(steps: [Point], compass: Compass) -> F64 {
   }
 
   angle_of(total)
+}
+
+// Returns directions that may suit better than the mean. One is the median wall's, since a single
+// skewed wall pulls the mean away from all the rest. The other is that of the longest wall that's
+// pinned at both ends, since it can't turn.
+pub fn other_directions(survey: Survey) -> List<F64> {
+  walls = survey.walls()
+  square = walls.filter(wall => is_square(wall.heading)).map(wall => vote_of(survey, wall))
+  held = walls.filter(wall => survey.is_held(wall)).map(wall => vote_of(survey, wall))
+  [median(square), held.max_by(vote => vote.length)?.angle].filter_map(deviation => {
+    nearest_zero(survey.compass.direction + try deviation, 90.0)
+  })
+}
+
+fn vote_of(survey: Survey, wall: Wall) -> Vote {
+  chord = survey.outline.point(wall.end()) - survey.outline.point(wall.first)
+  Vote { angle: survey.compass.deviation(chord, wall.heading), length: chord.length() }
+}
+
+// Returns the angle that has half of the length on each side of it.
+fn median(votes: [Vote]) -> F64? {
+  var remaining = votes.sum(vote => vote.length) / 2.0
+  for vote in votes.sorted_by(vote => vote.angle) {
+    remaining -= vote.length
+    if remaining <= 0.0 { return vote.angle }
+  }
+
+  none
 }

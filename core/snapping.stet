@@ -61,8 +61,7 @@ fn can_join(draft: Draft, wall: Wall, neighbor: Side, shared_corner: Int) -> Boo
 fn try_wall(survey: Survey, edit draft: Draft, wall: Wall) -> Obstacle? {
   range = open_range(survey, draft, wall)
   if range.is_empty(draft.slack) {
-    is_held = survey.outline.is_pinned(wall.first) and survey.outline.is_pinned(wall.end())
-    return if is_held { :pinned } else { :too_far }
+    return if survey.is_held(wall) { :pinned } else { :too_far }
   }
 
   best = range.nearest(balanced_offset(survey, wall), draft.slack)

@@ -35,6 +35,11 @@ pub fn Survey.length(self, wall: Wall) -> F64 {
   @outline.point(wall.first).distance_to(@outline.point(wall.end()))
 }
 
+// Says whether both of a wall's ends are pinned.
+pub fn Survey.is_held(self, wall: Wall) -> Bool {
+  @outline.is_pinned(wall.first) and @outline.is_pinned(wall.end())
+}
+
 pub fn Survey.is_jog(self, wall: Wall, edge: Int) -> Bool { @heading(edge) != wall.heading }
 
 // Says whether a step is small enough to be a slip of the hand, beside a wall of this length.

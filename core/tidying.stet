@@ -1,0 +1,46 @@
+// Runs the steps in order, and chooses between main directions when it matters.
+
+import ./aligning { align_walls }
+import ./compass { Compass }
+import ./direction { other_directions }
+import ./draft { Draft, Obstacle }
+import ./outline { Outline }
+import ./snapping { snap_walls }
+import ./walls { Survey }
+
+// An outline tidied to one direction, and the obstacle for each edge whose snap was refused.
+pub data Tidied { survey: Survey, draft: Draft, obstacles: List<Obstacle?> }
+
+pub fn tidy(outline: Outline, compass: Compass, max_move: F64, max_jog: F64) -> Tidied {
+  survey = Survey(outline, compass, max_jog)
+  var draft = Draft(outline, max_move)
+  obstacles = snap_walls(survey, edit draft)
+  align_walls(survey, edit draft)
+  Tidied { survey, draft, obstacles }
+}
+
+// Like `tidy`, for a direction that's only an estimate. If it costs some snaps, this tries the
+// others that the walls suggest, and keeps the one that snaps the most length.
+pub fn tidy_near(outline: Outline, estimate: Compass, max_move: F64, max_jog: F64) -> Tidied {
+  var best = tidy(outline, estimate, max_move, max_jog)
+  for direction in other_directions(best.survey) {
+    if not best.gave_up_a_snap() { break }
+    other = tidy(outline, Compass { ..estimate, direction }, max_move, max_jog)
+    if other.snapped_length() > best.snapped_length() { best = other }
+  }
+
+  best
+}
+
+fn Tidied.gave_up_a_snap(self) -> Bool {
+  @draft.all_sides().any(side => side.line is none and @survey.heading(side.first) is not none)
+}
+
+fn Tidied.snapped_length(self) -> F64 {
+  var total = 0.0
+  for edge in 0..@survey.outline.edge_count() {
+    if @draft.side_at(edge).line is not none { total += @survey.outline.edge(edge).length() }
+  }
+
+  total
+}
