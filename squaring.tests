@@ -51,6 +51,12 @@ test "one skewed wall doesn't cost the others their snaps" {
   expect squared.headings() == [none, 90, 180, 270]
 }
 
+test "a wall that's given up anyway doesn't turn the others" {
+  room = points([(0, 0), (12, 0), (12, 11), (1.5, 11)])
+  squared = square_up(room, Options { ..usual, max_move: 0.4 })
+  expect squared.points() == room and squared.headings() == [0, 90, 180, none]
+}
+
 test "a wall that's pinned at both ends sets the direction" {
   room = points([(0, 0), (5, 0.2), (10, 0.1), (10, 6), (0, 6)])
   squared = square_up(room, Options { ..usual, pinned: [0, 2] })

@@ -20,13 +20,13 @@ pub fn tidy(outline: Outline, compass: Compass, max_move: F64, max_jog: F64) -> 
 }
 
 // Like `tidy`, for a direction that's only an estimate. If it costs some snaps, this tries the
-// others that the walls suggest, and keeps the one that snaps the most length.
+// others that the walls suggest, and keeps the best.
 pub fn tidy_near(outline: Outline, estimate: Compass, max_move: F64, max_jog: F64) -> Tidied {
   var best = tidy(outline, estimate, max_move, max_jog)
   for direction in other_directions(best.survey) {
     if not best.gave_up_a_snap() { break }
     other = tidy(outline, Compass { ..estimate, direction }, max_move, max_jog)
-    if other.snapped_length() > best.snapped_length() { best = other }
+    if other.is_better_than(best) { best = other }
   }
 
   best
@@ -34,6 +34,16 @@ pub fn tidy_near(outline: Outline, estimate: Compass, max_move: F64, max_jog: F6
 
 fn Tidied.gave_up_a_snap(self) -> Bool {
   @draft.all_sides().any(side => side.line is none and @survey.heading(side.first) is not none)
+}
+
+fn Tidied.is_better_than(self, other: Tidied) -> Bool {
+  gain = @snapped_length() - other.snapped_length()
+  gain > 0.0 or (gain == 0.0 and @total_movement() < other.total_movement())
+}
+
+fn Tidied.total_movement(self) -> F64 {
+  @draft.all_sides()
+    .sum(side => @draft.corner(side.first).distance_to(@draft.outline.point(side.first)))
 }
 
 fn Tidied.snapped_length(self) -> F64 {

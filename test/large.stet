@@ -1,0 +1,71 @@
+// Tidies outlines far larger than a building's, in shapes that make each step work hard.
+
+import random
+import squaring { Options, Point }
+
+const usual = Options { tolerance: 10.0, max_move: 0.3 }
+
+// A shaky comb, whose teeth all have to be squared and aligned.
+fn comb(teeth: Int) -> List<Point> {
+  var rng = random.new(1), corners = List<Point>()
+  for tooth in 0..teeth {
+    for (x, y) in [(0.0, 0.0), (0.0, 5.0), (2.0, 5.0), (2.0, 0.0)] {
+      shake = Point { x: rng.float(), y: rng.float() } * 0.1
+      corners.push(Point { x: 4.0 * F64(tooth) + x, y } + shake)
+    }
+  }
+
+  corners + [Point { x: 4.0 * F64(teeth) - 2.0, y: -9.0 }, Point { x: 0.0, y: -9.0 }]
+}
+
+// A circle, whose walls are all too bent to be snapped whole.
+fn circle(count: Int) -> List<Point> {
+  List.filled_by(count, i => {
+    angle = (360.0 * F64(i) / F64(count)).to_radians()
+    Point { x: angle.cos(), y: angle.sin() } * 1000.0
+  })
+}
+
+// A flight of tiny steps, which is one wall with too many jogs to merge.
+fn stairs(steps: Int) -> List<Point> {
+  List.filled_by(2 * steps + 1, i => Point { x: 2.0 * F64((i + 1) / 2), y: 0.25 * F64(i / 2) })
+    + [Point { x: 0.0, y: 0.25 * F64(steps) }]
+}
+
+// A passage that winds around itself, so that the bounds of its parts all overlap.
+fn spiral(turns: Int) -> List<Point> {
+  var rng = random.new(2), outer = List<Point>(), inner = List<Point>()
+  for i in 0..4 * turns {
+    (x, y) = [(1.0, 1.0), (-1.0, 1.0), (-1.0, -1.0), (1.0, -1.0)][i % 4]
+    corner = Point { x: x * (9.0 + 4.0 * F64((i + 1) / 4)), y: y * (9.0 + 4.0 * F64(i / 4)) }
+    outer.push(corner + Point { x: rng.float(), y: rng.float() } * 0.1)
+    inner.push(corner - Point { x, y } * 2.0)
+  }
+
+  outer + inner.reversed()
+}
+
+// Tidies an outline, and checks that it has at most this many corners and given-up snaps afterward.
+fn run(name: Str, traced: [Point], options: Options, max_corners: Int, max_given_up: Int) {
+  start = Clock.monotonic()
+  squared = squaring.square_up(traced, options)
+  Console.print("{name}: {traced.size} corners in {Clock.monotonic() - start}")
+
+  if squared.corners.size > max_corners { panic("{squared.corners.size} corners are left") }
+  if squared.given_up().size > max_given_up {
+    panic("{squared.given_up().size} snaps were given up")
+  }
+}
+
+fn main() {
+  run("comb", comb(25_000), usual, 100_000, 0)
+  run("stairs", stairs(50_000), usual, 50_000, 0)
+  run("spiral", spiral(2_500), usual, 20_000, 0)
+
+  // A circle has 44,444 edges within 10 degrees of a heading, and only the flattest can be snapped.
+  run("circle", circle(100_000), usual, 99_900, 44_300)
+
+  // Every wall is nearly in line with thousands of others, and none can move to join them.
+  pinned = List.filled_by(10_000, i => 2 * i)
+  run("pinned comb", comb(5_000), Options { ..usual, direction: 0.0, pinned }, 20_001, 0)
+}
