@@ -7,10 +7,11 @@ pub module
 
 import ./core/compass { Compass }
 import ./core/direction { mean_direction }
-import ./core/draft { Side }
+import ./core/draft { Draft }
 import ./core/geometry
 import ./core/outline { Outline }
 import ./core/problem
+import ./core/ring { Ring }
 import ./core/tidying { Tidied, tidy, tidy_near }
 
 // A position, with the fields x and y.
@@ -87,6 +88,31 @@ pub fn Squared.given_up(self) -> List<GivenUp> {
 // Tidies an outline, which may run either way around and may repeat a point, as when its last point
 // is its first. It fails if the outline crosses or touches itself, or a number is out of range.
 pub fn square_up(traced: [Point], options: Options) -> Squared fails Problem {
+  // No surviving corner moves farther than the limit.
+  claim if succeeds {
+    every corner in result.corners {
+      corner.source < traced.size and is_within(traced[corner.source], corner.at, options.max_move)
+    }
+  }
+
+  // Each traced edge has one entry, which names an edge of the tidied outline.
+  claim if succeeds { result.edges.size == traced.size }
+  claim if succeeds {
+    every edge in result.edges { edge.tidied_edge < result.corners.size }
+  }
+
+  // An edge is only reported as snapped to a heading that it was within the tolerance of.
+  claim if succeeds {
+    every i, edge in result.edges {
+      if edge.fate is :snapped(heading) {
+        degrees_off(traced_step(traced, i), result.direction, heading) <= options.tolerance
+      }
+    }
+  }
+
+  // Every pinned corner is still there. This one is proved by checking the answer.
+  claim if succeeds { keeps_pins(traced, options.pinned, result.corners) }
+
   check_options(options)
   outline = Outline(traced, options.pinned)
 
@@ -99,7 +125,15 @@ pub fn square_up(traced: [Point], options: Options) -> Squared fails Problem {
     tidy(outline, compass, options.max_move, max_jog)
   }
 
-  report(tidied, traced.size)
+  squared = report(traced, tidied)
+
+  // Each step has kept these rules, but a bug there would do harm that the caller might not notice.
+  if not keeps_pins(traced, options.pinned, squared.corners) { panic("a pinned corner was lost") }
+  if Ring(squared.points()).find_any_clash() is not none {
+    panic("the tidied outline meets itself")
+  }
+
+  squared
 }
 
 fn check_options(options: Options) fails Problem {
@@ -111,31 +145,48 @@ fn check_options(options: Options) fails Problem {
 
 fn is_distance(number: F64) -> Bool { number.is_finite() and number >= 0.0 }
 
-fn report(tidied: Tidied, edge_count: Size) -> Squared {
-  Tidied { survey, draft, obstacles } = tidied
-  corners = draft.all_sides().map(side => {
-    Corner { at: draft.corner(side.first), source: survey.outline.corners[side.first].source }
-  })
-
-  // An edge between two equal points isn't in the outline, so it stays merged.
-  var fates = List<Fate>.filled(edge_count, :merged)
-  for edge, start in survey.outline.corners {
-    fates[start.source] = fate_of(survey.heading(edge), draft.side_at(edge), obstacles[edge])
-  }
-
-  edges = List.filled_by(edge_count, edge => {
+fn report(traced: [Point], tidied: Tidied) -> Squared {
+  corners = tidied.draft.all_sides().map(side => corner_at(tidied.draft, side.first))
+  edges = List.filled_by(traced.size, edge => {
     started = corners.partition_point(corner => corner.source <= edge)
-    Edge { fate: fates[edge], tidied_edge: (started - 1).floor_mod(corners.size) }
+    Edge { fate: fate_of(traced, tidied, edge), tidied_edge: (started - 1).floor_mod(corners.size) }
   })
 
-  Squared { direction: survey.compass.direction, corners, edges }
+  Squared { direction: tidied.survey.compass.direction, corners, edges }
 }
 
-fn fate_of(nearest: Heading?, side: Side, obstacle: Obstacle?) -> Fate {
-  if side.line is some(line) {
+fn corner_at(draft: Draft, corner: Size) -> Corner {
+  Corner { at: draft.corner(corner), source: draft.outline.corners[corner].source }
+}
+
+fn fate_of(traced: [Point], tidied: Tidied, source: Size) -> Fate {
+  edge = tidied.draft.outline.find_edge(source) else return :merged
+  nearest = tidied.survey.compass.heading_of(traced_step(traced, source))
+  if tidied.draft.side_at(edge).line is some(line) {
     return if nearest == line.heading { :snapped(line.heading) } else { :merged }
   }
 
   heading = nearest else return :outside_tolerance
-  :given_up(heading, obstacle else panic("each edge that has a heading is tried"))
+  :given_up(heading, tidied.obstacles[edge] else panic("each edge that has a heading is tried"))
+}
+
+fn traced_step(traced: [Point], edge: Size) -> Point {
+  traced[(edge + 1) % traced.size] - traced[edge]
+}
+
+fn keeps_pins(traced: [Point], pinned: [Int], corners: [Corner]) -> Bool {
+  pinned.all(pin => {
+    // If the pinned point was repeated, it's the last of the repeats that survives.
+    next = corners.partition_point(corner => corner.source < pin) % corners.size
+    corners[next].at == traced[pin]
+  })
+}
+
+spec fn is_within(from: Point, to: Point, limit: F64) -> Bool {
+  identical(from, to) or (to.x - from.x).hypot(to.y - from.y) <= limit
+}
+
+spec fn degrees_off(step: Point, direction: F64, heading: Heading) -> F64 {
+  angle = (step.y + 0.0).atan2(step.x + 0.0).to_degrees() - direction - F64(heading)
+  (angle - 360.0 * (angle / 360.0).round()).abs()
 }

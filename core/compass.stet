@@ -10,7 +10,8 @@ pub fn is_square(heading: Heading) -> Bool { heading % 90 == 0 }
 // `direction` is the outline's main direction, which is heading 0.
 pub data Compass { direction: F64, tolerance: F64, has_diagonals: Bool }
 
-pub fn angle_of(step: Point) -> F64 { step.y.atan2(step.x).to_degrees() }
+// Adding 0 turns a -0 into 0, so that equal steps have equal angles.
+pub fn angle_of(step: Point) -> F64 { (step.y + 0.0).atan2(step.x + 0.0).to_degrees() }
 
 // Adds or takes away whole periods, to bring an angle within half a period of 0.
 pub fn nearest_zero(angle: F64, period: F64) -> F64 { angle - period * (angle / period).round() }

@@ -15,6 +15,8 @@ pub data TracedCorner { at: Point, source: Size, is_pinned: Bool }
 pub type Outline { pub readonly corners: List<TracedCorner> } where corners.size >= 3
 
 pub fn Outline.new(points: [Point], pinned: [Int]) -> Outline fails Problem {
+  claim if succeeds { result.is_taken_from(points) }
+
   if points.find_where(point => not is_in_range(point)) is some(i) { fail :bad_coordinate(i) }
   if pinned.first_where(pin => not (0 <= pin < points.size)) is some(pin) {
     fail :no_such_corner(pin)
@@ -43,6 +45,18 @@ pub fn Outline.new(points: [Point], pinned: [Int]) -> Outline fails Problem {
 
 fn is_in_range(point: Point) -> Bool {
   point.x.abs() <= max_coordinate and point.y.abs() <= max_coordinate
+}
+
+pub spec fn Outline.is_taken_from(self, points: [Point]) -> Bool {
+  every corner in @corners {
+    corner.source < points.size and identical(corner.at, points[corner.source])
+  }
+}
+
+// Finds the edge that has this number for the caller, or none if that one had no length.
+pub fn Outline.find_edge(self, source: Size) -> Size? {
+  edge = @corners.partition_point(corner => corner.source < source)
+  if @corners.get(edge)?.source == source { edge } else { none }
 }
 
 pub fn Outline.edge_count(self) -> Size { @corners.size }
