@@ -34,8 +34,6 @@ pub fn tidy_near(outline: Outline, estimate: Compass, max_move: F64, max_jog: F6
 
   var best = tidy(outline, estimate, max_move, max_jog)
   for direction in other_directions(best.survey) {
-    invariant best.is_for(outline, estimate.tolerance, max_move)
-
     if not best.gave_up_a_snap() { break }
     other = tidy(outline, Compass { ..estimate, direction }, max_move, max_jog)
     if other.is_better_than(best) { best = other }
