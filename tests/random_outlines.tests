@@ -101,3 +101,25 @@ test "scribbles keep the rules, or are refused for the right reason" (seed: Int)
   var rng = random.new(seed)
   for _ in 0..outlines_per_seed { try_outline(edit rng, scribble(edit rng)) }
 }
+
+// Rounding swamps the shape here, so only the rules that are exact are checked.
+test "outlines at the ends of the range of floats stay simple" (seed: Int) {
+  var rng = random.new(seed)
+  for _ in 0..outlines_per_seed {
+    sizes = [5e-324, 1e-320, 1e-160, 1.0, 1e149]
+    usual = pick(edit rng, sizes)
+    traced = star(edit rng)
+      .map(point => point * if rng.chance(0.1) { pick(edit rng, sizes) } else { usual })
+    options = Options {
+      tolerance: pick(edit rng, [10.0, 45.0]),
+      max_move: pick(edit rng, [usual, F64.max_value()]),
+    }
+
+    squared = square_up(traced, options) catch e {
+      expect e is :crosses_itself(_, _) | :too_few_corners
+      continue
+    }
+
+    expect is_simple(squared.points())
+  }
+}
