@@ -13,3 +13,16 @@
 5. Each of my edges is accounted for once: snapped, merged, left alone or given up.
 6. An edge that's reported as snapped really runs along its heading.
 7. A corner that's dropped was within my limit of the edge that replaces it.
+
+## Other rules
+- An edge that's within the tolerance of two headings gets the nearer.
+- A jog, or a gap between walls, is only tiny if it's also at most a quarter of the length of the wall that takes it in. A nick in a corner has to be that small beside both of its walls.
+- The short end of something narrow, between two walls that run opposite ways, is never merged.
+- A snap is given up as `:would_distort` if it would leave an edge with less than a quarter of its length, or move a corner farther than the longer of its two edges is long.
+- A snap that would turn the outline inside out is given up as `:would_cross`.
+- An obstacle is the one that the edge met when it was tried by itself. It isn't tried again after later snaps.
+- A merge or an alignment that can't be made isn't reported. Only snaps are.
+- Walls are only aligned if they're farther apart along their line than across it, so a narrow neck is never pinched shut.
+- A wall is placed where it keeps the outline's area, as far as the limit, the pins and its neighbors allow. Aligned walls go to their mean line, weighted by length.
+- The estimated direction is a mean of the nearly square edges, weighted by length. If that costs a snap, the directions of the median wall and of the longest wall that's pinned at both ends are tried too. The one that snaps the most length wins, and then the one that moves the corners least.
+- Of several equal points in a row, the last survives, and takes over any pin on the others.

@@ -1,2 +1,66 @@
 # squaring
-A Stet package that straightens a roughly traced outline, within a limit on how far its corners move.
+A Stet package that straightens a roughly traced outline, such as a building or a sketched room. It finds the main direction, snaps edges that are nearly square or diagonal to it, merges tiny jogs and aligns walls that are nearly collinear. No corner moves farther than you allow.
+
+Add it with `stet add DIR local/squaring`, where DIR is this folder.
+
+```stet
+import local/squaring { Options, Point }
+
+fn main() {
+  traced = [(0.0, 0.1), (10.0, -0.1), (10.2, 6.0), (5.0, 6.1), (-0.1, 5.9)]
+    .map(((x, y)) => Point { x, y })
+
+  squared = squaring.square_up(traced, Options { tolerance: 10.0, max_move: 0.3, pinned: [0] })
+
+  for point in squared.points() { Console.print("{point.x.to_fixed(2)}, {point.y.to_fixed(2)}") }
+  for snap in squared.given_up() { Console.print("edge {snap.edge}: {snap.obstacle.name}") }
+}
+```
+This prints the four corners of a rectangle, whose first is still at 0.00, 0.10. demo/main.stet is a longer example, with a jog, a diagonal and a snap that's given up.
+
+## What you give it
+An outline is one closed ring of points, in either order and any flat unit, so project latitudes and longitudes first. Edge i runs from point i to the next. A point may be repeated, as when the last is the first again. Angles are in degrees, from the x axis toward the y axis.
+
+| Option | Meaning | Default |
+|-|-|-|
+| `tolerance` | How far an edge may be from a heading and still be snapped, from 0 to 45 | |
+| `max_move` | The farthest that a corner may move | |
+| `pinned` | The positions of the corners that mustn't move | None |
+| `diagonals` | Whether 45, 135, 225 and 315 are headings too | `true` |
+| `max_jog` | The longest jog that's merged, and the largest gap across which walls are aligned. 0 turns both off | `max_move` |
+| `direction` | The main direction, if you know it. 0 squares the outline to the page | Estimated |
+
+The call fails with a `Problem` if the outline has fewer than three different corners or already crosses or touches itself, or if a pin, an option or a coordinate is out of range. Coordinates go up to 1e150 either way.
+
+Each edge is judged by its own angle, so simplify an outline that follows the steps between pixels before you pass it in.
+
+## What you get back
+- `corners` is the tidied outline, with the position that each corner had in yours. `points()` gives just the points.
+- `direction` is the main direction, which headings are measured from.
+- `edges` has an entry for each of your edges, with the tidied edge that it's now part of, and its fate. `headings()` and `given_up()` list the snaps that were made and given up.
+
+| Fate | The edge |
+|-|-|
+| `:snapped(heading)` | runs along that heading. Neighbors with one heading become one edge, unless the corner between them is pinned |
+| `:merged` | was in a tiny jog or had no length, and is gone |
+| `:outside_tolerance` | stays on the line where it was traced, though its ends may slide along it |
+| `:given_up(heading, obstacle)` | stays on its line too. The obstacle is `:too_far`, `:pinned`, `:would_cross` or `:would_distort` |
+
+Longer walls win when snaps conflict. The search is greedy, so it may give up a snap that some other arrangement would have allowed.
+
+## What's proved, checked and tested
+**Proved,** for every call that returns, with distances and angles as F64 arithmetic gives them:
+- No surviving corner is farther than `max_move` from the point that it came from.
+- An edge is only reported as snapped to a heading that it was within the tolerance of.
+- There's exactly one entry for each of your edges, and it names an edge of the tidied outline.
+
+**Checked on every call,** which panics if a bug has broken them:
+- Every pinned corner is still there, exactly where it was.
+- The tidied outline doesn't cross or touch itself. The check uses exact arithmetic, and is itself only tested.
+
+**Only tested,** on examples and on random outlines, against a separate checker in tests/rules.tests:
+- Each edge's entry names the right tidied edge. Snapped edges run along their headings, and the others that remain stay on their lines, to within rounding.
+- A corner that's dropped is within `max_move` of the edge that replaces it, and the outline runs the same way around as before.
+- Valid outlines are accepted, the direction is a good one, and snaps, merges and alignments do get made.
+
+An outline of 100,000 corners takes about a second (test/large.stet). The time grows with the square of the size for a tight spiral, or for thousands of walls that are nearly in line but can't be aligned. Those take one or two seconds at 20,000 corners.
