@@ -105,7 +105,8 @@ pub fn square_up(traced: [Point], options: Options) -> Squared fails Problem {
   claim if succeeds {
     every i, edge in result.edges {
       if edge.fate is :snapped(heading) {
-        degrees_off(traced_step(traced, i), result.direction, heading) <= options.tolerance
+        degrees_off(traced[i], traced[(i + 1) % traced.size], result.direction, heading)
+          <= options.tolerance
       }
     }
   }
@@ -161,17 +162,13 @@ fn corner_at(draft: Draft, corner: Size) -> Corner {
 
 fn fate_of(traced: [Point], tidied: Tidied, source: Size) -> Fate {
   edge = tidied.draft.outline.find_edge(source) else return :merged
-  nearest = tidied.survey.compass.heading_of(traced_step(traced, source))
+  nearest = tidied.survey.compass.heading_of(traced[(source + 1) % traced.size] - traced[source])
   if tidied.draft.side_at(edge).line is some(line) {
     return if nearest == line.heading { :snapped(line.heading) } else { :merged }
   }
 
   heading = nearest else return :outside_tolerance
   :given_up(heading, tidied.obstacles[edge] else panic("each edge that has a heading is tried"))
-}
-
-fn traced_step(traced: [Point], edge: Size) -> Point {
-  traced[(edge + 1) % traced.size] - traced[edge]
 }
 
 fn keeps_pins(traced: [Point], pinned: [Int], corners: [Corner]) -> Bool {
@@ -186,7 +183,7 @@ spec fn is_within(from: Point, to: Point, limit: F64) -> Bool {
   identical(from, to) or (to.x - from.x).hypot(to.y - from.y) <= limit
 }
 
-spec fn degrees_off(step: Point, direction: F64, heading: Heading) -> F64 {
-  angle = (step.y + 0.0).atan2(step.x + 0.0).to_degrees() - direction - F64(heading)
+spec fn degrees_off(from: Point, to: Point, direction: F64, heading: Heading) -> F64 {
+  angle = (to.y - from.y + 0.0).atan2(to.x - from.x + 0.0).to_degrees() - direction - F64(heading)
   (angle - 360.0 * (angle / 360.0).round()).abs()
 }
