@@ -74,6 +74,18 @@ test "a tiny jog is merged into its wall" {
   expect squared.fates()[..3] == [:snapped(0), :merged, :snapped(0)]
 }
 
+test "a jog of exactly max_jog is merged, and a longer one isn't" {
+  options = each(Options { ..level, max_jog: 0.25 }, Options { ..level, max_move: 0.25 })
+  expect square_up(stepped_room(0.25), options).fates()[1] == :merged
+  expect square_up(stepped_room(0.25.nextafter(1.0)), options).fates()[1] == :snapped(90)
+}
+
+test "a jog that's a quarter of its wall is merged, and a longer one isn't" {
+  generous = Options { ..level, max_move: 2.0 }
+  expect square_up(stepped_room(1.25), generous).fates()[1] == :merged
+  expect square_up(stepped_room(1.25.nextafter(2.0)), generous).fates()[1] == :snapped(90)
+}
+
 test "a step is kept if it isn't tiny, or can't be merged within the limit" {
   (step, options) = each(
     (0.4, usual),

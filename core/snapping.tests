@@ -30,6 +30,19 @@ test "a wall is placed where it keeps the area" {
   expect snapped.is_near([(0, 0.1), (10, 0.1), (10, 6), (0, 6)])
 }
 
+test "a wall of unequal edges keeps the area too" {
+  // The edges cut 0.2 and 1.6 off the rectangle, which is a strip 0.18 deep.
+  snapped = snap(points([(0, 0), (2, 0.2), (10, 0.2), (10, 6), (0, 6)]), 0.5)
+  expect snapped.is_near([(0, 0.18), (10, 0.18), (10, 6), (0, 6)])
+}
+
+test "of two edges that can't both be snapped, the longer is" {
+  // Either edge of the front can be leveled about the bend, but together they rise too far.
+  (bend, shorter) = each((10.0, 1), (4.0, 0))
+  snapped = snap(points([(0, 0), (bend, 0.305), (14, 0.61), (14, 6), (0, 6)]), 0.3)
+  expect snapped.given_up == [(shorter, :too_far)]
+}
+
 test "a wall turns about a pinned corner" {
   snapped = snap(points([(0, 0), (10, 0.4), (10, 6), (0, 6)]), 0.5, [1])
   expect snapped.is_near([(0, 0.4), (10, 0.4), (10, 6), (0, 6)])

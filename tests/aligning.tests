@@ -25,6 +25,15 @@ test "walls are aligned whichever way the house faces" {
   expect corners[0].y.is_near(0.0625, 1e-9) and corners[4].y.is_near(0.0625, 1e-9)
 }
 
+test "walls are aligned at every heading, square or diagonal" {
+  heading = 45 * each(0..8)
+  squared = square_up(rotated(house(0.25), F64(heading)), level)
+  expect squared.headings()[0] == heading
+
+  corners = rotated(squared.points(), -F64(heading))
+  expect corners[0].y.is_near(0.0625, 1e-9) and corners[4].y.is_near(0.0625, 1e-9)
+}
+
 test "walls that are too far out of line are left" {
   expect fronts(house(0.35), level) == (0.0, 0.35)
   expect fronts(house(0.25), Options { ..level, max_jog: 0.2 }) == (0.0, 0.25)
