@@ -37,6 +37,12 @@ test "a cut corner is snapped to a diagonal, unless those are turned off" {
   expect square_up(room, Options { ..usual, diagonals: false }).fates()[2] == :outside_tolerance
 }
 
+test "walls beside a diagonal are exactly level and upright" {
+  room = points([(0, 0), (10.1, 0), (10, 4), (8, 6.1 + 0.01 * F64(each(0..10))), (0, 6)])
+  corners = square_up(room.map(point => point + Point { x: -10.0, y: 100.0 }), level).points()
+  expect corners[1].x == corners[2].x and corners[3].y == corners[4].y
+}
+
 test "a snap that was given up is reported with its reason" {
   room = points([(0, 0), (10, 1), (10, 6), (0, 6)])
   expect square_up(room, level).given_up() == [GivenUp { edge: 0, heading: 0, obstacle: :too_far }]
@@ -62,6 +68,18 @@ test "a wall that's pinned at both ends sets the direction" {
   squared = square_up(room, Options { ..usual, pinned: [0, 2] })
   expect squared.direction.is_near(0.1.atan2(10.0).to_degrees(), 1e-12)
   expect squared.given_up() == [] and squared.sources() == [0, 2, 3, 4]
+}
+
+test "the direction that snaps the most length wins, though another snaps more edges" {
+  // The long front is pinned level, and two short edges at the back are pinned at the median.
+  room = points([(0, 0), (20, 0), (30, 10), (29, 9.95), (28, 9.9), (8.5, 8)])
+  squared = square_up(room, Options { ..usual, pinned: [0, 1, 2, 3, 4, 5], diagonals: false })
+  expect squared.headings() == [0, none, none, none, none, none]
+}
+
+test "the mean direction is kept if it costs no snap" {
+  room = points([(0, 0), (20, 0.3), (20, 12), (0, 12)])
+  expect square_up(room, usual).direction.is_near(0.3.atan2(63.7).to_degrees(), 1e-9)
 }
 
 fn stepped_room(step: F64) -> List<Point> {
@@ -100,6 +118,11 @@ test "a step is kept if it isn't tiny, or can't be merged within the limit" {
   expect squared.headings() == [0, 90, 0, 90, 180, 270]
 }
 
+test "of two jogs that can't both be merged, the smaller is" {
+  room = points([(0, 0), (6, 0), (6, 0.25), (11, 0.25), (11, 0.75), (16, 0.75), (16, 6), (0, 6)])
+  expect square_up(room, Options { ..level, max_jog: 0.5 }).sources() == [0, 3, 4, 5, 6, 7]
+}
+
 test "a nicked corner is made sharp" {
   squared = square_up(points([(0, 0), (9.9, 0), (10, 0.2), (10, 6), (0, 6)]), usual)
   expect squared.points() == rectangle() and squared.fates()[1] == :merged
@@ -121,6 +144,12 @@ test "an option that's out of range is refused" {
   expect square_up(room, Options { ..usual, max_move: bad }) fails :bad_max_move
   expect square_up(room, Options { ..usual, max_jog: bad }) fails :bad_max_jog
   expect square_up(room, Options { ..usual, direction: bad }) fails :bad_direction
+}
+
+test "each limit itself is allowed" {
+  huge = points([(-1e150, -1e150), (1e150, -1e150), (1e150, 1e150), (-1e150, 1e150)])
+  options = Options { tolerance: each(0.0, 45.0), max_move: 0.0, direction: each(-360.0, 360.0) }
+  expect square_up(huge, options).headings() == [0, 90, 180, 270]
 }
 
 test "a refusal says what's wrong" {

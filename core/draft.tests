@@ -53,6 +53,27 @@ test "a side may not cross, touch or squeeze another" {
   expect refusal(rectangle(), snapped(0, 1, 0, 6.0), 9.0) == :would_cross
 }
 
+test "an edge may be cut to a quarter of its length, and no less" {
+  expect refusal(rectangle(), snapped(0, 1, 0, 4.5), 9.0) is none
+  expect refusal(rectangle(), snapped(0, 1, 0, 4.501), 9.0) == :would_distort
+}
+
+test "a corner may move as far as its longer edge is long, and no farther" {
+  expect refusal(rectangle(), snapped(0, 1, 0, -10.0), 99.0) is none
+  expect refusal(rectangle(), snapped(0, 1, 0, -10.001), 99.0) == :would_distort
+}
+
+test "a line only passes through a pinned corner if rounding explains the gap" {
+  expect refusal(rectangle(), snapped(0, 1, 0, 1e-14), 0.5, [1]) is none
+  expect refusal(rectangle(), snapped(0, 1, 0, 1e-12), 0.5, [1]) == :pinned
+}
+
+test "the two sides of a spike can't both be snapped" {
+  var draft = Draft(Outline(points([(0, 0), (10, 0), (0, 0.2)]), []), 1.0)
+  expect draft.try_side(snapped(0, 1, 0, 0.0)) is none
+  expect draft.try_side(snapped(1, 1, 180, 0.0)) == :would_cross
+}
+
 test "a side may not jump over the rest of a thin outline" {
   crescent = points([(0, 0), (5, -0.2), (10, 0), (5, -0.1)])
   expect refusal(crescent, snapped(0, 2, 0, 0.0), 0.5) == :would_cross

@@ -71,6 +71,18 @@ test "a wall turns about its end if that keeps it clear of the outline" {
   expect snap(traced, 0.5).is_near([(0, 0), (10, 0), (10, 6), (5, 6), (2, 0.15), (0, 6)])
 }
 
+test "a wall turns about its far end too" {
+  traced = points([(0, 0.4), (10, 0), (10, 6), (8, 0.15), (5, 6), (0, 6)])
+  expect snap(traced, 0.5).is_near([(0, 0), (10, 0), (10, 6), (8, 0.15), (5, 6), (0, 6)])
+}
+
+test "a piece of a bent wall joins the piece after it" {
+  traced = points([(0, 1.5), (10, 0), (15, 0.1), (20, 0), (25, 0.1), (30, 0), (30, 9), (0, 9)])
+  snapped = snap(traced, 0.4)
+  expect snapped.given_up == [(0, :too_far)]
+  expect snapped.is_near([(0, 1.5), (10.0 - 1.0 / 3.0, 0.05), (30, 0.05), (30, 9), (0, 9)])
+}
+
 test "the straight part of a bent wall is snapped, and the rest is given up" {
   traced = points([(0, 0), (5, 0.1), (10, 0), (15, 0.1), (20, 0), (30, 1.5), (30, 9), (0, 9)])
   snapped = snap(traced, 0.4)

@@ -33,3 +33,10 @@ test "the longer wall takes a nick in a corner" {
 test "the end of something narrow isn't a nick" {
   expect walls_of(points([(0, 0), (10, 0), (10, 0.2), (0, 0.2)])).all(wall => wall.1 == 1)
 }
+
+test "a nick has to be tiny beside the whole of its shorter wall too" {
+  // The nick is 0.224 long, and the wall after it has two edges.
+  (height, count) = each((1.1, 2), (1.09, 1))
+  nicked = points([(0, 0), (9.9, 0), (10, 0.2), (10, 0.6), (10, height), (0, 7)])
+  expect walls_of(nicked)[0] == (0, count, 0)
+}

@@ -36,6 +36,7 @@ test "walls are aligned at every heading, square or diagonal" {
 
 test "walls that are too far out of line are left" {
   expect fronts(house(0.35), level) == (0.0, 0.35)
+  expect fronts(house(-0.35), level) == (0.0, -0.35)
   expect fronts(house(0.25), Options { ..level, max_jog: 0.2 }) == (0.0, 0.25)
   expect fronts(house(0.7), Options { ..level, max_jog: 1.0 }) == (0.0, 0.7)
 }
@@ -55,6 +56,12 @@ test "a narrow neck isn't pinched shut" {
   expect fronts(z, level) == (0.0, 0.25)
 }
 
+test "walls are only aligned if they're farther apart along their line than across it" {
+  (x, expected) = each((5.25, (0.0, 0.25)), (5.26, (0.125, 0.125)))
+  z = points([(0, 0), (5, 0), (5, -4), (x + 5.0, -4), (x + 5.0, 0.25), (x, 0.25), (x, 4), (0, 4)])
+  expect fronts(z, level) == expected
+}
+
 test "neither wall moves if one would cross the outline" {
   // The tip at (9, -0.2) is just behind the shorter wall.
   traced = points([
@@ -71,4 +78,43 @@ test "neither wall moves if one would cross the outline" {
     (0, 9),
   ])
   expect fronts(traced, Options { ..level, tolerance: 1.0 }) == (0.0, -0.25)
+}
+
+// Tidies a row of fronts with porches between them, and returns their new levels. Each is given as
+// a length and a level, and front i starts at corner 4i.
+fn terrace(parts: [(F64, F64)], options: Options) -> List<F64> {
+  var corners = List<(F64, F64)>(), x = 0.0
+  for (length, y) in parts {
+    corners.extend([(x, y), (x + length, y), (x + length, -3.0), (x + length + 2.0, -3.0)])
+    x += length + 2.0
+  }
+
+  tidied = square_up(points(corners + [(x, 6.0), (0.0, 6.0)]), options).points()
+  List.filled_by(parts.size, i => tidied[4 * i].y)
+}
+
+test "a wall that could join either of two others joins the longer" {
+  expect terrace([(4, 0.5), (2, 0.25), (6, 0)], level) == [0.5, 0.0625, 0.0625]
+}
+
+test "a long wall between two pinned ones joins the nearer" {
+  options = Options { ..level, pinned: [0, 8] }
+  expect terrace([(2, -0.25), (6, 0), (2, 0.125)], options) == [-0.25, 0.125, 0.125]
+}
+
+test "a gap is only closed if it's at most a quarter of the longer wall" {
+  generous = Options { ..level, max_move: 1.0 }
+  expect terrace([(2, 0), (2, 0.5)], generous) == [0.25, 0.25]
+  expect terrace([(2, 0), (2, 0.51)], generous) == [0.0, 0.51]
+}
+
+test "only one side of a narrow slot joins a row, whichever way it faces" {
+  degrees = each(0.0, 180.0)
+  front = points([(0, 0), (6, 0), (6, -2), (10, -2)])
+  slot = points([(10, 0.125), (8, 0.125), (8, 0.25), (10, 0.25)])
+  traced = rotated(front + slot + points([(10, 6), (0, 6)]), degrees)
+
+  corners = rotated(square_up(traced, level).points(), -degrees)
+  expect corners[0].y.is_near(0.03125, 1e-9) and corners[4].y.is_near(0.03125, 1e-9)
+  expect corners[6].y.is_near(0.25, 1e-9)
 }

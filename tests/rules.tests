@@ -12,6 +12,11 @@ pub fn expect_rules(traced: [Point], options: Options, squared: Squared) {
     expect distance(corner.at, traced[corner.source]) <= options.max_move
   }
 
+  match options.direction {
+    some(given) => expect squared.direction == given
+    none => expect squared.direction.abs() <= 45.0
+  }
+
   for pin in options.pinned { expect tidied.has(traced[pin]) }
   expect is_simple(tidied)
   expect twice_area(tidied).sign() == twice_area(traced).sign()
