@@ -63,4 +63,8 @@ Longer walls win when snaps conflict. The search is greedy, so it may give up a 
 - A corner that's dropped is within `max_move` of the edge that replaces it, and the outline runs the same way around as before.
 - Valid outlines are accepted, the direction is a good one, and snaps, merges and alignments do get made.
 
-An outline of 100,000 corners takes about a second (test/large.stet). The time grows with the square of the size for a tight spiral, or for thousands of walls that are nearly in line but can't be aligned. Those take one or two seconds at 20,000 corners.
+## Speed
+An outline of 100,000 corners takes about a second, and a comb of 400,000 whose teeth all have to be aligned takes about four (test/large.stet). Three kinds of outline are known to take time that grows with the square of their size, which comes to between one and four seconds at 20,000 corners:
+- a tight spiral
+- thousands of walls that are nearly in line but can't be aligned, as when they're pinned
+- one wall with thousands of jogs that can't all be merged, each larger than the one before

@@ -1,6 +1,7 @@
 // Puts snapped walls that are nearly collinear on one line, such as a front on each side of a
 // porch.
 
+import sorted { SortedMap }
 import ./compass { Heading }
 import ./draft { Draft, Side }
 import ./placement { Range, open_range, side_for }
@@ -56,12 +57,17 @@ fn nearly_collinear(survey: Survey, members: [Member], leader: Size) -> List<Int
   List.filled_by(end - start, i => start + i).sorted_by(i => (members[i].offset - offset).abs())
 }
 
-// Walls that can share a line, in order along it, and the offsets that all of them can reach.
-type Row { members: List<Member>, range: Range }
+// Walls that can share a line, in order along it, and the offsets that all of them can reach. They
+// arrive in no such order, so keeping them in a list would take quadratic time.
+type Row { members: SortedMap<u64, Member>, range: Range }
 
 fn Row.new(survey: Survey, draft: Draft, leader: Member) -> Row {
-  Row { members: [leader], range: leader.range(survey, draft) }
+  var row = Row { members: SortedMap.new(), range: leader.range(survey, draft) }
+  _ = row.members.put(leader.place(), leader)
+  row
 }
+
+fn Member.place(self) -> u64 { @start.ordered_bits() }
 
 fn Member.range(self, survey: Survey, draft: Draft) -> Range {
   Range { low, high } = open_range(survey, draft, @wall)
@@ -70,14 +76,15 @@ fn Member.range(self, survey: Survey, draft: Draft) -> Range {
 
 // Returns false if the wall doesn't fit in the row.
 fn Row.add(edit self, survey: Survey, draft: Draft, member: Member) -> Bool {
-  at = @members.partition_point(other => other.start < member.start)
-  if at > 0 and not are_apart(@members[at - 1], member, draft.slack) { return false }
-  if at < @members.size and not are_apart(member, @members[at], draft.slack) { return false }
+  before = @members.iter().less_than(member.place()).descending().first()
+  after = @members.iter().at_least(member.place()).first()
+  if before is some(entry) and not are_apart(entry.value, member, draft.slack) { return false }
+  if after is some(entry) and not are_apart(member, entry.value, draft.slack) { return false }
 
   range = @range.intersect(member.range(survey, draft))
   if range.is_empty(draft.slack) { return false }
 
-  @members.insert(at, member)
+  _ = @members.put(member.place(), member)
   @range = range
   true
 }
@@ -90,15 +97,16 @@ fn are_apart(first: Member, second: Member, slack: F64) -> Bool {
 
 // Moves the walls toward their mean line, in which the longer ones count for more.
 fn Row.line_up(self, survey: Survey, edit draft: Draft) {
+  members = @members.values()
   var mean = 0.0, total = 0.0
-  for member in @members {
+  for member in members {
     total += member.length()
     mean += (member.offset - mean) * (member.length() / total)
   }
 
   offset = @range.nearest(mean, draft.slack)
   var moved = List<Member>()
-  for member in @members {
+  for member in members {
     if draft.try_side(side_for(survey, member.wall, member.sign * offset)) is none {
       moved.push(member)
     }

@@ -57,8 +57,27 @@ fn run(name: Str, traced: [Point], options: Options, max_corners: Int, max_given
   }
 }
 
+// Aligning should add only a part to the time that the other steps take. When it was quadratic, it
+// made this comb take five times as long.
+fn check_aligning() {
+  teeth = 100_000
+  traced = comb(teeth)
+  level = Options { ..usual, direction: 0.0 }
+
+  start = Clock.monotonic()
+  _ = squaring.square_up(traced, Options { ..level, max_jog: 0.0 })
+  middle = Clock.monotonic()
+  aligned = squaring.square_up(traced, level).points()
+  end = Clock.monotonic()
+  Console.print("long comb: {end - middle} with aligning, and {middle - start} without")
+
+  if aligned.count(point => point.y == aligned[1].y) != 2 * teeth { panic("a tip is out of line") }
+  if end - middle > (middle - start) * 3 { panic("aligning takes too long") }
+}
+
 fn main() {
   run("comb", comb(25_000), usual, 100_000, 0)
+  check_aligning()
   run("stairs", stairs(50_000), usual, 50_000, 0)
   run("spiral", spiral(2_500), usual, 20_000, 0)
 
