@@ -3,6 +3,7 @@
 ## Open questions
 - **May a tiny jog be merged if it's outside the angle tolerance?** Taken as yes. It gets no heading, so it isn't snapped, and it's reported as merged. `max_jog: 0.0` turns merging off.
 - **May an edge that isn't snapped turn when its neighbors move?** Taken as no, since it could then end up square after all. Its corners slide along it, and the price is that a neighbor's snap is sometimes given up.
+- **If a pin and the limit together stop a snap, which is the obstacle?** Taken as the pin, if the wall would have fitted without it or is pinned at both ends. A pin that only holds a neighboring wall in place doesn't count.
 - **Is an outline one closed ring?** Taken as yes. There are no holes and no open paths.
 
 ## Rules that must always hold
@@ -20,7 +21,7 @@
 - The short end of something narrow, between two walls that run opposite ways, is never merged.
 - A snap is given up as `:would_distort` if it would leave an edge with less than a quarter of its length, or move a corner farther than the longer of its two edges is long.
 - A snap that would turn the outline inside out is given up as `:would_cross`.
-- An obstacle is the one that the edge met when it was tried by itself. It isn't tried again after later snaps.
+- An obstacle is the one that the edge met when it was last tried, with its neighbors as they lay then. It isn't tried again after later snaps.
 - A merge or an alignment that can't be made isn't reported. Only snaps are.
 - Walls are only aligned if they're farther apart along their line than across it, so a narrow neck is never pinched shut.
 - A wall is placed where it keeps the outline's area, as far as the limit, the pins and its neighbors allow. Aligned walls go to their mean line, weighted by length.

@@ -44,7 +44,16 @@ Each edge is judged by its own angle, so simplify an outline that follows the st
 | `:snapped(heading)` | runs along that heading. Neighbors with one heading become one edge, unless the corner between them is pinned |
 | `:merged` | was in a tiny jog or had no length, and is gone |
 | `:outside_tolerance` | stays on the line where it was traced, though its ends may slide along it |
-| `:given_up(heading, obstacle)` | stays on its line too. The obstacle is `:too_far`, `:pinned`, `:would_cross` or `:would_distort` |
+| `:given_up(heading, obstacle)` | stays on its line too |
+
+Neighboring edges with one heading are a wall. A wall is tried whole and then in pieces, and each piece takes in any snapped neighbor that has its heading.
+
+| Obstacle | Why the snap was given up |
+|-|-|
+| `:pinned` | The edge doesn't fit within `max_move`, but it or a wall that it was tried in would have fitted without its pins. Or the last piece was pinned at both ends, so that no limit would do |
+| `:too_far` | The edge doesn't fit within `max_move`, and pins aren't the reason |
+| `:would_cross` | The edge fits, but the outline would cross or touch itself |
+| `:would_distort` | The edge fits, but it or a neighbor would be squeezed to a sliver or drawn out to a spike |
 
 Longer walls win when snaps conflict. The search is greedy, so it may give up a snap that some other arrangement would have allowed.
 

@@ -50,6 +50,26 @@ test "a snap that was given up is reported with its reason" {
   expect square_up(room, Options { ..level, pinned: [0, 1] }).fates()[0] == :given_up(0, :pinned)
 }
 
+test "a pin is the obstacle if the edge would have had room without it" {
+  room = points([(0, 0), (10, 0.5), (10, 6), (0, 6)])
+  expect square_up(room, level).fates()[0] == :snapped(0)
+  expect square_up(room, Options { ..level, pinned: [each(0, 1)] }).fates()[0]
+    == :given_up(0, :pinned)
+}
+
+test "a pin isn't the obstacle if the edge had no room anyway" {
+  room = points([(0, 0), (10, 0.7), (10, 6), (0, 6)])
+  expect square_up(room, Options { ..level, pinned: [each(0, 1)] }).fates()[0]
+    == :given_up(0, :too_far)
+}
+
+test "a pin anywhere on an edge's wall can be its obstacle" {
+  (rise, obstacle) = each((0.5, Obstacle.pinned), (0.7, Obstacle.too_far))
+  room = points([(0, 0), (5, 0), (10, rise), (10, 6), (0, 6)])
+  squared = square_up(room, Options { ..level, pinned: [each(0, 1, 2)] })
+  expect squared.given_up() == [GivenUp { edge: 1, heading: 0, obstacle }]
+}
+
 test "one skewed wall doesn't cost the others their snaps" {
   room = points([(0, 0), (20, 2.8), (20, 12), (0, 12)])
   squared = square_up(room, Options { ..usual, max_move: 0.1 })

@@ -52,13 +52,20 @@ pub fn balanced_offset(survey: Survey, wall: Wall) -> F64 {
   start + mean
 }
 
+// Pins are only ignored in order to find out whether they're what stopped a snap.
+pub type Pins = kept | ignored
+
+pub fn Pins.hold(self, draft: Draft, corner: Int) -> Bool {
+  self == :kept and draft.outline.is_pinned(corner)
+}
+
 // Returns the offsets that keep a wall within the limit of its corners, and on those that are
 // pinned.
-pub fn own_range(survey: Survey, draft: Draft, wall: Wall) -> Range {
+pub fn own_range(survey: Survey, draft: Draft, wall: Wall, pins: Pins = :kept) -> Range {
   normal = across(survey, wall)
   var range = around(0.0, F64.infinity())
   for corner in wall.first..=wall.end() {
-    reach = if survey.outline.is_pinned(corner) { 0.0 } else { draft.max_move }
+    reach = if pins.hold(draft, corner) { 0.0 } else { draft.max_move }
     range = range.intersect(around(normal.dot(survey.outline.point(corner)), reach))
   }
 
@@ -66,9 +73,9 @@ pub fn own_range(survey: Survey, draft: Draft, wall: Wall) -> Range {
 }
 
 // Returns the part of a wall's own range where it also meets its neighbors within the limit.
-pub fn open_range(survey: Survey, draft: Draft, wall: Wall) -> Range {
+pub fn open_range(survey: Survey, draft: Draft, wall: Wall, pins: Pins = :kept) -> Range {
   normal = across(survey, wall)
-  own_range(survey, draft, wall)
+  own_range(survey, draft, wall, pins)
     .intersect(sliding_range(draft, wall.first, draft.side_at(wall.first - 1), normal))
     .intersect(sliding_range(draft, wall.end(), draft.side_at(wall.end()), normal))
 }

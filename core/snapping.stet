@@ -2,7 +2,7 @@
 // are tried one at a time. Longer walls win, since they show the most.
 
 import ./draft { Draft, Obstacle, Side }
-import ./placement { across, balanced_offset, open_range, own_range, side_for }
+import ./placement { Pins, across, balanced_offset, open_range, own_range, side_for }
 import ./walls { Survey, Wall }
 
 // Snaps as many walls as it can, whole or else in pieces. Returns the obstacle for each edge that
@@ -13,11 +13,25 @@ pub fn snap_walls(survey: Survey, edit draft: Draft) -> List<Obstacle?> {
 
   left_over = walls.filter(wall => draft.side_at(wall.first).line is none)
   var obstacles = List<Obstacle?>.filled(survey.outline.edge_count(), none)
-  var waiting = Heap.of(left_over.map(wall => queued(survey, wall)), is_longer)
-  while waiting.pop(is_longer) is some(Queued { wall, .. }) {
-    obstacle = try_wall(survey, edit draft, joined_to_neighbors(draft, wall)) else continue
-    if wall.count == 1 { obstacles[wall.first] = obstacle }
-    for piece in survey.pieces(wall) { waiting.push(queued(survey, piece), is_longer) }
+  var waiting = Heap.of(left_over.map(wall => queued(survey, wall, false)), is_longer)
+  while waiting.pop(is_longer) is some(Queued { wall, was_cut_by_pin, .. }) {
+    joined = joined_to_neighbors(draft, wall)
+    obstacle = try_wall(survey, edit draft, joined) else continue
+
+    is_cut_by_pin =
+      was_cut_by_pin or (obstacle == :too_far and fits_without_pins(survey, draft, joined))
+    for piece in survey.pieces(wall) {
+      waiting.push(
+        queued(survey, piece, is_cut_by_pin and piece.heading == wall.heading),
+        is_longer,
+      )
+    }
+
+    if wall.count == 1 {
+      // No limit would be enough for a wall that's pinned at both ends.
+      blames_pin = obstacle == :too_far and (is_cut_by_pin or survey.is_held(joined))
+      obstacles[wall.first] = if blames_pin { :pinned } else { obstacle }
+    }
   }
 
   obstacles
@@ -30,29 +44,34 @@ fn ideal_side(survey: Survey, draft: Draft, wall: Wall) -> Side? {
   side_for(survey, wall, range.nearest(balanced_offset(survey, wall), draft.slack))
 }
 
-data Queued { wall: Wall, length: F64 }
+// `was_cut_by_pin` says that this is a piece of a wall that would have fitted but for its pins.
+data Queued { wall: Wall, length: F64, was_cut_by_pin: Bool }
 
-fn queued(survey: Survey, wall: Wall) -> Queued { Queued { wall, length: survey.length(wall) } }
+fn queued(survey: Survey, wall: Wall, was_cut_by_pin: Bool) -> Queued {
+  Queued { wall, length: survey.length(wall), was_cut_by_pin }
+}
 
 fn is_longer(a: Queued, b: Queued) -> Bool { a.length > b.length }
 
 // Neighbors with one heading have to share a line, so a wall takes in any that's already snapped.
-fn joined_to_neighbors(draft: Draft, wall: Wall) -> Wall {
+fn joined_to_neighbors(draft: Draft, wall: Wall, pins: Pins = :kept) -> Wall {
   var joined = wall
   before = draft.side_at(wall.first - 1)
-  if can_join(draft, joined, before, wall.first) {
+  if can_join(draft, joined, before) and not pins.hold(draft, wall.first) {
     joined.first = before.first
     joined.count += before.count
   }
 
   after = draft.side_at(wall.end())
-  if can_join(draft, joined, after, wall.end()) { joined.count += after.count }
+  if can_join(draft, joined, after) and not pins.hold(draft, wall.end()) {
+    joined.count += after.count
+  }
+
   joined
 }
 
-fn can_join(draft: Draft, wall: Wall, neighbor: Side, shared_corner: Int) -> Bool {
+fn can_join(draft: Draft, wall: Wall, neighbor: Side) -> Bool {
   neighbor.line?.heading == wall.heading
-    and not draft.outline.is_pinned(shared_corner)
     and wall.count + neighbor.count < draft.outline.edge_count()
 }
 
@@ -60,9 +79,7 @@ fn can_join(draft: Draft, wall: Wall, neighbor: Side, shared_corner: Int) -> Boo
 // the best place for it.
 fn try_wall(survey: Survey, edit draft: Draft, wall: Wall) -> Obstacle? {
   range = open_range(survey, draft, wall)
-  if range.is_empty(draft.slack) {
-    return if survey.is_held(wall) { :pinned } else { :too_far }
-  }
+  if range.is_empty(draft.slack) { return :too_far }
 
   best = range.nearest(balanced_offset(survey, wall), draft.slack)
   obstacle = try draft.try_side(side_for(survey, wall, best))
@@ -74,4 +91,14 @@ fn try_wall(survey: Survey, edit draft: Draft, wall: Wall) -> Obstacle? {
   }
 
   obstacle
+}
+
+// Says whether a wall has a pin, and would have room within the limit if it had none.
+fn fits_without_pins(survey: Survey, draft: Draft, wall: Wall) -> Bool {
+  if not draft.outline.is_pinned(wall.first) and not draft.outline.is_pinned(wall.end()) {
+    return false
+  }
+
+  unpinned = joined_to_neighbors(draft, wall, :ignored)
+  not open_range(survey, draft, unpinned, :ignored).is_empty(draft.slack)
 }

@@ -95,8 +95,8 @@ test "a wall that would cross is snapped as far as it's clear" {
   traced = points([(0, 0), (5, 0), (7, -0.2), (9, 0), (9, 6), (7, -0.05), (5, 6), (0, 6)])
   snapped = snap(traced, 0.3, [0])
 
-  // The edge into the dip is left to join the two levels.
-  expect snapped.given_up == [(1, :too_far)]
+  // The edge into the dip is left to join the two levels. It would fit lower down but for the pin.
+  expect snapped.given_up == [(1, :pinned)]
   expect snapped.corners[2].y == snapped.corners[3].y and snapped.corners[3].y < -0.05
 }
 

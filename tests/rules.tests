@@ -3,6 +3,8 @@
 
 import big { Integer }
 import squaring { Options, Point, Squared }
+import ./obstacles { expect_obstacles }
+import ./plane { cross, distance, dot, step_at }
 
 pub fn expect_rules(traced: [Point], options: Options, squared: Squared) {
   tidied = squared.points()
@@ -22,6 +24,7 @@ pub fn expect_rules(traced: [Point], options: Options, squared: Squared) {
   expect twice_area(tidied).sign() == twice_area(traced).sign()
 
   expect_each_edge_once(traced, squared)
+  expect_obstacles(traced, options, squared, rounding)
   for i, edge in squared.edges {
     from = traced[i]
     to = traced[(i + 1) % traced.size]
@@ -80,16 +83,6 @@ fn expect_each_edge_once(traced: [Point], squared: Squared) {
   }
 
   expect passed == traced.size
-}
-
-fn distance(a: Point, b: Point) -> F64 { (a.x - b.x).hypot(a.y - b.y) }
-
-fn dot(a: Point, b: Point) -> F64 { a.x * b.x + a.y * b.y }
-
-fn cross(a: Point, b: Point) -> F64 { a.x * b.y - a.y * b.x }
-
-fn step_at(degrees: F64) -> Point {
-  Point { x: degrees.to_radians().cos(), y: degrees.to_radians().sin() }
 }
 
 fn degrees_off(step: Point, degrees: F64) -> F64 {

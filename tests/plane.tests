@@ -1,0 +1,13 @@
+// Arithmetic on points for the checkers, which share none with the package.
+
+import squaring { Point }
+
+pub fn distance(a: Point, b: Point) -> F64 { (a.x - b.x).hypot(a.y - b.y) }
+
+pub fn dot(a: Point, b: Point) -> F64 { a.x * b.x + a.y * b.y }
+
+pub fn cross(a: Point, b: Point) -> F64 { a.x * b.y - a.y * b.x }
+
+pub fn step_at(degrees: F64) -> Point {
+  Point { x: degrees.to_radians().cos(), y: degrees.to_radians().sin() }
+}
