@@ -11,7 +11,7 @@ import ./core/draft { Draft }
 import ./core/geometry
 import ./core/outline { Outline }
 import ./core/problem
-import ./core/ring { Ring }
+import ./core/ring { Ring, is_simple }
 import ./core/tidying { Tidied, tidy, tidy_near }
 
 // A position, with the fields x and y.
@@ -113,6 +113,10 @@ pub fn square_up(traced: [Point], options: Options) -> Squared fails Problem {
 
   // Every pinned corner is still there. This one is proved by checking the answer.
   claim if succeeds { keeps_pins(traced, options.pinned, result.corners) }
+
+  // The tidied outline doesn't cross or touch itself. This one is proved by checking the answer
+  // too.
+  claim if succeeds { is_simple(result.points()) }
 
   check_options(options)
   outline = Outline(traced, options.pinned)

@@ -102,9 +102,10 @@ pub fn Bounds.including(self, other: Bounds) -> Bounds {
   }
 }
 
+// Bounds that aren't numbers overlap everything, so that they can't hide anything from a search.
 pub fn Bounds.overlaps(self, other: Bounds) -> Bool {
-  @low.x <= other.high.x
-    and other.low.x <= @high.x
-    and @low.y <= other.high.y
-    and other.low.y <= @high.y
+  not (@low.x > other.high.x
+    or other.low.x > @high.x
+    or @low.y > other.high.y
+    or other.low.y > @high.y)
 }

@@ -1,6 +1,32 @@
 // A closed chain of segments that can be edited, and searched for places where it meets itself.
 
+part proofs/ring
+
 import ./geometry { Bounds, Point, Segment, doubles_back }
+
+// Says that no edge of a polygon runs back over the one before it, or touches any but its
+// neighbors.
+pub spec fn is_simple(corners: [Point]) -> Bool {
+  every i in 0..corners.size {
+    every j in 0..corners.size {
+      a = edge_of(corners, i)
+      b = edge_of(corners, j)
+      if i == j or (j + 1) % corners.size == i {
+        true
+      } else if (i + 1) % corners.size == j {
+        not doubles_back(a.from, a.to, b.to)
+      } else {
+        not a.touches(b)
+      }
+    }
+  }
+}
+
+spec fn edge_of(corners: [Point], i: Int) -> Segment {
+  require 0 <= i < corners.size
+
+  Segment { from: corners[i], to: corners[(i + 1) % corners.size] }
+}
 
 // One segment of a ring, and the slot of the link that starts where this one ends.
 pub data Link { segment: Segment, next: Size }
@@ -29,10 +55,20 @@ fn parent(a: Node, b: Node) -> Node {
 // A slot is empty if its link was removed. `tree` is a complete binary tree, with its root at 1 and
 // the slots as its leaves. Neighboring slots are close together on the page, so a search skips most
 // of the ring.
-pub type Ring { links: List<Link?>, tree: List<Node> }
+pub type Ring { pub readonly links: List<Link?>, tree: List<Node> }
+  claim @tree.size >= 2 and @tree.size % 2 == 0 and @links.size <= @tree.size / 2
+  claim every slot, link in @links { identical(@tree[@tree.size / 2 + slot], leaf(link)) }
+  claim every node in 2..@tree.size { encloses(@tree[node / 2].bounds, @tree[node].bounds) }
 
 // Makes the ring through these corners. Slot i holds the link that starts at corner i.
 pub fn Ring.new(corners: [Point]) -> Ring {
+  claim result.links.size == corners.size
+  claim every slot, link in result.links {
+    link is some(drawn)
+      and identical(drawn.segment, edge_of(corners, slot))
+      and drawn.next == (slot + 1) % corners.size
+  }
+
   var leaves = 1
   while leaves < corners.size { leaves *= 2 }
 
@@ -46,11 +82,16 @@ pub fn Ring.new(corners: [Point]) -> Ring {
 }
 
 pub fn Ring.set(edit self, slot: Size, link: Link?) {
-  @links[slot] = link
+  claim identical(@links, (old @links).with_item_at(slot, link))
 
   var node = @first_leaf() + slot
+  @links[slot] = link
   @tree[node] = leaf(link)
   while node > 1 {
+    invariant every other in 2..@tree.size {
+      other == node or encloses(@tree[other / 2].bounds, @tree[other].bounds)
+    }
+
     node /= 2
     updated = parent(@tree[2 * node], @tree[2 * node + 1])
     if updated == @tree[node] { break }
@@ -72,10 +113,27 @@ pub fn Ring.leftmost_slot(self) -> Size {
 
 // Returns the first slot whose link crosses, touches or runs back over the link in this one.
 pub fn Ring.find_clash(self, slot: Size) -> Size? {
+  require slot < @links.size
+
+  claim if result is none {
+    every other in 0..@links.size { not clash_in(@links, slot, other) }
+  }
+
   bounds = @tree[@first_leaf() + slot].bounds
 
   var node = 1
+  prove every other in 0..@links.size {
+    if clash_in(@links, slot, other) { @has_clash_under(1, slot) }
+  } by {
+    clash_shows_at_root(self, @first_leaf() + other, slot)
+  }
+
   while node > 0 {
+    invariant node < @tree.size
+    invariant if @has_clash_under(1, slot) {
+      @has_clash_under(node, slot) or @has_clash_after(node, slot)
+    }
+
     if @tree[node].bounds.overlaps(bounds) {
       if node < @first_leaf() {
         node *= 2
@@ -83,11 +141,16 @@ pub fn Ring.find_clash(self, slot: Size) -> Size? {
       }
 
       other = node - @first_leaf()
-      if other != slot and @clash(slot, other) { return other }
+      if other != slot and clash(@links, slot, other) { return other }
     }
 
     // The search moves to the next subtree on the right, or to 0 when there's none.
-    while node % 2 == 1 { node /= 2 }
+    while node % 2 == 1 {
+      invariant if @has_clash_under(1, slot) { @has_clash_after(node, slot) }
+
+      node /= 2
+    }
+
     if node > 0 { node += 1 }
   }
 
@@ -96,6 +159,8 @@ pub fn Ring.find_clash(self, slot: Size) -> Size? {
 
 // Returns two slots whose links clash, or none if the ring is a simple polygon.
 pub fn Ring.find_any_clash(self) -> (Size, Size)? {
+  claim if result is none { is_clear(@links) }
+
   for slot in 0..@links.size {
     if @find_clash(slot) is some(other) { return (slot, other) }
   }
@@ -103,17 +168,30 @@ pub fn Ring.find_any_clash(self) -> (Size, Size)? {
   none
 }
 
+// Says that no two links clash.
+pub spec fn is_clear(links: [Link?]) -> Bool {
+  every i in 0..links.size {
+    every j in 0..links.size { not clash_in(links, i, j) }
+  }
+}
+
+pub spec fn clash_in(links: [Link?], first: Int, second: Int) -> Bool {
+  first != second
+    and links.get(first) is some(some(a))
+    and links.get(second) is some(some(b))
+    and a.segment.bounds().overlaps(b.segment.bounds())
+    and segments_clash(a.segment, b.segment, a.next == second, b.next == first)
+}
+
+fn clash(links: [Link?], first: Size, second: Size) -> Bool {
+  a = links[first] else panic("an empty slot overlaps nothing")
+  b = links[second] else panic("an empty slot overlaps nothing")
+  segments_clash(a.segment, b.segment, a.next == second, b.next == first)
+}
+
 // Neighbors share a corner, so they only clash if they share more than that.
-fn Ring.clash(self, first: Size, second: Size) -> Bool {
-  a = @links[first] else panic("an empty slot overlaps nothing")
-  b = @links[second] else panic("an empty slot overlaps nothing")
-  if a.next == second {
-    return doubles_back(a.segment.from, a.segment.to, b.segment.to)
-  }
-
-  if b.next == first {
-    return doubles_back(b.segment.from, b.segment.to, a.segment.to)
-  }
-
-  a.segment.touches(b.segment)
+fn segments_clash(a: Segment, b: Segment, a_leads: Bool, b_leads: Bool) -> Bool {
+  if a_leads { return doubles_back(a.from, a.to, b.to) }
+  if b_leads { return doubles_back(b.from, b.to, a.to) }
+  a.touches(b)
 }
