@@ -95,10 +95,19 @@ pub fn square_up(traced: [Point], options: Options) -> Squared fails Problem {
     }
   }
 
-  // Each traced edge has one entry, which names an edge of the tidied outline.
+  // The corners come in the order that they were traced, and none comes twice.
+  claim if succeeds {
+    every k in 1..result.corners.size { result.corners[k - 1].source < result.corners[k].source }
+  }
+
+  // Each traced edge has one entry, which names the tidied edge whose corners it was traced
+  // between.
   claim if succeeds { result.edges.size == traced.size }
   claim if succeeds {
-    every edge in result.edges { edge.tidied_edge < result.corners.size }
+    every i, edge in result.edges {
+      edge.tidied_edge < result.corners.size
+        and is_between(i, result.start_of(edge).source, result.end_of(edge).source)
+    }
   }
 
   // An edge is only reported as snapped to a heading that it was within the tolerance of.
@@ -181,6 +190,23 @@ fn keeps_pins(traced: [Point], pinned: [Int], corners: [Corner]) -> Bool {
     next = corners.partition_point(corner => corner.source < pin) % corners.size
     corners[next].at == traced[pin]
   })
+}
+
+spec fn Squared.start_of(self, edge: Edge) -> Corner {
+  require edge.tidied_edge < @corners.size
+
+  @corners[edge.tidied_edge]
+}
+
+spec fn Squared.end_of(self, edge: Edge) -> Corner {
+  require edge.tidied_edge < @corners.size
+
+  @corners[(edge.tidied_edge + 1) % @corners.size]
+}
+
+// Says that an edge is passed on the way from one corner to another, going on around the outline.
+spec fn is_between(edge: Int, start: Int, end: Int) -> Bool {
+  if start < end { start <= edge < end } else { start <= edge or edge < end }
 }
 
 spec fn is_within(from: Point, to: Point, limit: F64) -> Bool {

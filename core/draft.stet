@@ -32,6 +32,7 @@ pub type Draft {
   sides: List<Side>,        // The side that each traced edge belongs to.
   ring: Ring,               // Each side's segment, in the slot of its first edge.
 }
+  claim @sides.size == @outline.corners.size
 
 pub fn Draft.new(outline: Outline, max_move: F64) -> Draft {
   points = outline.corners.map(corner => corner.at)
@@ -50,6 +51,14 @@ pub fn Draft.side_at(self, edge: Int) -> Side { @sides[@outline.wrap(edge)] }
 
 // Returns the sides in order of their first edges.
 pub fn Draft.all_sides(self) -> List<Side> {
+  claim every side in result {
+    side.first < @sides.size and identical(@sides[side.first], side)
+  }
+
+  claim every j in 0..result.size {
+    every i in 0..j { result[i].first < result[j].first }
+  }
+
   var all = List<Side>()
   for edge, side in @sides {
     if side.first == edge { all.push(side) }

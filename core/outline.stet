@@ -13,6 +13,9 @@ pub data TracedCorner { at: Point, source: Size, is_pinned: Bool }
 // Repeated points are left out, so every edge has a length. Edge i runs from corner i to the next.
 // The methods take positions past the end, and count on around the outline.
 pub type Outline { pub readonly corners: List<TracedCorner> } where corners.size >= 3
+  claim every j in 0..@corners.size {
+    every i in 0..j { @corners[i].source < @corners[j].source }
+  }
 
 pub fn Outline.new(points: [Point], pinned: [Int]) -> Outline fails Problem {
   claim if succeeds { result.is_taken_from(points) }

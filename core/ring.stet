@@ -8,18 +8,16 @@ import ./geometry { Bounds, Point, Segment, doubles_back }
 // neighbors.
 pub spec fn is_simple(corners: [Point]) -> Bool {
   every i in 0..corners.size {
-    every j in 0..corners.size {
-      a = edge_of(corners, i)
-      b = edge_of(corners, j)
-      if i == j or (j + 1) % corners.size == i {
-        true
-      } else if (i + 1) % corners.size == j {
-        not doubles_back(a.from, a.to, b.to)
-      } else {
-        not a.touches(b)
-      }
-    }
+    every j in 0..corners.size { not edges_clash(corners, i, j) }
   }
+}
+
+pub spec fn edges_clash(corners: [Point], i: Int, j: Int) -> Bool {
+  require 0 <= i < corners.size, 0 <= j < corners.size
+
+  a_leads = (i + 1) % corners.size == j
+  b_leads = (j + 1) % corners.size == i
+  i != j and may_clash(edge_of(corners, i), edge_of(corners, j), a_leads, b_leads)
 }
 
 spec fn edge_of(corners: [Point], i: Int) -> Segment {
@@ -62,23 +60,25 @@ pub type Ring { pub readonly links: List<Link?>, tree: List<Node> }
 
 // Makes the ring through these corners. Slot i holds the link that starts at corner i.
 pub fn Ring.new(corners: [Point]) -> Ring {
+  claim is_clear(result.links) == is_simple(corners)
   claim result.links.size == corners.size
-  claim every slot, link in result.links {
-    link is some(drawn)
-      and identical(drawn.segment, edge_of(corners, slot))
-      and drawn.next == (slot + 1) % corners.size
-  }
+  claim every slot, link in result.links { identical(link, link_of(corners, slot)) }
 
   var leaves = 1
   while leaves < corners.size { leaves *= 2 }
 
   var ring = Ring { links: List.filled(corners.size, none), tree: List.filled(2 * leaves, nowhere) }
-  for slot, from in corners {
-    next = (slot + 1) % corners.size
-    ring.set(slot, Link { segment: Segment { from, to: corners[next] }, next })
-  }
+  for slot in 0..corners.size { ring.set(slot, link_of(corners, slot)) }
 
+  proof clear_if_simple(corners, ring.links)
   ring
+}
+
+pub fn link_of(corners: [Point], slot: Size) -> Link? {
+  require slot < corners.size
+
+  next = (slot + 1) % corners.size
+  Link { segment: Segment { from: corners[slot], to: corners[next] }, next }
 }
 
 pub fn Ring.set(edit self, slot: Size, link: Link?) {
@@ -180,7 +180,12 @@ pub spec fn clash_in(links: [Link?], first: Int, second: Int) -> Bool {
     and links.get(first) is some(some(a))
     and links.get(second) is some(some(b))
     and a.segment.bounds().overlaps(b.segment.bounds())
-    and segments_clash(a.segment, b.segment, a.next == second, b.next == first)
+    and may_clash(a.segment, b.segment, a.next == second, b.next == first)
+}
+
+// A test that panics doesn't show that the segments are apart.
+spec fn may_clash(a: Segment, b: Segment, a_leads: Bool, b_leads: Bool) -> Bool {
+  not (segments_clash(a, b, a_leads, b_leads) returns _) or segments_clash(a, b, a_leads, b_leads)
 }
 
 fn clash(links: [Link?], first: Size, second: Size) -> Bool {

@@ -35,3 +35,31 @@ proof fn clash_shows_at_root(ring: Ring, node: Int, slot: Int) {
 
   if node > 1 { clash_shows_at_root(ring, node / 2, slot) }
 }
+
+proof fn clear_if_simple(corners: [Point], links: [Link?]) {
+  require links.size == corners.size <= 1 << 48
+  require every slot, link in links { identical(link, link_of(corners, slot)) }
+  claim is_clear(links) == is_simple(corners)
+
+  prove every i in 0..corners.size {
+    every j in 0..corners.size { clash_in(links, i, j) == edges_clash(corners, i, j) }
+  } by {
+    same_clash(corners, links, i, j)
+  }
+}
+
+proof fn same_clash(corners: [Point], links: [Link?], i: Size, j: Size) {
+  require links.size == corners.size <= 1 << 48, i < links.size, j < links.size
+  require identical(links[i], link_of(corners, i)), identical(links[j], link_of(corners, j))
+  claim clash_in(links, i, j) == edges_clash(corners, i, j)
+
+  a = edge_of(corners, i)
+  b = edge_of(corners, j)
+  prove links[i] is some(x) and identical(x.segment, a) and x.next == (i + 1) % corners.size
+  prove links[j] is some(x) and identical(x.segment, b) and x.next == (j + 1) % corners.size
+  if (i + 1) % corners.size == j or (j + 1) % corners.size == i {
+    prove a.bounds().overlaps(b.bounds())
+  } else {
+    prove if edges_clash(corners, i, j) { a.bounds().overlaps(b.bounds()) }
+  }
+}
