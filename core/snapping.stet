@@ -15,12 +15,16 @@ pub fn snap_walls(survey: Survey, edit draft: Draft) -> List<Obstacle?> {
   var obstacles = List<Obstacle?>.filled(survey.outline.edge_count(), none)
   var waiting = Heap.of(left_over.map(wall => queued(survey, wall, false)), is_longer)
   while waiting.pop(is_longer) is some(Queued { wall, was_cut_by_pin, .. }) {
+    invariant every item in waiting.items() { survey.can_merge(item.wall) }
+
     joined = joined_to_neighbors(draft, wall)
     obstacle = try_wall(survey, edit draft, joined) else continue
 
     is_cut_by_pin =
       was_cut_by_pin or (obstacle == :too_far and fits_without_pins(survey, draft, joined))
     for piece in survey.pieces(wall) {
+      invariant every item in waiting.items() { survey.can_merge(item.wall) }
+
       waiting.push(
         queued(survey, piece, is_cut_by_pin and piece.heading == wall.heading),
         is_longer,

@@ -1,5 +1,7 @@
 // Groups traced edges into walls, each of which should become one straight edge.
 
+part proofs/walls
+
 import ./compass { Compass, Heading }
 import ./outline { Outline }
 
@@ -17,9 +19,13 @@ pub fn Wall.end(self) -> Int { @first + @count }
 pub type Survey {
   pub readonly outline: Outline,
   pub readonly compass: Compass,
-  max_jog: F64,
+  pub readonly max_jog: F64,
   headings: List<Heading?>,
 }
+  claim @headings.size == @outline.edge_count()
+  claim every edge, heading in @headings {
+    heading == @compass.heading_of(@outline.edge(edge).step())
+  }
 
 pub fn Survey.new(outline: Outline, compass: Compass, max_jog: F64) -> Survey {
   headings =
@@ -47,9 +53,27 @@ pub fn Survey.is_tiny(self, step: F64, wall_length: F64) -> Bool {
   step <= @max_jog and step * min_wall_to_jog <= wall_length
 }
 
+// Says that a wall can become one edge, without losing a pinned corner or a long edge.
+pub spec fn Survey.can_merge(self, wall: Wall) -> Bool {
+  wall.first < @outline.edge_count() and @can_merge_between(wall.first, wall.end(), wall.heading)
+}
+
+pub spec fn Survey.can_merge_between(self, start: Int, end: Int, heading: Heading) -> Bool {
+  every edge in start..end {
+    @suits(edge.floor_mod(@outline.edge_count()), heading, edge == start)
+  }
+}
+
+pub spec fn Survey.suits(self, edge: Size, heading: Heading, is_first: Bool) -> Bool {
+  (is_first or not @outline.is_pinned(edge))
+    and (@heading(edge) == heading or @outline.edge(edge).length() <= @max_jog)
+}
+
 // Returns the walls. Each edge that has a heading is in exactly one, and any other is in at most
 // one.
 pub fn Survey.walls(self) -> List<Wall> {
+  claim every wall in result { @can_merge(wall) }
+
   // Edges with one heading can't close a loop, so a run starts somewhere.
   var start = 0
   while @continues_run(start) { start += 1 }
@@ -81,10 +105,16 @@ fn Way.entrance(self, edge: Int) -> Int {
 }
 
 fn Survey.grow(self, edit wall: Wall, way: Way, edit is_taken: List<Bool>) {
+  proved require @can_merge(wall)
+  claim @can_merge(wall)
+
   loop {
+    invariant @can_merge(wall)
+
     next = if way == :forward { wall.end() } else { wall.first - 1 }
     count = @edges_to_take(wall, next, way, is_taken)
     for i in 0..count { is_taken[@outline.wrap(next + i * way.step)] = true }
+    proof same_after_wrapping(self, wall.first - count, wall.end(), wall.heading)
     wall.count += count
     if way == :backward { wall.first = @outline.wrap(wall.first - count) }
 
@@ -96,15 +126,22 @@ fn Survey.grow(self, edit wall: Wall, way: Way, edit is_taken: List<Bool>) {
 // Counts the edges from `next` that belong to a wall. They're either a tiny jog and an edge that
 // carries on after it, or a tiny nick in the corner where the wall ends.
 fn Survey.edges_to_take(self, wall: Wall, next: Int, way: Way, is_taken: [Bool]) -> Size {
+  claim @can_take(next, result, way, wall.heading)
+
   var nick = 0, length = 0.0
   for passed in 0..@outline.edge_count() {
+    invariant 0 <= nick <= passed
+    invariant @can_take(next, passed, way, wall.heading)
+
     edge = next + passed * way.step
     if passed > 0 and @ends_nick(wall, length, edge, way) { nick = passed }
     if is_taken[@outline.wrap(edge)] or @outline.is_pinned(way.entrance(edge)) { break }
     if not @is_jog(wall, edge) { return passed + 1 }
 
-    length += @outline.edge(edge).length()
-    if not @is_tiny(length, @length(wall)) { break }
+    // The prover doesn't know that a length is never negative, so the edge is tested by itself too.
+    step = @outline.edge(edge).length()
+    length += step
+    if not (step <= @max_jog and @is_tiny(length, @length(wall))) { break }
   }
 
   nick
@@ -129,6 +166,9 @@ fn Survey.ends_nick(self, wall: Wall, nick_length: F64, edge: Int, way: Way) -> 
 // Breaks up a wall that can't be snapped whole, at its longest jog if it has one. A single edge has
 // no pieces.
 pub fn Survey.pieces(self, wall: Wall) -> List<Wall> {
+  proved require @can_merge(wall)
+  claim every piece in result { @can_merge(piece) }
+
   if @longest_jog(wall) is some((start, end)) {
     around = [@part(wall, wall.first, start), @part(wall, end, wall.end())]
     return around.filter(piece => piece.count > 0) + @runs(start, end)
@@ -144,6 +184,8 @@ pub fn Survey.pieces(self, wall: Wall) -> List<Wall> {
 // Returns the corners at its ends. A tie goes to the jog nearest the middle, so that a long flight
 // of equal steps is halved.
 fn Survey.longest_jog(self, wall: Wall) -> (Int, Int)? {
+  claim if result is some((start, end)) { wall.first <= start < end <= wall.end() }
+
   var jogs = List<(Int, Int)>()
   for edge in wall.first..wall.end() {
     if not @is_jog(wall, edge) { continue }
@@ -161,13 +203,25 @@ fn Survey.longest_jog(self, wall: Wall) -> (Int, Int)? {
 }
 
 fn Survey.part(self, wall: Wall, start: Int, end: Int) -> Wall {
+  proved require @can_merge(wall), wall.first <= start <= end <= wall.end()
+  claim @can_merge(result) by { same_after_wrapping(self, start, end, wall.heading) }
+
   Wall { first: @outline.wrap(start), count: end - start, heading: wall.heading }
 }
 
 // Returns each stretch of edges from `start` to `end` that share a heading.
 fn Survey.runs(self, start: Int, end: Int) -> List<Wall> {
+  claim every run in result { @can_merge(run) }
+
   var runs = List<Wall>()
   for edge in start..end {
+    invariant every run in runs { @can_merge(run) }
+    invariant if edge > start and @heading(edge - 1) is some(last) {
+      runs.last() is some(run)
+        and run.heading == last
+        and @outline.wrap(run.end()) == @outline.wrap(edge)
+    }
+
     heading = @heading(edge) else continue
     if edge > start and @continues_run(edge) {
       runs[runs.size - 1].count += 1
