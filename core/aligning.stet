@@ -4,16 +4,19 @@
 import sorted { SortedMap }
 import ./compass { Heading }
 import ./draft { Draft, Side }
-import ./placement { Range, open_range, side_for }
+import ./placement { Range, is_sound, open_range, side_for }
 import ./walls { Survey, Wall }
 
 // A snapped wall, measured along and across an axis. `sign` is -1 if it runs against the axis, in
 // which case its own line measures offsets the other way.
-data Member { side: Side, wall: Wall, sign: F64, offset: F64, start: F64, end: F64 }
+data Member { wall: Wall, sign: F64, offset: F64, start: F64, end: F64 }
 
 fn Member.length(self) -> F64 { @end - @start }
 
 pub fn align_walls(survey: Survey, edit draft: Draft) {
+  proved require is_sound(survey, draft)
+  claim is_sound(survey, draft)
+
   for axis in [0, 45, 90, 135] {
     members = draft.all_sides()
       .filter_map(side => member_of(draft, side, axis))
@@ -43,7 +46,7 @@ fn member_of(draft: Draft, side: Side, axis: Heading) -> Member? {
   from = sign * line.along.dot(segment.from)
   to = sign * line.along.dot(segment.to)
   wall = Wall { first: side.first, count: side.count, heading: line.heading }
-  Member { side, wall, sign, offset: sign * line.offset, start: min(from, to), end: max(from, to) }
+  Member { wall, sign, offset: sign * line.offset, start: min(from, to), end: max(from, to) }
 }
 
 // Returns the members that are only a tiny step from the leader's line, nearest first.
@@ -97,6 +100,9 @@ fn are_apart(first: Member, second: Member, slack: F64) -> Bool {
 
 // Moves the walls toward their mean line, in which the longer ones count for more.
 fn Row.line_up(self, survey: Survey, edit draft: Draft) {
+  proved require is_sound(survey, draft)
+  claim is_sound(survey, draft)
+
   members = @members.values()
   var mean = 0.0, total = 0.0
   for member in members {
@@ -107,11 +113,20 @@ fn Row.line_up(self, survey: Survey, edit draft: Draft) {
   offset = @range.nearest(mean, draft.slack)
   var moved = List<Member>()
   for member in members {
-    if draft.try_side(side_for(survey, member.wall, member.sign * offset)) is none {
-      moved.push(member)
-    }
+    if member.move_to(offset, survey, edit draft) { moved.push(member) }
   }
 
   // A wall that none of the others could join was better off where it was.
-  if moved is [alone] { _ = draft.try_side(alone.side) }
+  if moved is [alone] { _ = alone.move_to(alone.offset, survey, edit draft) }
+}
+
+// Changes only the offset of a member's side. Returns false if that would break a rule.
+fn Member.move_to(self, offset: F64, survey: Survey, edit draft: Draft) -> Bool {
+  proved require is_sound(survey, draft)
+  claim is_sound(survey, draft)
+
+  side = draft.side_at(@wall.first)
+  line = side.line else panic("a member is snapped")
+  wall = Wall { first: side.first, count: side.count, heading: line.heading }
+  draft.try_side(side_for(survey, wall, @sign * offset)) is none
 }

@@ -1,6 +1,8 @@
 // An outline that's being tidied. It's a ring of sides, and each of its corners is worked out from
 // the two sides that meet there.
 
+part proofs/draft
+
 import ./geometry { Point, Segment, Turn, turn }
 import ./line { Line }
 import ./outline { Outline }
@@ -28,13 +30,25 @@ pub type Draft {
   pub readonly outline: Outline,
   pub readonly max_move: F64,
   pub readonly slack: F64,  // A point this near to a line is on it, as far as rounding can tell.
-  winding: Turn,            // Which way around the traced outline runs.
-  sides: List<Side>,        // The side that each traced edge belongs to.
-  ring: Ring,               // Each side's segment, in the slot of its first edge.
+  winding: Turn,  // Which way around the traced outline runs.
+  pub readonly sides: List<Side>,  // The side that each traced edge belongs to.
+  ring: Ring,  // Each side's segment, in the slot of its first edge.
 }
   claim @sides.size == @outline.corners.size
 
+// This holds between calls of the public methods.
+pub spec fn Draft.is_valid(self) -> Bool { is_tiled(@sides) }
+
+spec fn Draft.has_terms_of(self, other: Draft) -> Bool {
+  identical(@outline, other.outline)
+    and identical(@max_move, other.max_move)
+    and identical(@slack, other.slack)
+}
+
 pub fn Draft.new(outline: Outline, max_move: F64) -> Draft {
+  claim result.is_valid()
+  claim every side in result.sides { side.is_traced() }
+
   points = outline.corners.map(corner => corner.at)
   largest = points.map(point => point.length()).max() else 0.0
   sides = List.filled_by(points.size, traced_side)
@@ -46,6 +60,8 @@ pub fn Draft.new(outline: Outline, max_move: F64) -> Draft {
 }
 
 fn traced_side(edge: Size) -> Side { Side { first: edge, count: 1, line: none } }
+
+pub spec fn Side.is_traced(self) -> Bool { @count == 1 and @line is none }
 
 pub fn Draft.side_at(self, edge: Int) -> Side { @sides[@outline.wrap(edge)] }
 
@@ -105,11 +121,18 @@ fn Draft.passes_through(self, line: Line?, traced: Point) -> Bool {
 // Puts a side in place of the whole sides that it covers. If that breaks a rule, it leaves the
 // draft as it was and returns the obstacle.
 pub fn Draft.try_side(edit self, side: Side) -> Obstacle? {
-  replaced = @sides_under(side)
-  @put([side])
+  proved require @is_valid()
+  claim @is_valid() and @has_terms_of(old self)
+  claim every edge, now in @sides { identical(now, side) or identical(now, (old @sides)[edge]) }
+
+  replaced = List.filled_by(side.count, i => @side_at(side.first + i))
+  spec before = @sides
+  @cover(side)
 
   obstacle = try @obstacle_around(side)
-  @put(replaced)
+  @put(side.first, replaced)
+  prove every edge, now in @sides { identical(now, before[edge]) }
+  prove identical(@sides, before)
   obstacle
 }
 
@@ -117,10 +140,21 @@ pub fn Draft.try_side(edit self, side: Side) -> Obstacle? {
 // This gets past obstacles that stop each side by itself, as with the two walls of a narrow
 // passage. No side may have been snapped yet.
 pub fn Draft.try_together(edit self, sides: [Side]) {
-  for side in sides { @put([side]) }
+  proved require @is_valid()
+  proved require every side in @sides { side.is_traced() }
+  claim @is_valid() and @has_terms_of(old self)
+  claim @has_only(sides)
+
+  for side in sides {
+    invariant is_tiled(@sides) and @has_terms_of(old self) and @has_only(sides)
+
+    @cover(side)
+  }
 
   var unchecked = @all_sides().map(side => Int(side.first))
   while unchecked.pop() is some(edge) {
+    invariant is_tiled(@sides) and @has_terms_of(old self) and @has_only(sides)
+
     side = @side_at(edge)
     if @obstacle_to(side) is none { continue }
 
@@ -128,13 +162,17 @@ pub fn Draft.try_together(edit self, sides: [Side]) {
       panic("sides that are as they were traced keep the rules")
     }
 
-    @release(culprit)
+    @release(@side_at(culprit.first))
     for changed in culprit.first - 1..=culprit.end() { unchecked.push(changed) }
     unchecked.push(edge)
   }
 
-  if @is_inside_out() {
-    for side in sides { @release(side) }
+  if @is_inside_out() { @put(0, List.filled_by(@sides.size, traced_side)) }
+}
+
+pub spec fn Draft.has_only(self, offered: [Side]) -> Bool {
+  every side in @sides {
+    side.is_traced() or any offer in offered { identical(offer, side) }
   }
 }
 
@@ -157,9 +195,42 @@ fn Draft.movers_of(self, side: Side) -> List<Side> {
 
 fn only_snapped(sides: [Side]) -> List<Side> { sides.filter(side => side.line is not none) }
 
+// Puts a side in place of the whole sides that it covers, without asking whether it keeps the
+// rules.
+fn Draft.cover(edit self, side: Side) {
+  require side.first < @sides.size, 1 <= side.count <= @sides.size
+  require @has_corner(side.first), @has_corner(side.end())
+  proved require is_tiled(@sides)
+  claim is_tiled(@sides) and @has_terms_of(old self)
+  claim every edge, now in @sides {
+    identical(now, if side.covers(edge, @sides.size) { side } else { (old @sides)[edge] })
+  }
+
+  spec before = @sides
+  @put(side.first, List.filled(side.count, side))
+  proof stays_tiled(before, @sides, side)
+}
+
+// Says whether a traced corner is between two sides, and hasn't been dropped.
+pub fn Draft.has_corner(self, corner: Int) -> Bool {
+  @side_at(corner).first == @outline.wrap(corner)
+}
+
 // Puts a side's edges back as they were traced.
 fn Draft.release(edit self, side: Side) {
-  @put(List.filled_by(side.count, i => traced_side(@outline.wrap(side.first + i))))
+  proved require is_tiled(@sides), any own in @sides { identical(own, side) }
+  claim is_tiled(@sides) and @has_terms_of(old self)
+  claim every edge, now in @sides {
+    identical(
+      now,
+      if side.covers(edge, @sides.size) { traced_side(edge) } else { (old @sides)[edge] },
+    )
+  }
+
+  spec before = @sides
+  proof ends_at_corners(@sides, side.first)
+  @put(side.first, List.filled_by(side.count, i => traced_side(@outline.wrap(side.first + i))))
+  proof stays_tiled(before, @sides, side)
 }
 
 fn Draft.obstacle_around(self, side: Side) -> Obstacle? {
@@ -174,36 +245,32 @@ fn Draft.with_neighbors(self, side: Side) -> [Side; 3] {
   [side, @side_at(side.first - 1), @side_at(side.end())]
 }
 
-fn Draft.sides_under(self, side: Side) -> List<Side> {
-  var under = List<Side>(), covered = 0
-  while covered < side.count {
-    next = @side_at(side.first + covered)
-    under.push(next)
-    covered += next.count
+// Gives a side to each edge from `first` on, and redraws all that this moves.
+fn Draft.put(edit self, first: Size, run: [Side]) {
+  proved require first < @sides.size, run.size <= @sides.size
+  claim @has_terms_of(old self)
+  claim every edge, now in @sides {
+    identical(now, run.get(steps(first, edge, @sides.size)) else (old @sides)[edge])
   }
 
-  under
-}
-
-// Sets a run of consecutive sides, without asking whether they keep the rules.
-fn Draft.put(edit self, run: [Side]) {
-  require run.size > 0
-
-  for side in run {
-    for edge in side.first..side.end() {
-      @sides[@outline.wrap(edge)] = side
-      if edge > side.first { @ring.set(@outline.wrap(edge), none) }
+  for i, side in run {
+    invariant every edge, now in @sides {
+      identical(now, run[..i].get(steps(first, edge, @sides.size)) else (old @sides)[edge])
     }
+
+    @sides[@outline.wrap(first + i)] = side
   }
 
-  for side in run { @redraw(side) }
-  @redraw(@side_at(run[0].first - 1))
-  @redraw(@side_at(run[run.size - 1].end()))
+  for edge in first..=first + run.size { @redraw(@outline.wrap(edge)) }
+  @redraw(@side_at(first - 1).first)
 }
 
-fn Draft.redraw(edit self, side: Side) {
-  link = Link { segment: @segment(side), next: @outline.wrap(side.end()) }
-  @ring.set(side.first, link)
+fn Draft.redraw(edit self, slot: Size) { @ring.set(slot, @link(slot)) }
+
+fn Draft.link(self, slot: Size) -> Link? {
+  side = @side_at(slot)
+  if side.first != slot { return none }
+  Link { segment: @segment(side), next: @outline.wrap(side.end()) }
 }
 
 fn Draft.obstacle_to(self, side: Side) -> Obstacle? {

@@ -24,6 +24,18 @@ pub fn Range.nearest(self, wanted: F64, slack: F64) -> F64 {
   wanted.clamp(@low + slack, @high - slack)
 }
 
+// Says that a draft is valid, and that each of its snapped sides is a wall that can be merged.
+pub spec fn is_sound(survey: Survey, draft: Draft) -> Bool {
+  draft.is_valid()
+    and identical(draft.outline, survey.outline)
+    and every side in draft.sides { is_allowed(survey, side) }
+}
+
+pub spec fn is_allowed(survey: Survey, side: Side) -> Bool {
+  line = side.line else return side.count == 1
+  survey.can_merge(Wall { first: side.first, count: side.count, heading: line.heading })
+}
+
 pub fn side_for(survey: Survey, wall: Wall, offset: F64) -> Side {
   Side { first: wall.first, count: wall.count, line: Line(survey.compass, wall.heading, offset) }
 }

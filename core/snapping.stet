@@ -2,12 +2,18 @@
 // are tried one at a time. Longer walls win, since they show the most.
 
 import ./draft { Draft, Obstacle, Side }
-import ./placement { Pins, across, balanced_offset, open_range, own_range, side_for }
-import ./walls { Survey, Wall }
+import ./placement {
+  Pins, across, balanced_offset, is_allowed, is_sound, open_range, own_range, side_for,
+}
+import ./walls { Survey, Wall, joins }
 
 // Snaps as many walls as it can, whole or else in pieces. Returns the obstacle for each edge that
 // was refused even by itself.
 pub fn snap_walls(survey: Survey, edit draft: Draft) -> List<Obstacle?> {
+  proved require every side in draft.sides { side.is_traced() }
+  proved require is_sound(survey, draft)
+  claim is_sound(survey, draft)
+
   walls = survey.walls()
   draft.try_together(walls.filter_map(wall => ideal_side(survey, draft, wall)))
 
@@ -15,9 +21,10 @@ pub fn snap_walls(survey: Survey, edit draft: Draft) -> List<Obstacle?> {
   var obstacles = List<Obstacle?>.filled(survey.outline.edge_count(), none)
   var waiting = Heap.of(left_over.map(wall => queued(survey, wall, false)), is_longer)
   while waiting.pop(is_longer) is some(Queued { wall, was_cut_by_pin, .. }) {
+    invariant is_sound(survey, draft)
     invariant every item in waiting.items() { survey.can_merge(item.wall) }
 
-    joined = joined_to_neighbors(draft, wall)
+    joined = joined_to_neighbors(survey, draft, wall)
     obstacle = try_wall(survey, edit draft, joined) else continue
 
     is_cut_by_pin =
@@ -43,6 +50,8 @@ pub fn snap_walls(survey: Survey, edit draft: Draft) -> List<Obstacle?> {
 
 // Returns the side that a wall would become if its neighbors didn't matter.
 fn ideal_side(survey: Survey, draft: Draft, wall: Wall) -> Side? {
+  claim if survey.can_merge(wall) and result is some(side) { is_allowed(survey, side) }
+
   range = own_range(survey, draft, wall)
   if range.is_empty(draft.slack) { return none }
   side_for(survey, wall, range.nearest(balanced_offset(survey, wall), draft.slack))
@@ -58,16 +67,28 @@ fn queued(survey: Survey, wall: Wall, was_cut_by_pin: Bool) -> Queued {
 fn is_longer(a: Queued, b: Queued) -> Bool { a.length > b.length }
 
 // Neighbors with one heading have to share a line, so a wall takes in any that's already snapped.
-fn joined_to_neighbors(draft: Draft, wall: Wall, pins: Pins = :kept) -> Wall {
+fn joined_to_neighbors(survey: Survey, draft: Draft, wall: Wall, pins: Pins = :kept) -> Wall {
+  require draft.has_corner(wall.first), draft.has_corner(wall.end())
+  claim if pins == :kept and is_sound(survey, draft) and survey.can_merge(wall) {
+    survey.can_merge(result)
+  }
+
   var joined = wall
   before = draft.side_at(wall.first - 1)
+  prove if draft.is_valid() {
+    draft.outline.wrap(before.end()) == draft.outline.wrap(wall.first)
+  }
+
   if can_join(draft, joined, before) and not pins.hold(draft, wall.first) {
+    proof joins(survey, before.first, before.count, wall.count, wall.heading)
     joined.first = before.first
     joined.count += before.count
   }
 
   after = draft.side_at(wall.end())
+  prove if draft.is_valid() { draft.outline.wrap(joined.end()) == after.first }
   if can_join(draft, joined, after) and not pins.hold(draft, wall.end()) {
+    proof joins(survey, joined.first, joined.count, after.count, wall.heading)
     joined.count += after.count
   }
 
@@ -82,6 +103,10 @@ fn can_join(draft: Draft, wall: Wall, neighbor: Side) -> Bool {
 // Snaps one wall and leaves the others' lines alone. If it can't, it returns what was in the way of
 // the best place for it.
 fn try_wall(survey: Survey, edit draft: Draft, wall: Wall) -> Obstacle? {
+  proved require survey.can_merge(wall)
+  proved require is_sound(survey, draft)
+  claim is_sound(survey, draft)
+
   range = open_range(survey, draft, wall)
   if range.is_empty(draft.slack) { return :too_far }
 
@@ -103,6 +128,6 @@ fn fits_without_pins(survey: Survey, draft: Draft, wall: Wall) -> Bool {
     return false
   }
 
-  unpinned = joined_to_neighbors(draft, wall, :ignored)
+  unpinned = joined_to_neighbors(survey, draft, wall, :ignored)
   not open_range(survey, draft, unpinned, :ignored).is_empty(draft.slack)
 }

@@ -5,6 +5,7 @@ import ./compass { Compass }
 import ./direction { other_directions }
 import ./draft { Draft, Obstacle }
 import ./outline { Outline }
+import ./placement { is_sound }
 import ./snapping { snap_walls }
 import ./walls { Survey }
 
@@ -12,7 +13,8 @@ import ./walls { Survey }
 pub data Tidied { survey: Survey, draft: Draft, obstacles: List<Obstacle?> }
 
 pub spec fn Tidied.is_for(self, outline: Outline, tolerance: F64, max_move: F64) -> Bool {
-  identical(@draft.outline, outline)
+  is_sound(@survey, @draft)
+    and identical(@draft.outline, outline)
     and identical(@draft.max_move, max_move)
     and identical(@survey.compass.tolerance, tolerance)
 }

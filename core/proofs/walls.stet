@@ -15,7 +15,7 @@ spec fn Survey.can_take(self, next: Int, count: Int, way: Way, heading: Heading)
   }
 }
 
-pub proof fn same_after_wrapping(survey: Survey, start: Int, end: Int, heading: Heading) {
+proof fn same_after_wrapping(survey: Survey, start: Int, end: Int, heading: Heading) {
   spec size = survey.outline.edge_count()
   spec first = start.floor_mod(size)
 
@@ -25,5 +25,21 @@ pub proof fn same_after_wrapping(survey: Survey, start: Int, end: Int, heading: 
 
   prove every edge in first..first + end - start {
     edge.floor_mod(size) == (edge - first + start).floor_mod(size)
+  }
+}
+
+// Two walls that meet at a corner with no pin can be merged as one.
+pub proof fn joins(survey: Survey, start: Int, count: Int, more: Int, heading: Heading) {
+  spec corner = (start + count).floor_mod(survey.outline.edge_count())
+
+  claim if survey.can_merge_between(start, start + count, heading)
+      and survey.can_merge_between(corner, corner + more, heading)
+      and not survey.outline.is_pinned(corner) {
+    survey.can_merge_between(start, start + count + more, heading)
+  }
+
+  spec size = survey.outline.edge_count()
+  prove every edge in start + count..start + count + more {
+    edge.floor_mod(size) == (edge - start - count + corner).floor_mod(size)
   }
 }
