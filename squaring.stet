@@ -5,11 +5,14 @@
 
 pub module
 
+part promises
+
 import ./core/compass { Compass }
 import ./core/direction { mean_direction }
 import ./core/draft { Draft }
 import ./core/geometry
 import ./core/outline { Outline }
+import ./core/placement { edge_suits_its_side, is_sound }
 import ./core/problem
 import ./core/ring { Ring, is_simple }
 import ./core/tidying { Tidied, tidy, tidy_near }
@@ -89,39 +92,28 @@ pub fn Squared.given_up(self) -> List<GivenUp> {
 // is its first. It fails if the outline crosses or touches itself, or a number is out of range.
 pub fn square_up(traced: [Point], options: Options) -> Squared fails Problem {
   // No surviving corner moves farther than the limit.
-  claim if succeeds {
-    every corner in result.corners {
-      corner.source < traced.size and is_within(traced[corner.source], corner.at, options.max_move)
-    }
-  }
+  claim if succeeds { result.moves_within(traced, options.max_move) }
 
   // The corners come in the order that they were traced, and none comes twice.
-  claim if succeeds {
-    every k in 1..result.corners.size { result.corners[k - 1].source < result.corners[k].source }
-  }
+  claim if succeeds { result.is_in_order() }
 
-  // Each traced edge has one entry, which names the tidied edge whose corners it was traced
-  // between.
-  claim if succeeds { result.edges.size == traced.size }
-  claim if succeeds {
-    every i, edge in result.edges {
-      edge.tidied_edge < result.corners.size
-        and is_between(i, result.start_of(edge).source, result.end_of(edge).source)
-    }
-  }
+  // Each traced edge has one entry, which names the tidied edge whose corners it lay between.
+  claim if succeeds { result.accounts_for(traced) }
 
   // An edge is only reported as snapped to a heading that it was within the tolerance of.
+  claim if succeeds { result.snaps_within(traced, options.tolerance) }
+
+  // Only a short edge is merged.
   claim if succeeds {
-    every i, edge in result.edges {
-      if edge.fate is :snapped(heading) {
-        degrees_off(traced[i], traced[(i + 1) % traced.size], result.direction, heading)
-          <= options.tolerance
-      }
-    }
+    result.merges_within(traced, options.max_jog else options.max_move)
   }
 
-  // Every pinned corner is still there. This one is proved by checking the answer.
-  claim if succeeds { keeps_pins(traced, options.pinned, result.corners) }
+  // Every pinned corner is still there, exactly where it was.
+  claim if succeeds {
+    every pin in options.pinned {
+      any corner in result.corners { corner.at == traced.get(pin) }
+    }
+  }
 
   // The tidied outline doesn't cross or touch itself. This one is proved by checking the answer
   // too.
@@ -139,10 +131,15 @@ pub fn square_up(traced: [Point], options: Options) -> Squared fails Problem {
     tidy(outline, compass, options.max_move, max_jog)
   }
 
+  prove every k, corner in outline.corners {
+    if corner.is_pinned { tidied.draft.has_corner(k) }
+  } by {
+    edge_suits_its_side(tidied.survey, tidied.draft, k)
+  }
+
   squared = report(traced, tidied)
 
-  // Each step has kept these rules, but a bug there would do harm that the caller might not notice.
-  if not keeps_pins(traced, options.pinned, squared.corners) { panic("a pinned corner was lost") }
+  // Each step has kept this rule, but a bug there would do harm that the caller might not notice.
   if Ring(squared.points()).find_any_clash() is not none {
     panic("the tidied outline meets itself")
   }
@@ -160,7 +157,16 @@ fn check_options(options: Options) fails Problem {
 fn is_distance(number: F64) -> Bool { number.is_finite() and number >= 0.0 }
 
 fn report(traced: [Point], tidied: Tidied) -> Squared {
-  corners = tidied.draft.all_sides().map(side => corner_at(tidied.draft, side.first))
+  proved require is_sound(tidied.survey, tidied.draft)
+  proved require tidied.draft.outline.is_taken_from(traced),
+    tidied.draft.outline.drops_only_repeats_of(traced)
+  claim result.moves_within(traced, tidied.draft.max_move)
+  claim result.is_in_order() and result.accounts_for(traced)
+  claim result.snaps_within(traced, tidied.survey.compass.tolerance)
+  claim result.merges_within(traced, tidied.survey.max_jog)
+  claim identical(result.corners, corners_of(tidied.draft))
+
+  corners = corners_of(tidied.draft)
   edges = List.filled_by(traced.size, edge => {
     started = corners.partition_point(corner => corner.source <= edge)
     Edge { fate: fate_of(traced, tidied, edge), tidied_edge: (started - 1).floor_mod(corners.size) }
@@ -169,51 +175,40 @@ fn report(traced: [Point], tidied: Tidied) -> Squared {
   Squared { direction: tidied.survey.compass.direction, corners, edges }
 }
 
+fn corners_of(draft: Draft) -> List<Corner> {
+  claim every k, traced in draft.outline.corners {
+    if draft.has_corner(k) and traced.is_pinned {
+      any corner in result { identical(corner.at, traced.at) }
+    }
+  }
+
+  draft.all_sides().map(side => corner_at(draft, side.first))
+}
+
 fn corner_at(draft: Draft, corner: Size) -> Corner {
   Corner { at: draft.corner(corner), source: draft.outline.corners[corner].source }
 }
 
 fn fate_of(traced: [Point], tidied: Tidied, source: Size) -> Fate {
+  require source < traced.size
+  proved require is_sound(tidied.survey, tidied.draft)
+  proved require tidied.draft.outline.is_taken_from(traced),
+    tidied.draft.outline.drops_only_repeats_of(traced)
+  claim if result == :merged {
+    is_short(traced[source], traced[(source + 1) % traced.size], tidied.survey.max_jog)
+  }
+
   edge = tidied.draft.outline.find_edge(source) else return :merged
   nearest = tidied.survey.compass.heading_of(traced[(source + 1) % traced.size] - traced[source])
   if tidied.draft.side_at(edge).line is some(line) {
+    spec segment = tidied.survey.outline.edge(edge)
+    spec to = traced[(source + 1) % traced.size]
+    prove identical(segment.from, traced[source]) and segment.to == to
+    proof geometry.same_step(segment, to)
+    proof edge_suits_its_side(tidied.survey, tidied.draft, edge)
     return if nearest == line.heading { :snapped(line.heading) } else { :merged }
   }
 
   heading = nearest else return :outside_tolerance
   :given_up(heading, tidied.obstacles[edge] else panic("each edge that has a heading is tried"))
-}
-
-fn keeps_pins(traced: [Point], pinned: [Int], corners: [Corner]) -> Bool {
-  pinned.all(pin => {
-    // If the pinned point was repeated, it's the last of the repeats that survives.
-    next = corners.partition_point(corner => corner.source < pin) % corners.size
-    corners[next].at == traced[pin]
-  })
-}
-
-spec fn Squared.start_of(self, edge: Edge) -> Corner {
-  require edge.tidied_edge < @corners.size
-
-  @corners[edge.tidied_edge]
-}
-
-spec fn Squared.end_of(self, edge: Edge) -> Corner {
-  require edge.tidied_edge < @corners.size
-
-  @corners[(edge.tidied_edge + 1) % @corners.size]
-}
-
-// Says that an edge is passed on the way from one corner to another, going on around the outline.
-spec fn is_between(edge: Int, start: Int, end: Int) -> Bool {
-  if start < end { start <= edge < end } else { start <= edge or edge < end }
-}
-
-spec fn is_within(from: Point, to: Point, limit: F64) -> Bool {
-  identical(from, to) or (to.x - from.x).hypot(to.y - from.y) <= limit
-}
-
-spec fn degrees_off(from: Point, to: Point, direction: F64, heading: Heading) -> F64 {
-  angle = (to.y - from.y + 0.0).atan2(to.x - from.x + 0.0).to_degrees() - direction - F64(heading)
-  (angle - 360.0 * (angle / 360.0).round()).abs()
 }

@@ -179,10 +179,3 @@ test "a refusal says what's wrong" {
 
   expect message == "edges 0 and 2 cross or touch"
 }
-
-test "the last check notices a pinned corner that was moved or dropped" {
-  corners = List.filled_by(4, source => Corner { at: rectangle()[source], source })
-  expect keeps_pins(rectangle(), [0, 3], corners)
-  expect not keeps_pins(rectangle(), [3], corners[..3])
-  expect not keeps_pins(rotated(rectangle(), 1e-9), [3], corners)
-}

@@ -71,6 +71,12 @@ pub fn Draft.all_sides(self) -> List<Side> {
     side.first < @sides.size and identical(@sides[side.first], side)
   }
 
+  claim every edge, side in @sides {
+    if side.first == edge {
+      any found in result { found.first == edge }
+    }
+  }
+
   claim every j in 0..result.size {
     every i in 0..j { result[i].first < result[j].first }
   }

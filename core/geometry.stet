@@ -109,3 +109,10 @@ pub fn Bounds.overlaps(self, other: Bounds) -> Bool {
     or @low.y > other.high.y
     or other.low.y > @high.y)
 }
+
+// Equal points may differ in the sign of a zero, which changes neither a length nor a heading.
+pub proof fn same_step(segment: Segment, to: Point) {
+  require segment.to == to, segment.from.x.is_finite(), segment.from.y.is_finite()
+  claim identical(segment.length(), segment.from.distance_to(to))
+  claim identical(segment.step() + 0.0, to - segment.from + 0.0)
+}

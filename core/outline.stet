@@ -19,6 +19,12 @@ pub type Outline { pub readonly corners: List<TracedCorner> } where corners.size
 
 pub fn Outline.new(points: [Point], pinned: [Int]) -> Outline fails Problem {
   claim if succeeds { result.is_taken_from(points) }
+  claim if succeeds { result.drops_only_repeats_of(points) }
+  claim if succeeds {
+    every pin in pinned {
+      0 <= pin < points.size and is_pinned_at(result.corners, points[pin])
+    }
+  }
 
   if points.find_where(point => not is_in_range(point)) is some(i) { fail :bad_coordinate(i) }
   if pinned.first_where(pin => not (0 <= pin < points.size)) is some(pin) {
@@ -28,6 +34,12 @@ pub fn Outline.new(points: [Point], pinned: [Int]) -> Outline fails Problem {
   // The last of several equal points is kept, since that's where the next real edge starts.
   var corners = List<TracedCorner>()
   for source, at in points {
+    invariant every corner in corners { corner.source < source }
+    invariant stand_for_repeats(corners, points)
+    invariant every i in first_repeat(corners, corners.size)..source {
+      points[i] == points[source % points.size]
+    }
+
     if at != points[(source + 1) % points.size] {
       corners.push(TracedCorner { at, source, is_pinned: false })
     }
@@ -38,9 +50,18 @@ pub fn Outline.new(points: [Point], pinned: [Int]) -> Outline fails Problem {
     fail :crosses_itself(corners[first].source, corners[second].source)
   }
 
-  for pin in pinned {
+  spec unpinned = corners
+  for done, pin in pinned {
+    invariant corners.size == unpinned.size
+    invariant every k, corner in corners {
+      identical(corner.at, unpinned[k].at) and corner.source == unpinned[k].source
+    }
+
+    invariant every earlier in pinned[..done] { is_pinned_at(corners, points[earlier]) }
+
     kept = corners.partition_point(corner => corner.source < pin) % corners.size
     corners[kept].is_pinned = true
+    prove corners[kept].at == points[pin]
   }
 
   Outline { corners }
@@ -52,8 +73,35 @@ fn is_in_range(point: Point) -> Bool {
 
 pub spec fn Outline.is_taken_from(self, points: [Point]) -> Bool {
   every corner in @corners {
-    corner.source < points.size and identical(corner.at, points[corner.source])
+    corner.source < points.size
+      and identical(corner.at, points[corner.source])
+      and is_in_range(corner.at)
   }
+}
+
+// Says that each edge ends where the caller's did, and that the edges left out had no length.
+pub spec fn Outline.drops_only_repeats_of(self, points: [Point]) -> Bool {
+  every source, from in points {
+    to = points[(source + 1) % points.size]
+    if @find_edge(source) is some(edge) { @point(edge + 1) == to } else { from == to }
+  }
+}
+
+spec fn is_pinned_at(corners: [TracedCorner], point: Point) -> Bool {
+  any corner in corners { corner.is_pinned and corner.at == point }
+}
+
+// Says that each corner equals all the points between it and the corner before.
+spec fn stand_for_repeats(corners: [TracedCorner], points: [Point]) -> Bool {
+  every k, corner in corners {
+    every i, point in points {
+      if first_repeat(corners, k) <= i <= corner.source { point == corner.at }
+    }
+  }
+}
+
+spec fn first_repeat(corners: [TracedCorner], k: Int) -> Int {
+  if corners.get(k - 1) is some(before) { before.source + 1 } else { 0 }
 }
 
 // Finds the edge that has this number for the caller, or none if that one had no length.

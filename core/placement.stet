@@ -36,6 +36,23 @@ pub spec fn is_allowed(survey: Survey, side: Side) -> Bool {
   survey.can_merge(Wall { first: side.first, count: side.count, heading: line.heading })
 }
 
+// So a sound draft has dropped no pinned corner, and merged no long edge.
+pub proof fn edge_suits_its_side(survey: Survey, draft: Draft, edge: Size) {
+  require is_sound(survey, draft), edge < draft.sides.size
+
+  spec side = draft.sides[edge]
+
+  claim if side.line is some(line) {
+    survey.suits(edge, line.heading, side.first == edge)
+  } else {
+    side.first == edge
+  }
+
+  position = if side.first <= edge { Int(edge) } else { edge + draft.sides.size }
+  prove side.first <= position < side.end()
+    and position.floor_mod(survey.outline.edge_count()) == edge
+}
+
 pub fn side_for(survey: Survey, wall: Wall, offset: F64) -> Side {
   Side { first: wall.first, count: wall.count, line: Line(survey.compass, wall.heading, offset) }
 }

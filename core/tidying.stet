@@ -12,15 +12,22 @@ import ./walls { Survey }
 // An outline tidied to one direction, and the obstacle for each edge whose snap was refused.
 pub data Tidied { survey: Survey, draft: Draft, obstacles: List<Obstacle?> }
 
-pub spec fn Tidied.is_for(self, outline: Outline, tolerance: F64, max_move: F64) -> Bool {
+pub spec fn Tidied.is_for(
+  self,
+  outline: Outline,
+  tolerance: F64,
+  max_move: F64,
+  max_jog: F64,
+) -> Bool {
   is_sound(@survey, @draft)
     and identical(@draft.outline, outline)
     and identical(@draft.max_move, max_move)
+    and identical(@survey.max_jog, max_jog)
     and identical(@survey.compass.tolerance, tolerance)
 }
 
 pub fn tidy(outline: Outline, compass: Compass, max_move: F64, max_jog: F64) -> Tidied {
-  claim result.is_for(outline, compass.tolerance, max_move)
+  claim result.is_for(outline, compass.tolerance, max_move, max_jog)
 
   survey = Survey(outline, compass, max_jog)
   var draft = Draft(outline, max_move)
@@ -32,7 +39,7 @@ pub fn tidy(outline: Outline, compass: Compass, max_move: F64, max_jog: F64) -> 
 // Like `tidy`, for a direction that's only an estimate. If it costs some snaps, this tries the
 // others that the walls suggest, and keeps the best.
 pub fn tidy_near(outline: Outline, estimate: Compass, max_move: F64, max_jog: F64) -> Tidied {
-  claim result.is_for(outline, estimate.tolerance, max_move)
+  claim result.is_for(outline, estimate.tolerance, max_move, max_jog)
 
   var best = tidy(outline, estimate, max_move, max_jog)
   for direction in other_directions(best.survey) {
