@@ -9,12 +9,12 @@ part promises
 
 import ./core/compass { Compass }
 import ./core/direction { mean_direction }
-import ./core/draft { Draft }
+import ./core/draft { Draft, corners_are_simple }
 import ./core/geometry
 import ./core/outline { Outline }
 import ./core/placement { edge_suits_its_side, is_sound }
 import ./core/problem
-import ./core/ring { Ring, is_simple }
+import ./core/ring { is_simple }
 import ./core/tidying { Tidied, tidy, tidy_near }
 
 // A position, with the fields x and y.
@@ -115,8 +115,7 @@ pub fn square_up(traced: [Point], options: Options) -> Squared fails Problem {
     }
   }
 
-  // The tidied outline doesn't cross or touch itself. This one is proved by checking the answer
-  // too.
+  // The tidied outline doesn't cross or touch itself.
   claim if succeeds { is_simple(result.points()) }
 
   check_options(options)
@@ -137,14 +136,7 @@ pub fn square_up(traced: [Point], options: Options) -> Squared fails Problem {
     edge_suits_its_side(tidied.survey, tidied.draft, k)
   }
 
-  squared = report(traced, tidied)
-
-  // Each step has kept this rule, but a bug there would do harm that the caller might not notice.
-  if Ring(squared.points()).find_any_clash() is not none {
-    panic("the tidied outline meets itself")
-  }
-
-  squared
+  report(traced, tidied)
 }
 
 fn check_options(options: Options) fails Problem {
@@ -176,13 +168,19 @@ fn report(traced: [Point], tidied: Tidied) -> Squared {
 }
 
 fn corners_of(draft: Draft) -> List<Corner> {
+  proved require draft.is_valid()
   claim every k, traced in draft.outline.corners {
     if draft.has_corner(k) and traced.is_pinned {
       any corner in result { identical(corner.at, traced.at) }
     }
   }
 
-  draft.all_sides().map(side => corner_at(draft, side.first))
+  claim is_simple(result.map(corner => corner.at))
+
+  sides = draft.all_sides()
+  corners = sides.map(side => corner_at(draft, side.first))
+  proof corners_are_simple(draft, sides, corners.map(corner => corner.at))
+  corners
 }
 
 fn corner_at(draft: Draft, corner: Size) -> Corner {

@@ -1,12 +1,15 @@
 // An outline that's being tidied. It's a ring of sides, and each of its corners is worked out from
 // the two sides that meet there.
 
-part proofs/draft
+part proofs/tiling, proofs/drawing
 
 import ./geometry { Point, Segment, Turn, turn }
 import ./line { Line }
 import ./outline { Outline }
-import ./ring { Link, Ring }
+import ./ring {
+  Link, Ring, clash_in, clashing_bounds_overlap, edge_of, edges_clash, is_clear, is_clear_at,
+  is_simple, stays_clear,
+}
 
 // A side has to keep this much of its traced length, or snapping would leave slivers.
 const min_share_kept = 0.25
@@ -34,10 +37,10 @@ pub type Draft {
   pub readonly sides: List<Side>,  // The side that each traced edge belongs to.
   ring: Ring,  // Each side's segment, in the slot of its first edge.
 }
-  claim @sides.size == @outline.corners.size
+  claim @sides.size == @outline.corners.size and @ring.links.size == @sides.size
 
 // This holds between calls of the public methods.
-pub spec fn Draft.is_valid(self) -> Bool { is_tiled(@sides) }
+pub spec fn Draft.is_valid(self) -> Bool { @is_drawn() and is_clear(@ring.links) }
 
 spec fn Draft.has_terms_of(self, other: Draft) -> Bool {
   identical(@outline, other.outline)
@@ -46,7 +49,7 @@ spec fn Draft.has_terms_of(self, other: Draft) -> Bool {
 }
 
 pub fn Draft.new(outline: Outline, max_move: F64) -> Draft {
-  claim result.is_valid()
+  claim if outline.is_simple() { result.is_valid() }
   claim every side in result.sides { side.is_traced() }
 
   points = outline.corners.map(corner => corner.at)
@@ -67,19 +70,7 @@ pub fn Draft.side_at(self, edge: Int) -> Side { @sides[@outline.wrap(edge)] }
 
 // Returns the sides in order of their first edges.
 pub fn Draft.all_sides(self) -> List<Side> {
-  claim every side in result {
-    side.first < @sides.size and identical(@sides[side.first], side)
-  }
-
-  claim every edge, side in @sides {
-    if side.first == edge {
-      any found in result { found.first == edge }
-    }
-  }
-
-  claim every j in 0..result.size {
-    every i in 0..j { result[i].first < result[j].first }
-  }
+  claim @is_listed_by(result)
 
   var all = List<Side>()
   for edge, side in @sides {
@@ -87,6 +78,18 @@ pub fn Draft.all_sides(self) -> List<Side> {
   }
 
   all
+}
+
+pub spec fn Draft.is_listed_by(self, all: [Side]) -> Bool {
+  (every side in all {
+    side.first < @sides.size and identical(@sides[side.first], side)
+  })
+    and (every edge, side in @sides {
+      side.first != edge or any found in all { found.first == edge }
+    })
+    and every j in 0..all.size {
+      every i in 0..j { all[i].first < all[j].first }
+    }
 }
 
 // Returns where a corner between two sides is now. One that's blocked stays where it was traced.
@@ -132,13 +135,13 @@ pub fn Draft.try_side(edit self, side: Side) -> Obstacle? {
   claim every edge, now in @sides { identical(now, side) or identical(now, (old @sides)[edge]) }
 
   replaced = List.filled_by(side.count, i => @side_at(side.first + i))
-  spec before = @sides
+  spec before = self
   @cover(side)
+  proof clashes_are_near(before, self, side)
 
   obstacle = try @obstacle_around(side)
   @put(side.first, replaced)
-  prove every edge, now in @sides { identical(now, before[edge]) }
-  prove identical(@sides, before)
+  proof same_sides_same_ring(before, self)
   obstacle
 }
 
@@ -152,14 +155,15 @@ pub fn Draft.try_together(edit self, sides: [Side]) {
   claim @has_only(sides)
 
   for side in sides {
-    invariant is_tiled(@sides) and @has_terms_of(old self) and @has_only(sides)
+    invariant @is_drawn() and @has_terms_of(old self) and @has_only(sides)
 
     @cover(side)
   }
 
-  var unchecked = @all_sides().map(side => Int(side.first))
+  var unchecked = @all_sides().map(side => side.first)
   while unchecked.pop() is some(edge) {
-    invariant is_tiled(@sides) and @has_terms_of(old self) and @has_only(sides)
+    invariant @is_drawn() and @has_terms_of(old self) and @has_only(sides)
+    invariant @clashes_only_at(unchecked)
 
     side = @side_at(edge)
     if @obstacle_to(side) is none { continue }
@@ -168,12 +172,14 @@ pub fn Draft.try_together(edit self, sides: [Side]) {
       panic("sides that are as they were traced keep the rules")
     }
 
-    @release(@side_at(culprit.first))
-    for changed in culprit.first - 1..=culprit.end() { unchecked.push(changed) }
+    @release(@side_at(culprit.first), edit unchecked)
     unchecked.push(edge)
   }
 
-  if @is_inside_out() { @put(0, List.filled_by(@sides.size, traced_side)) }
+  if @is_inside_out() {
+    @put(0, List.filled_by(@sides.size, traced_side))
+    proof same_sides_same_ring(old self, self)
+  }
 }
 
 pub spec fn Draft.has_only(self, offered: [Side]) -> Bool {
@@ -206,11 +212,13 @@ fn only_snapped(sides: [Side]) -> List<Side> { sides.filter(side => side.line is
 fn Draft.cover(edit self, side: Side) {
   require side.first < @sides.size, 1 <= side.count <= @sides.size
   require @has_corner(side.first), @has_corner(side.end())
-  proved require is_tiled(@sides)
-  claim is_tiled(@sides) and @has_terms_of(old self)
+  proved require @is_drawn()
+  claim @is_drawn() and @has_terms_of(old self)
   claim every edge, now in @sides {
     identical(now, if side.covers(edge, @sides.size) { side } else { (old @sides)[edge] })
   }
+
+  claim @redrew_only(old self, side.first, side.count)
 
   spec before = @sides
   @put(side.first, List.filled(side.count, side))
@@ -222,10 +230,10 @@ pub fn Draft.has_corner(self, corner: Int) -> Bool {
   @side_at(corner).first == @outline.wrap(corner)
 }
 
-// Puts a side's edges back as they were traced.
-fn Draft.release(edit self, side: Side) {
-  proved require is_tiled(@sides), any own in @sides { identical(own, side) }
-  claim is_tiled(@sides) and @has_terms_of(old self)
+// Puts a side's edges back as they were traced, and lists the sides that this moves.
+fn Draft.release(edit self, side: Side, edit moved: List<Size>) {
+  proved require @is_drawn(), any own in @sides { identical(own, side) }
+  claim @is_drawn() and @has_terms_of(old self)
   claim every edge, now in @sides {
     identical(
       now,
@@ -233,13 +241,31 @@ fn Draft.release(edit self, side: Side) {
     )
   }
 
+  claim every slot in old moved { moved.has(slot) }
+  claim every slot, link in @ring.links {
+    moved.has(slot) or identical(link, (old @ring.links)[slot])
+  }
+
   spec before = @sides
   proof ends_at_corners(@sides, side.first)
   @put(side.first, List.filled_by(side.count, i => traced_side(@outline.wrap(side.first + i))))
   proof stays_tiled(before, @sides, side)
+
+  moved.push(@side_at(side.first - 1).first)
+  for passed in 0..side.count + 1 {
+    invariant every slot in old moved { moved.has(slot) }
+    invariant moved.has(@side_at(side.first - 1).first)
+    invariant every slot in 0..@sides.size {
+      if steps(side.first, slot, @sides.size) < passed { moved.has(slot) }
+    }
+
+    moved.push(@outline.wrap(side.first + passed))
+  }
 }
 
 fn Draft.obstacle_around(self, side: Side) -> Obstacle? {
+  claim if result is none { @is_clear_around(side) }
+
   for affected in @with_neighbors(side) {
     if @obstacle_to(affected) is some(obstacle) { return obstacle }
   }
@@ -253,8 +279,10 @@ fn Draft.with_neighbors(self, side: Side) -> [Side; 3] {
 
 // Gives a side to each edge from `first` on, and redraws all that this moves.
 fn Draft.put(edit self, first: Size, run: [Side]) {
-  proved require first < @sides.size, run.size <= @sides.size
-  claim @has_terms_of(old self)
+  proved require first < @sides.size, 1 <= run.size <= @sides.size
+  proved require @is_drawn(), @has_corner(first) or run.size == @sides.size
+  claim @has_terms_of(old self) and @ring_matches_sides()
+  claim @redrew_only(old self, first, run.size)
   claim every edge, now in @sides {
     identical(now, run.get(steps(first, edge, @sides.size)) else (old @sides)[edge])
   }
@@ -267,11 +295,43 @@ fn Draft.put(edit self, first: Size, run: [Side]) {
     @sides[@outline.wrap(first + i)] = side
   }
 
-  for edge in first..=first + run.size { @redraw(@outline.wrap(edge)) }
-  @redraw(@side_at(first - 1).first)
+  @redraw(first, run.size)
+  prove every slot in 0..@sides.size {
+    @is_moved_by(first, run.size, slot) or identical(@link(slot), (old self).link(slot))
+  } by {
+    far_link_stays(old self, self, first, run.size, slot)
+  }
 }
 
-fn Draft.redraw(edit self, slot: Size) { @ring.set(slot, @link(slot)) }
+// Brings the ring up to date for a stretch of edges, and for the side at each end of it.
+fn Draft.redraw(edit self, first: Size, count: Size) {
+  proved require first < @sides.size, count <= @sides.size
+  claim identical(self, Draft { ..old self, ring: @ring })
+  claim every slot, link in @ring.links {
+    identical(
+      link,
+      if @is_moved_by(first, count, slot) { @link(slot) } else { (old @ring.links)[slot] },
+    )
+  }
+
+  for passed in 0..count + 1 {
+    invariant every slot, link in @ring.links {
+      is_done = steps(first, slot, @sides.size) < passed
+      identical(link, if is_done { (old self).link(slot) } else { (old @ring.links)[slot] })
+    }
+
+    slot = @outline.wrap(first + passed)
+    proof same_link(old self, self, slot)
+    @ring.set(slot, @link(slot))
+  }
+
+  before = @side_at(first - 1).first
+  proof same_link(old self, self, before)
+  @ring.set(before, @link(before))
+  prove every slot in 0..@sides.size { identical(@link(slot), (old self).link(slot)) } by {
+    same_link(old self, self, slot)
+  }
+}
 
 fn Draft.link(self, slot: Size) -> Link? {
   side = @side_at(slot)
@@ -280,6 +340,8 @@ fn Draft.link(self, slot: Size) -> Link? {
 }
 
 fn Draft.obstacle_to(self, side: Side) -> Obstacle? {
+  claim if result is none { is_clear_at(@ring.links, side.first) }
+
   if @meeting(side.first) is :blocked(obstacle) { return obstacle }
   if @meeting(side.end()) is :blocked(obstacle) { return obstacle }
   if @is_squeezed(side) { return :would_distort }

@@ -83,6 +83,10 @@ pub fn Segment.touches(self, other: Segment) -> Bool {
   @bounds().overlaps(other.bounds()) and @reaches_line_of(other) and other.reaches_line_of(self)
 }
 
+pub proof fn touching_is_mutual(a: Segment, b: Segment) {
+  claim if a.touches(b) returns forth and b.touches(a) returns back { forth == back }
+}
+
 fn Segment.reaches_line_of(self, other: Segment) -> Bool {
   start = turn(other.from, other.to, @from)
   start == :straight or start != turn(other.from, other.to, @to)

@@ -2,7 +2,7 @@
 
 import ./geometry { Point, Segment }
 import ./problem { Problem }
-import ./ring { Ring }
+import ./ring { Ring, is_simple }
 
 // Beyond this, the product of two lengths could overflow.
 const max_coordinate = 1e150
@@ -19,6 +19,7 @@ pub type Outline { pub readonly corners: List<TracedCorner> } where corners.size
 
 pub fn Outline.new(points: [Point], pinned: [Int]) -> Outline fails Problem {
   claim if succeeds { result.is_taken_from(points) }
+  claim if succeeds { result.is_simple() }
   claim if succeeds { result.drops_only_repeats_of(points) }
   claim if succeeds {
     every pin in pinned {
@@ -64,12 +65,15 @@ pub fn Outline.new(points: [Point], pinned: [Int]) -> Outline fails Problem {
     prove corners[kept].at == points[pin]
   }
 
+  prove identical(corners.map(corner => corner.at), unpinned.map(corner => corner.at))
   Outline { corners }
 }
 
 fn is_in_range(point: Point) -> Bool {
   point.x.abs() <= max_coordinate and point.y.abs() <= max_coordinate
 }
+
+pub spec fn Outline.is_simple(self) -> Bool { is_simple(@corners.map(corner => corner.at)) }
 
 pub spec fn Outline.is_taken_from(self, points: [Point]) -> Bool {
   every corner in @corners {

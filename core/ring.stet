@@ -5,10 +5,12 @@ part proofs/ring
 import ./geometry { Bounds, Point, Segment, doubles_back }
 
 // Says that no edge of a polygon runs back over the one before it, or touches any but its
-// neighbors.
+// neighbors. The tests give the same answer either way around, so one way is enough.
 pub spec fn is_simple(corners: [Point]) -> Bool {
   every i in 0..corners.size {
-    every j in 0..corners.size { not edges_clash(corners, i, j) }
+    every j in 0..corners.size {
+      not edges_clash(corners, i, j) or not edges_clash(corners, j, i)
+    }
   }
 }
 
@@ -20,7 +22,7 @@ pub spec fn edges_clash(corners: [Point], i: Int, j: Int) -> Bool {
   i != j and may_clash(edge_of(corners, i), edge_of(corners, j), a_leads, b_leads)
 }
 
-spec fn edge_of(corners: [Point], i: Int) -> Segment {
+pub spec fn edge_of(corners: [Point], i: Int) -> Segment {
   require 0 <= i < corners.size
 
   Segment { from: corners[i], to: corners[(i + 1) % corners.size] }
@@ -115,9 +117,7 @@ pub fn Ring.leftmost_slot(self) -> Size {
 pub fn Ring.find_clash(self, slot: Size) -> Size? {
   require slot < @links.size
 
-  claim if result is none {
-    every other in 0..@links.size { not clash_in(@links, slot, other) }
-  }
+  claim if result is none { is_clear_at(@links, slot) }
 
   bounds = @tree[@first_leaf() + slot].bounds
 
@@ -171,8 +171,12 @@ pub fn Ring.find_any_clash(self) -> (Size, Size)? {
 // Says that no two links clash.
 pub spec fn is_clear(links: [Link?]) -> Bool {
   every i in 0..links.size {
-    every j in 0..links.size { not clash_in(links, i, j) }
+    every j in 0..links.size { not clash_in(links, i, j) or not clash_in(links, j, i) }
   }
+}
+
+pub spec fn is_clear_at(links: [Link?], slot: Int) -> Bool {
+  every other in 0..links.size { not clash_in(links, slot, other) }
 }
 
 pub spec fn clash_in(links: [Link?], first: Int, second: Int) -> Bool {

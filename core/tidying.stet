@@ -27,6 +27,7 @@ pub spec fn Tidied.is_for(
 }
 
 pub fn tidy(outline: Outline, compass: Compass, max_move: F64, max_jog: F64) -> Tidied {
+  proved require outline.is_simple()
   claim result.is_for(outline, compass.tolerance, max_move, max_jog)
 
   survey = Survey(outline, compass, max_jog)
@@ -39,6 +40,7 @@ pub fn tidy(outline: Outline, compass: Compass, max_move: F64, max_jog: F64) -> 
 // Like `tidy`, for a direction that's only an estimate. If it costs some snaps, this tries the
 // others that the walls suggest, and keeps the best.
 pub fn tidy_near(outline: Outline, estimate: Compass, max_move: F64, max_jog: F64) -> Tidied {
+  proved require outline.is_simple()
   claim result.is_for(outline, estimate.tolerance, max_move, max_jog)
 
   var best = tidy(outline, estimate, max_move, max_jog)

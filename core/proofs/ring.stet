@@ -44,22 +44,31 @@ proof fn clear_if_simple(corners: [Point], links: [Link?]) {
   prove every i in 0..corners.size {
     every j in 0..corners.size { clash_in(links, i, j) == edges_clash(corners, i, j) }
   } by {
-    same_clash(corners, links, i, j)
+    clashing_bounds_overlap(corners, i, j)
   }
 }
 
-proof fn same_clash(corners: [Point], links: [Link?], i: Size, j: Size) {
-  require links.size == corners.size <= 1 << 48, i < links.size, j < links.size
-  require identical(links[i], link_of(corners, i)), identical(links[j], link_of(corners, j))
-  claim clash_in(links, i, j) == edges_clash(corners, i, j)
+pub proof fn clashing_bounds_overlap(corners: [Point], i: Size, j: Size) {
+  require i < corners.size, j < corners.size
+  claim if edges_clash(corners, i, j) {
+    edge_of(corners, i).bounds().overlaps(edge_of(corners, j).bounds())
+  }
+}
 
-  a = edge_of(corners, i)
-  b = edge_of(corners, j)
-  prove links[i] is some(x) and identical(x.segment, a) and x.next == (i + 1) % corners.size
-  prove links[j] is some(x) and identical(x.segment, b) and x.next == (j + 1) % corners.size
-  if (i + 1) % corners.size == j or (j + 1) % corners.size == i {
-    prove a.bounds().overlaps(b.bounds())
-  } else {
-    prove if edges_clash(corners, i, j) { a.bounds().overlaps(b.bounds()) }
+// Only the links that have changed need to be searched.
+pub proof fn stays_clear(before: [Link?], after: [Link?]) {
+  require is_clear(before), after.size == before.size
+  require every slot, link in after {
+    link is none or identical(link, before[slot]) or is_clear_at(after, slot)
+  }
+
+  claim is_clear(after)
+
+  prove every i, a in after {
+    every j, b in after {
+      if identical(a, before[i]) and identical(b, before[j]) {
+        clash_in(after, i, j) == clash_in(before, i, j)
+      }
+    }
   }
 }
