@@ -34,6 +34,36 @@ spec fn Squared.merges_within(self, traced: [Point], max_jog: F64) -> Bool {
   }
 }
 
+spec fn Squared.keeps_other_lines(self, traced: [Point]) -> Bool {
+  every i in 0..traced.size {
+    if @edges.get(i) is some(edge) and edge.fate is :outside_tolerance | :given_up(_, _) {
+      edge.tidied_edge < @corners.size
+        and is_on_line(traced, i, @start_of(edge).at, @end_of(edge).at)
+    }
+  }
+}
+
+spec fn is_on_line(traced: [Point], edge: Int, start: Point, end: Point) -> Bool {
+  require 0 <= edge < traced.size
+
+  from = traced[edge]
+  to = traced[(edge + 1) % traced.size]
+  any far in traced {
+    slack = rounding_of(far)
+    slid_along(to - from, from, start, slack) and slid_along(to - from, to, end, slack)
+  }
+}
+
+spec fn slid_along(edge: Point, from: Point, to: Point, slack: F64) -> Bool {
+  course = edge + 0.0
+  along = course / course.x.hypot(course.y)
+  move = to - from + 0.0
+  sideways = (move.x * -along.y + move.y * along.x).abs()
+  from == to or sideways <= slack or sideways <= rounding_of(move)
+}
+
+spec fn rounding_of(step: Point) -> F64 { 32.0 * F64.epsilon() * step.x.hypot(step.y) }
+
 spec fn Squared.start_of(self, edge: Edge) -> Corner {
   require edge.tidied_edge < @corners.size
 

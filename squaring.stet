@@ -5,11 +5,11 @@
 
 pub module
 
-part promises
+part promises, proofs/report
 
 import ./core/compass { Compass }
 import ./core/direction { mean_direction }
-import ./core/draft { Draft, corners_are_simple }
+import ./core/draft { Draft, Side, corners_are_simple, leads_to_next }
 import ./core/geometry
 import ./core/outline { Outline }
 import ./core/placement { edge_suits_its_side, is_sound }
@@ -103,6 +103,9 @@ pub fn square_up(traced: [Point], options: Options) -> Squared fails Problem {
   // An edge is only reported as snapped to a heading that it was within the tolerance of.
   claim if succeeds { result.snaps_within(traced, options.tolerance) }
 
+  // An edge that's neither snapped nor merged stays on the line where it was traced.
+  claim if succeeds { result.keeps_other_lines(traced) }
+
   // Only a short edge is merged.
   claim if succeeds {
     result.merges_within(traced, options.max_jog else options.max_move)
@@ -149,13 +152,12 @@ fn check_options(options: Options) fails Problem {
 fn is_distance(number: F64) -> Bool { number.is_finite() and number >= 0.0 }
 
 fn report(traced: [Point], tidied: Tidied) -> Squared {
-  proved require is_sound(tidied.survey, tidied.draft)
-  proved require tidied.draft.outline.is_taken_from(traced),
-    tidied.draft.outline.drops_only_repeats_of(traced)
+  proved require is_tidied_from(traced, tidied)
   claim result.moves_within(traced, tidied.draft.max_move)
   claim result.is_in_order() and result.accounts_for(traced)
   claim result.snaps_within(traced, tidied.survey.compass.tolerance)
   claim result.merges_within(traced, tidied.survey.max_jog)
+  claim result.keeps_other_lines(traced)
   claim identical(result.corners, corners_of(tidied.draft))
 
   corners = corners_of(tidied.draft)
@@ -163,6 +165,19 @@ fn report(traced: [Point], tidied: Tidied) -> Squared {
     started = corners.partition_point(corner => corner.source <= edge)
     Edge { fate: fate_of(traced, tidied, edge), tidied_edge: (started - 1).floor_mod(corners.size) }
   })
+
+  prove every i, edge in edges {
+    if is_left_alone(tidied.draft, i) {
+      is_on_line(
+        traced,
+        i,
+        corners[edge.tidied_edge].at,
+        corners[(edge.tidied_edge + 1) % corners.size].at,
+      )
+    }
+  } by {
+    stays_on_line(traced, tidied, tidied.draft.all_sides(), corners, i, edge.tidied_edge)
+  }
 
   Squared { direction: tidied.survey.compass.direction, corners, edges }
 }
@@ -175,6 +190,7 @@ fn corners_of(draft: Draft) -> List<Corner> {
     }
   }
 
+  claim are_corners_of(draft, draft.all_sides(), result)
   claim is_simple(result.map(corner => corner.at))
 
   sides = draft.all_sides()
@@ -189,12 +205,12 @@ fn corner_at(draft: Draft, corner: Size) -> Corner {
 
 fn fate_of(traced: [Point], tidied: Tidied, source: Size) -> Fate {
   require source < traced.size
-  proved require is_sound(tidied.survey, tidied.draft)
-  proved require tidied.draft.outline.is_taken_from(traced),
-    tidied.draft.outline.drops_only_repeats_of(traced)
+  proved require is_tidied_from(traced, tidied)
   claim if result == :merged {
     is_short(traced[source], traced[(source + 1) % traced.size], tidied.survey.max_jog)
   }
+
+  claim if result is :outside_tolerance | :given_up(_, _) { is_left_alone(tidied.draft, source) }
 
   edge = tidied.draft.outline.find_edge(source) else return :merged
   nearest = tidied.survey.compass.heading_of(traced[(source + 1) % traced.size] - traced[source])

@@ -14,6 +14,9 @@ import ./ring {
 // A side has to keep this much of its traced length, or snapping would leave slivers.
 const min_share_kept = 0.25
 
+// An error up to this share of a length is put down to rounding.
+const rounding = 32.0 * F64.epsilon()
+
 // What stands in the way of a snap.
 pub type Obstacle =
   | too_far        // A corner would move farther than the limit.
@@ -38,6 +41,7 @@ pub type Draft {
   ring: Ring,  // Each side's segment, in the slot of its first edge.
 }
   claim @sides.size == @outline.corners.size and @ring.links.size == @sides.size
+  claim any far in @outline.corners { identical(@slack, rounding * far.at.length()) }
 
 // This holds between calls of the public methods.
 pub spec fn Draft.is_valid(self) -> Bool { @is_drawn() and is_clear(@ring.links) }
@@ -59,7 +63,7 @@ pub fn Draft.new(outline: Outline, max_move: F64) -> Draft {
   ring = Ring(points)
   leftmost = ring.leftmost_slot()
   winding = turn(outline.point(leftmost - 1), outline.point(leftmost), outline.point(leftmost + 1))
-  Draft { outline, max_move, slack: 32.0 * F64.epsilon() * largest, winding, sides, ring }
+  Draft { outline, max_move, slack: rounding * largest, winding, sides, ring }
 }
 
 fn traced_side(edge: Size) -> Side { Side { first: edge, count: 1, line: none } }
@@ -120,7 +124,22 @@ fn Draft.meeting(self, corner: Int) -> Meeting {
     (none, none) => traced
   }
 
-  if traced.distance_to(point) <= @max_move { :at(point) } else { :blocked(:too_far) }
+  if not (traced.distance_to(point) <= @max_move) { return :blocked(:too_far) }
+
+  // The point was placed on the snapped line, and rounding could have taken it off the other.
+  if @keeps_line(corner - 1, point - traced) and @keeps_line(corner, point - traced) {
+    :at(point)
+  } else {
+    :blocked(:would_distort)
+  }
+}
+
+// Says whether an edge is snapped, or else stays on its line when one of its ends makes this move.
+fn Draft.keeps_line(self, edge: Int, move: Point) -> Bool {
+  if @side_at(edge).line is not none { return true }
+
+  sideways = @outline.edge(edge).sideways(move)
+  sideways <= @slack or sideways <= rounding * (move + 0.0).length()
 }
 
 fn Draft.passes_through(self, line: Line?, traced: Point) -> Bool {

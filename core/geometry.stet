@@ -33,6 +33,12 @@ pub fn Segment.distance_to(self, point: Point) -> F64 {
   (point - @from).dot(along.turned_left()).abs()
 }
 
+// Returns how much of a move is across a segment, which must have a length. Adding 0 turns a -0
+// into 0, so that equal points give identical answers.
+pub fn Segment.sideways(self, move: Point) -> F64 {
+  (move + 0.0).dot((@step() + 0.0).unit().turned_left()).abs()
+}
+
 // Left is the turn from the x axis toward the y axis.
 pub type Turn = left | straight | right
 
