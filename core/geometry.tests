@@ -1,3 +1,5 @@
+import random
+
 fn at(x: F64, y: F64) -> Point { Point { x, y } }
 
 test "a turn is found where rounding would hide it" {
@@ -14,6 +16,20 @@ test "a turn is found where products overflow or underflow" {
   expect turn(at(-size, -size), at(size, size), at(0.0, size)) == :left
   expect turn(at(-size, -size), at(size, size), at(size, 0.0)) == :right
   expect turn(at(-size, -size), at(size, size), at(0.0, 0.0)) == :straight
+}
+
+// The proof that an answer is simple rests on `turn`. At the smallest scales here, its products
+// lose their last few bits to underflow.
+test "the quick way to find a turn never disagrees with the exact one" (seed: Int) {
+  var rng = random.new(seed)
+  for exponent in [-520, -514, -513, -512, 0, 498] {
+    for _ in 0..20 {
+      a = at(rng.float() / 3.0, rng.float() / 3.0) * (-1.0).ldexp(exponent)
+      b = at(rng.float(), rng.float()) * 1.0.ldexp(exponent)
+      c = a + (b - a) * rng.float()
+      expect turn(a, b, c) == exact_turn(a, b, c)
+    }
+  }
 }
 
 test "only a path that runs back over itself doubles back" {
