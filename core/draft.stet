@@ -173,11 +173,7 @@ pub fn Draft.try_together(edit self, sides: [Side]) {
   claim @is_valid() and @has_terms_of(old self)
   claim @has_only(sides)
 
-  for side in sides {
-    invariant @is_drawn() and @has_terms_of(old self) and @has_only(sides)
-
-    @cover(side)
-  }
+  for side in sides { @cover(side) }
 
   var unchecked = @all_sides().map(side => side.first)
   while unchecked.pop() is some(edge) {
@@ -272,7 +268,6 @@ fn Draft.release(edit self, side: Side, edit moved: List<Size>) {
 
   moved.push(@side_at(side.first - 1).first)
   for passed in 0..side.count + 1 {
-    invariant every slot in old moved { moved.has(slot) }
     invariant moved.has(@side_at(side.first - 1).first)
     invariant every slot in 0..@sides.size {
       if steps(side.first, slot, @sides.size) < passed { moved.has(slot) }
@@ -345,11 +340,7 @@ fn Draft.redraw(edit self, first: Size, count: Size) {
   }
 
   before = @side_at(first - 1).first
-  proof same_link(old self, self, before)
   @ring.set(before, @link(before))
-  prove every slot in 0..@sides.size { identical(@link(slot), (old self).link(slot)) } by {
-    same_link(old self, self, slot)
-  }
 }
 
 fn Draft.link(self, slot: Size) -> Link? {

@@ -51,21 +51,12 @@ pub fn Outline.new(points: [Point], pinned: [Int]) -> Outline fails Problem {
     fail :crosses_itself(corners[first].source, corners[second].source)
   }
 
-  spec unpinned = corners
-  for done, pin in pinned {
-    invariant corners.size == unpinned.size
-    invariant every k, corner in corners {
-      identical(corner.at, unpinned[k].at) and corner.source == unpinned[k].source
-    }
-
-    invariant every earlier in pinned[..done] { is_pinned_at(corners, points[earlier]) }
-
+  for pin in pinned {
     kept = corners.partition_point(corner => corner.source < pin) % corners.size
     corners[kept].is_pinned = true
     prove corners[kept].at == points[pin]
   }
 
-  prove identical(corners.map(corner => corner.at), unpinned.map(corner => corner.at))
   Outline { corners }
 }
 

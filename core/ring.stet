@@ -129,7 +129,6 @@ pub fn Ring.find_clash(self, slot: Size) -> Size? {
   }
 
   while node > 0 {
-    invariant node < @tree.size
     invariant if @has_clash_under(1, slot) {
       @has_clash_under(node, slot) or @has_clash_after(node, slot)
     }

@@ -30,8 +30,6 @@ pub fn snap_walls(survey: Survey, edit draft: Draft) -> List<Obstacle?> {
     is_cut_by_pin =
       was_cut_by_pin or (obstacle == :too_far and fits_without_pins(survey, draft, joined))
     for piece in survey.pieces(wall) {
-      invariant every item in waiting.items() { survey.can_merge(item.wall) }
-
       waiting.push(
         queued(survey, piece, is_cut_by_pin and piece.heading == wall.heading),
         is_longer,

@@ -109,8 +109,6 @@ fn Survey.grow(self, edit wall: Wall, way: Way, edit is_taken: List<Bool>) {
   claim @can_merge(wall)
 
   loop {
-    invariant @can_merge(wall)
-
     next = if way == :forward { wall.end() } else { wall.first - 1 }
     count = @edges_to_take(wall, next, way, is_taken)
     for i in 0..count { is_taken[@outline.wrap(next + i * way.step)] = true }

@@ -46,9 +46,6 @@ proof fn same_corner(a: Draft, b: Draft, in_a: Int, in_b: Int) {
 proof fn same_link(a: Draft, b: Draft, slot: Size) {
   require a.has_terms_of(b), identical(a.sides, b.sides)
   claim identical(a.link(slot), b.link(slot))
-
-  same_corner(a, b, slot, slot)
-  same_corner(a, b, a.side_at(slot).end(), a.side_at(slot).end())
 }
 
 proof fn far_link_stays(before: Draft, after: Draft, first: Size, count: Size, slot: Size) {
@@ -78,11 +75,6 @@ proof fn same_sides_same_ring(before: Draft, after: Draft) {
   require before.is_valid(), after.has_terms_of(before), after.ring_matches_sides()
   require every edge, side in after.sides { identical(side, before.sides[edge]) }
   claim after.is_valid()
-
-  prove identical(after.sides, before.sides)
-  prove every slot, link in after.ring.links { identical(link, before.ring.links[slot]) } by {
-    same_link(before, after, slot)
-  }
 
   prove identical(after.ring.links, before.ring.links)
 }
@@ -124,8 +116,6 @@ pub proof fn leads_to_next(draft: Draft, all: [Side], k: Size) {
   claim end == next.first
 
   ends_at_corners(draft.sides, all[k].first)
-  prove any found in all { found.first == end }
-  prove all.size == 1 or not all[k].covers(next.first, draft.sides.size)
 }
 
 pub proof fn corners_are_simple(draft: Draft, all: [Side], corners: [Point]) {

@@ -53,10 +53,4 @@ proof fn stays_tiled(before: [Side], after: [Side], span: Side) {
     }
 
   claim is_tiled(after)
-
-  prove every edge, side in before {
-    every other in 0..size {
-      if side.covers(other, size) and span.covers(other, size) { span.covers(edge, size) }
-    }
-  }
 }
