@@ -14,6 +14,8 @@
 5. Each of my edges is accounted for once: snapped, merged, left alone or given up.
 6. An edge that's reported as snapped really runs along its heading.
 7. A corner that's dropped was within my limit of the edge that replaces it.
+8. An edge that's neither snapped nor merged stays on the line where I traced it.
+9. No edge that's longer than `max_jog` is merged.
 
 ## Other rules
 - An edge that's within the tolerance of two headings gets the nearer.

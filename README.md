@@ -58,19 +58,33 @@ Neighboring edges with one heading are a wall. A wall is tried whole and then in
 Longer walls win when snaps conflict. The search is greedy, so it may give up a snap that some other arrangement would have allowed.
 
 ## What's proved, checked and tested
-**Proved,** for every call that returns, with distances and angles as F64 arithmetic gives them:
-- No surviving corner is farther than `max_move` from the point that it came from.
-- An edge is only reported as snapped to a heading that it was within the tolerance of.
-- There's exactly one entry for each of your edges, and it names an edge of the tidied outline.
+The claims are on `square_up` in squaring.stet, and their terms are in promises.stet and at the top of core/ring.stet.
 
-**Checked on every call,** which panics if a bug has broken them:
-- Every pinned corner is still there, exactly where it was.
-- The tidied outline doesn't cross or touch itself. The check uses exact arithmetic, and is itself only tested.
+**Proved,** for every call that returns an answer, with distances and angles as F64 arithmetic gives them:
+- No surviving corner is farther than `max_move` from the point that it came from.
+- Every pinned point is a corner of the tidied outline, exactly where it was.
+- No two edges of the tidied outline cross or touch, except that neighbors share their corner. The proof covers every step and every pair of edges. It stops at the tests of one pair, `touches` and `doubles_back` in core/geometry.stet. That those are exact is only tested.
+- An edge is only reported as snapped to a heading that it was within the tolerance of.
+- An edge is only reported as merged if it's no longer than `max_jog`.
+- The corners come in the order that you traced them, and none comes twice.
+- There's exactly one entry for each of your edges, and it names the tidied edge whose two corners it lay between.
+
+It isn't proved that a call never panics, or that it ends.
+
+**Checked on every call:**
+- An edge that's outside the tolerance or given up stays on its traced line. Each slide of a corner is measured, and refused if it strays by more than rounding. That's 32 times `F64.epsilon()` of the slide's length, or of your farthest point's distance from the origin. It's proved that no answer gets around this check.
+- A wall only ever replaces whole edges of the outline so far. The proofs rely on this, and the call panics if a bug has broken it.
 
 **Only tested,** on examples and on random outlines, against a separate checker in tests/rules.tests:
-- Each edge's entry names the right tidied edge. Snapped edges run along their headings, and the others that remain stay on their lines, to within rounding.
-- A corner that's dropped is within `max_move` of the edge that replaces it, and the outline runs the same way around as before.
-- Valid outlines are accepted, the direction is a good one, and snaps, merges and alignments do get made.
+- Snapped edges run along their headings, to within rounding.
+- A corner that's dropped is within `max_move` of the edge that replaces it. At least three corners are left, and the outline runs the same way around as before.
+- An edge that's given up was within the tolerance, and one that's reported as outside it wasn't.
+- An obstacle agrees with the pins and with the room that the edge had. The checker allows for any place where the edge's neighbors may have been when it was tried, and doesn't tell `:would_cross` from `:would_distort`.
+- Valid outlines are accepted, and others are refused for the right reason.
+
+**Only tested on examples,** and on a randomly shaken house:
+- The direction is a good one, and snaps, merges and alignments do get made.
+- Longer walls win, a wall keeps the area, and the limits in NOTES.md on jogs, gaps, slivers and spikes are where it says.
 
 ## Speed
 An outline of 100,000 corners takes about a second, and a comb of 400,000 whose teeth all have to be aligned takes about four (test/large.stet). Three kinds of outline are known to take time that grows with the square of their size, which comes to between one and four seconds at 20,000 corners:

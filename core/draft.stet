@@ -20,7 +20,7 @@ const rounding = 32.0 * F64.epsilon()
 // What stands in the way of a snap.
 pub type Obstacle =
   | too_far        // A corner would move farther than the limit.
-  | pinned         // A pinned corner would move.
+  | pinned         // A pinned corner would move, or leaves no room within the limit.
   | would_cross    // The outline would cross or touch itself.
   | would_distort  // An edge would be reversed, squeezed to a sliver or drawn out to a spike.
 
