@@ -3,7 +3,7 @@
 import random { Rng }
 import squaring { Options, Point, square_up }
 import ../shapes { rotated }
-import ./rules { expect_rules, is_simple }
+import ./rules { expect_no_pinch, expect_rules, is_simple }
 
 const outlines_per_seed = 20
 
@@ -100,6 +100,24 @@ test "stars, curves and slivers keep the rules" (seed: Int) {
 test "scribbles keep the rules, or are refused for the right reason" (seed: Int) {
   var rng = random.new(seed)
   for _ in 0..outlines_per_seed { try_outline(edit rng, scribble(edit rng)) }
+}
+
+// On a grid, a wall often lands right on a corner. Turning the grid hides that from an exact test.
+test "scribbles on a turned grid aren't pinched shut" (seed: Int) {
+  var rng = random.new(seed)
+  for _ in 0..10 * outlines_per_seed {
+    degrees = 360.0 * rng.float()
+    traced = rotated(scribble(edit rng), degrees)
+    options = Options {
+      tolerance: 20.0,
+      max_move: pick(edit rng, [0.5, 1.0, 2.0]),
+      pinned: List.filled_by(rng.below(2), _ => rng.below(traced.size)),
+      direction: if rng.chance(0.5) { degrees } else { none },
+    }
+
+    squared = square_up(traced, options) catch :crosses_itself(_, _) | :too_few_corners { continue }
+    expect_no_pinch(traced, squared)
+  }
 }
 
 // Rounding swamps the shape here, so only the rules that are exact are checked.

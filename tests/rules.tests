@@ -8,7 +8,7 @@ import ./plane { cross, distance, dot, step_at }
 
 pub fn expect_rules(traced: [Point], options: Options, squared: Squared) {
   tidied = squared.points()
-  rounding = 1e-12 * (traced.map(point => distance(point, point * 0.0)).max() else 0.0)
+  rounding = 1e-12 * extent(traced)
 
   for corner in squared.corners {
     expect distance(corner.at, traced[corner.source]) <= options.max_move
@@ -23,6 +23,7 @@ pub fn expect_rules(traced: [Point], options: Options, squared: Squared) {
   expect is_simple(tidied)
   expect twice_area(tidied).sign() == twice_area(traced).sign()
 
+  expect_no_pinch(traced, squared)
   expect_each_edge_once(traced, squared)
   expect_obstacles(traced, options, squared, rounding)
   for i, edge in squared.edges {
@@ -62,6 +63,29 @@ pub fn expect_rules(traced: [Point], options: Options, squared: Squared) {
       :merged => expect distance(from, to) <= (options.max_jog else options.max_move)
     }
   }
+}
+
+fn extent(traced: [Point]) -> F64 { traced.map(point => distance(point, point * 0.0)).max() else 0.0 }
+
+// No corner is within rounding of an edge other than its own two, unless it was traced that way.
+pub fn expect_no_pinch(traced: [Point], squared: Squared) {
+  tidied = squared.points()
+  size = extent(traced)
+  for k, corner in squared.corners {
+    if clearance(tidied, k) < 2e-14 * size { expect clearance(traced, corner.source) < 4e-14 * size }
+  }
+}
+
+// Returns the distance from a corner to the nearest edge that doesn't end at it.
+fn clearance(corners: [Point], corner: Size) -> F64 {
+  at = corners[corner]
+  var least = F64.infinity()
+  for i, from in corners {
+    to = corners[(i + 1) % corners.size]
+    if from != at and to != at and from != to { least = min(least, distance_to_segment(at, from, to)) }
+  }
+
+  least
 }
 
 // Going around the tidied outline passes each traced edge once, in order.
