@@ -17,6 +17,10 @@ const min_share_kept = 0.25
 // An error up to this share of a length is put down to rounding.
 const rounding = 32.0 * F64.epsilon()
 
+// A corner this many slacks from an edge is as good as on it. Each of them may have been placed a
+// slack away from where it was wanted, and then rounded.
+const slacks_to_touch = 4.0
+
 // What stands in the way of a snap.
 pub type Obstacle =
   | too_far        // A corner would move farther than the limit.
@@ -211,7 +215,7 @@ fn Draft.suspects(self, side: Side) -> List<Side> {
     }
   }
 
-  other = @ring.find_clash(side.first) else return only_snapped(@with_neighbors(side))
+  other = @find_touching(side) else return only_snapped(@with_neighbors(side))
   @movers_of(side) + @movers_of(@side_at(other))
 }
 
@@ -357,8 +361,50 @@ fn Draft.obstacle_to(self, side: Side) -> Obstacle? {
   if @is_squeezed(side) { return :would_distort }
   if @is_drawn_out(side.first) or @is_drawn_out(side.end()) { return :would_distort }
   if @strands_a_corner(side) { return :too_far }
-  if @ring.find_clash(side.first) is not none { return :would_cross }
+  if @find_touching(side) is not none { return :would_cross }
   none
+}
+
+// Finds a side that this one crosses or touches, or that only rounding keeps it apart from.
+fn Draft.find_touching(self, side: Side) -> Size? {
+  claim if result is none { is_clear_at(@ring.links, side.first) }
+
+  if @ring.find_clash(side.first) is some(other) { return other }
+
+  margin = slacks_to_touch * @slack
+  @ring.find_near(@drawn(side).bounds().widened(margin), slot => {
+    @lands_on(side, @sides[slot], margin) or @lands_on(@sides[slot], side, margin)
+  })
+}
+
+// Says whether an end of a side is now within a margin of another, and wasn't when it was traced.
+fn Draft.lands_on(self, side: Side, other: Side, margin: F64) -> Bool {
+  ends = @drawn(side)
+  for (corner, at) in [(Int(side.first), ends.from), (side.end(), ends.to)] {
+    if @drawn(other).distance_to(at) <= margin and not @was_near(corner, other, margin) {
+      return true
+    }
+  }
+
+  false
+}
+
+fn Draft.was_near(self, corner: Int, side: Side, margin: F64) -> Bool {
+  // Neighbors share a corner, which is by far the commonest case.
+  if @outline.wrap(corner) == side.first or @outline.wrap(corner) == @outline.wrap(side.end()) {
+    return true
+  }
+
+  for edge in side.first..side.end() {
+    if @outline.edge(edge).distance_to(@outline.point(corner)) <= margin { return true }
+  }
+
+  false
+}
+
+// This is the same as `segment`, but doesn't work the corners out again.
+fn Draft.drawn(self, side: Side) -> Segment {
+  @ring.links[side.first]?.segment else panic("each side is drawn")
 }
 
 fn Draft.is_squeezed(self, side: Side) -> Bool {

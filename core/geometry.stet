@@ -112,6 +112,11 @@ pub fn Bounds.including(self, other: Bounds) -> Bounds {
   }
 }
 
+pub fn Bounds.widened(self, margin: F64) -> Bounds {
+  outward = Point { x: margin, y: margin }
+  Bounds { low: @low - outward, high: @high + outward }
+}
+
 // Bounds that aren't numbers overlap everything, so that they can't hide anything from a search.
 pub fn Bounds.overlaps(self, other: Bounds) -> Bool {
   not (@low.x > other.high.x

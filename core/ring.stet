@@ -156,6 +156,21 @@ pub fn Ring.find_clash(self, slot: Size) -> Size? {
   none
 }
 
+// Returns the first slot whose link's bounds overlap these, and that passes a test.
+// allow(deep-input): it goes only as deep as the tree, which is balanced.
+pub fn Ring.find_near(self, bounds: Bounds, is_wanted: fn(Size) -> Bool, node: Size = 1) -> Size? {
+  require node >= 1
+  decreases 2 * @tree.size - node
+
+  if not @tree[node].bounds.overlaps(bounds) { return none }
+  if node < @first_leaf() {
+    return @find_near(bounds, is_wanted, 2 * node) else @find_near(bounds, is_wanted, 2 * node + 1)
+  }
+
+  slot = node - @first_leaf()
+  if is_wanted(slot) { slot } else { none }
+}
+
 // Returns two slots whose links clash, or none if the ring is a simple polygon.
 pub fn Ring.find_any_clash(self) -> (Size, Size)? {
   claim if result is none { is_clear(@links) }

@@ -65,14 +65,18 @@ pub fn expect_rules(traced: [Point], options: Options, squared: Squared) {
   }
 }
 
-fn extent(traced: [Point]) -> F64 { traced.map(point => distance(point, point * 0.0)).max() else 0.0 }
+fn extent(traced: [Point]) -> F64 {
+  traced.map(point => distance(point, point * 0.0)).max() else 0.0
+}
 
 // No corner is within rounding of an edge other than its own two, unless it was traced that way.
 pub fn expect_no_pinch(traced: [Point], squared: Squared) {
   tidied = squared.points()
   size = extent(traced)
   for k, corner in squared.corners {
-    if clearance(tidied, k) < 2e-14 * size { expect clearance(traced, corner.source) < 4e-14 * size }
+    if clearance(tidied, k) < 2e-14 * size {
+      expect clearance(traced, corner.source) < 4e-14 * size
+    }
   }
 }
 
@@ -82,7 +86,9 @@ fn clearance(corners: [Point], corner: Size) -> F64 {
   var least = F64.infinity()
   for i, from in corners {
     to = corners[(i + 1) % corners.size]
-    if from != at and to != at and from != to { least = min(least, distance_to_segment(at, from, to)) }
+    if from != at and to != at and from != to {
+      least = min(least, distance_to_segment(at, from, to))
+    }
   }
 
   least
