@@ -118,3 +118,8 @@ test "only one side of a narrow slot joins a row, whichever way it faces" {
   expect corners[0].y.is_near(0.03125, 1e-9) and corners[4].y.is_near(0.03125, 1e-9)
   expect corners[6].y.is_near(0.25, 1e-9)
 }
+
+test "walls that are more than max_jog apart aren't aligned by way of one between them" {
+  levels = terrace([(2, -0.25), (6, 0), (2, 0.125)], level)
+  expect levels == [-0.25, 0.03125, 0.03125]
+}
