@@ -1,3 +1,4 @@
+import random
 import squaring { Options, Point, square_up }
 import ../shapes { points, rotated }
 
@@ -122,4 +123,17 @@ test "only one side of a narrow slot joins a row, whichever way it faces" {
 test "walls that are more than max_jog apart aren't aligned by way of one between them" {
   levels = terrace([(2, -0.25), (6, 0), (2, 0.125)], level)
   expect levels == [-0.25, 0.03125, 0.03125]
+}
+
+test "any two walls that end up in line were at most max_jog apart" (seed: Int) {
+  var rng = random.new(seed)
+  parts = List.filled_by(rng.between(2, 8), _ => (1.0 + 9.0 * rng.float(), rng.float()))
+  max_jog = 0.5 * rng.float()
+  levels = terrace(parts, Options { ..level, max_move: 0.1 + rng.float(), max_jog })
+
+  for i in 0..parts.size {
+    for j in 0..i {
+      if levels[i] == levels[j] { expect (parts[i].1 - parts[j].1).abs() <= max_jog }
+    }
+  }
 }
