@@ -60,12 +60,17 @@ fn nearly_collinear(survey: Survey, members: [Member], leader: Size) -> List<Int
   List.filled_by(end - start, i => start + i).sorted_by(i => (members[i].offset - offset).abs())
 }
 
-// Walls that can share a line, in order along it, and the offsets that all of them can reach. They
-// arrive in no such order, so keeping them in a list would take quadratic time.
-type Row { members: SortedMap<u64, Member>, range: Range }
+// Walls that can share a line.
+type Row {
+  // They're in order along it. They arrive in no such order, so a list would take quadratic time.
+  members: SortedMap<u64, Member>,
+  spread: Range,  // The offsets that they have now.
+  range: Range,   // The offsets that all of them can reach.
+}
 
 fn Row.new(survey: Survey, draft: Draft, leader: Member) -> Row {
-  var row = Row { members: SortedMap.new(), range: leader.range(survey, draft) }
+  spread = Range { low: leader.offset, high: leader.offset }
+  var row = Row { members: SortedMap.new(), spread, range: leader.range(survey, draft) }
   _ = row.members.put(leader.place(), leader)
   row
 }
@@ -79,6 +84,9 @@ fn Member.range(self, survey: Survey, draft: Draft) -> Range {
 
 // Returns false if the wall doesn't fit in the row.
 fn Row.add(edit self, survey: Survey, draft: Draft, member: Member) -> Bool {
+  spread = Range { low: min(@spread.low, member.offset), high: max(@spread.high, member.offset) }
+  if spread.high - spread.low > survey.max_jog { return false }
+
   before = @members.iter().less_than(member.place()).descending().first()
   after = @members.iter().at_least(member.place()).first()
   if before is some(entry) and not are_apart(entry.value, member, draft.slack) { return false }
@@ -88,6 +96,7 @@ fn Row.add(edit self, survey: Survey, draft: Draft, member: Member) -> Bool {
   if range.is_empty(draft.slack) { return false }
 
   _ = @members.put(member.place(), member)
+  @spread = spread
   @range = range
   true
 }
