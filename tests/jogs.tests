@@ -1,7 +1,9 @@
 // A tiny jog is merged if there's room, whatever happens elsewhere on its wall.
 
+import random
 import squaring { Options, square_up }
-import ../shapes { points }
+import ../shapes { points, rotated }
+import ./rules { expect_rules }
 
 const level = Options { tolerance: 10.0, max_move: 0.3, direction: 0.0 }
 
@@ -27,4 +29,38 @@ test "a jog that's tiny beside a wall of several short runs is merged" {
   // The first run is the longest, but the jog after it is more than a quarter of its length.
   front = points([(0, 0), (1, 0), (1, 0.28), (1.9, 0.28), (1.9, 0.25), (2.8, 0.25)])
   expect square_up(front + points([(2.8, 9), (0, 9)]), level).corners.size == 4
+}
+
+test "a front that fits on one line becomes one edge, whatever is at its ends" (seed: Int) {
+  var rng = random.new(seed), x = 0.0, y = 0.0
+  var corners: List<(F64, F64)> = if rng.chance(0.5) { [(0, 0.05), (0.03, 0)] } else { [(0, 0)] }
+
+  // Four runs in a row have only slight jogs, and together make any of the others tiny.
+  count = rng.between(4, 12)
+  smooth = rng.below(count - 3)
+  for run in 0..count {
+    if run > 0 {
+      step = (0.1 + 0.9 * rng.float()) * if smooth < run < smooth + 4 { 0.05 } else { 0.2 }
+      y += if y > 0.05 or (y > -0.05 and rng.chance(0.5)) { -step } else { step }
+      x += if rng.chance(0.5) { 0.0 } else { step / 3.0 }
+      corners.push((x, y))
+    }
+
+    x += 0.3 + 0.3 * rng.float()
+    corners.push((x, y))
+  }
+
+  // The front may go on in an edge that's within the tolerance, but too steep for the limit.
+  has_bend = rng.chance(0.5)
+  if has_bend { corners.push((x + 10.0, y + 1.5)) }
+  corners.extend([(corners[corners.size - 1].0, 9.0), (0.0, 9.0)])
+
+  degrees = 360.0 * rng.float()
+  var traced = rotated(points(corners), degrees)
+  if rng.chance(0.5) { traced.reverse() }
+
+  options = Options { tolerance: 10.0, max_move: 0.5, direction: degrees }
+  squared = square_up(traced, options)
+  expect_rules(traced, options, squared)
+  expect squared.corners.size == if has_bend { 5 } else { 4 }
 }
