@@ -20,10 +20,11 @@
 ## Other rules
 - An edge that's within the tolerance of two headings gets the nearer.
 - A jog, or a gap between walls, is only tiny if it's also at most a quarter of the length of the wall that takes it in. A nick in a corner has to be that small beside both of its walls.
+- A jog or a nick that's left after snapping is offered again to the snapped walls beside it, longest first. An edge that isn't snapped never takes one in.
 - The short end of something narrow, between two walls that run opposite ways, is never merged.
 - A snap is given up as `:would_distort` if it would leave an edge with less than a quarter of its length, or move a corner farther than the longer of its two edges is long.
 - A snap that would turn the outline inside out is given up as `:would_cross`. So is one that would bring a corner within rounding of another edge, unless it was traced that close.
-- An obstacle is the one that the edge met when it was last tried, with its neighbors as they lay then. It isn't tried again after later snaps.
+- An obstacle is the one that the edge met when it was last tried, with its neighbors as they lay then. It isn't tried again after later snaps, unless it's no longer than `max_jog` and a wall takes it in.
 - A merge or an alignment that can't be made isn't reported. Only snaps are.
 - Walls are only aligned if they're farther apart along their line than across it, so a narrow neck is never pinched shut.
 - A wall is placed where it keeps the outline's area, as far as the limit, the pins and its neighbors allow. Aligned walls go to their mean line, weighted by length.

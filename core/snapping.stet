@@ -100,7 +100,7 @@ fn can_join(draft: Draft, wall: Wall, neighbor: Side) -> Bool {
 
 // Snaps one wall and leaves the others' lines alone. If it can't, it returns what was in the way of
 // the best place for it.
-fn try_wall(survey: Survey, edit draft: Draft, wall: Wall) -> Obstacle? {
+pub fn try_wall(survey: Survey, edit draft: Draft, wall: Wall) -> Obstacle? {
   proved require survey.can_merge(wall)
   proved require is_sound(survey, draft)
   claim is_sound(survey, draft)

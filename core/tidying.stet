@@ -4,6 +4,7 @@ import ./aligning { align_walls }
 import ./compass { Compass }
 import ./direction { other_directions }
 import ./draft { Draft, Obstacle }
+import ./merging { merge_jogs }
 import ./outline { Outline }
 import ./placement { is_sound }
 import ./snapping { snap_walls }
@@ -33,6 +34,7 @@ pub fn tidy(outline: Outline, compass: Compass, max_move: F64, max_jog: F64) -> 
   survey = Survey(outline, compass, max_jog)
   var draft = Draft(outline, max_move)
   obstacles = snap_walls(survey, edit draft)
+  merge_jogs(survey, edit draft)
   align_walls(survey, edit draft)
   Tidied { survey, draft, obstacles }
 }

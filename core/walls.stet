@@ -94,14 +94,24 @@ pub fn Survey.walls(self) -> List<Wall> {
   walls
 }
 
-table Way  | step: Int {
-  forward  | 1
-  backward | -1
+pub table Way | step: Int {
+  forward     | 1
+  backward    | -1
 }
 
 // Returns the corner that's passed on the way into an edge.
-fn Way.entrance(self, edge: Int) -> Int {
+pub fn Way.entrance(self, edge: Int) -> Int {
   if self == :forward { edge } else { edge + 1 }
+}
+
+// Returns the first edge beyond one end of a wall.
+pub fn Wall.next(self, way: Way) -> Int {
+  if way == :forward { @end() } else { @first - 1 }
+}
+
+// Says whether a wall's last edge this way is a jog, and so is a nick in its corner.
+pub fn Survey.ends_in_jog(self, wall: Wall, way: Way) -> Bool {
+  @is_jog(wall, wall.next(way) - way.step)
 }
 
 fn Survey.grow(self, edit wall: Wall, way: Way, edit is_taken: List<Bool>) {
@@ -109,16 +119,44 @@ fn Survey.grow(self, edit wall: Wall, way: Way, edit is_taken: List<Bool>) {
   claim @can_merge(wall)
 
   loop {
-    next = if way == :forward { wall.end() } else { wall.first - 1 }
+    next = wall.next(way)
     count = @edges_to_take(wall, next, way, is_taken)
     for i in 0..count { is_taken[@outline.wrap(next + i * way.step)] = true }
-    proof same_after_wrapping(self, wall.first - count, wall.end(), wall.heading)
-    wall.count += count
-    if way == :backward { wall.first = @outline.wrap(wall.first - count) }
+    wall = @widened(wall, way, count)
 
     // A jog that doesn't lead back to the wall's heading is the end of the wall.
-    if count == 0 or @is_jog(wall, next + (count - 1) * way.step) { return }
+    if count == 0 or @ends_in_jog(wall, way) { return }
   }
+}
+
+// Returns a wall with the next tiny jog or nick added, if there is one. A nick that it already has
+// is measured again, as the start of that jog.
+pub fn Survey.with_next_jog(self, wall: Wall, way: Way, is_taken: [Bool]) -> Wall? {
+  proved require @can_merge(wall)
+  claim if result is some(wider) { @can_merge(wider) }
+
+  var bare = wall
+  while bare.count > 1 and @ends_in_jog(bare, way) {
+    invariant @can_merge(bare)
+
+    bare = match way {
+      :forward => @part(bare, bare.first, bare.end() - 1)
+      :backward => @part(bare, bare.first + 1, bare.end())
+    }
+  }
+
+  wider = @widened(bare, way, @edges_to_take(bare, bare.next(way), way, is_taken))
+  if wider.count > wall.count { wider } else { none }
+}
+
+// Returns a wall with more edges at one end.
+pub fn Survey.widened(self, wall: Wall, way: Way, count: Size) -> Wall {
+  proved require @can_merge(wall), @can_take(wall.next(way), count, way, wall.heading)
+  claim @can_merge(result)
+
+  proof same_after_wrapping(self, wall.first - count, wall.end(), wall.heading)
+  first = if way == :forward { wall.first } else { @outline.wrap(wall.first - count) }
+  Wall { first, count: wall.count + count, heading: wall.heading }
 }
 
 // Counts the edges from `next` that belong to a wall. They're either a tiny jog and an edge that

@@ -31,6 +31,17 @@ test "a jog that's tiny beside a wall of several short runs is merged" {
   expect square_up(front + points([(2.8, 9), (0, 9)]), level).corners.size == 4
 }
 
+test "a jog beside an edge that's given up is merged as a nick" {
+  expect survivors([(0, 0), (10, 0), (10, 0.02), (20, 1.52), (20, 9), (0, 9)]) == [0, 2, 3, 4, 5]
+}
+
+test "a jog is merged though the ones beyond it can't be" {
+  bend: List<(F64, F64)> = [(-10, -1.5), (0, 0)]
+  steps: List<(F64, F64)> = [(9, 0), (9, 0.1), (14, 0.1), (14, 0.39), (19, 0.39), (19, 0.66)]
+  rest: List<(F64, F64)> = [(24, 0.66), (24, 0.93), (29, 0.93), (29, 9), (-10, 9)]
+  expect survivors(bend + steps + rest) == [0, 1, 4, 5, 10, 11, 12]
+}
+
 test "a front that fits on one line becomes one edge, whatever is at its ends" (seed: Int) {
   var rng = random.new(seed), x = 0.0, y = 0.0
   var corners: List<(F64, F64)> = if rng.chance(0.5) { [(0, 0.05), (0.03, 0)] } else { [(0, 0)] }

@@ -3,6 +3,7 @@
 import random { Rng }
 import squaring { Options, Point, square_up }
 import ../shapes { rotated }
+import ./plane { step_at }
 import ./rules { expect_no_pinch, expect_rules, is_simple }
 
 const outlines_per_seed = 20
@@ -57,6 +58,19 @@ fn scribble(edit rng: Rng) -> List<Point> {
   List.filled_by(rng.between(3, 7), _ => Point { x: F64(rng.below(6)), y: F64(rng.below(4)) })
 }
 
+// A front that wanders in steps of all sizes, most of them tiny, and a plain back.
+fn ragged(edit rng: Rng) -> List<Point> {
+  var front: List<Point> = [Point { x: 0.0, y: 0.0 }]
+  for _ in 0..rng.between(2, 30) {
+    degrees = pick(edit rng, [0.0, 0.0, 0.0, 45.0, -45.0, 90.0, -90.0, 25.0, 180.0])
+    skew = pick(edit rng, [0.0, 9.0]) * (2.0 * rng.float() - 1.0)
+    length = pick(edit rng, if degrees == 0.0 { [0.1, 0.5, 5.0] } else { [0.01, 0.05, 0.25] })
+    front.push(front[front.size - 1] + step_at(degrees + skew) * length)
+  }
+
+  front + [Point { x: front[front.size - 1].x, y: 9.0 }, Point { x: 0.0, y: 9.0 }]
+}
+
 fn try_outline(edit rng: Rng, shape: [Point]) {
   scale = pick(edit rng, [1.0, 1.0, 1.0, 1e-170, 1e140])
   origin = Point { x: 0.1, y: 1.0 } * pick(edit rng, [0.0, 0.0, 5e6])
@@ -90,6 +104,11 @@ fn try_outline(edit rng: Rng, shape: [Point]) {
 test "buildings keep the rules" (seed: Int) {
   var rng = random.new(seed)
   for _ in 0..outlines_per_seed { try_outline(edit rng, building(edit rng)) }
+}
+
+test "ragged fronts keep the rules" (seed: Int) {
+  var rng = random.new(seed)
+  for _ in 0..outlines_per_seed { try_outline(edit rng, ragged(edit rng)) }
 }
 
 test "stars, curves and slivers keep the rules" (seed: Int) {

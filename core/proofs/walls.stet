@@ -3,7 +3,7 @@
 part of walls
 
 // Says that a wall can grow over `count` edges, of which `next` is the nearest.
-spec fn Survey.can_take(self, next: Int, count: Int, way: Way, heading: Heading) -> Bool {
+pub spec fn Survey.can_take(self, next: Int, count: Int, way: Way, heading: Heading) -> Bool {
   size = @outline.edge_count()
   if way == :forward {
     every edge in next..next + count { @suits(edge.floor_mod(size), heading, false) }
