@@ -53,6 +53,17 @@ test "a side may not cross, touch or squeeze another" {
   expect refusal(rectangle(), snapped(0, 1, 0, 6.0), 9.0) == :would_cross
 }
 
+test "a side may not come within rounding of a corner" {
+  notched = points([(0, 0), (10, 0), (10, 6), (5, 1), (0, 6)])
+  expect refusal(notched, snapped(0, 1, 0, 1.0 - 4e-13), 9.0) is none
+  expect refusal(notched, snapped(0, 1, 0, 1.0 - 3e-13), 9.0) == :would_cross
+}
+
+test "a corner that was traced within rounding of a side doesn't stop it" {
+  notched = points([(0, 0), (10, 0), (10, 6), (5, 1e-13), (0, 6)])
+  expect refusal(notched, snapped(0, 1, 0, -1e-13), 9.0) is none
+}
+
 test "an edge may be cut to a quarter of its length, and no less" {
   expect refusal(rectangle(), snapped(0, 1, 0, 4.5), 9.0) is none
   expect refusal(rectangle(), snapped(0, 1, 0, 4.501), 9.0) == :would_distort
