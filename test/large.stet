@@ -32,6 +32,11 @@ fn stairs(steps: Int) -> List<Point> {
     + [Point { x: 0.0, y: 0.25 * F64(steps) }]
 }
 
+// The same, but each step is a little higher than the last.
+fn steepening_stairs(steps: Int) -> List<Point> {
+  stairs(steps).map(point => Point { ..point, y: point.y * (0.5 + point.y / F64(steps)) })
+}
+
 // A passage that winds around itself, so that the bounds of its parts all overlap.
 fn spiral(turns: Int) -> List<Point> {
   var rng = random.new(2), outer = List<Point>(), inner = List<Point>()
@@ -75,10 +80,23 @@ fn check_aligning() {
   if end - middle > (middle - start) * 3 { panic("aligning takes too long") }
 }
 
+// The order of a wall's jogs shouldn't matter much to the time that it takes to cut it up.
+fn check_cutting() {
+  steps = 20_000
+  level = Options { ..usual, direction: 0.0 }
+
+  start = Clock.monotonic()
+  _ = squaring.square_up(stairs(steps), level)
+  middle = Clock.monotonic()
+  run("steepening stairs", steepening_stairs(steps), level, steps, 0)
+  if Clock.monotonic() - middle > (middle - start) * 8 { panic("cutting takes too long") }
+}
+
 fn main() {
   run("comb", comb(25_000), usual, 100_000, 0)
   check_aligning()
   run("stairs", stairs(50_000), usual, 50_000, 0)
+  check_cutting()
   run("spiral", spiral(2_500), usual, 20_000, 0)
 
   // A circle has 44,444 edges within 10 degrees of a heading, and only the flattest can be snapped.
