@@ -1,3 +1,4 @@
+import random
 import ../shapes { points }
 import ./geometry { Point }
 
@@ -39,4 +40,31 @@ test "a nick has to be tiny beside the whole of its shorter wall too" {
   (height, count) = each((1.1, 2), (1.09, 1))
   nicked = points([(0, 0), (9.9, 0), (10, 0.2), (10, 0.6), (10, height), (0, 7)])
   expect walls_of(nicked)[0] == (0, count, 0)
+}
+
+// Counts the edges in a wall, in its pieces, in theirs and so on. Each costs a step when it's
+// tried.
+fn edges_tried(survey: Survey, wall: Wall) -> Int {
+  var total = 0, waiting: List<Wall> = [wall]
+  while waiting.pop() is some(next) {
+    total += next.count
+    waiting.extend(survey.pieces(next))
+  }
+
+  total
+}
+
+test "a wall is cut up in few rounds, whatever order its jogs come in" (seed: Int) {
+  var rng = random.new(seed), front = List<Point>(), y = 0.0
+  trend = F64(rng.between(-1, 1))
+  noise = 0.1 * rng.float().powi(8)
+  for i in 0..500 {
+    front.extend([Point { x: 2.0 * F64(i), y }, Point { x: 2.0 * F64(i + 1), y }])
+    y += 0.1 + trend * F64(i) / 10_000.0 + noise * rng.float()
+  }
+
+  compass = Compass { direction: 0.0, tolerance: 10.0, has_diagonals: true }
+  survey = Survey(Outline(front + points([(1000, 900), (0, 900)]), []), compass, 0.3)
+  wall = survey.walls().max_by(found => found.count) else panic("there are walls")
+  expect wall.count == 999 and edges_tried(survey, wall) <= 30 * wall.count
 }
