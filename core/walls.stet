@@ -9,6 +9,10 @@ import ./outline { Outline }
 // would flatten the wings of a building.
 const min_wall_to_jog = 4.0
 
+// A wall of more edges than this is only cut in its middle half. Cutting it near an end, again and
+// again, would take quadratic time.
+const max_edges_to_cut_anywhere = 64
+
 // `count` consecutive edges, with no pinned corner between them. At least one has the wall's
 // heading, and those that don't are jogs.
 pub data Wall { first: Size, count: Size, heading: Heading }
@@ -199,7 +203,7 @@ fn Survey.ends_nick(self, wall: Wall, nick_length: F64, edge: Int, way: Way) -> 
   true
 }
 
-// Breaks up a wall that can't be snapped whole, at its longest jog if it has one. A single edge has
+// Breaks up a wall that can't be snapped whole, at a jog if it can. A single edge has
 // no pieces.
 pub fn Survey.pieces(self, wall: Wall) -> List<Wall> {
   proved require @can_merge(wall)
@@ -217,8 +221,8 @@ pub fn Survey.pieces(self, wall: Wall) -> List<Wall> {
   [@part(wall, wall.first, middle), @part(wall, middle, wall.end())]
 }
 
-// Returns the corners at its ends. A tie goes to the jog nearest the middle, so that a long flight
-// of equal steps is halved.
+// Finds the longest jog that a wall may be cut at, and returns the corners at its ends. A tie goes
+// to the jog nearest the middle.
 fn Survey.longest_jog(self, wall: Wall) -> (Int, Int)? {
   claim if result is some((start, end)) { wall.first <= start < end <= wall.end() }
 
@@ -230,6 +234,11 @@ fn Survey.longest_jog(self, wall: Wall) -> (Int, Int)? {
     } else {
       jogs.push((edge, edge + 1))
     }
+  }
+
+  if wall.count > max_edges_to_cut_anywhere {
+    quarter = wall.count / 4
+    jogs.retain(((start, end)) => end > wall.first + quarter and start < wall.end() - quarter)
   }
 
   middle = wall.first + wall.count / 2
