@@ -4,6 +4,7 @@
 - **May a tiny jog be merged if it's outside the angle tolerance?** Taken as yes. It gets no heading, so it isn't snapped, and it's reported as merged. `max_jog: 0.0` turns merging off.
 - **May an edge that isn't snapped turn when its neighbors move?** Taken as no, since it could then end up square after all. Its corners slide along it, and the price is that a neighbor's snap is sometimes given up.
 - **If a pin and the limit together stop a snap, which is the obstacle?** Taken as the pin, if the wall would have fitted without it or is pinned at both ends. A pin that only holds a neighboring wall in place doesn't count.
+- **Should a long wall move to take in a flight of tiny steps at its end?** Taken as yes, so a straight wall can move by most of `max_move` for the sake of a short stub. The alternative is to keep the steps, as a smaller `max_jog` does.
 - **Is an outline one closed ring?** Taken as yes. There are no holes and no open paths.
 
 ## Rules that must always hold

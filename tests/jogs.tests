@@ -42,6 +42,13 @@ test "a jog is merged though the ones beyond it can't be" {
   expect survivors(bend + steps + rest) == [0, 1, 4, 5, 10, 11, 12]
 }
 
+test "a wall takes in a flight of tiny steps at its end, even if it has to move for them" {
+  room =
+    points([(0, 0), (4, 0), (4, 0.05), (4.28, 0.05), (4.28, 0.1), (4.56, 0.1), (4.56, 9), (0, 9)])
+  tidied = square_up(room, level).points()
+  expect tidied.size == 4 and tidied[2].x.is_near(4.3, 1e-9)
+}
+
 test "a front that fits on one line becomes one edge, whatever is at its ends" (seed: Int) {
   var rng = random.new(seed), x = 0.0, y = 0.0
   var corners: List<(F64, F64)> = if rng.chance(0.5) { [(0, 0.05), (0.03, 0)] } else { [(0, 0)] }
@@ -70,7 +77,8 @@ test "a front that fits on one line becomes one edge, whatever is at its ends" (
   var traced = rotated(points(corners), degrees)
   if rng.chance(0.5) { traced.reverse() }
 
-  options = Options { tolerance: 10.0, max_move: 0.5, direction: degrees }
+  // Each step is a jog, and no run is.
+  options = Options { tolerance: 10.0, max_move: 0.5, max_jog: 0.25, direction: degrees }
   squared = square_up(traced, options)
   expect_rules(traced, options, squared)
   expect squared.corners.size == if has_bend { 5 } else { 4 }
