@@ -88,5 +88,5 @@ It isn't proved that a call never panics, or that it ends.
 
 ## Speed
 An outline of 100,000 corners takes about a second, and a comb of 400,000 whose teeth all have to be aligned takes about four (test/large.stet). Two kinds of outline are known to take time that grows with the square of their size:
-- Thousands of long edges whose bounding boxes overlap. At 20,000 corners a tight spiral takes about 3 seconds, a star 7, and a slanted comb with very long teeth 12.
+- Thousands of long edges whose bounding boxes overlap. At 20,000 corners a tight spiral takes about 3 seconds, a star 5, and a slanted comb with very long teeth 10.
 - Thousands of walls that are nearly in line but can't be aligned, as when they're pinned. That takes about 4 seconds at 20,000 corners.

@@ -379,14 +379,10 @@ fn Draft.find_touching(self, side: Side) -> Size? {
 
 // Says whether an end of a side is now within a margin of another, and wasn't when it was traced.
 fn Draft.lands_on(self, side: Side, other: Side, margin: F64) -> Bool {
-  ends = @drawn(side)
-  for (corner, at) in [(Int(side.first), ends.from), (side.end(), ends.to)] {
-    if @drawn(other).distance_to(at) <= margin and not @was_near(corner, other, margin) {
-      return true
-    }
-  }
-
-  false
+  Segment { from, to } = @drawn(side)
+  segment = @drawn(other)
+  (segment.is_near(from, margin) and not @was_near(side.first, other, margin))
+    or (segment.is_near(to, margin) and not @was_near(side.end(), other, margin))
 }
 
 fn Draft.was_near(self, corner: Int, side: Side, margin: F64) -> Bool {
@@ -396,7 +392,7 @@ fn Draft.was_near(self, corner: Int, side: Side, margin: F64) -> Bool {
   }
 
   for edge in side.first..side.end() {
-    if @outline.edge(edge).distance_to(@outline.point(corner)) <= margin { return true }
+    if @outline.edge(edge).is_near(@outline.point(corner), margin) { return true }
   }
 
   false

@@ -33,6 +33,15 @@ pub fn Segment.distance_to(self, point: Point) -> F64 {
   (point - @from).dot(along.turned_left()).abs()
 }
 
+// Says whether a point is within a margin of a segment. The margin must be larger than rounding.
+pub fn Segment.is_near(self, point: Point, margin: F64) -> Bool {
+  // Most points are far from the segment's whole line, which shows without a square root.
+  step = @step()
+  doubt = 2.0 * margin * (step.x.abs() + step.y.abs()) + F64.smallest_normal()
+  if (point - @from).dot(step.turned_left()).abs() > doubt { return false }
+  @distance_to(point) <= margin
+}
+
 // Returns how much of a move is across a segment, which must have a length. Adding 0 turns a -0
 // into 0, so that equal points give identical answers.
 pub fn Segment.sideways(self, move: Point) -> F64 {
