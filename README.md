@@ -65,6 +65,7 @@ The claims are on `square_up` in squaring.stet, and their terms are in promises.
 - Every pinned point is a corner of the tidied outline, exactly where it was.
 - No two edges of the tidied outline cross or touch, except that neighbors share their corner. The proof covers every step and every pair of edges. It stops at the tests of one pair, `touches` and `doubles_back` in core/geometry.stet. That those are exact is only tested.
 - An edge is only reported as snapped to a heading that it was within the tolerance of.
+- Headings are measured from your `direction` if you give one, and none is diagonal if you turn those off.
 - An edge is only reported as merged if it's no longer than `max_jog`.
 - The corners come in the order that you traced them, and none comes twice.
 - There's exactly one entry for each of your edges, and it names the tidied edge whose two corners it lay between.

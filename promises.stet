@@ -26,6 +26,12 @@ spec fn Squared.snaps_within(self, traced: [Point], tolerance: F64) -> Bool {
   }
 }
 
+spec fn Squared.has_no_diagonals(self) -> Bool {
+  every edge in @edges {
+    if edge.fate is :snapped(heading) | :given_up(heading, _) { heading % 90 == 0 }
+  }
+}
+
 spec fn Squared.merges_within(self, traced: [Point], max_jog: F64) -> Bool {
   every i, from in traced {
     if @edges.get(i)?.fate is some(:merged) {

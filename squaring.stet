@@ -103,6 +103,10 @@ pub fn square_up(traced: [Point], options: Options) -> Squared fails Problem {
   // An edge is only reported as snapped to a heading that it was within the tolerance of.
   claim if succeeds { result.snaps_within(traced, options.tolerance) }
 
+  // Headings are measured from the caller's direction, and are only diagonal if that's allowed.
+  claim if succeeds and options.direction is some(given) { result.direction == given }
+  claim if succeeds and not options.diagonals { result.has_no_diagonals() }
+
   // An edge that's neither snapped nor merged stays on the line where it was traced.
   claim if succeeds { result.keeps_other_lines(traced) }
 
@@ -158,6 +162,8 @@ fn report(traced: [Point], tidied: Tidied) -> Squared {
   claim result.snaps_within(traced, tidied.survey.compass.tolerance)
   claim result.merges_within(traced, tidied.survey.max_jog)
   claim result.keeps_other_lines(traced)
+  claim identical(result.direction, tidied.survey.compass.direction)
+  claim tidied.survey.compass.has_diagonals or result.has_no_diagonals()
   claim identical(result.corners, corners_of(tidied.draft))
 
   corners = corners_of(tidied.draft)

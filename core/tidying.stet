@@ -30,6 +30,7 @@ pub spec fn Tidied.is_for(
 pub fn tidy(outline: Outline, compass: Compass, max_move: F64, max_jog: F64) -> Tidied {
   proved require outline.is_simple()
   claim result.is_for(outline, compass.tolerance, max_move, max_jog)
+  claim identical(result.survey.compass, compass)
 
   survey = Survey(outline, compass, max_jog)
   var draft = Draft(outline, max_move)
@@ -44,6 +45,7 @@ pub fn tidy(outline: Outline, compass: Compass, max_move: F64, max_jog: F64) -> 
 pub fn tidy_near(outline: Outline, estimate: Compass, max_move: F64, max_jog: F64) -> Tidied {
   proved require outline.is_simple()
   claim result.is_for(outline, estimate.tolerance, max_move, max_jog)
+  claim result.survey.compass.has_diagonals == estimate.has_diagonals
 
   var best = tidy(outline, estimate, max_move, max_jog)
   for direction in other_directions(best.survey) {
