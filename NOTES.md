@@ -5,13 +5,15 @@
 - **May an edge that isn't snapped turn when its neighbors move?** Taken as no, since it could then end up square after all. Its corners slide along it, and the price is that a neighbor's snap is sometimes given up.
 - **If a pin and the limit together stop a snap, which is the obstacle?** Taken as the pin, if the wall would have fitted without it or is pinned at both ends. A pin that only holds a neighboring wall in place doesn't count.
 - **Should a long wall move to take in a flight of tiny steps at its end?** Taken as yes, so a straight wall can move by most of `max_move` for the sake of a short stub. The alternative is to keep the steps, as a smaller `max_jog` does.
+- **Should a snap that was given up be tried again once its neighbors have moved?** Taken as no, so about one random building in 170 reports a snap that would fit in the final outline. Trying until nothing changes would find those, but can take quadratic time.
+- **How narrow may a snap leave a gap?** Taken as anything wider than rounding, so an outline could still touch itself once it's saved to the millimeter. The alternative is an option for the least gap.
 - **Is an outline one closed ring?** Taken as yes. There are no holes and no open paths.
 
 ## Rules that must always hold
 1. No corner that survives moves farther than my limit.
 2. A corner that I pinned is still there, exactly where it was.
 3. An edge outside my angle tolerance is never snapped.
-4. The tidied outline never crosses or touches itself.
+4. The tidied outline never crosses or touches itself, and no snap brings it within rounding of doing so.
 5. Each of my edges is accounted for once: snapped, merged, left alone or given up.
 6. An edge that's reported as snapped really runs along its heading.
 7. A corner that's dropped was within my limit of the edge that replaces it.
@@ -24,9 +26,10 @@
 - A jog or a nick that's left after snapping is offered again to the snapped walls beside it, longest first. An edge that isn't snapped never takes one in.
 - The short end of something narrow, between two walls that run opposite ways, is never merged.
 - A snap is given up as `:would_distort` if it would leave an edge with less than a quarter of its length, or move a corner farther than the longer of its two edges is long.
-- A snap that would turn the outline inside out is given up as `:would_cross`. So is one that would bring a corner within rounding of another edge, unless it was traced that close.
+- A snap that would turn the outline inside out is given up as `:would_cross`. A corner that was traced within rounding of another edge may stay that close.
 - An obstacle is the one that the edge met when it was last tried, with its neighbors as they lay then. It isn't tried again after later snaps, unless it's no longer than `max_jog` and a wall takes it in.
 - A merge or an alignment that can't be made isn't reported. Only snaps are.
+- Walls only share a line if every two of them were within `max_jog` of each other. Those nearest to the longest get the first chance.
 - Walls are only aligned if they're farther apart along their line than across it, so a narrow neck is never pinched shut.
 - A wall is placed where it keeps the outline's area, as far as the limit, the pins and its neighbors allow. Aligned walls go to their mean line, weighted by length.
 - The estimated direction is a mean of the nearly square edges, weighted by length. If that costs a snap, the directions of the median wall and of the longest wall that's pinned at both ends are tried too. The one that snaps the most length wins, and then the one that moves the corners least.

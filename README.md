@@ -52,10 +52,10 @@ Neighboring edges with one heading are a wall. A wall is tried whole and then in
 |-|-|
 | `:pinned` | The edge doesn't fit within `max_move`, but it or a wall that it was tried in would have fitted without its pins. Or the last piece was pinned at both ends, so that no limit would do |
 | `:too_far` | The edge doesn't fit within `max_move`, and pins aren't the reason |
-| `:would_cross` | The edge fits, but the outline would cross or touch itself |
+| `:would_cross` | The edge fits, but the outline would cross or touch itself, if only to within rounding |
 | `:would_distort` | The edge fits, but it or a neighbor would be squeezed to a sliver or drawn out to a spike |
 
-Longer walls win when snaps conflict. The search is greedy, so it may give up a snap that some other arrangement would have allowed.
+Longer walls win when snaps conflict. The search is greedy, so it may give up a snap that some other arrangement would have allowed, or that later snaps made room for. An obstacle is what the edge met when it was tried.
 
 ## What's proved, checked and tested
 The claims are on `square_up` in squaring.stet, and their terms are in promises.stet and at the top of core/ring.stet.
@@ -77,14 +77,16 @@ It isn't proved that a call never panics, or that it ends.
 - A wall only ever replaces whole edges of the outline so far. The proofs rely on this, and the call panics if a bug has broken it.
 
 **Only tested,** on examples and on random outlines, against a separate checker in tests/rules.tests:
-- Snapped edges run along their headings, to within rounding.
+- Snapped edges run along their headings, to within rounding. That grows with your farthest point's distance from the origin, and is about 1e-14 of it.
+- No corner ends up within rounding of another edge, unless it was traced that close. The proof above only rules out touching exactly.
 - A corner that's dropped is within `max_move` of the edge that replaces it. At least three corners are left, and the outline runs the same way around as before.
 - An edge that's given up was within the tolerance, and one that's reported as outside it wasn't.
 - An obstacle agrees with the pins and with the room that the edge had. The checker allows for any place where the edge's neighbors may have been when it was tried, and doesn't tell `:would_cross` from `:would_distort`.
 - Valid outlines are accepted, and others are refused for the right reason.
 
-**Only tested on examples,** and on a randomly shaken house:
+**Only tested on examples,** and on random houses, terraces and fronts:
 - The direction is a good one, and snaps, merges and alignments do get made.
+- Walls that are aligned were at most `max_jog` apart once they were snapped.
 - Longer walls win, a wall keeps the area, and the limits in NOTES.md on jogs, gaps, slivers and spikes are where it says.
 
 ## Speed
