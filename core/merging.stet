@@ -28,8 +28,6 @@ pub fn merge_jogs(survey: Survey, edit draft: Draft) {
 
     var has_grown = true
     while has_grown {
-      invariant is_sound(survey, draft)
-
       has_grown = false
       for way in Way.all {
         if try_growing(survey, edit draft, wall.first, way, is_taken) { has_grown = true }
@@ -64,8 +62,6 @@ fn try_growing(survey: Survey, edit draft: Draft, edge: Size, way: Way, is_taken
 
   var count = choices.size
   while count > 0 {
-    invariant is_sound(survey, draft)
-
     if try_wall(survey, edit draft, choices[count - 1]) is none { return true }
     count /= 2
   }

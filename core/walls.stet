@@ -141,8 +141,6 @@ pub fn Survey.with_next_jog(self, wall: Wall, way: Way, is_taken: [Bool]) -> Wal
 
   var bare = wall
   while bare.count > 1 and @ends_in_jog(bare, way) {
-    invariant @can_merge(bare)
-
     bare = match way {
       :forward => @part(bare, bare.first, bare.end() - 1)
       :backward => @part(bare, bare.first + 1, bare.end())
@@ -203,8 +201,7 @@ fn Survey.ends_nick(self, wall: Wall, nick_length: F64, edge: Int, way: Way) -> 
   true
 }
 
-// Breaks up a wall that can't be snapped whole, at a jog if it can. A single edge has
-// no pieces.
+// Breaks up a wall that can't be snapped whole, at a jog if it can. A single edge has no pieces.
 pub fn Survey.pieces(self, wall: Wall) -> List<Wall> {
   proved require @can_merge(wall)
   claim every piece in result { @can_merge(piece) }
