@@ -12,6 +12,32 @@ fn survivors(corners: [(F64, F64)]) -> List<Size> {
   square_up(points(corners), level).corners.map(corner => corner.source)
 }
 
+// Traces a room both ways around and from each corner. Every tracing has to give these corners, and
+// give up no snap.
+fn expect_shape(
+  room: [(F64, F64)],
+  expected: [(F64, F64)],
+  margin: F64 = 1e-9,
+  options: Options = level,
+) {
+  corners = points(room)
+  for start in 0..corners.size {
+    for step in [1, -1] {
+      traced =
+        List.filled_by(corners.size, i => corners[(start + i * step).floor_mod(corners.size)])
+      pinned = options.pinned.map(pin => ((pin - start) * step).floor_mod(corners.size))
+      squared = square_up(traced, Options { ..options, pinned })
+      expect_rules(traced, Options { ..options, pinned }, squared)
+
+      tidied = squared.points()
+      expect tidied.size == expected.size and squared.given_up() == []
+      for point in points(expected) {
+        expect tidied.any(corner => corner.distance_to(point) <= margin)
+      }
+    }
+  }
+}
+
 test "a jog is merged though its wall bends too far at the other end" {
   room: List<(F64, F64)> = [(0, 0), (5, 0), (5, 0.02), (10, 0.02), (20, 1.5), (20, 9), (0, 9)]
   expect survivors(room) == [0, 3, 4, 5, 6]
@@ -40,6 +66,22 @@ test "a jog is merged though the ones beyond it can't be" {
   steps: List<(F64, F64)> = [(9, 0), (9, 0.1), (14, 0.1), (14, 0.39), (19, 0.39), (19, 0.66)]
   rest: List<(F64, F64)> = [(24, 0.66), (24, 0.93), (29, 0.93), (29, 9), (-10, 9)]
   expect survivors(bend + steps + rest) == [0, 1, 4, 5, 10, 11, 12]
+}
+
+test "jogs that only fit together are merged together" {
+  steps: List<(F64, F64)> = [(5, 0), (5, -0.05), (5.21, -0.05), (5.21, 0.23), (5.48, 0.23)]
+  rest: List<(F64, F64)> = [(5.48, 0.35), (5.69, 0.35), (5.69, 9), (0, 9), (0, 0)]
+  expect_shape(steps + rest, [(0, 0), (5.69, 0), (5.69, 9), (0, 9)], 0.03)
+}
+
+test "a wall that can't take in all of its jogs takes in the nearer ones" {
+  steps: List<(F64, F64)> = [(0.1, 0), (0.1, 0.28), (1.1, 0.28), (1.1, 0.56), (1.3, 0.56)]
+  rest: List<(F64, F64)> = [(1.3, 0.76), (2.3, 0.76), (2.3, 9), (0, 9), (0, 0)]
+  expect_shape(
+    steps + rest,
+    [(0, 0), (0.1, 0), (0.1, 0.5236), (2.3, 0.5236), (2.3, 9), (0, 9)],
+    0.001,
+  )
 }
 
 test "a wall takes in a flight of tiny steps at its end, even if it has to move for them" {
