@@ -84,11 +84,38 @@ test "a wall that can't take in all of its jogs takes in the nearer ones" {
   )
 }
 
-test "a wall takes in a flight of tiny steps at its end, even if it has to move for them" {
-  room =
-    points([(0, 0), (4, 0), (4, 0.05), (4.28, 0.05), (4.28, 0.1), (4.56, 0.1), (4.56, 9), (0, 9)])
-  tidied = square_up(room, level).points()
-  expect tidied.size == 4 and tidied[2].x.is_near(4.3, 1e-9)
+test "a bump near a corner goes, and the room keeps its width" {
+  bump: List<(F64, F64)> = [(0, 0), (0.1, 0), (0.1, -0.02), (0.3, -0.02), (0.3, 0)]
+  rest: List<(F64, F64)> = [(4.3, 0), (4.3, 9), (0, 9)]
+  expect_shape(bump + rest, [(0, 0), (4.3, 0), (4.3, 9), (0, 9)], 0.01)
+}
+
+test "a flight of tiny steps that would drag one wall goes to the wall on its other side" {
+  steps: List<(F64, F64)> = [(4, 0), (4, 0.05), (4.28, 0.05), (4.28, 0.1), (4.56, 0.1)]
+  rest: List<(F64, F64)> = [(4.56, 9), (0, 9), (0, 0)]
+  expect_shape(steps + rest, [(0, 0), (4.56, 0), (4.56, 9), (0, 9)], 0.02)
+}
+
+// A room that's 10 wide, whose front steps up at x.
+fn stepped_room(x: F64, step: F64) -> List<(F64, F64)> {
+  [(0, 0), (x, 0), (x, step), (10, step), (10, 9), (0, 9)]
+}
+
+fn plain_room(front: F64) -> List<(F64, F64)> { [(0, front), (10, front), (10, 9), (0, 9)] }
+
+test "the halves of a wall may move far, onto the line that keeps the area" {
+  expect_shape(stepped_room(5.0, 0.28), plain_room(0.14))
+}
+
+test "a step stays if the limit would hold its wall too far from the line that keeps the area" {
+  options = Options { ..level, max_jog: 0.6 }
+  expect_shape(stepped_room(9.0, 0.4), plain_room(0.1), options: options)
+  expect_shape(stepped_room(9.0, 0.42), stepped_room(9.0, 0.42), options: options)
+  expect square_up(points(stepped_room(9.0, 0.42)), options).headings() == [0, 90, 0, 90, 180, 270]
+}
+
+test "a wall goes through its pin, whatever that does to the area" {
+  expect_shape(stepped_room(9.0, 0.2), plain_room(0.2), options: Options { ..level, pinned: [3] })
 }
 
 test "a front that fits on one line becomes one edge, whatever is at its ends" (seed: Int) {
