@@ -87,7 +87,9 @@ fn Case.reaches(self, end: End, heading: Heading, doubt: F64) -> List<Reach> {
 
   if @heading(end.neighbor) is some(snapped) {
     // A neighbor that was joined or aligned has had other places, which may have left any room.
-    if steps.size > 1 or snapped % 180 == heading % 180 or @is_aligned(end.neighbor, snapped) {
+    if steps.size > 1
+        or snapped % 180 == heading % 180
+        or is_aligned(@squared, end.neighbor, snapped, @rounding) {
       return [around(cross(along, end.at), limit), Reach { low: 1.0, high: -1.0 }]
     }
 
@@ -119,13 +121,15 @@ fn Case.heading(self, tidied_edge: Size) -> Heading? {
   none
 }
 
-fn Case.is_aligned(self, tidied_edge: Size, heading: Heading) -> Bool {
-  @squared.edges.any(edge => {
+// Says whether a snapped wall shares its line with another.
+pub fn is_aligned(squared: Squared, tidied_edge: Size, heading: Heading, rounding: F64) -> Bool {
+  along = step_at(squared.direction + F64(heading))
+  start = squared.corners[tidied_edge].at
+  squared.edges.any(edge => {
     edge.tidied_edge != tidied_edge
       and edge.fate is :snapped(other)
       and other % 180 == heading % 180
-      and cross(@along(heading), @corner(edge.tidied_edge) - @corner(tidied_edge)).abs()
-        <= @rounding
+      and cross(along, squared.corners[edge.tidied_edge].at - start).abs() <= rounding
   })
 }
 

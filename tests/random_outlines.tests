@@ -71,6 +71,19 @@ fn ragged(edit rng: Rng) -> List<Point> {
   front + [Point { x: front[front.size - 1].x, y: 9.0 }, Point { x: 0.0, y: 9.0 }]
 }
 
+// A square room whose front has tiny steps. Its short runs are jogs to the walls at its ends.
+fn stepped(edit rng: Rng) -> List<Point> {
+  var front = List<Point>(), x = 0.0, y = 0.0
+  for _ in 0..rng.between(2, 7) {
+    width = pick(edit rng, [0.1, 0.2, 0.28, 1.0, 4.0])
+    front.extend([Point { x, y }, Point { x: x + width, y }])
+    x += width
+    y += pick(edit rng, [-1.0, 1.0]) * pick(edit rng, [0.02, 0.05, 0.2, 0.28, 0.42])
+  }
+
+  front + [Point { x, y: 9.0 }, Point { x: 0.0, y: 9.0 }]
+}
+
 fn try_outline(edit rng: Rng, shape: [Point]) {
   scale = pick(edit rng, [1.0, 1.0, 1.0, 1e-170, 1e140])
   origin = Point { x: 0.1, y: 1.0 } * pick(edit rng, [0.0, 0.0, 5e6])
@@ -109,6 +122,11 @@ test "buildings keep the rules" (seed: Int) {
 test "ragged fronts keep the rules" (seed: Int) {
   var rng = random.new(seed)
   for _ in 0..outlines_per_seed { try_outline(edit rng, ragged(edit rng)) }
+}
+
+test "stepped fronts keep the rules" (seed: Int) {
+  var rng = random.new(seed)
+  for _ in 0..outlines_per_seed { try_outline(edit rng, stepped(edit rng)) }
 }
 
 test "stars, curves and slivers keep the rules" (seed: Int) {

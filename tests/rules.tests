@@ -2,8 +2,8 @@
 // the package.
 
 import big { Integer }
-import squaring { Options, Point, Squared }
-import ./obstacles { expect_obstacles }
+import squaring { Heading, Options, Point, Squared }
+import ./obstacles { expect_obstacles, is_aligned }
 import ./plane { cross, distance, dot, step_at }
 
 pub fn expect_rules(traced: [Point], options: Options, squared: Squared) {
@@ -26,6 +26,7 @@ pub fn expect_rules(traced: [Point], options: Options, squared: Squared) {
   expect_no_pinch(traced, squared)
   expect_each_edge_once(traced, squared)
   expect_obstacles(traced, options, squared, rounding)
+  expect_no_dragged_wall(traced, options, squared, rounding)
   for i, edge in squared.edges {
     from = traced[i]
     to = traced[(i + 1) % traced.size]
@@ -67,6 +68,38 @@ pub fn expect_rules(traced: [Point], options: Options, squared: Squared) {
 
 fn extent(traced: [Point]) -> F64 {
   traced.map(point => distance(point, point * 0.0)).max() else 0.0
+}
+
+// A wall that took in a jog is within a quarter of the limit of where it would keep the area,
+// unless it has a pin or may have been aligned afterward.
+fn expect_no_dragged_wall(traced: [Point], options: Options, squared: Squared, rounding: F64) {
+  for k, start in squared.corners {
+    end = squared.corners[(k + 1) % squared.corners.size]
+    count = (end.source - start.source).floor_mod(traced.size)
+    path = List.filled_by(count + 1, i => traced[(start.source + i) % traced.size])
+
+    var snapped: Heading? = none, has_jog = false
+    for i in 0..count {
+      fate = squared.edges[(start.source + i) % traced.size].fate
+      if fate is :snapped(heading) { snapped = heading }
+      if fate == :merged and path[i] != path[i + 1] { has_jog = true }
+    }
+
+    heading = snapped else continue
+    if not has_jog or options.pinned.any(pin => path.has(traced[pin])) { continue }
+    if is_aligned(squared, k, heading, rounding) { continue }
+
+    // This is the area between the wall and what was traced, over its length.
+    along = step_at(squared.direction + F64(heading))
+    var depth = 0.0
+    for i in 0..count {
+      share = dot(along, path[i + 1] - path[i]) / dot(along, path[count] - path[0])
+      depth += share * (cross(along, path[i] - start.at) + cross(along, path[i + 1] - start.at))
+        / 2.0
+    }
+
+    expect depth.abs() <= options.max_move / 4.0 + rounding
+  }
 }
 
 // No corner is within rounding of an edge other than its own two, unless it was traced that way.
