@@ -4,7 +4,6 @@
 - **May a tiny jog be merged if it's outside the angle tolerance?** Taken as yes. It gets no heading, so it isn't snapped, and it's reported as merged. `max_jog: 0.0` turns merging off.
 - **May an edge that isn't snapped turn when its neighbors move?** Taken as no, since it could then end up square after all. Its corners slide along it, and the price is that a neighbor's snap is sometimes given up.
 - **If a pin and the limit together stop a snap, which is the obstacle?** Taken as the pin, if the wall would have fitted without it or is pinned at both ends. A pin that only holds a neighboring wall in place doesn't count.
-- **Should a long wall move to take in a flight of tiny steps at its end?** Taken as yes, so a straight wall can move by most of `max_move` for the sake of a short stub. The alternative is to keep the steps, as a smaller `max_jog` does.
 - **Should a snap that was given up be tried again once its neighbors have moved?** Taken as no, so about one random building in 170 reports a snap that would fit in the final outline. Trying until nothing changes would find those, but can take quadratic time.
 - **How narrow may a snap leave a gap?** Taken as anything wider than rounding, so an outline could still touch itself once it's saved to the millimeter. The alternative is an option for the least gap.
 - **Is an outline one closed ring?** Taken as yes. There are no holes and no open paths.
@@ -19,11 +18,14 @@
 7. A corner that's dropped was within my limit of the edge that replaces it.
 8. An edge that's neither snapped nor merged stays on the line where I traced it.
 9. No edge that's longer than `max_jog` is merged.
+10. A jog or a nick isn't merged if that would put its wall more than a quarter of my limit from where it would keep my area, unless the wall has a pinned corner.
 
 ## Other rules
 - An edge that's within the tolerance of two headings gets the nearer.
 - A jog, or a gap between walls, is only tiny if it's also at most a quarter of the length of the wall that takes it in. A nick in a corner has to be that small beside both of its walls.
 - A jog or a nick that's left after snapping is offered again to the snapped walls beside it, longest first. An edge that isn't snapped never takes one in.
+- Rule 10 measures the whole wall, with the area of every jog and nick that it has taken in. It only holds back merges: it's never itself a reason to give up a snap, and aligning may move a wall farther.
+- A wall that can't take in all of its steps may take in fewer. The rest are offered to the wall on their other side, and those that neither takes are snapped like any other edge.
 - The short end of something narrow, between two walls that run opposite ways, is never merged.
 - A snap is given up as `:would_distort` if it would leave an edge with less than a quarter of its length, or move a corner farther than the longer of its two edges is long.
 - A snap that would turn the outline inside out is given up as `:would_cross`. A corner that was traced within rounding of another edge may stay that close.
@@ -31,6 +33,6 @@
 - A merge or an alignment that can't be made isn't reported. Only snaps are.
 - Walls only share a line if every two of them were within `max_jog` of each other. Those nearest to the longest get the first chance.
 - Walls are only aligned if they're farther apart along their line than across it, so a narrow neck is never pinched shut.
-- A wall is placed where it keeps the outline's area, as far as the limit, the pins and its neighbors allow. Aligned walls go to their mean line, weighted by length.
+- A wall is placed where it keeps the outline's area, as far as the limit, the pins and its neighbors allow. The area of its jogs and nicks themselves is left out of that, unless rule 10 needs it counted. Aligned walls go to their mean line, weighted by length.
 - The estimated direction is a mean of the nearly square edges, weighted by length. If that costs a snap, the directions of the median wall and of the longest wall that's pinned at both ends are tried too. The one that snaps the most length wins, and then the one that moves the corners least.
 - Of several equal points in a row, the last survives, and takes over any pin on the others.

@@ -48,6 +48,8 @@ Each edge is judged by its own angle, so simplify an outline that follows the st
 
 Neighboring edges with one heading are a wall. A wall is tried whole and then in pieces, and each piece takes in any snapped neighbor that has its heading.
 
+A jog isn't merged if its wall would then lie more than a quarter of `max_move` from the line that keeps your outline's area. It goes to the wall on its other side, or else stays and is snapped like any other edge. A wall with a pinned corner is exempt, and aligning may still move a wall farther.
+
 | Obstacle | Why the snap was given up |
 |-|-|
 | `:pinned` | The edge doesn't fit within `max_move`, but it or a wall that it was tried in would have fitted without its pins. Or the last piece was pinned at both ends, so that no limit would do |
@@ -80,6 +82,7 @@ It isn't proved that a call never panics, or that it ends.
 - Snapped edges run along their headings, to within rounding. That grows with your farthest point's distance from the origin, and is about 1e-14 of it.
 - No corner ends up within rounding of another edge, unless it was traced that close. The proof above only rules out touching exactly.
 - A corner that's dropped is within `max_move` of the edge that replaces it. At least three corners are left, and the outline runs the same way around as before.
+- A wall that took in a jog is within a quarter of `max_move` of the line that keeps the area, unless it has a pin or shares its line with another wall.
 - An edge that's given up was within the tolerance, and one that's reported as outside it wasn't.
 - An obstacle agrees with the pins and with the room that the edge had. The checker allows for any place where the edge's neighbors may have been when it was tried, and doesn't tell `:would_cross` from `:would_distort`.
 - Valid outlines are accepted, and others are refused for the right reason.

@@ -5,6 +5,9 @@ import ./geometry { Point }
 import ./line { Line }
 import ./walls { Survey, Wall }
 
+// Merging may leave a wall this share of the limit away from the line that keeps the area.
+const max_drag = 0.25
+
 // The offsets from `low` to `high`.
 pub data Range { low: F64, high: F64 }
 
@@ -61,8 +64,9 @@ pub fn across(survey: Survey, wall: Wall) -> Point {
   survey.compass.along(wall.heading).turned_left()
 }
 
-// Returns the offset that cuts off as much area as it adds. Where the limit allows it, a wall
-// that's placed here keeps the size of the room.
+// Returns the offset that cuts off as much area as it adds, beside the edges that have the wall's
+// heading. Jogs are left out, so that a wall that's right already stays put when it takes in a
+// nick.
 pub fn balanced_offset(survey: Survey, wall: Wall) -> F64 {
   normal = across(survey, wall)
   along = survey.compass.along(wall.heading)
@@ -79,6 +83,43 @@ pub fn balanced_offset(survey: Survey, wall: Wall) -> F64 {
   }
 
   start + mean
+}
+
+// Says whether merging a wall's jogs on this line would take it too far from the one that keeps the
+// outline's area. A wall that has a pin goes through it, whatever that costs.
+pub fn is_dragged(survey: Survey, draft: Draft, wall: Wall, offset: F64) -> Bool {
+  if survey.has_pin(wall) or not survey.has_jog(wall) { return false }
+
+  // The wall may have been placed a slack away from where it was wanted, and then rounded.
+  limit = max_drag * draft.max_move + 2.0 * draft.slack
+  not ((offset - area_offset(survey, wall)).abs() <= limit)
+}
+
+// Returns the offset that keeps the outline's area, with the wall's jogs counted in. It isn't
+// finite if they lead all the way back, so that no line would do.
+fn area_offset(survey: Survey, wall: Wall) -> F64 {
+  normal = across(survey, wall)
+  along = survey.compass.along(wall.heading)
+  start = survey.outline.point(wall.first)
+  span = (survey.outline.point(wall.end()) - start).dot(along)
+
+  var mean = 0.0
+  for index in wall.first..wall.end() {
+    edge = survey.outline.edge(index)
+    middle = (normal.dot(edge.from - start) + normal.dot(edge.to - start)) / 2.0
+    mean += middle * (edge.step().dot(along) / span)
+  }
+
+  normal.dot(start) + mean
+}
+
+// Returns the best place for a wall in a range, or none if it would be dragged wherever it went.
+pub fn best_offset(survey: Survey, draft: Draft, wall: Wall, range: Range) -> F64? {
+  balanced = range.nearest(balanced_offset(survey, wall), draft.slack)
+  if not is_dragged(survey, draft, wall, balanced) { return balanced }
+
+  nearest = range.nearest(area_offset(survey, wall), draft.slack)
+  if is_dragged(survey, draft, wall, nearest) { none } else { nearest }
 }
 
 // Pins are only ignored in order to find out whether they're what stopped a snap.

@@ -3,7 +3,7 @@
 
 import ./draft { Draft, Obstacle, Side }
 import ./placement {
-  Pins, across, balanced_offset, is_allowed, is_sound, open_range, own_range, side_for,
+  Pins, across, best_offset, is_allowed, is_dragged, is_sound, open_range, own_range, side_for,
 }
 import ./walls { Survey, Wall, joins }
 
@@ -52,7 +52,7 @@ fn ideal_side(survey: Survey, draft: Draft, wall: Wall) -> Side? {
 
   range = own_range(survey, draft, wall)
   if range.is_empty(draft.slack) { return none }
-  side_for(survey, wall, range.nearest(balanced_offset(survey, wall), draft.slack))
+  side_for(survey, wall, try best_offset(survey, draft, wall, range))
 }
 
 // `was_cut_by_pin` says that this is a piece of a wall that would have fitted but for its pins.
@@ -99,7 +99,8 @@ fn can_join(draft: Draft, wall: Wall, neighbor: Side) -> Bool {
 }
 
 // Snaps one wall and leaves the others' lines alone. If it can't, it returns what was in the way of
-// the best place for it.
+// the best place for it. Jogs that would drag it count as `:too_far`, which isn't reported, since a
+// wall that has jogs is then tried in pieces.
 pub fn try_wall(survey: Survey, edit draft: Draft, wall: Wall) -> Obstacle? {
   proved require survey.can_merge(wall)
   proved require is_sound(survey, draft)
@@ -108,12 +109,13 @@ pub fn try_wall(survey: Survey, edit draft: Draft, wall: Wall) -> Obstacle? {
   range = open_range(survey, draft, wall)
   if range.is_empty(draft.slack) { return :too_far }
 
-  best = range.nearest(balanced_offset(survey, wall), draft.slack)
+  best = best_offset(survey, draft, wall, range) else return :too_far
   obstacle = try draft.try_side(side_for(survey, wall, best))
 
   // Turning the wall about one of its ends spares the neighbor there.
   for end in [Int(wall.first), wall.end()] {
     offset = range.nearest(across(survey, wall).dot(draft.corner(end)), draft.slack)
+    if is_dragged(survey, draft, wall, offset) { continue }
     if draft.try_side(side_for(survey, wall, offset)) is none { return none }
   }
 
@@ -122,9 +124,7 @@ pub fn try_wall(survey: Survey, edit draft: Draft, wall: Wall) -> Obstacle? {
 
 // Says whether a wall has a pin, and would have room within the limit if it had none.
 fn fits_without_pins(survey: Survey, draft: Draft, wall: Wall) -> Bool {
-  if not draft.outline.is_pinned(wall.first) and not draft.outline.is_pinned(wall.end()) {
-    return false
-  }
+  if not survey.has_pin(wall) { return false }
 
   unpinned = joined_to_neighbors(survey, draft, wall, :ignored)
   not open_range(survey, draft, unpinned, :ignored).is_empty(draft.slack)

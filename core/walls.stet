@@ -45,12 +45,21 @@ pub fn Survey.length(self, wall: Wall) -> F64 {
   @outline.point(wall.first).distance_to(@outline.point(wall.end()))
 }
 
+// Says whether either of a wall's ends is pinned.
+pub fn Survey.has_pin(self, wall: Wall) -> Bool {
+  @outline.is_pinned(wall.first) or @outline.is_pinned(wall.end())
+}
+
 // Says whether both of a wall's ends are pinned.
 pub fn Survey.is_held(self, wall: Wall) -> Bool {
   @outline.is_pinned(wall.first) and @outline.is_pinned(wall.end())
 }
 
 pub fn Survey.is_jog(self, wall: Wall, edge: Int) -> Bool { @heading(edge) != wall.heading }
+
+pub fn Survey.has_jog(self, wall: Wall) -> Bool {
+  any edge in wall.first..wall.end() { @is_jog(wall, edge) }
+}
 
 // Says whether a step is small enough to be a slip of the hand, beside a wall of this length.
 pub fn Survey.is_tiny(self, step: F64, wall_length: F64) -> Bool {

@@ -114,11 +114,57 @@ test "a step stays if the limit would hold its wall too far from the line that k
   expect square_up(points(stepped_room(9.0, 0.42)), options).headings() == [0, 90, 0, 90, 180, 270]
 }
 
+test "a wall may be exactly a quarter of the limit from that line, and no farther" {
+  // The area would be kept at 0.125, and the limit holds the front at 0.25.
+  options = Options { ..level, max_move: 0.5, max_jog: 1.0 }
+  x = 10.0 * 5.0 / 6.0
+  expect_shape(stepped_room(x, 0.75), plain_room(0.25), options: options)
+  expect_shape(stepped_room(x, 0.75 + 1e-9), stepped_room(x, 0.75 + 1e-9), options: options)
+}
+
+test "the area that slanted jogs cut off counts too" {
+  // The level edges are all at 0, but the six teeth between them cut off a strip 0.081 deep.
+  teeth = List
+    .filled_by(6, i => 4.4 + 0.92 * F64(i))
+    .flat_map(x => [(x, 0.0), (x + 0.45, 0.3), (x + 0.9, 0.0)])
+  rest: List<(F64, F64)> = [(10, 0), (10, 3), (0, 3), (0, 0)]
+  options = Options { ..level, max_jog: 1.1 }
+  expect_shape(teeth + rest, [(0, 0.081), (10, 0.081), (10, 3), (0, 3)], options: options)
+}
+
+test "a jog stays if a bend would hold its wall too far from the line that keeps the area" {
+  (step, expected) = each((0.1, 5), (0.2, 7))
+  room: List<(F64, F64)> = [(0, 0), (9, 0), (9, step), (10, step), (20, 1.7), (20, 9), (0, 9)]
+  expect survivors(room).size == expected
+}
+
+test "a wall isn't dragged to keep it clear of the outline" {
+  // The tip at (5, 0.02) leaves room for a merged front at 0, where it could turn about its end.
+  (step, has_jog) = each((0.14, false), (0.16, true))
+  front: List<(F64, F64)> = [(0, 0), (10, 0), (10, step), (20, step)]
+  rest: List<(F64, F64)> = [(20, 9), (9, 9), (5, 0.02), (0, 9)]
+  expect survivors(front + rest).has(1) == has_jog
+}
+
+test "a wall that has no jog is snapped, however far that is from the line that keeps the area" {
+  expect_shape([(0, 0), (7, 0), (10, 0.5), (10, 9), (0, 9)], plain_room(0.2))
+}
+
 test "a wall goes through its pin, whatever that does to the area" {
   expect_shape(stepped_room(9.0, 0.2), plain_room(0.2), options: Options { ..level, pinned: [3] })
 }
 
-test "a front that fits on one line becomes one edge, whatever is at its ends" (seed: Int) {
+// Returns the level at which a straight front would keep the area of one with these corners.
+fn mean_level(front: [(F64, F64)]) -> F64 {
+  var area = 0.0
+  for i in 1..front.size {
+    area += (front[i].0 - front[i - 1].0) * (front[i].1 + front[i - 1].1) / 2.0
+  }
+
+  area / (front[front.size - 1].0 - front[0].0)
+}
+
+test "a front that fits on one line becomes one edge, unless a bend would drag it" (seed: Int) {
   var rng = random.new(seed), x = 0.0, y = 0.0
   var corners: List<(F64, F64)> = if rng.chance(0.5) { [(0, 0.05), (0.03, 0)] } else { [(0, 0)] }
 
@@ -139,16 +185,27 @@ test "a front that fits on one line becomes one edge, whatever is at its ends" (
 
   // The front may go on in an edge that's within the tolerance, but too steep for the limit.
   has_bend = rng.chance(0.5)
+  front_size = corners.size
   if has_bend { corners.push((x + 10.0, y + 1.5)) }
   corners.extend([(corners[corners.size - 1].0, 9.0), (0.0, 9.0)])
 
   degrees = 360.0 * rng.float()
   var traced = rotated(points(corners), degrees)
+  first = traced[0]
   if rng.chance(0.5) { traced.reverse() }
 
   // Each step is a jog, and no run is.
   options = Options { tolerance: 10.0, max_move: 0.5, max_jog: 0.25, direction: degrees }
   squared = square_up(traced, options)
   expect_rules(traced, options, squared)
-  expect squared.corners.size == if has_bend { 5 } else { 4 }
+
+  // The front is measured with any nick that it took in. Its far corner can only slide along the
+  // bend, which holds it within this reach of that corner's level.
+  start = if squared.corners.any(corner => traced[corner.source] == first) { 0 } else { 1 }
+  reach = 0.5 * 1.5 / 1.5.hypot(10.0)
+  if has_bend and (mean_level(corners[start..front_size]) - y).abs() - reach > 0.5 / 4.0 {
+    expect squared.corners.size > 5 and squared.given_up().size == 1
+  } else {
+    expect squared.corners.size == if has_bend { 5 } else { 4 }
+  }
 }
