@@ -9,8 +9,8 @@ import ./outline { Outline }
 // would flatten the wings of a building.
 const min_wall_to_jog = 4.0
 
-// A wall of more edges than this is only cut in its middle half. Cutting it near an end, again and
-// again, would take quadratic time.
+// A wall of more edges than this is cut in its middle half, or else at the jog nearest to that.
+// Cutting it near an end, again and again, would take quadratic time.
 const max_edges_to_cut_anywhere = 64
 
 // `count` consecutive edges, with no pinned corner between them. At least one has the wall's
@@ -210,7 +210,8 @@ fn Survey.ends_nick(self, wall: Wall, nick_length: F64, edge: Int, way: Way) -> 
   true
 }
 
-// Breaks up a wall that can't be snapped whole, at a jog if it can. A single edge has no pieces.
+// Breaks up a wall that can't be snapped whole, at a jog if it has one. So pieces that meet, and
+// have to share a line, have no jogs that could hold back their snaps. A single edge has no pieces.
 pub fn Survey.pieces(self, wall: Wall) -> List<Wall> {
   proved require @can_merge(wall)
   claim every piece in result { @can_merge(piece) }
@@ -242,12 +243,14 @@ fn Survey.longest_jog(self, wall: Wall) -> (Int, Int)? {
     }
   }
 
+  middle = wall.first + wall.count / 2
   if wall.count > max_edges_to_cut_anywhere {
+    innermost = try jogs.min_by(((start, end)) => max(start - middle, middle - end))
     quarter = wall.count / 4
     jogs.retain(((start, end)) => end > wall.first + quarter and start < wall.end() - quarter)
+    if jogs.is_empty() { return innermost }
   }
 
-  middle = wall.first + wall.count / 2
   jogs.max_by(((start, end)) => {
     (@outline.point(start).distance_to(@outline.point(end)), -(start - middle).abs())
   })

@@ -68,3 +68,22 @@ test "a wall is cut up in few rounds, whatever order its jogs come in" (seed: In
   wall = survey.walls().max_by(found => found.count) else panic("there are walls")
   expect wall.count == 999 and edges_tried(survey, wall) <= 30 * wall.count
 }
+
+test "a wall of any length is cut at a jog, wherever its jogs are" (seed: Int) {
+  var rng = random.new(seed), front = List<Point>(), y = 0.0
+  count = rng.between(2, 300)
+  jogs = List.filled_by(rng.between(1, 3), _ => rng.between(1, count - 1))
+  for i in 0..=count {
+    front.push(Point { x: F64(i), y })
+    if jogs.has(i) {
+      y += 0.1
+      front.push(Point { x: F64(i), y })
+    }
+  }
+
+  compass = Compass { direction: 0.0, tolerance: 10.0, has_diagonals: true }
+  survey = Survey(Outline(front + points([(F64(count), 9), (0, 9)]), []), compass, 0.3)
+  wall = Wall { first: 0, count: front.size - 1, heading: 0 }
+  [before, after, _] = survey.pieces(wall) else panic("there's a piece for the jog")
+  expect before.end() + 1 == after.first
+}

@@ -150,6 +150,17 @@ test "a wall that has no jog is snapped, however far that is from the line that 
   expect_shape([(0, 0), (7, 0), (10, 0.5), (10, 9), (0, 9)], plain_room(0.2))
 }
 
+test "a jog at one end of a wall doesn't cost a snap at the other, however densely it's traced" {
+  count = each(1, 60, 70, 130)
+  front = List.filled_by(count + 1, i => (2.0 + 44.0 * F64(i) / F64(count), 0.0))
+  var traced = points(front) + points([(50, 0.45), (50, 9), (0, 9), (0, 0.28), (2, 0.28)])
+  if each(false, true) { traced.reverse() }
+
+  squared = square_up(traced, level)
+  expect_rules(traced, level, squared)
+  expect squared.given_up() == [] and squared.corners.size == 6
+}
+
 test "a wall goes through its pin, whatever that does to the area" {
   expect_shape(stepped_room(9.0, 0.2), plain_room(0.2), options: Options { ..level, pinned: [3] })
 }
