@@ -2,7 +2,7 @@
 // or if it wasn't yet tiny beside the wall when that was first put together.
 
 import ./draft { Draft }
-import ./placement { edge_suits_its_side, is_sound }
+import ./placement { edge_suits_its_side, is_sound, wall_at }
 import ./snapping { try_wall }
 import ./walls { Survey, Wall, Way }
 
@@ -34,12 +34,6 @@ pub fn merge_jogs(survey: Survey, edit draft: Draft) {
       }
     }
   }
-}
-
-// Returns the snapped wall that an edge is in.
-fn wall_at(draft: Draft, edge: Int) -> Wall? {
-  side = draft.side_at(edge)
-  Wall { first: side.first, count: side.count, heading: try side.line?.heading }
 }
 
 // Adds jogs at one end of the wall that an edge is in, and returns false if none fits.
@@ -75,7 +69,7 @@ fn one_step_on(survey: Survey, draft: Draft, wall: Wall, way: Way, is_taken: [Bo
   claim if result is some(wider) { survey.can_merge(wider) }
 
   size = survey.outline.edge_count()
-  var wider = try survey.with_next_jog(wall, way, is_taken)
+  var wider = try survey.with_next_jog(wall, way, edge => is_taken[edge])
   if not survey.ends_in_jog(wider, way) {
     while wider.count < size and carries_on(draft, wider, way) {
       invariant survey.can_merge(wider)

@@ -60,6 +60,12 @@ pub fn side_for(survey: Survey, wall: Wall, offset: F64) -> Side {
   Side { first: wall.first, count: wall.count, line: Line(survey.compass, wall.heading, offset) }
 }
 
+// Returns the snapped wall that an edge is in.
+pub fn wall_at(draft: Draft, edge: Int) -> Wall? {
+  side = draft.side_at(edge)
+  Wall { first: side.first, count: side.count, heading: try side.line?.heading }
+}
+
 pub fn across(survey: Survey, wall: Wall) -> Point {
   survey.compass.along(wall.heading).turned_left()
 }

@@ -4,8 +4,13 @@
 import ./draft { Draft, Obstacle, Side }
 import ./placement {
   Pins, across, best_offset, is_allowed, is_dragged, is_sound, open_range, own_range, side_for,
+  wall_at,
 }
-import ./walls { Survey, Wall, joins }
+import ./walls { Survey, Wall, Way, joins }
+
+// How many edges a piece looks past for a wall to take its steps. If each piece of a densely traced
+// wall looked all the way, that would take quadratic time.
+const max_steps_to_hand_over = 32
 
 // Snaps as many walls as it can, whole or else in pieces. Returns the obstacle for each edge that
 // was refused even by itself.
@@ -18,20 +23,37 @@ pub fn snap_walls(survey: Survey, edit draft: Draft) -> List<Obstacle?> {
   draft.try_together(walls.filter_map(wall => ideal_side(survey, draft, wall)))
 
   left_over = walls.filter(wall => draft.side_at(wall.first).line is none)
+
+  // This has the wall that each edge is in, until that's tried.
+  var untried = List<Wall?>.filled(survey.outline.edge_count(), none)
+  for wall in left_over { mark(survey, edit untried, wall, wall) }
+
   var obstacles = List<Obstacle?>.filled(survey.outline.edge_count(), none)
-  var waiting = Heap.of(left_over.map(wall => queued(survey, wall, false)), is_longer)
-  while waiting.pop(is_longer) is some(Queued { wall, was_cut_by_pin, .. }) {
-    invariant is_sound(survey, draft)
+  var waiting = Heap.of(left_over.map(wall => queued(survey, wall, false, false)), is_longer)
+  while waiting.pop(is_longer) is some(Queued { wall, was_cut_by_pin, was_held_back, .. }) {
+    invariant is_sound(survey, draft) and can_merge_all(survey, untried)
     invariant every item in waiting.items() { survey.can_merge(item.wall) }
+
+    mark(survey, edit untried, wall, none)
+
+    // This may be a step that was handed over, or the wall that took it.
+    if draft.side_at(wall.first).line is not none { continue }
 
     joined = joined_to_neighbors(survey, draft, wall)
     obstacle = try_wall(survey, edit draft, joined) else continue
 
+    // The steps that its wall had to leave may be all that's in its way.
+    if was_held_back and Way.all.any(way => hand_over(survey, edit draft, wall, way, untried)) {
+      waiting.push(queued(survey, wall, was_cut_by_pin, was_held_back), is_longer)
+      continue
+    }
+
+    is_held_back = was_held_back or fits_only_dragged(survey, draft, joined)
     is_cut_by_pin =
       was_cut_by_pin or (obstacle == :too_far and fits_without_pins(survey, draft, joined))
     for piece in survey.pieces(wall) {
       waiting.push(
-        queued(survey, piece, is_cut_by_pin and piece.heading == wall.heading),
+        queued(survey, piece, is_cut_by_pin and piece.heading == wall.heading, is_held_back),
         is_longer,
       )
     }
@@ -46,6 +68,15 @@ pub fn snap_walls(survey: Survey, edit draft: Draft) -> List<Obstacle?> {
   obstacles
 }
 
+// Sets the entry for each of a wall's edges.
+fn mark(survey: Survey, edit entries: List<Wall?>, wall: Wall, entry: Wall?) {
+  claim if can_merge_all(survey, old entries) and can_merge_all(survey, [entry]) {
+    can_merge_all(survey, entries)
+  }
+
+  for edge in wall.first..wall.end() { entries[survey.outline.wrap(edge)] = entry }
+}
+
 // Returns the side that a wall would become if its neighbors didn't matter.
 fn ideal_side(survey: Survey, draft: Draft, wall: Wall) -> Side? {
   claim if survey.can_merge(wall) and result is some(side) { is_allowed(survey, side) }
@@ -55,11 +86,12 @@ fn ideal_side(survey: Survey, draft: Draft, wall: Wall) -> Side? {
   side_for(survey, wall, try best_offset(survey, draft, wall, range))
 }
 
-// `was_cut_by_pin` says that this is a piece of a wall that would have fitted but for its pins.
-data Queued { wall: Wall, length: F64, was_cut_by_pin: Bool }
+// `was_cut_by_pin` says that this is a piece of a wall that would have fitted but for its pins, and
+// `was_held_back` that it's a piece of one that its jogs would have dragged.
+data Queued { wall: Wall, length: F64, was_cut_by_pin: Bool, was_held_back: Bool }
 
-fn queued(survey: Survey, wall: Wall, was_cut_by_pin: Bool) -> Queued {
-  Queued { wall, length: survey.length(wall), was_cut_by_pin }
+fn queued(survey: Survey, wall: Wall, was_cut_by_pin: Bool, was_held_back: Bool) -> Queued {
+  Queued { wall, length: survey.length(wall), was_cut_by_pin, was_held_back }
 }
 
 fn is_longer(a: Queued, b: Queued) -> Bool { a.length > b.length }
@@ -128,4 +160,60 @@ fn fits_without_pins(survey: Survey, draft: Draft, wall: Wall) -> Bool {
 
   unpinned = joined_to_neighbors(survey, draft, wall, :ignored)
   not open_range(survey, draft, unpinned, :ignored).is_empty(draft.slack)
+}
+
+// Says whether a wall has room within the limit, but only where its jogs would drag it.
+fn fits_only_dragged(survey: Survey, draft: Draft, wall: Wall) -> Bool {
+  range = open_range(survey, draft, wall)
+  not range.is_empty(draft.slack) and best_offset(survey, draft, wall, range) is none
+}
+
+// Offers the steps beyond one end of a piece to the wall on their other side, and returns true if
+// it takes them. It has to take them all, so that nothing that's waiting is left half snapped.
+fn hand_over(survey: Survey, edit draft: Draft, piece: Wall, way: Way, untried: [Wall?]) -> Bool {
+  proved require is_sound(survey, draft), can_merge_all(survey, untried)
+  claim is_sound(survey, draft)
+
+  (neighbor, steps) = wall_past_steps(survey, draft, piece, way, untried) else return false
+  if steps == 0 { return false }
+
+  // If it may yet have to share its line with another edge, the steps could hold that snap back.
+  is_part_of_run = survey.continues_run(way.entrance(neighbor.next(way)))
+  if is_part_of_run or neighbor.heading == piece.heading { return false }
+
+  last = survey.outline.wrap(piece.next(way) - way.step)
+  var wider = neighbor
+  while wider.count < neighbor.count + steps {
+    invariant survey.can_merge(wider)
+
+    wider = survey.with_next_jog(wider, way.opposite(), edge => edge == last) else return false
+  }
+
+  try_wall(survey, edit draft, wider) is none
+}
+
+// Finds the next wall that's snapped or still whole, and counts the steps on the way to it.
+fn wall_past_steps(
+  survey: Survey,
+  draft: Draft,
+  piece: Wall,
+  way: Way,
+  untried: [Wall?],
+) -> (Wall, Int)? {
+  proved require is_sound(survey, draft), can_merge_all(survey, untried)
+  claim if result is some((wall, _)) { survey.can_merge(wall) }
+
+  for steps in 0..=max_steps_to_hand_over {
+    edge = survey.outline.wrap(piece.next(way) + steps * way.step)
+    if (wall_at(draft, edge) else untried[edge]) is some(wall) { return (wall, steps) }
+    if survey.outline.edge(edge).length() > survey.max_jog { break }
+  }
+
+  none
+}
+
+spec fn can_merge_all(survey: Survey, walls: [Wall?]) -> Bool {
+  every entry in walls {
+    if entry is some(wall) { survey.can_merge(wall) }
+  }
 }

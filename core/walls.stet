@@ -112,6 +112,10 @@ pub table Way | step: Int {
   backward    | -1
 }
 
+pub fn Way.opposite(self) -> Way {
+  if self == :forward { :backward } else { :forward }
+}
+
 // Returns the corner that's passed on the way into an edge.
 pub fn Way.entrance(self, edge: Int) -> Int {
   if self == :forward { edge } else { edge + 1 }
@@ -133,7 +137,7 @@ fn Survey.grow(self, edit wall: Wall, way: Way, edit is_taken: List<Bool>) {
 
   loop {
     next = wall.next(way)
-    count = @edges_to_take(wall, next, way, is_taken)
+    count = @edges_to_take(wall, next, way, edge => is_taken[edge])
     for i in 0..count { is_taken[@outline.wrap(next + i * way.step)] = true }
     wall = @widened(wall, way, count)
 
@@ -144,7 +148,7 @@ fn Survey.grow(self, edit wall: Wall, way: Way, edit is_taken: List<Bool>) {
 
 // Returns a wall with the next tiny jog or nick added, if there is one. A nick that it already has
 // is measured again, as the start of that jog.
-pub fn Survey.with_next_jog(self, wall: Wall, way: Way, is_taken: [Bool]) -> Wall? {
+pub fn Survey.with_next_jog(self, wall: Wall, way: Way, is_taken: pure fn(Size) -> Bool) -> Wall? {
   proved require @can_merge(wall)
   claim if result is some(wider) { @can_merge(wider) }
 
@@ -172,7 +176,13 @@ pub fn Survey.widened(self, wall: Wall, way: Way, count: Size) -> Wall {
 
 // Counts the edges from `next` that belong to a wall. They're either a tiny jog and an edge that
 // carries on after it, or a tiny nick in the corner where the wall ends.
-fn Survey.edges_to_take(self, wall: Wall, next: Int, way: Way, is_taken: [Bool]) -> Size {
+fn Survey.edges_to_take(
+  self,
+  wall: Wall,
+  next: Int,
+  way: Way,
+  is_taken: pure fn(Size) -> Bool,
+) -> Size {
   claim @can_take(next, result, way, wall.heading)
 
   var nick = 0, length = 0.0
@@ -182,7 +192,7 @@ fn Survey.edges_to_take(self, wall: Wall, next: Int, way: Way, is_taken: [Bool])
 
     edge = next + passed * way.step
     if passed > 0 and @ends_nick(wall, length, edge, way) { nick = passed }
-    if is_taken[@outline.wrap(edge)] or @outline.is_pinned(way.entrance(edge)) { break }
+    if is_taken(@outline.wrap(edge)) or @outline.is_pinned(way.entrance(edge)) { break }
     if not @is_jog(wall, edge) { return passed + 1 }
 
     // The prover doesn't know that a length is never negative, so the edge is tested by itself too.
@@ -287,7 +297,8 @@ fn Survey.runs(self, start: Int, end: Int) -> List<Wall> {
   runs
 }
 
-fn Survey.continues_run(self, edge: Int) -> Bool {
+// Says whether an edge has the heading of the one before it, with no pin between them.
+pub fn Survey.continues_run(self, edge: Int) -> Bool {
   @heading(edge) is not none
     and @heading(edge) == @heading(edge - 1)
     and not @outline.is_pinned(edge)

@@ -1,7 +1,7 @@
 // A tiny jog is merged if there's room, whatever happens elsewhere on its wall.
 
 import random
-import squaring { Options, square_up }
+import squaring { GivenUp, Options, Point, square_up }
 import ../shapes { points, rotated }
 import ./rules { expect_rules }
 
@@ -159,6 +159,42 @@ test "a jog at one end of a wall doesn't cost a snap at the other, however dense
   squared = square_up(traced, level)
   expect_rules(traced, level, squared)
   expect squared.given_up() == [] and squared.corners.size == 6
+}
+
+test "steps that would drag a bent wall go to its neighbor, and don't cost it its snap" (
+  seed: Int,
+) {
+  var rng = random.new(seed)
+  x = 0.01 + 0.09 * rng.float()
+  y = (0.02 + 0.08 * rng.float()) * if rng.chance(0.5) { 1.0 } else { -1.0 }
+  steps: List<(F64, F64)> = if rng.chance(0.5) {
+    [(0, y), (x, 0)]
+  } else {
+    [(0, y), (x, y), (x, 0)]
+  }
+
+  // A side wall that leans may not be snapped yet when the steps are offered to it.
+  lean = if rng.chance(0.5) { 0.0 } else { 0.4 * rng.float() - 0.2 }
+  var traced = points(steps) + points([(9, 0), (12, 0.48), (12, 6), (lean, 6)])
+  if rng.chance(0.5) { traced.reverse() }
+
+  squared = square_up(traced, level)
+  expect_rules(traced, level, squared)
+  expect squared.given_up() == []
+
+  // The steps go, unless that would drop a corner that's beyond the limit of where the walls meet.
+  meeting = Point { x: lean / 2.0, y: 0.18 }
+  if points(steps).all(corner => corner.distance_to(meeting) < 0.3) {
+    expect squared.corners.size == 4
+  }
+}
+
+test "a step that no wall can take stays, even if it's then in the way of a snap" {
+  // Merging the step would put the front at 0.3, and the area would be kept at 0.44.
+  room = points([(0, 0), (5, 0.59), (10, 0.59), (10, 0.58), (10.5, 0.58), (10.5, 9), (0, 9)])
+  squared = square_up(room, level)
+  expect squared.given_up() == [GivenUp { edge: 0, heading: 0, obstacle: :too_far }]
+  expect squared.points()[1].y.is_near(0.59, 0.001)
 }
 
 test "a wall goes through its pin, whatever that does to the area" {
