@@ -76,6 +76,7 @@ It isn't proved that a call never panics, or that it ends.
 
 **Checked on every call:**
 - An edge that's outside the tolerance or given up stays on its traced line. Each slide of a corner is measured, and refused if it strays by more than rounding. That's 32 times `F64.epsilon()` of the slide's length, or of your farthest point's distance from the origin. It's proved that no answer gets around this check.
+- A merge is refused if it would drag an unpinned wall more than a quarter of `max_move`. It's proved, on `snap_walls` and `merge_jogs`, that no wall gets around this check before aligning. That it measures from the right line is only tested.
 - A wall only ever replaces whole edges of the outline so far. The proofs rely on this, and the call panics if a bug has broken it.
 
 **Only tested,** on examples and on random outlines, against a separate checker in tests/rules.tests:

@@ -2,7 +2,7 @@
 // or if it wasn't yet tiny beside the wall when that was first put together.
 
 import ./draft { Draft }
-import ./placement { edge_suits_its_side, is_sound, wall_at }
+import ./placement { drags_no_wall, edge_suits_its_side, is_sound, wall_at }
 import ./snapping { try_wall }
 import ./walls { Survey, Wall, Way }
 
@@ -13,8 +13,9 @@ const min_reach = 32
 
 // Longer walls get the first chance.
 pub fn merge_jogs(survey: Survey, edit draft: Draft) {
-  proved require is_sound(survey, draft)
+  proved require is_sound(survey, draft), drags_no_wall(survey, draft)
   claim is_sound(survey, draft)
+  claim drags_no_wall(survey, draft)
 
   // A long edge that was given up stays so, and a jog beside it is only a nick.
   is_taken = List.filled_by(survey.outline.edge_count(), edge => {
@@ -40,6 +41,7 @@ pub fn merge_jogs(survey: Survey, edit draft: Draft) {
 fn try_growing(survey: Survey, edit draft: Draft, edge: Size, way: Way, is_taken: [Bool]) -> Bool {
   proved require is_sound(survey, draft)
   claim is_sound(survey, draft)
+  claim if drags_no_wall(survey, old draft) { drags_no_wall(survey, draft) }
 
   var wall = wall_at(draft, edge) else panic("a wall stays snapped")
   limit = wall.count + max(wall.count, min_reach)

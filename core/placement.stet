@@ -101,6 +101,17 @@ pub fn is_dragged(survey: Survey, draft: Draft, wall: Wall, offset: F64) -> Bool
   not ((offset - area_offset(survey, wall)).abs() <= limit)
 }
 
+// This holds until the walls are aligned.
+pub spec fn drags_no_wall(survey: Survey, draft: Draft) -> Bool {
+  every side in draft.sides { is_in_place(survey, draft, side) }
+}
+
+pub spec fn is_in_place(survey: Survey, draft: Draft, side: Side) -> Bool {
+  line = side.line else return true
+  wall = Wall { first: side.first, count: side.count, heading: line.heading }
+  not is_dragged(survey, draft, wall, line.offset)
+}
+
 // Returns the offset that keeps the outline's area, with the wall's jogs counted in. It isn't
 // finite if they lead all the way back, so that no line would do.
 fn area_offset(survey: Survey, wall: Wall) -> F64 {

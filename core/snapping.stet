@@ -3,8 +3,8 @@
 
 import ./draft { Draft, Obstacle, Side }
 import ./placement {
-  Pins, across, best_offset, is_allowed, is_dragged, is_sound, open_range, own_range, side_for,
-  wall_at,
+  Pins, across, best_offset, drags_no_wall, is_allowed, is_dragged, is_in_place, is_sound,
+  open_range, own_range, side_for, wall_at,
 }
 import ./walls { Survey, Wall, Way, joins }
 
@@ -18,6 +18,7 @@ pub fn snap_walls(survey: Survey, edit draft: Draft) -> List<Obstacle?> {
   proved require every side in draft.sides { side.is_traced() }
   proved require is_sound(survey, draft)
   claim is_sound(survey, draft)
+  claim drags_no_wall(survey, draft)
 
   walls = survey.walls()
   draft.try_together(walls.filter_map(wall => ideal_side(survey, draft, wall)))
@@ -80,6 +81,7 @@ fn mark(survey: Survey, edit entries: List<Wall?>, wall: Wall, entry: Wall?) {
 // Returns the side that a wall would become if its neighbors didn't matter.
 fn ideal_side(survey: Survey, draft: Draft, wall: Wall) -> Side? {
   claim if survey.can_merge(wall) and result is some(side) { is_allowed(survey, side) }
+  claim if result is some(side) { is_in_place(survey, draft, side) }
 
   range = own_range(survey, draft, wall)
   if range.is_empty(draft.slack) { return none }
@@ -137,6 +139,7 @@ pub fn try_wall(survey: Survey, edit draft: Draft, wall: Wall) -> Obstacle? {
   proved require survey.can_merge(wall)
   proved require is_sound(survey, draft)
   claim is_sound(survey, draft)
+  claim if drags_no_wall(survey, old draft) { drags_no_wall(survey, draft) }
 
   range = open_range(survey, draft, wall)
   if range.is_empty(draft.slack) { return :too_far }
@@ -173,6 +176,7 @@ fn fits_only_dragged(survey: Survey, draft: Draft, wall: Wall) -> Bool {
 fn hand_over(survey: Survey, edit draft: Draft, piece: Wall, way: Way, untried: [Wall?]) -> Bool {
   proved require is_sound(survey, draft), can_merge_all(survey, untried)
   claim is_sound(survey, draft)
+  claim if drags_no_wall(survey, old draft) { drags_no_wall(survey, draft) }
 
   (neighbor, steps) = wall_past_steps(survey, draft, piece, way, untried) else return false
   if steps == 0 { return false }
