@@ -44,7 +44,8 @@ pub fn snap_walls(survey: Survey, edit draft: Draft) -> List<Obstacle?> {
     obstacle = try_wall(survey, edit draft, joined) else continue
 
     // The steps that its wall had to leave may be all that's in its way.
-    if was_held_back and Way.all.any(way => hand_over(survey, edit draft, wall, way, untried)) {
+    if was_held_back
+        and Way.all.any(way => hand_over(survey, edit draft, wall, way, untried, obstacles)) {
       waiting.push(queued(survey, wall, was_cut_by_pin, was_held_back), is_longer)
       continue
     }
@@ -173,7 +174,14 @@ fn fits_only_dragged(survey: Survey, draft: Draft, wall: Wall) -> Bool {
 
 // Offers the steps beyond one end of a piece to the wall on their other side, and returns true if
 // it takes them. It has to take them all, so that nothing that's waiting is left half snapped.
-fn hand_over(survey: Survey, edit draft: Draft, piece: Wall, way: Way, untried: [Wall?]) -> Bool {
+fn hand_over(
+  survey: Survey,
+  edit draft: Draft,
+  piece: Wall,
+  way: Way,
+  untried: [Wall?],
+  obstacles: [Obstacle?],
+) -> Bool {
   proved require is_sound(survey, draft), can_merge_all(survey, untried)
   claim is_sound(survey, draft)
   claim if drags_no_wall(survey, old draft) { drags_no_wall(survey, draft) }
@@ -182,8 +190,9 @@ fn hand_over(survey: Survey, edit draft: Draft, piece: Wall, way: Way, untried: 
   if steps == 0 { return false }
 
   // If it may yet have to share its line with another edge, the steps could hold that snap back.
-  is_part_of_run = survey.continues_run(way.entrance(neighbor.next(way)))
-  if is_part_of_run or neighbor.heading == piece.heading { return false }
+  beyond = survey.outline.wrap(neighbor.next(way))
+  is_unfinished = survey.continues_run(way.entrance(beyond)) and obstacles[beyond] is none
+  if is_unfinished or neighbor.heading == piece.heading { return false }
 
   last = survey.outline.wrap(piece.next(way) - way.step)
   var wider = neighbor

@@ -189,6 +189,17 @@ test "steps that would drag a bent wall go to its neighbor, and don't cost it it
   }
 }
 
+test "a nick is handed to a neighbor that's only snapped in part" {
+  room = points([(0, 0.05), (0.03, 0), (3, 0.5), (12, 0.41), (12, 9), (-0.81, 9), (0.06, 4)])
+  expect square_up(room, level).headings() == [none, 0, 0, 90, 180, none, 270]
+}
+
+test "an edge's obstacle is the step that stayed, and not the merge that was held back" {
+  room = points([(0, 0), (8, 0), (8, -0.05), (12, 0.46), (12, 9), (0, 9)])
+  expect square_up(room, level).given_up()
+    == [GivenUp { edge: 2, heading: 0, obstacle: :would_distort }]
+}
+
 test "a step that no wall can take stays, even if it's then in the way of a snap" {
   // Merging the step would put the front at 0.3, and the area would be kept at 0.44.
   room = points([(0, 0), (5, 0.59), (10, 0.59), (10, 0.58), (10.5, 0.58), (10.5, 9), (0, 9)])
