@@ -1,12 +1,7 @@
 # Notes
 
 ## Open questions
-- **May a tiny jog be merged if it's outside the angle tolerance?** Taken as yes. It gets no heading, so it isn't snapped, and it's reported as merged. `max_jog: 0.0` turns merging off.
-- **May an edge that isn't snapped turn when its neighbors move?** Taken as no, since it could then end up square after all. Its corners slide along it, and the price is that a neighbor's snap is sometimes given up.
-- **If a pin and the limit together stop a snap, which is the obstacle?** Taken as the pin, if the wall would have fitted without it or is pinned at both ends. A pin that only holds a neighboring wall in place doesn't count.
-- **Should a snap that was given up be tried again once its neighbors have moved?** Taken as no, so about one random building in 170 reports a snap that would fit in the final outline. Trying until nothing changes would find those, but can take quadratic time.
-- **How narrow may a snap leave a gap?** Taken as anything wider than rounding, so an outline could still touch itself once it's saved to the millimeter. The alternative is an option for the least gap.
-- **Is an outline one closed ring?** Taken as yes. There are no holes and no open paths.
+- **May a step that rule 10 leaves in cost a snap?** Taken as yes, since a step left in is better than a wall in the wrong place. If no wall takes it, it's an edge like any other, and a neighbor that could only be snapped by reversing it is given up.
 
 ## Rules that must always hold
 1. No corner that survives moves farther than my limit.
@@ -21,7 +16,10 @@
 10. A jog or a nick isn't merged if that would put its wall more than a quarter of my limit from where it would keep my area, unless the wall has a pinned corner.
 
 ## Other rules
+- An outline is one closed ring. There are no holes and no open paths.
 - An edge that's within the tolerance of two headings gets the nearer.
+- An edge that isn't snapped never turns. Its corners slide along it, even if that costs a neighbor its snap.
+- A tiny jog may be merged whatever its angle. It gets no heading, and is reported as merged.
 - A jog, or a gap between walls, is only tiny if it's also at most a quarter of the length of the wall that takes it in. A nick in a corner has to be that small beside both of its walls.
 - A jog or a nick that's left after snapping is offered again to the snapped walls beside it, longest first. An edge that isn't snapped never takes one in.
 - Rule 10 measures the whole wall, with the area of every jog and nick that it has taken in. It only holds back merges: it's never itself a reason to give up a snap, and aligning may move a wall farther.
@@ -29,7 +27,10 @@
 - The short end of something narrow, between two walls that run opposite ways, is never merged.
 - A snap is given up as `:would_distort` if it would leave an edge with less than a quarter of its length, or move a corner farther than the longer of its two edges is long.
 - A snap that would turn the outline inside out is given up as `:would_cross`. A corner that was traced within rounding of another edge may stay that close.
-- An obstacle is the one that the edge met when it was last tried, with its neighbors as they lay then. It isn't tried again after later snaps, unless it's no longer than `max_jog` and a wall takes it in.
+- A snap may leave any gap that's wider than rounding. There's no option for the least gap.
+- A pin is the obstacle if the wall would have fitted without it or is pinned at both ends, and not if it only holds a neighbor.
+- An obstacle is the one that the edge met when it was last tried, with its neighbors as they lay then.
+- A snap that was given up isn't tried again, though its edge may still be taken into a wall if it's no longer than `max_jog`.
 - A merge or an alignment that can't be made isn't reported. Only snaps are.
 - Walls only share a line if every two of them were within `max_jog` of each other. Those nearest to the longest get the first chance.
 - Walls are only aligned if they're farther apart along their line than across it, so a narrow neck is never pinched shut.

@@ -48,7 +48,7 @@ Each edge is judged by its own angle, so simplify an outline that follows the st
 
 Neighboring edges with one heading are a wall. A wall is tried whole and then in pieces, and each piece takes in any snapped neighbor that has its heading.
 
-A jog isn't merged if its wall would then lie more than a quarter of `max_move` from the line that keeps your outline's area. It goes to the wall on its other side, or else stays and is snapped like any other edge. A wall with a pinned corner is exempt, and aligning may still move a wall farther.
+A jog isn't merged if its wall would then lie more than a quarter of `max_move` from the line that keeps your outline's area. It goes to the wall on its other side, or else stays and is snapped like any other edge. Like any other, it can then be in the way of a neighbor's snap. A wall with a pinned corner is exempt, and aligning may still move a wall farther.
 
 | Obstacle | Why the snap was given up |
 |-|-|
@@ -90,6 +90,7 @@ It isn't proved that a call never panics, or that it ends.
 
 **Only tested on examples,** and on random houses, terraces and fronts:
 - The direction is a good one, and snaps, merges and alignments do get made.
+- Jogs that only fit together are merged together, a wall that can't take them all takes the nearer ones, and those that it leaves go to the wall on their other side.
 - Walls that are aligned were at most `max_jog` apart once they were snapped.
 - Longer walls win, a wall keeps the area, and the limits in NOTES.md on jogs, gaps, slivers and spikes are where it says.
 
