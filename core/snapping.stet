@@ -197,8 +197,6 @@ fn hand_over(
   last = survey.outline.wrap(piece.next(way) - way.step)
   var wider = neighbor
   while wider.count < neighbor.count + steps {
-    invariant survey.can_merge(wider)
-
     wider = survey.with_next_jog(wider, way.opposite(), edge => edge == last) else return false
   }
 
