@@ -23,7 +23,8 @@
 - A jog, or a gap between walls, is only tiny if it's also at most a quarter of the length of the wall that takes it in. A nick in a corner has to be that small beside both of its walls.
 - A jog or a nick that's left after snapping is offered again to the snapped walls beside it, longest first. An edge that isn't snapped never takes one in.
 - Rule 10 measures the whole wall, with the area of every jog and nick that it has taken in. It only holds back merges: it's never itself a reason to give up a snap, and aligning may move a wall farther.
-- A wall that can't take in all of its steps may take in fewer. The rest are offered to the wall on their other side, before a snap is given up for them, and those that neither takes are snapped like any other edge.
+- A wall that can't take in all of its steps may take in fewer. The rest are offered to the wall on their other side, and those that neither takes are snapped like any other edge.
+- If steps that rule 10 left are in the way of their wall's snap, they're offered before it's given up. That's skipped if they have over 32 edges, or the other wall is partway through being snapped in pieces.
 - The short end of something narrow, between two walls that run opposite ways, is never merged.
 - A snap is given up as `:would_distort` if it would leave an edge with less than a quarter of its length, or move a corner farther than the longer of its two edges is long.
 - A snap that would turn the outline inside out is given up as `:would_cross`. A corner that was traced within rounding of another edge may stay that close.
