@@ -1,19 +1,22 @@
 # Notes
 
 ## Open questions
-- **May a step that rule 10 leaves in cost a snap?** Taken as yes, since a step left in is better than a wall in the wrong place. If no wall takes it, it's an edge like any other, and a neighbor that could only be snapped by reversing it is given up.
+None.
 
 ## Rules that must always hold
+They're measured against the trace that I gave, with any `wobble`.
 1. No corner that survives moves farther than my limit.
 2. A corner that I pinned is still there, exactly where it was.
-3. An edge outside my angle tolerance is never snapped.
+3. An edge or a stretch outside my angle tolerance is never snapped.
 4. The tidied outline never crosses or touches itself, and no snap brings it within rounding of doing so.
-5. Each of my edges is accounted for once: snapped, merged, left alone or given up.
-6. An edge that's reported as snapped really runs along its heading.
-7. A corner that's dropped was within my limit of the edge that replaces it.
-8. An edge that's neither snapped nor merged stays on the line where I traced it.
-9. No edge that's longer than `max_jog` is merged.
+5. Each of my edges is accounted for once: snapped, merged, smoothed, left alone or given up.
+6. An edge or a stretch that's reported as snapped really runs along its heading.
+7. A point that's dropped, by smoothing or otherwise, was within my limit of the edge that replaces it.
+8. An edge that isn't snapped, merged or smoothed stays on the line where I traced it. A stretch that's neither snapped nor merged stays on the line through its traced ends.
+9. No edge or stretch that's longer than `max_jog` is merged.
 10. A jog or a nick isn't merged if that would put its wall more than a quarter of my limit from where it would keep my area, unless the wall has a pinned corner.
+11. A point that smoothing drops is within `wobble` of the segment between its stretch's traced ends.
+12. With `wobble` 0, nothing is smoothed and there are no stretches.
 
 ## Other rules
 - An outline is one closed ring. There are no holes and no open paths.
@@ -24,6 +27,7 @@
 - A jog or a nick that's left after snapping is offered again to the snapped walls beside it, longest first. An edge that isn't snapped never takes one in.
 - Rule 10 measures the whole wall, with the area of every jog and nick that it has taken in. It only holds back merges: it's never itself a reason to give up a snap, and aligning may move a wall farther.
 - A wall that can't take in all of its steps may take in fewer. The rest are offered to the wall on their other side, and those that neither takes are snapped like any other edge.
+- A step that stays may cost a snap. A neighbor that could only be snapped by reversing it is given up.
 - If steps that rule 10 left are in the way of their wall's snap, they're offered before it's given up. That's skipped if they have over 32 edges, or the other wall is partway through being snapped in pieces.
 - The short end of something narrow, between two walls that run opposite ways, is never merged.
 - A snap is given up as `:would_distort` if it would leave an edge with less than a quarter of its length, or move a corner farther than the longer of its two edges is long.
@@ -38,3 +42,6 @@
 - A wall is placed where it keeps the outline's area, as far as the limit, the pins and its neighbors allow. The area of its jogs and nicks themselves is left out of that, unless rule 10 needs it counted. Aligned walls go to their mean line, weighted by length.
 - The estimated direction is a mean of the nearly square edges, weighted by length. If that costs a snap, the directions of the median wall and of the longest wall that's pinned at both ends are tried too. The one that snaps the most length wins, and then the one that moves the corners least.
 - Of several equal points in a row, the last survives, and takes over any pin on the others.
+- Once a stretch is made, these rules treat it as one edge. The area that they keep is that of the whole trace, with the dropped points counted.
+- Stretches don't overlap, and have no pinned point inside. Two neighbors that would make a stretch are joined, unless that would drop a pin, sharpen a blunt end, or make the outline cross or touch itself, turn inside out or have fewer than three corners.
+- A thin wing or slot, whose sides are each over four times `wobble` long, keeps its blunt end.
