@@ -28,11 +28,13 @@ pub type Obstacle =
   | would_cross    // The outline would cross or touch itself.
   | would_distort  // An edge would be reversed, squeezed to a sliver or drawn out to a spike.
 
-// An edge of the tidied outline, which stands for `count` traced edges. One that has no line is a
-// single edge that isn't snapped. It stays on the line where it was traced.
+// An edge of the tidied outline, which stands for `count` traced edges. One that has no line isn't
+// snapped, and stays on the line through its traced ends. It's a single edge, except in smoothing.
 pub data Side { first: Size, count: Size, line: Line? }
 
 pub fn Side.end(self) -> Int { @first + @count }
+
+fn Side.is_changed(self) -> Bool { @count > 1 or @line is not none }
 
 type Meeting = at(Point) | blocked(Obstacle)
 
@@ -207,24 +209,24 @@ pub spec fn Draft.has_only(self, offered: [Side]) -> Bool {
   }
 }
 
-// Returns the snapped sides that are most likely to be why this one breaks a rule.
+// Returns the changed sides that are most likely to be why this one breaks a rule.
 fn Draft.suspects(self, side: Side) -> List<Side> {
   for corner in [Int(side.first), side.end()] {
     if @meeting(corner) is :blocked(_) {
-      return only_snapped([@side_at(corner - 1), @side_at(corner)])
+      return only_changed([@side_at(corner - 1), @side_at(corner)])
     }
   }
 
-  other = @find_touching(side) else return only_snapped(@with_neighbors(side))
+  other = @find_touching(side) else return only_changed(@with_neighbors(side))
   @movers_of(side) + @movers_of(@side_at(other))
 }
 
-// A side that isn't snapped only moves when its neighbors drag its ends along.
+// A side that's as it was traced only moves when its neighbors drag its ends along.
 fn Draft.movers_of(self, side: Side) -> List<Side> {
-  if side.line is none { only_snapped(@with_neighbors(side)) } else { [side] }
+  if side.is_changed() { [side] } else { only_changed(@with_neighbors(side)) }
 }
 
-fn only_snapped(sides: [Side]) -> List<Side> { sides.filter(side => side.line is not none) }
+fn only_changed(sides: [Side]) -> List<Side> { sides.filter(side => side.is_changed()) }
 
 // Puts a side in place of the whole sides that it covers, without asking whether it keeps the
 // rules.
@@ -321,7 +323,7 @@ fn Draft.put(edit self, first: Size, run: [Side]) {
   }
 }
 
-// Brings the ring up to date for a stretch of edges, and for the side at each end of it.
+// Brings the ring up to date for a run of edges, and for the side at each end of it.
 fn Draft.redraw(edit self, first: Size, count: Size) {
   proved require first < @sides.size, count <= @sides.size
   claim identical(self, Draft { ..old self, ring: @ring })

@@ -8,11 +8,15 @@ import ./ring { Ring, is_simple }
 const max_coordinate = 1e150
 
 // `source` is the caller's number for this corner, and for the edge that starts at it.
-pub data TracedCorner { at: Point, source: Size, is_pinned: Bool }
+pub data TracedCorner { at: Point, source: Size, is_pinned: Bool, starts_stretch: Bool = false }
 
 // Repeated points are left out, so every edge has a length. Edge i runs from corner i to the next.
-// The methods take positions past the end, and count on around the outline.
-pub type Outline { pub readonly corners: List<TracedCorner> } where corners.size >= 3
+// Once it's smoothed, an edge may stand for a stretch of the caller's. The methods take positions
+// past the end, and count on around the outline.
+pub type Outline {
+  pub readonly corners: List<TracedCorner>,
+  pub readonly traced: List<Point>,  // All of the caller's points.
+} where corners.size >= 3
   claim every j in 0..@corners.size {
     every i in 0..j { @corners[i].source < @corners[j].source }
   }
@@ -57,7 +61,24 @@ pub fn Outline.new(points: [Point], pinned: [Int]) -> Outline fails Problem {
     prove corners[kept].at == points[pin]
   }
 
-  Outline { corners }
+  Outline { corners, traced: points }
+}
+
+// Says whether the edges between two corners have no pin among them, and stay near their chord.
+pub fn Outline.can_smooth(self, start: Int, end: Int, wobble: F64) -> Bool {
+  chord = Segment { from: @point(start), to: @point(end) }
+  (every corner in start + 1..end { not @is_pinned(corner) })
+    and @traced_between(start, end).all(point => chord.distance_to(point) <= wobble)
+}
+
+// Returns the outline through just these corners, with a stretch wherever some are left out.
+pub fn Outline.keeping(self, kept: [Size]) -> Outline {
+  corners = List.filled_by(kept.size, k => {
+    starts_stretch = kept[(k + 1) % kept.size] != @wrap(kept[k] + 1)
+    TracedCorner { ..@corners[kept[k]], starts_stretch }
+  })
+
+  Outline { corners, traced: @traced }
 }
 
 fn is_in_range(point: Point) -> Bool {
@@ -115,4 +136,17 @@ pub fn Outline.is_pinned(self, corner: Int) -> Bool { @corners[@wrap(corner)].is
 
 pub fn Outline.edge(self, edge: Int) -> Segment {
   Segment { from: @point(edge), to: @point(edge + 1) }
+}
+
+// Counts the caller's edges from one corner forward to another.
+pub fn Outline.sources_between(self, start: Int, end: Int) -> Size {
+  (@source(end) - @source(start)).floor_mod(@traced.size)
+}
+
+fn Outline.source(self, corner: Int) -> Size { @corners[@wrap(corner)].source }
+
+// Returns the caller's points that come after one corner and before another.
+fn Outline.traced_between(self, start: Int, end: Int) -> List<Point> {
+  (first, last) = (@source(start), @source(end))
+  if first < last { @traced[first + 1..last] } else { @traced[first + 1..] + @traced[..last] }
 }

@@ -34,6 +34,11 @@ pub fn Trace.point(self, position: Int) -> Point { @points[@wrap(position)] }
 // Returns the outline's number for the corner at a position.
 pub fn Trace.corner(self, position: Int) -> Size { @wrap(@origin + position * @way.step) }
 
+// Returns the edge of a span that comes first in the outline's own order.
+pub fn Trace.first_edge(self, span: Span) -> Size {
+  @corner(if @way == :forward { span.start } else { span.end })
+}
+
 pub fn Trace.chord(self, span: Span) -> Segment {
   Segment { from: @point(span.start), to: @point(span.end) }
 }

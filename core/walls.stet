@@ -273,7 +273,7 @@ fn Survey.part(self, wall: Wall, start: Int, end: Int) -> Wall {
   Wall { first: @outline.wrap(start), count: end - start, heading: wall.heading }
 }
 
-// Returns each stretch of edges from `start` to `end` that share a heading.
+// Returns each run of edges from `start` to `end` that share a heading.
 fn Survey.runs(self, start: Int, end: Int) -> List<Wall> {
   claim every run in result { @can_merge(run) }
 

@@ -35,7 +35,7 @@ pub proof fn ends_at_corners(sides: [Side], edge: Int) {
   prove identical(sides[(side.end() - 1).floor_mod(sides.size)], side)
 }
 
-// A stretch of whole sides can become one side, or a side for each edge.
+// A run of whole sides can become one side, or a side for each edge.
 proof fn stays_tiled(before: [Side], after: [Side], span: Side) {
   spec size = before.size
 
