@@ -15,6 +15,7 @@ import ./core/outline { Outline }
 import ./core/placement { edge_suits_its_side, is_sound }
 import ./core/problem
 import ./core/ring { is_simple }
+import ./core/smoothing { smooth }
 import ./core/tidying { Tidied, tidy, tidy_near }
 
 // A position, with the fields x and y.
@@ -43,22 +44,31 @@ pub data Options {
   max_jog: F64? = none,
   // The main direction, from -360 to 360, if you know it. Otherwise it's estimated.
   direction: F64? = none,
+  // How far the trace may stray from straight, from 0 to max_move. Neighboring edges that stay this
+  // near to one segment are squared as one edge. 0 turns that off.
+  wobble: F64 = 0.0,
 }
 
 // A corner that survived. `source` is its position in the traced outline.
 pub data Corner { at: Point, source: Size }
 
-// What became of a traced edge.
+// What became of a traced edge, or of a stretch.
 pub type Fate =
   | snapped(Heading)             // It now runs along this heading.
   | merged                       // It was in a tiny jog or had no length, and is gone.
   | outside_tolerance            // It's near no heading, and stays on the line where it was traced.
   | given_up(Heading, Obstacle)  // It's near this heading, but stays on its line too.
+  | smoothed                     // It's part of a stretch, which has one of the other fates.
 
 // A traced edge. It's now part of the tidied edge that starts at `corners[tidied_edge]`.
 pub data Edge { fate: Fate, tidied_edge: Size }
 
-// A snap that couldn't be made. `edge` is a position in the traced outline.
+// Traced edges that were squared as one. They may run on past the last edge to the first, and their
+// count includes any that have no length.
+pub data Stretch { first_edge: Size, edge_count: Size, fate: Fate }
+
+// A snap that couldn't be made. `edge` is a position in the traced outline, and for a stretch it's
+// that of the first edge.
 pub data GivenUp { edge: Size, heading: Heading, obstacle: Obstacle }
 
 pub data Squared {
@@ -68,14 +78,29 @@ pub data Squared {
   corners: List<Corner>,
   // One entry for each traced edge, in order.
   edges: List<Edge>,
+  // The stretches, in order of their first edges.
+  stretches: List<Stretch> = [],
 }
 
 // Returns the tidied outline as plain points.
 pub fn Squared.points(self) -> List<Point> { @corners.map(corner => corner.at) }
 
-// Returns each traced edge's heading, or none if it wasn't snapped.
+// Returns each traced edge's heading, or none if it wasn't snapped. A smoothed edge has that of its
+// stretch.
 pub fn Squared.headings(self) -> List<Heading?> {
-  @edges.map(edge => if edge.fate is :snapped(heading) { some(heading) } else { none })
+  var headings = @edges.map(edge => edge.fate.heading())
+  for stretch in @stretches {
+    for passed in 0..stretch.edge_count {
+      edge = (stretch.first_edge + passed) % @edges.size
+      if @edges[edge].fate == :smoothed { headings[edge] = stretch.fate.heading() }
+    }
+  }
+
+  headings
+}
+
+fn Fate.heading(self) -> Heading? {
+  if self is :snapped(heading) { heading } else { none }
 }
 
 // Returns the snaps that had to be given up, in order of their edges.
@@ -85,7 +110,11 @@ pub fn Squared.given_up(self) -> List<GivenUp> {
     if fate is :given_up(heading, obstacle) { snaps.push(GivenUp { edge, heading, obstacle }) }
   }
 
-  snaps
+  for Stretch { first_edge: edge, fate, .. } in @stretches {
+    if fate is :given_up(heading, obstacle) { snaps.push(GivenUp { edge, heading, obstacle }) }
+  }
+
+  snaps.sorted_by(snap => snap.edge)
 }
 
 // Tidies an outline, which may run either way around and may repeat a point, as when its last point
@@ -126,7 +155,7 @@ pub fn square_up(traced: [Point], options: Options) -> Squared fails Problem {
   claim if succeeds { is_simple(result.points()) }
 
   check_options(options)
-  outline = Outline(traced, options.pinned)
+  outline = smooth(Outline(traced, options.pinned), options.wobble)
 
   direction = options.direction else mean_direction(outline, options.tolerance, options.diagonals)
   compass = Compass { direction, tolerance: options.tolerance, has_diagonals: options.diagonals }
@@ -151,6 +180,7 @@ fn check_options(options: Options) fails Problem {
   if not is_distance(options.max_move) { fail :bad_max_move }
   if options.max_jog is some(length) and not is_distance(length) { fail :bad_max_jog }
   if options.direction is some(angle) and not (angle.abs() <= 360.0) { fail :bad_direction }
+  if not (0.0 <= options.wobble <= options.max_move) { fail :bad_wobble }
 }
 
 fn is_distance(number: F64) -> Bool { number.is_finite() and number >= 0.0 }
@@ -169,7 +199,10 @@ fn report(traced: [Point], tidied: Tidied) -> Squared {
   corners = corners_of(tidied.draft)
   edges = List.filled_by(traced.size, edge => {
     started = corners.partition_point(corner => corner.source <= edge)
-    Edge { fate: fate_of(traced, tidied, edge), tidied_edge: (started - 1).floor_mod(corners.size) }
+    Edge {
+      fate: fate_of_source(traced, tidied, edge),
+      tidied_edge: (started - 1).floor_mod(corners.size),
+    }
   })
 
   prove every i, edge in edges {
@@ -185,7 +218,8 @@ fn report(traced: [Point], tidied: Tidied) -> Squared {
     stays_on_line(traced, tidied, tidied.draft.all_sides(), corners, i, edge.tidied_edge)
   }
 
-  Squared { direction: tidied.survey.compass.direction, corners, edges }
+  stretches = stretches_of(traced, tidied)
+  Squared { direction: tidied.survey.compass.direction, corners, edges, stretches }
 }
 
 fn corners_of(draft: Draft) -> List<Corner> {
@@ -209,20 +243,37 @@ fn corner_at(draft: Draft, corner: Size) -> Corner {
   Corner { at: draft.corner(corner), source: draft.outline.corners[corner].source }
 }
 
-fn fate_of(traced: [Point], tidied: Tidied, source: Size) -> Fate {
-  require source < traced.size
-  proved require is_tidied_from(traced, tidied)
-  claim if result == :merged {
-    is_short(traced[source], traced[(source + 1) % traced.size], tidied.survey.max_jog)
+fn stretches_of(traced: [Point], tidied: Tidied) -> List<Stretch> {
+  var stretches = List<Stretch>()
+  for edge, corner in tidied.draft.outline.corners {
+    if corner.starts_stretch {
+      edge_count = tidied.draft.outline.source_count(edge)
+      fate = fate_of(traced, tidied, edge)
+      stretches.push(Stretch { first_edge: corner.source, edge_count, fate })
+    }
   }
 
-  claim if result is :outside_tolerance | :given_up(_, _) { is_left_alone(tidied.draft, source) }
+  stretches
+}
 
-  edge = tidied.draft.outline.find_edge(source) else return :merged
-  nearest = tidied.survey.compass.heading_of(traced[(source + 1) % traced.size] - traced[source])
+// Returns the fate of one of the caller's edges.
+fn fate_of_source(traced: [Point], tidied: Tidied, source: Size) -> Fate {
+  require source < traced.size
+
+  if traced[source] == traced[(source + 1) % traced.size] { return :merged }
+  edge = tidied.draft.outline.find_edge(source) else return :smoothed
+  if tidied.draft.outline.is_stretch(edge) { :smoothed } else { fate_of(traced, tidied, edge) }
+}
+
+// Returns the fate of an edge of the outline, which is one of the caller's or a stretch of them.
+fn fate_of(traced: [Point], tidied: Tidied, edge: Size) -> Fate {
+  proved require is_tidied_from(traced, tidied)
+
+  source = tidied.draft.outline.source(edge)
+  to = traced[(source + tidied.draft.outline.source_count(edge)) % traced.size]
+  nearest = tidied.survey.compass.heading_of(to - traced[source])
   if tidied.draft.side_at(edge).line is some(line) {
     spec segment = tidied.survey.outline.edge(edge)
-    spec to = traced[(source + 1) % traced.size]
     prove identical(segment.from, traced[source]) and segment.to == to
     proof geometry.same_step(segment, to)
     proof edge_suits_its_side(tidied.survey, tidied.draft, edge)

@@ -164,6 +164,7 @@ test "an option that's out of range is refused" {
   expect square_up(room, Options { ..usual, max_move: bad }) fails :bad_max_move
   expect square_up(room, Options { ..usual, max_jog: bad }) fails :bad_max_jog
   expect square_up(room, Options { ..usual, direction: bad }) fails :bad_direction
+  expect square_up(room, Options { ..usual, wobble: each(bad, -0.1, 0.31) }) fails :bad_wobble
 }
 
 test "each limit itself is allowed" {

@@ -138,12 +138,14 @@ pub fn Outline.edge(self, edge: Int) -> Segment {
   Segment { from: @point(edge), to: @point(edge + 1) }
 }
 
-// Counts the caller's edges from one corner forward to another.
-pub fn Outline.sources_between(self, start: Int, end: Int) -> Size {
-  (@source(end) - @source(start)).floor_mod(@traced.size)
+// Counts the caller's edges that an edge stands for.
+pub fn Outline.source_count(self, edge: Int) -> Size {
+  if @is_stretch(edge) { (@source(edge + 1) - @source(edge)).floor_mod(@traced.size) } else { 1 }
 }
 
-fn Outline.source(self, corner: Int) -> Size { @corners[@wrap(corner)].source }
+pub fn Outline.is_stretch(self, edge: Int) -> Bool { @corners[@wrap(edge)].starts_stretch }
+
+pub fn Outline.source(self, corner: Int) -> Size { @corners[@wrap(corner)].source }
 
 // Returns the caller's points that come after one corner and before another.
 fn Outline.traced_between(self, start: Int, end: Int) -> List<Point> {

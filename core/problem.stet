@@ -9,6 +9,7 @@ pub type Problem =
   | bad_max_move
   | bad_max_jog
   | bad_direction
+  | bad_wobble
 
 pub Problem is Shown {
   fn text(self) -> Text {
@@ -21,6 +22,7 @@ pub Problem is Shown {
       :bad_max_move => "max_move has to be a finite number, 0 or more"
       :bad_max_jog => "max_jog has to be a finite number, 0 or more"
       :bad_direction => "direction has to be from -360 to 360 degrees"
+      :bad_wobble => "wobble has to be from 0 to max_move"
     }
   }
 }

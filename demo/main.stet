@@ -29,6 +29,7 @@ fn main() {
     fate = match edge.fate {
       :snapped(heading) => "snapped to {heading}"
       :merged => "merged"
+      :smoothed => "smoothed"
       :outside_tolerance => "left alone"
       :given_up(heading, obstacle) => "not snapped to {heading} ({obstacle.name})"
     }

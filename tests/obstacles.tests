@@ -66,7 +66,7 @@ fn Case.suits(self, edge: Int, heading: Heading) -> Bool {
 
   match @squared.edges[edge.floor_mod(@traced.size)].fate {
     :snapped(own) | :given_up(own, _) => own == heading
-    :merged | :outside_tolerance => false
+    :merged | :smoothed | :outside_tolerance => false
   }
 }
 

@@ -49,7 +49,7 @@ pub fn expect_rules(traced: [Point], options: Options, squared: Squared) {
         expect error <= min(options.tolerance, least_error) + 1e-9
       }
       :outside_tolerance => expect least_error > options.tolerance - 1e-9
-      :merged => {}
+      :merged | :smoothed => {}
     }
 
     match edge.fate {
@@ -62,6 +62,7 @@ pub fn expect_rules(traced: [Point], options: Options, squared: Squared) {
         expect cross(along, start - from).abs() <= rounding
       }
       :merged => expect distance(from, to) <= (options.max_jog else options.max_move)
+      :smoothed => panic("these rules are for a wobble of 0")
     }
   }
 }

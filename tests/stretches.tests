@@ -1,0 +1,104 @@
+// Edges that only wobble are squared as one, and reported in the caller's numbering.
+
+import squaring { Fate, GivenUp, Options, Point, Stretch, square_up }
+import ../shapes { densely, has_corners, points, rectangle, retraced }
+
+const wobbly = Options { tolerance: 10.0, max_move: 0.3, wobble: 0.2, direction: 0.0 }
+
+fn stretch(first_edge: Size, edge_count: Size, fate: Fate) -> Stretch {
+  Stretch { first_edge, edge_count, fate }
+}
+
+// Traces a room both ways around and from each point. Every tracing has to give these corners.
+fn expect_shape(room: [Point], expected: [Point], options: Options = wobbly) {
+  for start in 0..room.size {
+    for step in [1, -1] {
+      traced = retraced(room, start, step)
+      pinned = options.pinned.map(pin => ((pin - start) * step).floor_mod(room.size))
+      squared = square_up(traced, Options { ..options, pinned })
+      expect has_corners(squared.points(), expected, 1e-9)
+    }
+  }
+}
+
+fn zigzag_room() -> List<Point> {
+  points([(0, 0), (0.5, 0.16), (1, 0), (1.5, 0.16), (2, 0), (2.5, 0.16), (3, 0), (3, 4), (0, 4)])
+}
+
+test "a zigzag that's wider than the wobble comes back as traced" {
+  squared = square_up(zigzag_room(), Options { ..wobbly, wobble: each(0.0, 0.05) })
+  expect squared.points() == zigzag_room() and squared.stretches == []
+  expect squared.edges[..6].all(edge => edge.fate == :outside_tolerance)
+}
+
+test "a wobble of 0 smooths nothing, even where the trace is exactly straight" {
+  expect square_up(densely(rectangle(), 1.0), Options { ..wobbly, wobble: 0.0 }).stretches == []
+}
+
+test "a pinned point ends a stretch" {
+  pinned = Options { ..wobbly, pinned: [3] }
+  expect_shape(zigzag_room(), points([(0, 0.16), (1.5, 0.16), (3, 0.16), (3, 4), (0, 4)]), pinned)
+  expect square_up(zigzag_room(), pinned).stretches
+    == [stretch(0, 3, :snapped(0)), stretch(3, 3, :snapped(0))]
+}
+
+test "a stretch that's outside the tolerance becomes one straight edge" {
+  room = points([(0, 0), (8, 0), (8, 3), (6, 4.1), (4, 4.9), (2, 6.1), (0, 7)])
+  expect_shape(room, points([(0, 0), (8, 0), (8, 3), (0, 7)]))
+
+  squared = square_up(room, Options { ..wobbly, wobble: each(0.2, 0.3) })
+  expect squared.stretches == [stretch(2, 4, :outside_tolerance)]
+  expect squared.edges[2..6].all(edge => edge.fate == :smoothed and edge.tidied_edge == 2)
+  expect squared.headings() == [0, 90, none, none, none, none, 270]
+}
+
+test "a stretch that's given up becomes one straight edge, and is listed once" {
+  room = points([(0, 0), (2.5, 0.35), (5, 0.4), (7.5, 0.85), (10, 1), (10, 6), (0, 6)])
+  expect_shape(room, points([(0, 0), (10, 1), (10, 6), (0, 6)]))
+
+  squared = square_up(room, wobbly)
+  expect squared.edges[..4].all(edge => edge.fate == :smoothed)
+  expect squared.given_up() == [GivenUp { edge: 0, heading: 0, obstacle: :too_far }]
+}
+
+test "edges and stretches that are given up are listed in one order" {
+  room = points([(0, 0), (5, 0.4), (10, 1), (10, 6), (0, 7)])
+  expect square_up(room, wobbly).given_up().map(snap => snap.edge) == [0, 3]
+}
+
+test "a wall that would cross a notch stays, and the rest is still smoothed" {
+  front = points([(0, 0), (5, -0.18), (10, 0)])
+  back = points([(10, 6), (6, 6), (5, -0.05), (4, 6), (0, 6)])
+  room = front + points([(10.1, 2), (9.9, 4)]) + back
+  strict = Options { ..wobbly, tolerance: 1.0 }
+  expect_shape(room, front + back, strict)
+
+  squared = square_up(room, strict)
+  expect squared.edges[..2].all(edge => edge.fate == :outside_tolerance)
+  expect squared.stretches == [stretch(2, 3, :snapped(90))]
+}
+
+test "a stretch may run past the last point, and its repeated points are still merged" {
+  room = points([(5, 0.1), (10, 0), (10, 6), (5, 6.1), (0, 6), (0, 6), (0, 0), (5, 0.1)])
+  squared = square_up(room, wobbly)
+  expect squared.stretches == [stretch(2, 3, :snapped(180)), stretch(6, 3, :snapped(0))]
+  expect squared.headings() == [0, 90, 180, 180, none, 270, 0, none]
+  expect squared.edges[4].fate == :merged and squared.edges[7].fate == :merged
+}
+
+test "repeating a point doesn't make a stretch" {
+  room = points([(0, 0), (0, 0), (10, 0), (10, 6), (0, 6), (0, 0)])
+  expect square_up(room, wobbly) == square_up(room, Options { ..wobbly, wobble: 0.0 })
+}
+
+test "a stretch that's a tiny jog is merged" {
+  room = points([(0, 0), (5, 0), (5.01, 0.1), (5, 0.25), (10, 0.25), (10, 6), (0, 6)])
+  squared = square_up(room, Options { ..wobbly, wobble: 0.05 })
+  expect squared.stretches == [stretch(1, 2, :merged)]
+  expect squared.headings() == [0, none, none, 0, 90, 180, 270]
+}
+
+test "a trace that crosses itself is refused, though smoothing would hide that" {
+  room = points([(0, 0), (2, 0), (5.1, 0), (5, 0.1), (5, -0.1), (10, 0), (10, 6), (0, 6)])
+  expect square_up(room, wobbly) fails :crosses_itself(1, 3)
+}
