@@ -419,14 +419,16 @@ fn Draft.is_drawn_out(self, corner: Int) -> Bool {
   @corner(corner).distance_to(@outline.point(corner)) > max(before.length(), after.length())
 }
 
-// Says whether a corner that this side drops is too far from it.
+// Says whether a corner that this side drops, or that smoothing dropped, is too far from it.
 fn Draft.strands_a_corner(self, side: Side) -> Bool {
   segment = @segment(side)
   for corner in side.first + 1..side.end() {
     if not (segment.distance_to(@outline.point(corner)) <= @max_move) { return true }
   }
 
-  false
+  any edge in side.first..side.end() {
+    not @outline.dropped(edge).all(point => segment.distance_to(point) <= @max_move)
+  }
 }
 
 // Says whether the outline now runs the other way around. One side of a thin outline can jump right

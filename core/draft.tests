@@ -109,3 +109,10 @@ test "sides that together turn the outline inside out are taken out" {
   draft.try_together([snapped(0, 2, 0, 0.0)])
   expect draft.points() == crescent
 }
+
+test "the end of a stretch may not slide out of reach of a point that it dropped" {
+  traced = points([(0, 0), (10, 0), (10.2, 0), (10, 6), (0, 6)])
+  var draft = Draft(Outline(traced, []).keeping([0, 1, 3, 4]), 0.3)
+  expect draft.try_side(snapped(0, 1, 0, 0.23)) == :too_far
+  expect draft.try_side(snapped(0, 1, 0, 0.22)) is none
+}

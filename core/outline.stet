@@ -143,6 +143,11 @@ pub fn Outline.source_count(self, edge: Int) -> Size {
   if @is_stretch(edge) { (@source(edge + 1) - @source(edge)).floor_mod(@traced.size) } else { 1 }
 }
 
+// Returns the points that smoothing dropped from an edge, in order.
+pub fn Outline.dropped(self, edge: Int) -> List<Point> {
+  if @is_stretch(edge) { @traced_between(edge, edge + 1) } else { [] }
+}
+
 pub fn Outline.is_stretch(self, edge: Int) -> Bool { @corners[@wrap(edge)].starts_stretch }
 
 pub fn Outline.source(self, corner: Int) -> Size { @corners[@wrap(corner)].source }

@@ -84,11 +84,29 @@ pub fn balanced_offset(survey: Survey, wall: Wall) -> F64 {
     edge = survey.outline.edge(index)
     weight = edge.step().dot(along)
     total += weight
-    middle = (normal.dot(edge.from) + normal.dot(edge.to)) / 2.0 - start
+    middle =
+      (normal.dot(edge.from) + normal.dot(edge.to)) / 2.0 - start + bulge(survey, index, weight)
     mean += (middle - mean) * (weight / total)
   }
 
   start + mean
+}
+
+// Returns the area that smoothing cut off to the left of an edge, less that to the right, as a
+// depth over this width. The area itself could underflow.
+fn bulge(survey: Survey, edge: Int, width: F64) -> F64 {
+  if not survey.outline.is_stretch(edge) { return 0.0 }
+
+  chord = survey.outline.edge(edge)
+  along = chord.step().unit()
+  var depth = 0.0, from = chord.from
+  for to in survey.outline.dropped(edge) + [chord.to] {
+    middle = along.turned_left().dot((from - chord.from) + (to - chord.from)) / 2.0
+    depth += middle * ((to - from).dot(along) / width)
+    from = to
+  }
+
+  depth
 }
 
 // Says whether merging a wall's jogs on this line would take it too far from the one that keeps the
@@ -124,7 +142,7 @@ fn area_offset(survey: Survey, wall: Wall) -> F64 {
   for index in wall.first..wall.end() {
     edge = survey.outline.edge(index)
     middle = (normal.dot(edge.from - start) + normal.dot(edge.to - start)) / 2.0
-    mean += middle * (edge.step().dot(along) / span)
+    mean += middle * (edge.step().dot(along) / span) + bulge(survey, index, span)
   }
 
   normal.dot(start) + mean
@@ -146,14 +164,20 @@ pub fn Pins.hold(self, draft: Draft, corner: Int) -> Bool {
   self == :kept and draft.outline.is_pinned(corner)
 }
 
-// Returns the offsets that keep a wall within the limit of its corners, and on those that are
-// pinned.
+// Returns the offsets that keep a wall within the limit of all its traced points, and on those that
+// are pinned.
 pub fn own_range(survey: Survey, draft: Draft, wall: Wall, pins: Pins = :kept) -> Range {
   normal = across(survey, wall)
   var range = around(0.0, F64.infinity())
   for corner in wall.first..=wall.end() {
     reach = if pins.hold(draft, corner) { 0.0 } else { draft.max_move }
     range = range.intersect(around(normal.dot(survey.outline.point(corner)), reach))
+  }
+
+  for edge in wall.first..wall.end() {
+    for point in survey.outline.dropped(edge) {
+      range = range.intersect(around(normal.dot(point), draft.max_move))
+    }
   }
 
   range

@@ -25,6 +25,15 @@ fn zigzag_room() -> List<Point> {
   points([(0, 0), (0.5, 0.16), (1, 0), (1.5, 0.16), (2, 0), (2.5, 0.16), (3, 0), (3, 4), (0, 4)])
 }
 
+test "a zigzag becomes one wall, which keeps the area of the whole trace" {
+  expect_shape(zigzag_room(), points([(0, 0.08), (3, 0.08), (3, 4), (0, 4)]))
+
+  squared = square_up(zigzag_room(), wobbly)
+  expect squared.edges[..6].all(edge => edge.fate == :smoothed)
+  expect squared.stretches == [stretch(0, 6, :snapped(0))]
+  expect squared.headings() == [0, 0, 0, 0, 0, 0, 90, 180, 270]
+}
+
 test "a zigzag that's wider than the wobble comes back as traced" {
   squared = square_up(zigzag_room(), Options { ..wobbly, wobble: each(0.0, 0.05) })
   expect squared.points() == zigzag_room() and squared.stretches == []
@@ -101,4 +110,22 @@ test "a stretch that's a tiny jog is merged" {
 test "a trace that crosses itself is refused, though smoothing would hide that" {
   room = points([(0, 0), (2, 0), (5.1, 0), (5, 0.1), (5, -0.1), (10, 0), (10, 6), (0, 6)])
   expect square_up(room, wobbly) fails :crosses_itself(1, 3)
+}
+
+test "a wall stops short of keeping the area if a dropped point would be out of reach" {
+  front = points([(0, 0), (1, 0.19), (8, 0.19), (9, -0.19), (10, 0)])
+  back = points([(10, 6), (0, 6)])
+  expect_shape(front + back, points([(0, 0.01), (10, 0.01)]) + back, Options {
+    ..wobbly,
+    max_move: 0.2,
+  })
+}
+
+test "a jog is merged if its wall keeps the area with the dropped points counted" {
+  // Measured from the two chords alone, this wall would be dragged by 0.144.
+  left = points([(0, 0), (1, -0.18), (4, -0.18), (5, 0)])
+  right = left.map(point => point + Point { x: 5.0, y: -0.5 })
+  back = points([(10, 6), (0, 6)])
+  generous = Options { ..wobbly, max_move: 0.5 }
+  expect_shape(left + right + back, points([(0, -0.394), (10, -0.394)]) + back, generous)
 }
