@@ -42,3 +42,37 @@ pub fn has_corners(outline: [Point], expected: [Point], margin: F64 = 0.0) -> Bo
   outline.size == expected.size
     and expected.all(point => outline.any(corner => corner.distance_to(point) <= margin))
 }
+
+// Traces around the pixels whose centers are in a plan, with a point at each turn. The plan has to
+// run around to the left, and be a few pixels thick at the middle of its first edge.
+pub fn around_pixels(plan: [Point], pixel: F64) -> List<Point> {
+  inward = (plan[1] - plan[0]).unit().turned_left()
+  inner = (plan[0] + plan[1]) / (2.0 * pixel) + inward * 2.0
+  var start = Point { x: inner.x.floor(), y: inner.y.floor() }
+  while is_inside(plan, (start + Point { x: 0.5, y: -0.5 }) * pixel) { start.y -= 1.0 }
+
+  var traced = List<Point>(), at = start, step = Point { x: 1.0, y: 0.0 }
+  loop {
+    at += step
+    left = step.turned_left()
+    has_left = is_inside(plan, (at + (step + left) / 2.0) * pixel)
+    has_right = is_inside(plan, (at + (step - left) / 2.0) * pixel)
+    if has_right or not has_left {
+      traced.push(at * pixel)
+      step = if has_left { -left } else { left }
+    }
+
+    if at == start and step.x == 1.0 { return traced }
+  }
+}
+
+fn is_inside(plan: [Point], point: Point) -> Bool {
+  var crossings = 0
+  for i, a in plan {
+    b = plan[(i + 1) % plan.size]
+    if (a.y > point.y) == (b.y > point.y) { continue }
+    if point.x < a.x + (point.y - a.y) / (b.y - a.y) * (b.x - a.x) { crossings += 1 }
+  }
+
+  crossings % 2 == 1
+}

@@ -14,6 +14,11 @@ test "the corners of a wobbly plan are found, whichever way it faces" {
   expect has_corners(corners_of(densely(plan, 0.5, each(0.0, 0.08))), plan)
 }
 
+test "a wall that swings both ways by nearly the wobble is found whole" {
+  plan = rotated(l_shape(), each(0.0, 30.0, 45.0, 200.0))
+  expect has_corners(corners_of(densely(plan, 0.25, 0.18)), plan)
+}
+
 test "a curve is cut at the same points, wherever its tracing began" {
   circle = List.filled_by(60, i => rotated(points([(5, 0)]), 6.0 * F64(i))[0])
   expect corners_of(retraced(circle, each(0..60), each(1, -1))) == corners_of(circle)

@@ -66,3 +66,11 @@ pub fn Cuts.join(edit self, trace: Trace, is_fixed: [Bool], accepts: fn(Span) ->
     @positions = all.filter(cut => not is_gone[cut]).map(cut => @positions[cut])
   }
 }
+
+// Moves each cut that isn't fixed to the place that's chosen within the spans on its two sides.
+pub fn Cuts.shift(edit self, trace: Trace, is_fixed: [Bool], choose: fn(Span, Span) -> Int) {
+  for cut in 0..@positions.size {
+    if is_fixed[trace.wrap(@at(cut))] { continue }
+    @positions[cut] = choose(@span(cut - 1, cut), @span(cut, cut + 1))
+  }
+}

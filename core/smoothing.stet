@@ -1,7 +1,7 @@
 // Turns each stretch of a trace into one edge. A draft with no snaps in it keeps the outline from
 // crossing itself or turning inside out.
 
-import ./corners { find_corners }
+import ./corners { find_corners, fix_blunt_ends }
 import ./draft { Draft, Side }
 import ./outline { Outline }
 import ./trace { Span, Trace }
@@ -10,7 +10,8 @@ pub fn smooth(take outline: Outline, wobble: F64) -> Outline {
   if wobble == 0.0 { return outline }
 
   trace = Trace(outline)
-  is_fixed = List.filled_by(trace.size(), position => outline.is_pinned(trace.corner(position)))
+  var is_fixed = List.filled_by(trace.size(), position => outline.is_pinned(trace.corner(position)))
+  fix_blunt_ends(trace, edit is_fixed, wobble)
   var cuts = find_corners(trace, is_fixed, wobble)
 
   var draft = Draft(outline, wobble)

@@ -67,3 +67,44 @@ pub fn Trace.farthest(self, span: Span, margin: Int = 1) -> Int {
 pub fn Trace.stray(self, span: Span) -> F64 {
   if span.count() == 1 { 0.0 } else { @chord(span).distance_to(@point(@farthest(span))) }
 }
+
+// A line through a point. `along` has a length of 1.
+pub data Course { through: Point, along: Point }
+
+// Returns where two courses meet, which isn't finite if they're parallel.
+pub fn Course.meet(self, other: Course) -> Point {
+  across = other.along.turned_left()
+  @through + @along * ((other.through - @through).dot(across) / @along.dot(across))
+}
+
+// Returns the line that fits a span's edges by least squares, pointing the way that the span runs.
+// Unlike the chord, it hardly depends on just where the span ends.
+pub fn Trace.course(self, span: Span) -> Course {
+  edges = List.filled_by(span.count(), i => @chord(Span {
+    start: span.start + i,
+    end: span.start + i + 1,
+  }))
+
+  length = edges.sum(edge => edge.length())
+  start = @point(span.start)
+
+  var mean = Point { x: 0.0, y: 0.0 }, spread = Point { x: 0.0, y: 0.0 }
+  for edge in edges {
+    // Lengths are shares of the whole, so that their products stay in range.
+    step = edge.step() / length
+    middle = (edge.from - start) / length + step / 2.0
+    mean += middle * step.length()
+    spread += (doubled(middle) + doubled(step) / 12.0) * step.length()
+  }
+
+  spread -= doubled(mean)
+  radians = spread.y.atan2(spread.x) / 2.0
+  along = Point { x: radians.cos(), y: radians.sin() }
+  is_forward = along.dot(@chord(span).step()) >= 0.0
+  Course { through: start + mean * length, along: if is_forward { along } else { -along } }
+}
+
+// Doubles a step's angle and squares its length, so that opposite steps add up and don't cancel.
+fn doubled(step: Point) -> Point {
+  Point { x: step.x * step.x - step.y * step.y, y: 2.0 * step.x * step.y }
+}
