@@ -65,10 +65,13 @@ pub fn Outline.new(points: [Point], pinned: [Int]) -> Outline fails Problem {
 }
 
 // Says whether the edges between two corners have no pin among them, and stay near their chord.
+// That's measured from both ends, so that rounding is the same whichever way they were traced.
 pub fn Outline.can_smooth(self, start: Int, end: Int, wobble: F64) -> Bool {
   chord = Segment { from: @point(start), to: @point(end) }
+  reversed = Segment { from: chord.to, to: chord.from }
   (every corner in start + 1..end { not @is_pinned(corner) })
-    and @traced_between(start, end).all(point => chord.distance_to(point) <= wobble)
+    and @traced_between(start, end)
+      .all(point => chord.distance_to(point) <= wobble and reversed.distance_to(point) <= wobble)
 }
 
 // Returns the outline through just these corners, with a stretch wherever some are left out.

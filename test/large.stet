@@ -50,6 +50,27 @@ fn spiral(turns: Int) -> List<Point> {
   outer + inner.reversed()
 }
 
+// A room whose front zigzags 0.16 deep, with its points this far apart.
+fn zigzag(edges: Int, spacing: F64) -> List<Point> {
+  List.filled_by(edges + 1, i => Point { x: spacing * F64(i), y: 0.16 * F64(i % 2) })
+    + [Point { x: spacing * F64(edges), y: 4.0 }, Point { x: 0.0, y: 4.0 }]
+}
+
+// A room whose front dips again and again under a spike, so that it can't be smoothed whole.
+fn spiked(spikes: Int) -> List<Point> {
+  front = List.filled_by(10 * spikes + 1, i => Point {
+    x: F64(i),
+    y: if i % 10 == 5 { -0.18 } else { 0.0 },
+  })
+
+  back = List.filled_by(3 * spikes, i => Point {
+    x: F64(10 * (i / 3) + 4 + i % 3),
+    y: if i % 3 == 1 { -0.05 } else { 6.0 },
+  })
+
+  front + [Point { x: 10.0 * F64(spikes), y: 6.0 }] + back.reversed() + [Point { x: 0.0, y: 6.0 }]
+}
+
 // Tidies an outline, and checks that it has at most this many corners and given-up snaps afterward.
 fn run(name: Str, traced: [Point], options: Options, max_corners: Int, max_given_up: Int) {
   start = Clock.monotonic()
@@ -92,6 +113,27 @@ fn check_cutting() {
   if Clock.monotonic() - middle > (middle - start) * 8 { panic("cutting takes too long") }
 }
 
+// Cutting a zigzag at each of its points shouldn't take quadratic time.
+fn check_zigzag() {
+  traced = zigzag(100_000, 0.5)
+  level = Options { ..usual, direction: 0.0 }
+
+  start = Clock.monotonic()
+  smoothed = squaring.square_up(traced, Options { ..level, wobble: 0.2 }).points()
+  middle = Clock.monotonic()
+  kept = squaring.square_up(traced, Options { ..level, wobble: 0.05 }).points()
+  end = Clock.monotonic()
+  Console.print("zigzag: {middle - start} to smooth it, and {end - middle} to keep it")
+
+  if smoothed.size != 4 { panic("{smoothed.size} corners are left") }
+  for i, (x, y) in [(0.0, 0.08), (50_000.0, 0.08), (50_000.0, 4.0), (0.0, 4.0)] {
+    if smoothed[i].distance_to(Point { x, y }) > 0.001 { panic("corner {i} is out of place") }
+  }
+
+  if kept != traced { panic("the zigzag didn't come back as traced") }
+  if end - middle > (middle - start) * 30 { panic("keeping the zigzag takes too long") }
+}
+
 fn main() {
   run("comb", comb(25_000), usual, 100_000, 0)
   check_aligning()
@@ -105,4 +147,11 @@ fn main() {
   // Every wall is nearly in line with thousands of others, and none can move to join them.
   pinned = List.filled_by(10_000, i => 2 * i)
   run("pinned comb", comb(5_000), Options { ..usual, direction: 0.0, pinned }, 20_001, 0)
+
+  check_zigzag()
+  wobbly = Options { ..usual, wobble: 0.2 }
+  run("crowded zigzag", zigzag(100_000, 1e-5), Options { ..usual, wobble: 0.05 }, 100_003, 100_000)
+  run("smoothed circle", circle(100_000), wobbly, 300, 150)
+  run("smoothed comb", comb(25_000), wobbly, 100_000, 0)
+  run("spiked front", spiked(8_000), wobbly, 24_006, 16_000)
 }

@@ -3,6 +3,7 @@
 // have.
 
 import squaring { GivenUp, Heading, Options, Point, Squared }
+import ./pieces { piece_at, pieces_of }
 import ./plane { cross, distance, dot, step_at }
 
 data Case { traced: [Point], options: Options, squared: Squared, rounding: F64 }
@@ -22,7 +23,10 @@ fn Case.expect_obstacle(self, snap: GivenUp) {
   own = @squared.edges[snap.edge].tidied_edge
   ends = [
     End { at: @point(snap.edge), neighbor: @wrap(own - 1) },
-    End { at: @point(snap.edge + 1), neighbor: @wrap(own + 1) },
+    End {
+      at: @point(snap.edge + piece_at(@squared, snap.edge).edge_count),
+      neighbor: @wrap(own + 1),
+    },
   ]
 
   // Whatever rounding leaves in doubt is allowed.
@@ -45,7 +49,15 @@ fn Case.expect_obstacle(self, snap: GivenUp) {
 
       expect wall.count(corner => @is_pinned(corner)) >= if could_fit { 1 } else { 2 }
     }
-    :too_far => expect overlaps(strict).has(false) and not ends.all(end => @is_pinned(end.at))
+    :too_far => {
+      // The points that smoothing dropped have to stay in reach too, which isn't worked out here.
+      is_by_stretch = @squared.edges.any(edge => {
+        edge.fate == :smoothed and [own, ends[0].neighbor, ends[1].neighbor].has(edge.tidied_edge)
+      })
+
+      expect overlaps(strict).has(false) or is_by_stretch
+      expect not ends.all(end => @is_pinned(end.at))
+    }
     :would_cross | :would_distort => expect overlaps(with_pins).has(true)
   }
 }
@@ -58,13 +70,15 @@ fn Case.corners_of_wall(self, snap: GivenUp) -> List<Point> {
   List.filled_by(end - start + 1, i => @point(start + i))
 }
 
-// Says whether a traced edge is near this heading, or is short enough to be a jog.
+// Says whether a traced edge or its stretch is near this heading, or is short enough to be a jog.
 fn Case.suits(self, edge: Int, heading: Heading) -> Bool {
-  if distance(@point(edge), @point(edge + 1)) <= (@options.max_jog else @options.max_move) {
+  piece = piece_at(@squared, edge.floor_mod(@traced.size))
+  if distance(@point(piece.first_edge), @point(piece.first_edge + piece.edge_count))
+      <= (@options.max_jog else @options.max_move) {
     return true
   }
 
-  match @squared.edges[edge.floor_mod(@traced.size)].fate {
+  match piece.fate {
     :snapped(own) | :given_up(own, _) => own == heading
     :merged | :smoothed | :outside_tolerance => false
   }
@@ -105,17 +119,17 @@ fn Case.reaches(self, end: End, heading: Heading, doubt: F64) -> List<Reach> {
   })
 }
 
-// Returns the steps of the traced edges that are part of a tidied one, and have a length.
+// Returns the steps of the edges and stretches that are part of a tidied one, and have a length.
 fn Case.traced_steps(self, tidied_edge: Size) -> List<Point> {
-  List
-    .filled_by(@traced.size, i => i)
-    .filter(i => @squared.edges[i].tidied_edge == tidied_edge and @point(i) != @point(i + 1))
-    .map(i => @point(i + 1) - @point(i))
+  pieces_of(@squared)
+    .filter(piece => @squared.edges[piece.first_edge].tidied_edge == tidied_edge)
+    .map(piece => @point(piece.first_edge + piece.edge_count) - @point(piece.first_edge))
+    .filter(step => step != step * 0.0)
 }
 
 fn Case.heading(self, tidied_edge: Size) -> Heading? {
-  for edge in @squared.edges {
-    if edge.tidied_edge == tidied_edge and edge.fate is :snapped(heading) { return heading }
+  for i, heading in @squared.headings() {
+    if @squared.edges[i].tidied_edge == tidied_edge and heading is not none { return heading }
   }
 
   none
@@ -125,9 +139,10 @@ fn Case.heading(self, tidied_edge: Size) -> Heading? {
 pub fn is_aligned(squared: Squared, tidied_edge: Size, heading: Heading, rounding: F64) -> Bool {
   along = step_at(squared.direction + F64(heading))
   start = squared.corners[tidied_edge].at
-  squared.edges.any(edge => {
+  pieces_of(squared).any(piece => {
+    edge = squared.edges[piece.first_edge]
     edge.tidied_edge != tidied_edge
-      and edge.fate is :snapped(other)
+      and piece.fate is :snapped(other)
       and other % 180 == heading % 180
       and cross(along, squared.corners[edge.tidied_edge].at - start).abs() <= rounding
   })

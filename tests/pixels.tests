@@ -2,6 +2,7 @@
 
 import squaring { Options, square_up }
 import ../shapes { around_pixels, has_corners, l_shape, rotated }
+import ./rules { expect_rules }
 
 const pixel = 0.1
 const two_pixels = Options { tolerance: 10.0, max_move: 0.3, wobble: 0.2 }
@@ -12,6 +13,7 @@ test "the steps between pixels don't pull the direction toward the page" {
   expect traced.size == 498
 
   squared = square_up(traced, two_pixels)
+  expect_rules(traced, two_pixels, squared)
   expect has_corners(squared.points(), plan, 0.2)
   expect squared.stretches.map(stretch => stretch.fate is :snapped(_)) == [true; 6]
   expect squared.direction.is_near(30.0, 1.0)

@@ -1,12 +1,13 @@
 // The rules hold for outlines of many kinds, whatever the options are.
 
 import random { Rng }
-import squaring { Options, Point, square_up }
-import ../shapes { rotated }
+import squaring { Options, Point, Squared, square_up }
+import ../shapes { around_pixels, densely, points, retraced, rotated }
 import ./plane { step_at }
 import ./rules { expect_no_pinch, expect_rules, is_simple }
 
 const outlines_per_seed = 20
+const dense_outlines_per_seed = 3
 
 fn pick(edit rng: Rng, choices: [F64]) -> F64 { choices[rng.below(choices.size)] }
 
@@ -84,6 +85,18 @@ fn stepped(edit rng: Rng) -> List<Point> {
   front + [Point { x, y: 9.0 }, Point { x: 0.0, y: 9.0 }]
 }
 
+// A winding tour of points that are crowded together, so that many stretches would cross something.
+fn maze(edit rng: Rng) -> List<Point> {
+  var tour = points([(0, 0), (3, 0), (1, 1)])
+  for _ in 0..60 {
+    at = rng.below(tour.size)
+    tour.insert(at, tour[at] + step_at(360.0 * rng.float()) * rng.float())
+    if not is_simple(tour) { _ = tour.remove(at) }
+  }
+
+  tour
+}
+
 fn try_outline(edit rng: Rng, shape: [Point]) {
   scale = pick(edit rng, [1.0, 1.0, 1.0, 1e-170, 1e140])
   origin = Point { x: 0.1, y: 1.0 } * pick(edit rng, [0.0, 0.0, 5e6])
@@ -111,7 +124,42 @@ fn try_outline(edit rng: Rng, shape: [Point]) {
     expect square_up(traced, options) fails :crosses_itself(_, _)
   } else {
     expect_rules(traced, options, square_up(traced, options))
+
+    wobble = min(pick(edit rng, [0.01, 0.05, 0.2, 0.2, 1.0, 1e160]) * scale, options.max_move)
+    try_smoothing(edit rng, traced, Options { ..options, wobble })
   }
+}
+
+// The rules hold, and the stretches have the same ends if the outline is traced another way.
+fn try_smoothing(edit rng: Rng, traced: [Point], options: Options) {
+  squared = square_up(traced, options)
+  expect_rules(traced, options, squared)
+
+  (start, step) = (rng.below(traced.size), if rng.chance(0.5) { 1 } else { -1 })
+  again = retraced(traced, start, step)
+  pinned = options.pinned.map(pin => ((pin - start) * step).floor_mod(traced.size))
+  expect ends_of_stretches(again, square_up(again, Options { ..options, pinned }))
+    == ends_of_stretches(traced, squared)
+}
+
+fn ends_of_stretches(traced: [Point], squared: Squared) -> List<Point> {
+  squared.stretches
+    .flat_map(stretch => [Int(stretch.first_edge), stretch.first_edge + stretch.edge_count])
+    .map(end => traced[end % traced.size])
+    .sorted_by(point => (point.x, point.y))
+}
+
+test "densely traced buildings keep the rules" (seed: Int) {
+  var rng = random.new(seed)
+  for _ in 0..dense_outlines_per_seed {
+    swing = pick(edit rng, [0.0, 0.02, 0.07, 0.15])
+    try_outline(edit rng, densely(building(edit rng), pick(edit rng, [0.2, 0.5]), swing))
+  }
+}
+
+test "mazes keep the rules" (seed: Int) {
+  var rng = random.new(seed)
+  for _ in 0..dense_outlines_per_seed { try_outline(edit rng, maze(edit rng)) }
 }
 
 test "buildings keep the rules" (seed: Int) {
@@ -176,5 +224,6 @@ test "outlines at the ends of the range of floats stay simple" (seed: Int) {
     }
 
     expect is_simple(squared.points())
+    expect is_simple(square_up(traced, Options { ..options, wobble: options.max_move }).points())
   }
 }

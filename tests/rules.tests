@@ -3,7 +3,9 @@
 
 import big { Integer }
 import squaring { Heading, Options, Point, Squared }
+import ../shapes { retraced }
 import ./obstacles { expect_obstacles, is_aligned }
+import ./pieces { pieces_of }
 import ./plane { cross, distance, dot, step_at }
 
 pub fn expect_rules(traced: [Point], options: Options, squared: Squared) {
@@ -27,12 +29,17 @@ pub fn expect_rules(traced: [Point], options: Options, squared: Squared) {
   expect_each_edge_once(traced, squared)
   expect_obstacles(traced, options, squared, rounding)
   expect_no_dragged_wall(traced, options, squared, rounding)
-  for i, edge in squared.edges {
-    from = traced[i]
-    to = traced[(i + 1) % traced.size]
-    start = tidied[edge.tidied_edge]
-    end = tidied[(edge.tidied_edge + 1) % tidied.size]
-    expect distance_to_segment(from, start, end) <= options.max_move + rounding
+  expect_stretches(traced, options, squared, rounding)
+  if options.wobble > 0.0 { expect_none_left_apart(traced, options, squared, rounding) }
+  for piece in pieces_of(squared) {
+    path = path_of(traced, piece.first_edge, piece.edge_count)
+    (from, to) = (path[0], path[piece.edge_count])
+    tidied_edge = squared.edges[piece.first_edge].tidied_edge
+    start = tidied[tidied_edge]
+    end = tidied[(tidied_edge + 1) % tidied.size]
+    for point in path {
+      expect distance_to_segment(point, start, end) <= options.max_move + rounding
+    }
 
     headings = if options.diagonals {
       [0, 45, 90, 135, 180, 225, 270, 315][..]
@@ -43,7 +50,7 @@ pub fn expect_rules(traced: [Point], options: Options, squared: Squared) {
     errors = headings.map(heading => degrees_off(to - from, squared.direction + F64(heading)))
     least_error = errors.min() else 0.0
 
-    match edge.fate {
+    match piece.fate {
       :snapped(heading) | :given_up(heading, _) => {
         error = errors[headings.find(heading) else panic("that heading wasn't asked for")]
         expect error <= min(options.tolerance, least_error) + 1e-9
@@ -52,7 +59,7 @@ pub fn expect_rules(traced: [Point], options: Options, squared: Squared) {
       :merged | :smoothed => {}
     }
 
-    match edge.fate {
+    match piece.fate {
       :snapped(heading) => {
         expect runs_along(end - start, step_at(squared.direction + F64(heading)), rounding)
       }
@@ -62,9 +69,73 @@ pub fn expect_rules(traced: [Point], options: Options, squared: Squared) {
         expect cross(along, start - from).abs() <= rounding
       }
       :merged => expect distance(from, to) <= (options.max_jog else options.max_move)
-      :smoothed => panic("these rules are for a wobble of 0")
+      :smoothed => panic("only an edge in a stretch is smoothed")
     }
   }
+}
+
+// Returns the points of a run of edges, with both of its ends.
+fn path_of(traced: [Point], first: Size, count: Size) -> List<Point> {
+  List.filled_by(count + 1, i => traced[(first + i) % traced.size])
+}
+
+fn stray(path: [Point]) -> F64 {
+  path.map(point => distance_to_segment(point, path[0], path[path.size - 1])).max() else 0.0
+}
+
+fn expect_stretches(traced: [Point], options: Options, squared: Squared, rounding: F64) {
+  expect options.wobble > 0.0 or squared.stretches.is_empty()
+  expect squared.stretches.map(stretch => stretch.first_edge).is_sorted()
+  expect pieces_of(squared).sum(piece => piece.edge_count) == traced.size
+
+  for stretch in squared.stretches {
+    var path = path_of(traced, stretch.first_edge, stretch.edge_count)
+    expect stray(path) <= options.wobble + rounding
+    for i in 0..stretch.edge_count {
+      edge = squared.edges[(stretch.first_edge + i) % traced.size]
+      expect edge.fate == if path[i] == path[i + 1] { :merged } else { :smoothed }
+      expect edge.tidied_edge == squared.edges[stretch.first_edge].tidied_edge
+    }
+
+    path.dedup()
+    expect path.size > 2
+    for pin in options.pinned { expect not path[1..path.size - 1].has(traced[pin]) }
+  }
+}
+
+// Two neighbors that would make a stretch are only left apart if a rule forbids it.
+fn expect_none_left_apart(traced: [Point], options: Options, squared: Squared, rounding: F64) {
+  pieces = pieces_of(squared)
+    .filter(piece => traced[piece.first_edge] != traced[(piece.first_edge + 1) % traced.size])
+  sources = pieces.map(piece => piece.first_edge)
+  for k, source in sources {
+    before = sources[(k - 1).floor_mod(sources.size)]
+    count = (sources[(k + 1) % sources.size] - before).floor_mod(traced.size)
+    if stray(path_of(traced, before, count)) > options.wobble - rounding { continue }
+
+    rest = sources.filter(other => other != source).map(other => traced[other])
+    expect options.pinned.any(pin => traced[pin] == traced[source])
+      or sources.any(other => {
+        may_be_blunt_end(traced, source, other, options.wobble)
+          or may_be_blunt_end(traced, other, source, options.wobble)
+      })
+      or rest.size < 3
+      or not is_simple(rest)
+      or twice_area(rest).sign() != twice_area(traced).sign()
+      or any corner in 0..rest.size { clearance(rest, corner) < 4e-14 * extent(traced) }
+  }
+}
+
+// Says whether two points are close, and the trace runs out to them and back for over four wobbles.
+fn may_be_blunt_end(traced: [Point], first: Size, last: Size, wobble: F64) -> Bool {
+  if first == last or distance(traced[first], traced[last]) > 2.5 * wobble { return false }
+
+  [out, back] = [retraced(traced, first, -1), retraced(traced, last, 1)].filter_map(side => {
+    far = try side.first_where(point => distance(point, side[0]) > 4.0 * wobble)
+    (far - side[0]) / distance(far, side[0])
+  }) else return false
+
+  dot(out, back) > 0.5
 }
 
 fn extent(traced: [Point]) -> F64 {
@@ -77,7 +148,7 @@ fn expect_no_dragged_wall(traced: [Point], options: Options, squared: Squared, r
   for k, start in squared.corners {
     end = squared.corners[(k + 1) % squared.corners.size]
     count = (end.source - start.source).floor_mod(traced.size)
-    path = List.filled_by(count + 1, i => traced[(start.source + i) % traced.size])
+    path = path_of(traced, start.source, count)
 
     var snapped: Heading? = none, has_jog = false
     for i in 0..count {

@@ -1,7 +1,8 @@
 // Edges that only wobble are squared as one, and reported in the caller's numbering.
 
 import squaring { Fate, GivenUp, Options, Point, Stretch, square_up }
-import ../shapes { densely, has_corners, points, rectangle, retraced }
+import ../shapes { densely, has_corners, points, rectangle, retraced, rotated }
+import ./rules { expect_rules }
 
 const wobbly = Options { tolerance: 10.0, max_move: 0.3, wobble: 0.2, direction: 0.0 }
 
@@ -16,6 +17,7 @@ fn expect_shape(room: [Point], expected: [Point], options: Options = wobbly) {
       traced = retraced(room, start, step)
       pinned = options.pinned.map(pin => ((pin - start) * step).floor_mod(room.size))
       squared = square_up(traced, Options { ..options, pinned })
+      expect_rules(traced, Options { ..options, pinned }, squared)
       expect has_corners(squared.points(), expected, 1e-9)
     }
   }
@@ -128,4 +130,9 @@ test "a jog is merged if its wall keeps the area with the dropped points counted
   back = points([(10, 6), (0, 6)])
   generous = Options { ..wobbly, max_move: 0.5 }
   expect_shape(left + right + back, points([(0, -0.394), (10, -0.394)]) + back, generous)
+}
+
+test "a point that strays by the wobble to within rounding has one fate, whichever way it's traced" {
+  room = rotated(points([(0, 0), (3, -0.2), (10, 0), (10, 6), (0, 6)]), F64(each(0..45)))
+  expect square_up(room, wobbly).stretches.size == square_up(room.reversed(), wobbly).stretches.size
 }
