@@ -27,9 +27,12 @@ spec fn Squared.snaps_within(self, traced: [Point], tolerance: F64) -> Bool {
 }
 
 spec fn Squared.has_no_diagonals(self) -> Bool {
-  every edge in @edges {
-    if edge.fate is :snapped(heading) | :given_up(heading, _) { heading % 90 == 0 }
-  }
+  (every edge in @edges { not edge.fate.is_diagonal() })
+    and every stretch in @stretches { not stretch.fate.is_diagonal() }
+}
+
+spec fn Fate.is_diagonal(self) -> Bool {
+  self is :snapped(heading) | :given_up(heading, _) and heading % 90 != 0
 }
 
 spec fn Squared.merges_within(self, traced: [Point], max_jog: F64) -> Bool {
@@ -44,16 +47,77 @@ spec fn Squared.keeps_other_lines(self, traced: [Point]) -> Bool {
   every i in 0..traced.size {
     if @edges.get(i) is some(edge) and edge.fate is :outside_tolerance | :given_up(_, _) {
       edge.tidied_edge < @corners.size
-        and is_on_line(traced, i, @start_of(edge).at, @end_of(edge).at)
+        and is_on_line(traced, i, 1, @start_of(edge).at, @end_of(edge).at)
     }
   }
 }
 
-spec fn is_on_line(traced: [Point], edge: Int, start: Point, end: Point) -> Bool {
-  require 0 <= edge < traced.size
+spec fn Squared.smooths_just_stretches(self, traced: [Point]) -> Bool {
+  every i, from in traced {
+    is_listed = any stretch in @stretches { is_between(i, stretch.first_edge, stretch.end(traced)) }
+    (@edges.get(i)?.fate is some(:smoothed))
+      == (is_listed and from != traced[(i + 1) % traced.size])
+  }
+}
+
+spec fn Stretch.end(self, traced: [Point]) -> Int {
+  require traced.size > 0
+
+  (@first_edge + @edge_count) % traced.size
+}
+
+spec fn Stretch.strays_within(self, traced: [Point], wobble: F64) -> Bool {
+  @first_edge < traced.size and @edge_count < traced.size and every i, point in traced {
+    if i != @first_edge and is_between(i, @first_edge, @end(traced)) {
+      distance_to_segment(point, traced[@first_edge], traced[@end(traced)]) <= wobble
+    }
+  }
+}
+
+// Says of a stretch what's claimed of an edge that has its fate.
+spec fn Squared.treats_as_edge(
+  self,
+  traced: [Point],
+  stretch: Stretch,
+  tolerance: F64,
+  max_jog: F64,
+) -> Bool {
+  from = traced.get(stretch.first_edge) else return false
+  edge = @edges.get(stretch.first_edge) else return false
+  to = traced[stretch.end(traced)]
+  match stretch.fate {
+    :snapped(heading) => degrees_off(from, to, @direction, heading) <= tolerance
+    :merged => is_short(from, to, max_jog)
+    :outside_tolerance | :given_up(_, _) => {
+      edge.tidied_edge < @corners.size
+        and is_on_line(
+          traced,
+          stretch.first_edge,
+          stretch.edge_count,
+          @start_of(edge).at,
+          @end_of(edge).at,
+        )
+    }
+    :smoothed => false
+  }
+}
+
+spec fn distance_to_segment(point: Point, from: Point, to: Point) -> F64 {
+  along = (to - from) / (to.x - from.x).hypot(to.y - from.y)
+  (first, last) = (point - from, point - to)
+  if first.x * along.x + first.y * along.y <= 0.0 {
+    return (from.x - point.x).hypot(from.y - point.y)
+  }
+
+  if last.x * along.x + last.y * along.y >= 0.0 { return (to.x - point.x).hypot(to.y - point.y) }
+  (first.x * -along.y + first.y * along.x).abs()
+}
+
+spec fn is_on_line(traced: [Point], edge: Int, count: Int, start: Point, end: Point) -> Bool {
+  require 0 <= edge < traced.size, count >= 0
 
   from = traced[edge]
-  to = traced[(edge + 1) % traced.size]
+  to = traced[(edge + count) % traced.size]
   any far in traced {
     slack = rounding_of(far)
     slid_along(to - from, from, start, slack) and slid_along(to - from, to, end, slack)
@@ -80,11 +144,6 @@ spec fn Squared.end_of(self, edge: Edge) -> Corner {
   require edge.tidied_edge < @corners.size
 
   @corners[(edge.tidied_edge + 1) % @corners.size]
-}
-
-// Says that an edge is passed on the way from one corner to another, going on around the outline.
-spec fn is_between(edge: Int, start: Int, end: Int) -> Bool {
-  if start < end { start <= edge < end } else { start <= edge or edge < end }
 }
 
 spec fn is_within(from: Point, to: Point, limit: F64) -> Bool {

@@ -11,11 +11,13 @@ import ./core/compass { Compass }
 import ./core/direction { mean_direction }
 import ./core/draft { Draft, Side, corners_are_simple, leads_to_next }
 import ./core/geometry
-import ./core/outline { Outline }
+import ./core/outline {
+  Outline, ends_as_traced, is_between, is_pinned_at, is_straight, starts_its_stretch,
+}
 import ./core/placement { edge_suits_its_side, is_sound }
 import ./core/problem
 import ./core/ring { is_simple }
-import ./core/smoothing { smooth }
+import ./core/smoothing { is_faithful, smooth }
 import ./core/tidying { Tidied, tidy, tidy_near }
 
 // A position, with the fields x and y.
@@ -136,7 +138,7 @@ pub fn square_up(traced: [Point], options: Options) -> Squared fails Problem {
   claim if succeeds and options.direction is some(given) { result.direction == given }
   claim if succeeds and not options.diagonals { result.has_no_diagonals() }
 
-  // An edge that's neither snapped nor merged stays on the line where it was traced.
+  // An edge that isn't snapped, merged or smoothed stays on the line where it was traced.
   claim if succeeds { result.keeps_other_lines(traced) }
 
   // Only a short edge is merged.
@@ -154,8 +156,29 @@ pub fn square_up(traced: [Point], options: Options) -> Squared fails Problem {
   // The tidied outline doesn't cross or touch itself.
   claim if succeeds { is_simple(result.points()) }
 
+  // An edge is reported as smoothed exactly if it has a length and is in a stretch that's listed.
+  claim if succeeds { result.smooths_just_stretches(traced) }
+  claim if succeeds and options.wobble == 0.0 { result.stretches.is_empty() }
+
+  // The points inside a stretch are within the wobble of the segment between its traced ends.
+  claim if succeeds {
+    every stretch in result.stretches { stretch.strays_within(traced, options.wobble) }
+  }
+
+  // That segment is snapped, merged or left on its line by the same rules as an edge.
+  claim if succeeds {
+    every stretch in result.stretches {
+      result.treats_as_edge(
+        traced,
+        stretch,
+        options.tolerance,
+        options.max_jog else options.max_move,
+      )
+    }
+  }
+
   check_options(options)
-  outline = smooth(Outline(traced, options.pinned), options.wobble)
+  outline = smoothed_outline(traced, options)
 
   direction = options.direction else mean_direction(outline, options.tolerance, options.diagonals)
   compass = Compass { direction, tolerance: options.tolerance, has_diagonals: options.diagonals }
@@ -172,7 +195,23 @@ pub fn square_up(traced: [Point], options: Options) -> Squared fails Problem {
     edge_suits_its_side(tidied.survey, tidied.draft, k)
   }
 
-  report(traced, tidied)
+  squared = report(traced, tidied)
+  proof stretches_stray_within(traced, tidied, squared.stretches, options.wobble)
+  prove if squared.stretches.first() is some(stretch) { is_stretch_of(traced, tidied, stretch) }
+  squared
+}
+
+fn smoothed_outline(traced: [Point], options: Options) -> Outline fails Problem {
+  claim if succeeds { is_faithful(result) and identical(result.traced, traced) }
+  claim if succeeds { result.strays_within(options.wobble) }
+  claim if succeeds and options.wobble == 0.0 { result.has_no_stretch() }
+  claim if succeeds {
+    every pin in options.pinned {
+      0 <= pin < traced.size and is_pinned_at(result.corners, traced[pin])
+    }
+  }
+
+  smooth(Outline(traced, options.pinned), options.wobble)
 }
 
 fn check_options(options: Options) fails Problem {
@@ -192,6 +231,12 @@ fn report(traced: [Point], tidied: Tidied) -> Squared {
   claim result.snaps_within(traced, tidied.survey.compass.tolerance)
   claim result.merges_within(traced, tidied.survey.max_jog)
   claim result.keeps_other_lines(traced)
+  claim result.smooths_just_stretches(traced)
+  claim are_stretches_of(traced, tidied, result.stretches)
+  claim every stretch in result.stretches {
+    result.treats_as_edge(traced, stretch, tidied.survey.compass.tolerance, tidied.survey.max_jog)
+  }
+
   claim identical(result.direction, tidied.survey.compass.direction)
   claim tidied.survey.compass.has_diagonals or result.has_no_diagonals()
   claim identical(result.corners, corners_of(tidied.draft))
@@ -206,10 +251,11 @@ fn report(traced: [Point], tidied: Tidied) -> Squared {
   })
 
   prove every i, edge in edges {
-    if is_left_alone(tidied.draft, i) {
+    if tidied.draft.outline.find_edge(i) is some(own) and tidied.draft.side_at(own).line is none {
       is_on_line(
         traced,
         i,
+        tidied.draft.outline.source_count(own),
         corners[edge.tidied_edge].at,
         corners[(edge.tidied_edge + 1) % corners.size].at,
       )
@@ -219,6 +265,7 @@ fn report(traced: [Point], tidied: Tidied) -> Squared {
   }
 
   stretches = stretches_of(traced, tidied)
+  proof stretches_cover(traced, tidied, stretches)
   Squared { direction: tidied.survey.compass.direction, corners, edges, stretches }
 }
 
@@ -244,8 +291,14 @@ fn corner_at(draft: Draft, corner: Size) -> Corner {
 }
 
 fn stretches_of(traced: [Point], tidied: Tidied) -> List<Stretch> {
+  proved require is_tidied_from(traced, tidied)
+  claim are_stretches_of(traced, tidied, result)
+
   var stretches = List<Stretch>()
   for edge, corner in tidied.draft.outline.corners {
+    invariant every stretch in stretches { is_stretch_of(traced, tidied, stretch) }
+    invariant lists_stretches_before(tidied.draft.outline, stretches, edge)
+
     if corner.starts_stretch {
       edge_count = tidied.draft.outline.source_count(edge)
       fate = fate_of(traced, tidied, edge)
@@ -259,7 +312,15 @@ fn stretches_of(traced: [Point], tidied: Tidied) -> List<Stretch> {
 // Returns the fate of one of the caller's edges.
 fn fate_of_source(traced: [Point], tidied: Tidied, source: Size) -> Fate {
   require source < traced.size
+  proved require is_tidied_from(traced, tidied)
 
+  spec to = traced[(source + 1) % traced.size]
+
+  claim (result == :smoothed)
+    == (traced[source] != to and tidied.draft.outline.is_in_stretch(source))
+  claim result == :smoothed or is_fate_of(traced, tidied, source, 1, result)
+
+  proof starts_its_stretch(tidied.draft.outline, source)
   if traced[source] == traced[(source + 1) % traced.size] { return :merged }
   edge = tidied.draft.outline.find_edge(source) else return :smoothed
   if tidied.draft.outline.is_stretch(edge) { :smoothed } else { fate_of(traced, tidied, edge) }
@@ -267,8 +328,12 @@ fn fate_of_source(traced: [Point], tidied: Tidied, source: Size) -> Fate {
 
 // Returns the fate of an edge of the outline, which is one of the caller's or a stretch of them.
 fn fate_of(traced: [Point], tidied: Tidied, edge: Size) -> Fate {
-  proved require is_tidied_from(traced, tidied)
+  spec outline = tidied.draft.outline
 
+  proved require is_tidied_from(traced, tidied), edge < outline.edge_count()
+  claim is_fate_of(traced, tidied, outline.source(edge), outline.source_count(edge), result)
+
+  proof ends_as_traced(outline, edge)
   source = tidied.draft.outline.source(edge)
   to = traced[(source + tidied.draft.outline.source_count(edge)) % traced.size]
   nearest = tidied.survey.compass.heading_of(to - traced[source])

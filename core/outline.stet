@@ -1,5 +1,7 @@
 // The caller's outline, once it's known to be a simple polygon.
 
+part proofs/stretches
+
 import ./geometry { Point, Segment }
 import ./problem { Problem }
 import ./ring { Ring, is_simple }
@@ -23,7 +25,7 @@ pub type Outline {
 
 pub fn Outline.new(points: [Point], pinned: [Int]) -> Outline fails Problem {
   claim if succeeds { result.is_taken_from(points) }
-  claim if succeeds { result.is_simple() }
+  claim if succeeds { result.is_simple() and result.has_no_stretch() }
   claim if succeeds { result.drops_only_repeats_of(points) }
   claim if succeeds {
     every pin in pinned {
@@ -67,6 +69,8 @@ pub fn Outline.new(points: [Point], pinned: [Int]) -> Outline fails Problem {
 // Says whether the edges between two corners have no pin among them, and stay near their chord.
 // That's measured from both ends, so that rounding is the same whichever way they were traced.
 pub fn Outline.can_smooth(self, start: Int, end: Int, wobble: F64) -> Bool {
+  claim if result and @is_taken_from(@traced) { @is_smooth(start, end, wobble) }
+
   chord = Segment { from: @point(start), to: @point(end) }
   reversed = Segment { from: chord.to, to: chord.from }
   (every corner in start + 1..end { not @is_pinned(corner) })
@@ -76,6 +80,9 @@ pub fn Outline.can_smooth(self, start: Int, end: Int, wobble: F64) -> Bool {
 
 // Returns the outline through just these corners, with a stretch wherever some are left out.
 pub fn Outline.keeping(self, kept: [Size]) -> Outline {
+  proved require @can_keep(kept)
+  claim result.is_kept_from(self, kept)
+
   corners = List.filled_by(kept.size, k => {
     starts_stretch = kept[(k + 1) % kept.size] != @wrap(kept[k] + 1)
     TracedCorner { ..@corners[kept[k]], starts_stretch }
@@ -91,22 +98,24 @@ fn is_in_range(point: Point) -> Bool {
 pub spec fn Outline.is_simple(self) -> Bool { is_simple(@corners.map(corner => corner.at)) }
 
 pub spec fn Outline.is_taken_from(self, points: [Point]) -> Bool {
-  every corner in @corners {
+  identical(@traced, points) and every corner in @corners {
     corner.source < points.size
       and identical(corner.at, points[corner.source])
       and is_in_range(corner.at)
   }
 }
 
-// Says that each edge ends where the caller's did, and that the edges left out had no length.
+// Says that each edge ends where the caller's did, and that the edges left out had no length, apart
+// from those in stretches.
 pub spec fn Outline.drops_only_repeats_of(self, points: [Point]) -> Bool {
   every source, from in points {
     to = points[(source + 1) % points.size]
-    if @find_edge(source) is some(edge) { @point(edge + 1) == to } else { from == to }
+    @is_in_stretch(source)
+      or if @find_edge(source) is some(edge) { @point(edge + 1) == to } else { from == to }
   }
 }
 
-spec fn is_pinned_at(corners: [TracedCorner], point: Point) -> Bool {
+pub spec fn is_pinned_at(corners: [TracedCorner], point: Point) -> Bool {
   any corner in corners { corner.is_pinned and corner.at == point }
 }
 

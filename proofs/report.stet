@@ -8,8 +8,101 @@ spec fn is_tidied_from(traced: [Point], tidied: Tidied) -> Bool {
     and tidied.draft.outline.drops_only_repeats_of(traced)
 }
 
-spec fn is_left_alone(draft: Draft, source: Size) -> Bool {
-  draft.outline.find_edge(source) is some(edge) and draft.side_at(edge).line is none
+// Says that a fate is true of `count` traced edges, taken as one.
+spec fn is_fate_of(traced: [Point], tidied: Tidied, source: Size, count: Size, fate: Fate) -> Bool {
+  from = traced.get(source) else return false
+  to = traced[(source + count) % traced.size]
+  compass = tidied.survey.compass
+  if fate.is_diagonal() and not compass.has_diagonals { return false }
+
+  match fate {
+    :snapped(heading) => degrees_off(from, to, compass.direction, heading) <= compass.tolerance
+    :merged => is_short(from, to, tidied.survey.max_jog)
+    :outside_tolerance | :given_up(_, _) => {
+      tidied.draft.outline.find_edge(source) is some(edge)
+        and tidied.draft.outline.source_count(edge) == count
+        and tidied.draft.side_at(edge).line is none
+    }
+    :smoothed => false
+  }
+}
+
+spec fn is_stretch_of(traced: [Point], tidied: Tidied, stretch: Stretch) -> Bool {
+  tidied.draft.outline.find_edge(stretch.first_edge) is some(edge)
+    and tidied.draft.outline.corners[edge].starts_stretch
+    and tidied.draft.outline.source_count(edge) == stretch.edge_count
+    and is_fate_of(traced, tidied, stretch.first_edge, stretch.edge_count, stretch.fate)
+}
+
+spec fn lists_stretches_before(outline: Outline, stretches: [Stretch], end: Int) -> Bool {
+  every edge, corner in outline.corners {
+    if edge < end and corner.starts_stretch {
+      any stretch in stretches { stretch.first_edge == corner.source }
+    }
+  }
+}
+
+spec fn are_stretches_of(traced: [Point], tidied: Tidied, stretches: [Stretch]) -> Bool {
+  lists_stretches_before(tidied.draft.outline, stretches, tidied.draft.outline.edge_count())
+    and every stretch in stretches { is_stretch_of(traced, tidied, stretch) }
+}
+
+proof fn stretch_ends_at_corner(traced: [Point], tidied: Tidied, stretch: Stretch) {
+  spec outline = tidied.draft.outline
+
+  require outline.is_taken_from(traced), outline.drops_only_repeats_of(traced)
+  require is_stretch_of(traced, tidied, stretch)
+
+  claim outline.find_edge(stretch.first_edge) is some(edge)
+    and stretch.end(traced) == outline.source(edge + 1)
+
+  if outline.find_edge(stretch.first_edge) is some(edge) { ends_as_traced(outline, edge) }
+}
+
+proof fn stretches_cover(traced: [Point], tidied: Tidied, stretches: [Stretch]) {
+  spec outline = tidied.draft.outline
+
+  require outline.is_taken_from(traced), outline.drops_only_repeats_of(traced)
+  require are_stretches_of(traced, tidied, stretches)
+
+  claim every i in 0..traced.size {
+    outline.is_in_stretch(i)
+      == any stretch in stretches { is_between(i, stretch.first_edge, stretch.end(traced)) }
+  }
+
+  prove every stretch in stretches {
+    outline.find_edge(stretch.first_edge) is some(edge)
+      and stretch.end(traced) == outline.source(edge + 1)
+  } by {
+    stretch_ends_at_corner(traced, tidied, stretch)
+  }
+}
+
+proof fn stretches_stray_within(
+  traced: [Point],
+  tidied: Tidied,
+  stretches: [Stretch],
+  wobble: F64,
+) {
+  spec outline = tidied.draft.outline
+
+  require outline.is_taken_from(traced), outline.drops_only_repeats_of(traced)
+  require are_stretches_of(traced, tidied, stretches), outline.strays_within(wobble)
+
+  claim every stretch in stretches { stretch.strays_within(traced, wobble) } by {
+    stretch_ends_at_corner(traced, tidied, stretch)
+    prove is_straight(traced, stretch.first_edge, stretch.end(traced), wobble)
+    same_distances(traced, traced[stretch.first_edge], traced[stretch.end(traced)], wobble)
+  }
+}
+
+// The claim measures as the code does.
+proof fn same_distances(points: [Point], from: Point, to: Point, limit: F64) {
+  claim every point in points {
+    if geometry.Segment { from, to }.distance_to(point) <= limit {
+      distance_to_segment(point, from, to) <= limit
+    }
+  }
 }
 
 spec fn are_corners_of(draft: Draft, sides: [Side], corners: [Corner]) -> Bool {
@@ -31,23 +124,25 @@ proof fn stays_on_line(
   spec draft = tidied.draft
 
   require is_tidied_from(traced, tidied), are_corners_of(draft, sides, corners)
-  require source < traced.size, is_left_alone(draft, source), k < corners.size
+  require source < traced.size, k < corners.size
 
   spec next = (k + 1) % corners.size
 
   require is_between(source, corners[k].source, corners[next].source)
 
-  claim is_on_line(traced, source, corners[k].at, corners[next].at)
+  claim if draft.outline.find_edge(source) is some(edge) and draft.side_at(edge).line is none {
+    is_on_line(traced, source, draft.outline.source_count(edge), corners[k].at, corners[next].at)
+  }
 
-  if draft.outline.find_edge(source) is some(edge) {
+  if draft.outline.find_edge(source) is some(edge) and draft.side_at(edge).line is none {
     edge_suits_its_side(tidied.survey, draft, edge)
     prove any side in sides { side.first == edge }
     prove sides[k].first == edge and sides[k].count == 1
     leads_to_next(draft, sides, k)
     prove sides[next].first == draft.outline.wrap(edge + 1)
 
-    to = traced[(source + 1) % traced.size]
-    prove draft.outline.point(edge + 1) == to
+    to = traced[(source + draft.outline.source_count(edge)) % traced.size]
+    ends_as_traced(draft.outline, edge)
     ends_slide(draft, edge, traced[source], to)
     prove any far in traced { identical(draft.slack, rounding_of(far)) }
   }
