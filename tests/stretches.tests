@@ -136,3 +136,10 @@ test "a point that strays by the wobble to within rounding has one fate, whichev
   room = rotated(points([(0, 0), (3, -0.2), (10, 0), (10, 6), (0, 6)]), F64(each(0..45)))
   expect square_up(room, wobbly).stretches.size == square_up(room.reversed(), wobbly).stretches.size
 }
+
+test "a step of just over twice the wobble keeps both of its corners" {
+  room = points([(0, 0), (6, 0), (6, 0.41), (10, 0.41), (10, 6), (0, 6)])
+  plan = rotated(room, 5.0 * F64(each(0..18)))
+  squared = square_up(densely(plan, each(0.05, 0.2)), Options { ..wobbly, direction: none })
+  expect has_corners(squared.points(), plan, 1e-9)
+}

@@ -63,3 +63,13 @@ test "a spike that was traced to a point isn't given an end" {
   plan = rotated(room_with([(5.2, 6), (5, 9), (4.8, 6)]), each(0.0, 30.0))
   expect square_up(densely(plan, 0.05), wobbly).stretches.size == 7
 }
+
+test "a nick in a corner that's too wide to be a wing is smoothed" {
+  room = room_with([(6, 6), (5.05, 9), (4.95, 9), (4, 6)])
+  expect square_up(room, wobbly).stretches.size == 1
+}
+
+test "nor is a corner a wing if its sides only run close at the very tip" {
+  room = room_with([(6, 6), (5.18, 8.2), (5.05, 9), (4.95, 9), (4.82, 8.2), (4, 6)])
+  expect square_up(room, wobbly).corners.size == 7
+}
