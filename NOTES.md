@@ -1,7 +1,8 @@
 # Notes
 
 ## Open questions
-None.
+- **May squaring still merge a thin wing's end?** Taken as yes, where it does with `wobble` 0. Smoothing keeps the end, and squaring keeps it between walls with opposite headings. But if one side of the wing is outside the tolerance, the other may take the end in as a nick.
+- **Does rule 9 measure a stretch by its segment alone?** Taken as yes, since a stretch is treated as one edge. So a tiny stretch that doubles back may be merged though one of its edges is longer than `max_jog`. That edge is reported as smoothed.
 
 ## Rules that must always hold
 They're measured against the trace that I gave, with any `wobble`.
@@ -44,4 +45,9 @@ They're measured against the trace that I gave, with any `wobble`.
 - Of several equal points in a row, the last survives, and takes over any pin on the others.
 - Once a stretch is made, these rules treat it as one edge. The area that they keep is that of the whole trace, with the dropped points counted.
 - Stretches don't overlap, and have no pinned point inside. Two neighbors that would make a stretch are joined, unless that would drop a pin, sharpen a blunt end, or make the outline cross or touch itself, turn inside out or have fewer than three corners.
-- A thin wing or slot, whose sides are each over four times `wobble` long, keeps its blunt end.
+- A thin wing or slot, whose sides are each over four times `wobble` long, keeps its blunt end. It's thin if that end is at most 2.5 times `wobble` wide, and its sides are straight to within `wobble` and within 25 degrees of running opposite ways. An end is blunt if it turns at least 20 degrees from the way that the wing points.
+- A side's length is measured along the trace for as far as that's straight to within `wobble`, so a densely traced wing that's a little too short may keep its end too.
+- Of two stretches that would cross, the shorter is cut up. If they're equally long, or several cross, the choice may depend on where I began tracing.
+- Smoothing counts coming within rounding as touching, as a snap does.
+- A stretch's first edge has a length. Its count includes the edges of no length inside it and at its end, which are still merged and have no heading.
+- A snap is given up as `:too_far` if it would leave a point that smoothing dropped beyond my limit, on its own stretch or on a neighbor.

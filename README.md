@@ -29,15 +29,25 @@ An outline is one closed ring of points, in either order and any flat unit, so p
 | `diagonals` | Whether 45, 135, 225 and 315 are headings too | `true` |
 | `max_jog` | The longest jog that's merged, and the largest gap across which walls are aligned. 0 turns both off | `max_move` |
 | `direction` | The main direction, if you know it. 0 squares the outline to the page | Estimated |
+| `wobble` | How far your trace may stray from straight, from 0 to `max_move`. 0 turns smoothing off | 0 |
 
 The call fails with a `Problem` if the outline has fewer than three different corners or already crosses or touches itself, or if a pin, an option or a coordinate is out of range. Coordinates go up to 1e150 either way.
 
-Each edge is judged by its own angle, so simplify an outline that follows the steps between pixels before you pass it in.
+## Dense and pixel traces
+Each edge is judged by its own angle, so set `wobble` if your walls have many points, as from a pen or an image. Two or more neighboring edges are then a *stretch* if their points all lie within `wobble` of the segment between their two ends. The points inside are dropped, and that segment is squared as one edge. Your limit, your pins, the area that's kept and all positions still refer to the trace that you gave.
+
+**For a trace around pixels, use a `wobble` of two pixels and a `max_move` of at least three.** With pixels of 0.1, that's 0.2 and 0.3. The steps along a slanted wall are up to 1.42 pixels deep, so much less leaves walls in pieces. For a pen, use the width of its wobble from one side to the other.
+
+- **A real step of up to twice `wobble` may be smoothed away, and so may a gentle curve,** since a trace can't tell them from wobble. So may steps of under three times `wobble` that are as close as that to each other or to a corner.
+- A thin wing or slot keeps its blunt end if each of its sides is over four times `wobble` long.
+- A pinned point is never inside a stretch. More points are also kept wherever the outline would otherwise cross or touch itself, turn inside out or have fewer than three corners.
+- A stretch has the angle of its two traced ends. So a wall that's only a few pixels long may fall outside the tolerance.
 
 ## What you get back
 - `corners` is the tidied outline, with the position that each corner had in yours. `points()` gives just the points.
 - `direction` is the main direction, which headings are measured from.
 - `edges` has an entry for each of your edges, with the tidied edge that it's now part of, and its fate. `headings()` and `given_up()` list the snaps that were made and given up.
+- `stretches` has each stretch's `first_edge`, `edge_count` and `fate`, in order of their first edges. One may run past your last point. `headings()` gives a smoothed edge its stretch's heading, and `given_up()` has a stretch once, under its first edge.
 
 | Fate | The edge |
 |-|-|
@@ -45,6 +55,7 @@ Each edge is judged by its own angle, so simplify an outline that follows the st
 | `:merged` | was in a tiny jog or had no length, and is gone |
 | `:outside_tolerance` | stays on the line where it was traced, though its ends may slide along it |
 | `:given_up(heading, obstacle)` | stays on its line too |
+| `:smoothed` | is part of a stretch, which has one of the four fates above. A stretch's line is the one through its traced ends |
 
 Neighboring edges with one heading are a wall. A wall is tried whole and then in pieces, and each piece takes in any snapped neighbor that has its heading.
 
@@ -60,32 +71,36 @@ A jog isn't merged if its wall would then lie more than a quarter of `max_move` 
 Longer walls win when snaps conflict. The search is greedy, so it may give up a snap that some other arrangement would have allowed, or that later snaps made room for. An obstacle is what the edge met when it was tried.
 
 ## What's proved, checked and tested
-The claims are on `square_up` in squaring.stet, and their terms are in promises.stet and at the top of core/ring.stet.
+The claims are on `square_up` in squaring.stet, and their terms are in promises.stet and at the tops of core/ring.stet and core/proofs/stretches.stet.
 
-**Proved,** for every call that returns an answer, with distances and angles as F64 arithmetic gives them:
+**Proved,** for every call that returns an answer, with any `wobble`, and with distances and angles as F64 arithmetic gives them:
 - No surviving corner is farther than `max_move` from the point that it came from.
 - Every pinned point is a corner of the tidied outline, exactly where it was.
 - No two edges of the tidied outline cross or touch, except that neighbors share their corner. The proof covers every step and every pair of edges. It stops at the tests of one pair, `touches` and `doubles_back` in core/geometry.stet. That those are exact is only tested.
-- An edge is only reported as snapped to a heading that it was within the tolerance of.
+- An edge or a stretch is only reported as snapped to a heading that it was within the tolerance of.
 - Headings are measured from your `direction` if you give one, and none is diagonal if you turn those off.
-- An edge is only reported as merged if it's no longer than `max_jog`.
+- An edge or a stretch is only reported as merged if it's no longer than `max_jog`.
 - The corners come in the order that you traced them, and none comes twice.
 - There's exactly one entry for each of your edges, and it names the tidied edge whose two corners it lay between.
+- An edge is reported as smoothed exactly if it has a length and is in a stretch that's listed. With `wobble` 0 there are no stretches.
+- Every point inside a stretch is within `wobble` of the segment between the stretch's traced ends.
 
 It isn't proved that a call never panics, or that it ends.
 
 **Checked on every call:**
-- An edge that's outside the tolerance or given up stays on its traced line. Each slide of a corner is measured, and refused if it strays by more than rounding. That's 32 times `F64.epsilon()` of the slide's length, or of your farthest point's distance from the origin. It's proved that no answer gets around this check.
+- An edge or a stretch that's outside the tolerance or given up stays on the line through its traced ends. Each slide of a corner is measured, and refused if it strays by more than rounding. That's 32 times `F64.epsilon()` of the slide's length, or of your farthest point's distance from the origin. It's proved that no answer gets around this check.
 - A merge is refused if it would drag an unpinned wall more than a quarter of `max_move`. It's proved, on `snap_walls` and `merge_jogs`, that no wall gets around this check before aligning. That it measures from the right line is only tested.
-- A wall only ever replaces whole edges of the outline so far. The proofs rely on this, and the call panics if a bug has broken it.
+- A wall or a stretch only ever replaces whole edges of the outline so far. The proofs rely on this, and the call panics if a bug has broken it.
 
 **Only tested,** on examples and on random outlines, against a separate checker in tests/rules.tests:
-- Snapped edges run along their headings, to within rounding. That grows with your farthest point's distance from the origin, and is about 1e-14 of it.
+- Snapped edges and stretches run along their headings, to within rounding. That grows with your farthest point's distance from the origin, and is about 1e-14 of it.
 - No corner ends up within rounding of another edge, unless it was traced that close. The proof above only rules out touching exactly.
-- A corner that's dropped is within `max_move` of the edge that replaces it. At least three corners are left, and the outline runs the same way around as before.
+- A point that's dropped, by smoothing or otherwise, is within `max_move` of the edge that replaces it. At least three corners are left, and the outline runs the same way around as before.
 - A wall that took in a jog is within a quarter of `max_move` of the line that keeps the area, unless it has a pin or shares its line with another wall.
 - An edge that's given up was within the tolerance, and one that's reported as outside it wasn't.
-- An obstacle agrees with the pins and with the room that the edge had. The checker allows for any place where the edge's neighbors may have been when it was tried, and doesn't tell `:would_cross` from `:would_distort`.
+- An obstacle agrees with the pins and with the room that the edge had. The checker allows for any place where the edge's neighbors may have been when it was tried, and doesn't tell `:would_cross` from `:would_distort`. It doesn't work out the room for `:too_far` on or beside a stretch.
+- Stretches are listed in order, don't overlap, have no pin inside and have at least two edges with a length. They have the same ends from another starting point or the other way around, apart from the ties in NOTES.md.
+- Two neighbors that would make a stretch are only left apart if a rule forbids it. The checker is generous about what may be the end of a wing.
 - Valid outlines are accepted, and others are refused for the right reason.
 
 **Only tested on examples,** and on random houses, terraces and fronts:
@@ -93,8 +108,9 @@ It isn't proved that a call never panics, or that it ends.
 - Jogs that only fit together are merged together, a wall that can't take them all takes the nearer ones, and those that it leaves go to the wall on their other side.
 - Walls that are aligned were at most `max_jog` apart once they were snapped.
 - Longer walls win, a wall keeps the area, and the limits in NOTES.md on jogs, gaps, slivers and spikes are where it says.
+- Stretches end at the real corners of pen and pixel traces, and thin wings keep their ends.
 
 ## Speed
-An outline of 100,000 corners takes about a second, and a comb of 400,000 whose teeth all have to be aligned takes about four (test/large.stet). Two kinds of outline are known to take time that grows with the square of their size:
+An outline of 100,000 corners takes about a second, and a comb of 400,000 whose teeth all have to be aligned takes about four (test/large.stet). Smoothing adds under a second for 100,000 points, and saves time where it drops most of them. Two kinds of outline are known to take time that grows with the square of their size:
 - Thousands of long edges whose bounding boxes overlap. At 20,000 corners a tight spiral takes about 3 seconds, a star 5, and a slanted comb with very long teeth 10.
 - Thousands of walls that are nearly in line but can't be aligned, as when they're pinned. That takes about 4 seconds at 20,000 corners.
