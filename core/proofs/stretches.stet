@@ -85,15 +85,6 @@ spec fn is_same_edge(whole: Outline, smoothed: Outline, source: Size) -> Bool {
 proof fn keeps_edge(whole: Outline, smoothed: Outline, kept: [Size], source: Size) {
   require smoothed.is_kept_from(whole, kept)
   claim smoothed.is_in_stretch(source) or is_same_edge(whole, smoothed, source)
-
-  started = smoothed.corners.partition_point(corner => corner.source <= source)
-  k = smoothed.wrap(started - 1)
-  prove is_between(source, smoothed.corners[k].source, smoothed.source(k + 1))
-  if not smoothed.corners[k].starts_stretch {
-    prove kept[smoothed.wrap(k + 1)] == whole.wrap(kept[k] + 1)
-    prove if whole.find_edge(source) is some(edge) { edge == kept[k] }
-    prove if smoothed.find_edge(source) is some(edge) { edge == k }
-  }
 }
 
 // An edge ends where the last of the caller's edges that it stands for does.
@@ -106,8 +97,6 @@ pub proof fn ends_as_traced(outline: Outline, edge: Size) {
   claim outline.find_edge(outline.source(edge)) == edge
   claim if outline.is_stretch(edge) { end == outline.source(edge + 1) }
   claim outline.point(edge + 1) == outline.traced[end]
-
-  starts_its_stretch(outline, outline.source(edge))
 }
 
 // No corner is inside a stretch.
