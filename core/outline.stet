@@ -63,7 +63,11 @@ pub fn Outline.new(points: [Point], pinned: [Int]) -> Outline fails Problem {
     prove corners[kept].at == points[pin]
   }
 
-  Outline { corners, traced: points }
+  outline = Outline { corners, traced: points }
+
+  // Leaving stretches out of it makes this much quicker to prove.
+  prove every source in 0..points.size { outline.follows_edge(points, source) }
+  outline
 }
 
 // Says whether the edges between two corners have no pin among them, and stay near their chord.
@@ -108,11 +112,14 @@ pub spec fn Outline.is_taken_from(self, points: [Point]) -> Bool {
 // Says that each edge ends where the caller's did, and that the edges left out had no length, apart
 // from those in stretches.
 pub spec fn Outline.drops_only_repeats_of(self, points: [Point]) -> Bool {
-  every source, from in points {
-    to = points[(source + 1) % points.size]
-    @is_in_stretch(source)
-      or if @find_edge(source) is some(edge) { @point(edge + 1) == to } else { from == to }
-  }
+  every source in 0..points.size { @is_in_stretch(source) or @follows_edge(points, source) }
+}
+
+spec fn Outline.follows_edge(self, points: [Point], source: Size) -> Bool {
+  require source < points.size
+
+  to = points[(source + 1) % points.size]
+  if @find_edge(source) is some(edge) { @point(edge + 1) == to } else { points[source] == to }
 }
 
 pub spec fn is_pinned_at(corners: [TracedCorner], point: Point) -> Bool {
