@@ -64,9 +64,7 @@ pub fn Outline.new(points: [Point], pinned: [Int]) -> Outline fails Problem {
   }
 
   outline = Outline { corners, traced: points }
-
-  // Leaving stretches out of it makes this much quicker to prove.
-  prove every source in 0..points.size { outline.follows_edge(points, source) }
+  proof repeats_have_no_length(outline, points)
   outline
 }
 
@@ -133,6 +131,17 @@ spec fn stand_for_repeats(corners: [TracedCorner], points: [Point]) -> Bool {
       if first_repeat(corners, k) <= i <= corner.source { point == corner.at }
     }
   }
+}
+
+// This is much quicker to prove away from the loops that make an outline.
+proof fn repeats_have_no_length(outline: Outline, points: [Point]) {
+  spec corners = outline.corners
+
+  require stand_for_repeats(corners, points),
+    every corner in corners { corner.source < points.size }
+  require every i in first_repeat(corners, corners.size)..points.size { points[i] == points[0] }
+
+  claim every source in 0..points.size { outline.follows_edge(points, source) }
 }
 
 spec fn first_repeat(corners: [TracedCorner], k: Int) -> Int {
