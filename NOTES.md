@@ -1,23 +1,27 @@
 # Notes
 
 ## Open questions
-- **May squaring still merge a thin wing's end?** Taken as yes, where it does with `wobble` 0. Smoothing keeps the end, and squaring keeps it between walls with opposite headings. But if one side of the wing is outside the tolerance, the other may take the end in as a nick.
-- **Does rule 9 measure a stretch by its segment alone?** Taken as yes, since a stretch is treated as one edge. So a tiny stretch that doubles back may be merged though one of its edges is longer than `max_jog`. That edge is reported as smoothed.
+- **What if a wall can't reach its grid line without breaking a rule that must always hold?** The ticket doesn't say. Taken as: the rule wins, and the wall stays where it was and is listed in `off_grid`.
+- **May the grid leave a sliver or a spike that a snap would be given up for?** Taken as yes, since the ticket moves every square wall and `:would_distort` is only a rule for snaps. So a small cut corner may be left with under a quarter of its length, though it never vanishes or is reversed.
 
 ## Rules that must always hold
-They're measured against the trace that I gave, with any `wobble`.
+They're measured against the trace that I gave, with any `wobble` and any `grid`.
 1. No corner that survives moves farther than my limit.
 2. A corner that I pinned is still there, exactly where it was.
 3. An edge or a stretch outside my angle tolerance is never snapped.
-4. The tidied outline never crosses or touches itself, and no snap brings it within rounding of doing so.
+4. The tidied outline never crosses or touches itself, and no snap or move to the grid brings it within rounding of doing so.
 5. Each of my edges is accounted for once: snapped, merged, smoothed, left alone or given up.
 6. An edge or a stretch that's reported as snapped really runs along its heading.
 7. A point that's dropped, by smoothing or otherwise, was within my limit of the edge that replaces it.
 8. An edge that isn't snapped, merged or smoothed stays on the line where I traced it. A stretch that's neither snapped nor merged stays on the line through its traced ends.
-9. No edge or stretch that's longer than `max_jog` is merged.
+9. No edge or stretch that's longer than `max_jog` is merged. A stretch is measured by its segment alone.
 10. A jog or a nick isn't merged if that would put its wall more than a quarter of my limit from where it would keep my area, unless the wall has a pinned corner.
 11. A point that smoothing drops is within `wobble` of the segment between its stretch's traced ends.
 12. With `wobble` 0, nothing is smoothed and there are no stretches.
+13. With a grid, every tidied edge that isn't in `off_grid` lies on a grid line, to within rounding.
+14. A grid only moves corners. The direction, the fates, the stretches and which corners survive are as they are without it.
+15. A square wall goes all the way to its nearest grid line, or stays on its own. No other edge leaves its line.
+16. With `grid` 0, no wall is moved to a grid and `off_grid` is empty.
 
 ## Other rules
 - An outline is one closed ring. There are no holes and no open paths.
@@ -26,7 +30,7 @@ They're measured against the trace that I gave, with any `wobble`.
 - A tiny jog may be merged whatever its angle. It gets no heading, and is reported as merged.
 - A jog, or a gap between walls, is only tiny if it's also at most a quarter of the length of the wall that takes it in. A nick in a corner has to be that small beside both of its walls.
 - A jog or a nick that's left after snapping is offered again to the snapped walls beside it, longest first. An edge that isn't snapped never takes one in.
-- Rule 10 measures the whole wall, with the area of every jog and nick that it has taken in. It only holds back merges: it's never itself a reason to give up a snap, and aligning may move a wall farther.
+- Rule 10 measures the whole wall, with the area of every jog and nick that it has taken in. It only holds back merges: it's never itself a reason to give up a snap, and aligning or the grid may move a wall farther.
 - A wall that can't take in all of its steps may take in fewer. The rest are offered to the wall on their other side, and those that neither takes are snapped like any other edge.
 - A step that stays may cost a snap. A neighbor that could only be snapped by reversing it is given up.
 - If steps that rule 10 left are in the way of their wall's snap, they're offered before it's given up. That's skipped if they have over 32 edges, or the other wall is partway through being snapped in pieces.
@@ -46,8 +50,14 @@ They're measured against the trace that I gave, with any `wobble`.
 - Once a stretch is made, these rules treat it as one edge. The area that they keep is that of the whole trace, with the dropped points counted.
 - Stretches don't overlap, and have no pinned point inside. Two neighbors that would make a stretch are joined, unless that would drop a pin, sharpen a blunt end, or make the outline cross or touch itself, turn inside out or have fewer than three corners.
 - A thin wing or slot, whose sides are each over four times `wobble` long, keeps its blunt end. It's thin if that end is at most 2.5 times `wobble` wide, and its sides are straight to within `wobble` and within 25 degrees of running opposite ways. An end is blunt if it turns at least 20 degrees from the way that the wing points.
+- A tiny stretch that doubles back may be merged though one of its edges is longer than `max_jog`. That edge is reported as smoothed.
 - A side's length is measured along the trace for as far as that's straight to within `wobble`, so a densely traced wing that's a little too short may keep its end too.
 - Of two stretches that would cross, the shorter is cut up. If they're equally long, or several cross, the choice may depend on where I began tracing.
 - Smoothing counts coming within rounding as touching, as a snap does.
 - A stretch's first edge has a length. Its count includes the edges of no length inside it and at its end, which are still merged and have no heading.
 - A snap is given up as `:too_far` if it would leave a point that smoothing dropped beyond my limit, on its own stretch or on a neighbor.
+- If all the square walls can go to the grid together, they do. Otherwise they go one at a time, and those that are held back are tried again until none can move.
+- The longest wall goes to the grid first. Of equally long ones it's the nearest to its line, and then the one whose middle is farthest along the main direction, and then along heading 90.
+- A wall that's within rounding of halfway between two grid lines is halfway, as 0.35 is on a grid of 0.1.
+- A wall that's held back doesn't hold back those that it was aligned with, so the grid may part them.
+- A square wall that can't move isn't in `off_grid` if it's on a grid line already. An edge that isn't snapped is always in it.

@@ -39,7 +39,7 @@ Each edge is judged by its own angle, so set `wobble` if your walls have many po
 **For a trace around pixels, use a `wobble` of two pixels and a `max_move` of at least three.** With pixels of 0.1, that's 0.2 and 0.3. The steps along a slanted wall are up to 1.42 pixels deep, so much less leaves walls in pieces. For a pen, use the width of its wobble from one side to the other.
 
 - **A real step of up to twice `wobble` may be smoothed away, and so may a gentle curve,** since a trace can't tell them from wobble. So may steps of under three times `wobble` that are as close as that to each other or to a corner.
-- A thin wing or slot keeps its blunt end if each of its sides is over four times `wobble` long.
+- A thin wing or slot keeps its blunt end if each of its sides is over four times `wobble` long. Squaring may still merge that end: if one side is outside the tolerance, the other may take the end in as a nick.
 - A pinned point is never inside a stretch. More points are also kept wherever the outline would otherwise cross or touch itself, turn inside out or have fewer than three corners.
 - A stretch has the angle of its two traced ends. So a wall that's only a few pixels long may fall outside the tolerance.
 
