@@ -209,6 +209,34 @@ pub spec fn Draft.has_only(self, offered: [Side]) -> Bool {
   }
 }
 
+// Moves snapped sides to other lines, all or none, and says whether it did. Unlike a snap, this may
+// leave a sliver or a spike.
+pub fn Draft.try_moving(edit self, moved: [Side]) -> Bool {
+  unmoved = moved.map(side => @sides[side.first])
+  @move(moved)
+  if moved.all(side => @fits_around(side)) and not @is_inside_out() { return true }
+
+  @move(unmoved)
+  false
+}
+
+fn Draft.move(edit self, moved: [Side]) {
+  for side in moved { @cover(side) }
+}
+
+fn Draft.fits_around(self, side: Side) -> Bool {
+  @with_neighbors(side).all(affected => @fits(affected))
+}
+
+// Says whether a side keeps the rules that must always hold. `obstacle_to` asks more of a snap.
+fn Draft.fits(self, side: Side) -> Bool {
+  @meeting(side.first) is :at(_)
+    and @meeting(side.end()) is :at(_)
+    and @keeps_length(side, 0.0)
+    and not @strands_a_corner(side)
+    and @find_touching(side) is none
+}
+
 // Returns the changed sides that are most likely to be why this one breaks a rule.
 fn Draft.suspects(self, side: Side) -> List<Side> {
   for corner in [Int(side.first), side.end()] {
@@ -360,7 +388,7 @@ fn Draft.obstacle_to(self, side: Side) -> Obstacle? {
 
   if @meeting(side.first) is :blocked(obstacle) { return obstacle }
   if @meeting(side.end()) is :blocked(obstacle) { return obstacle }
-  if @is_squeezed(side) { return :would_distort }
+  if not @keeps_length(side, min_share_kept) { return :would_distort }
   if @is_drawn_out(side.first) or @is_drawn_out(side.end()) { return :would_distort }
   if @strands_a_corner(side) { return :too_far }
   if @find_touching(side) is not none { return :would_cross }
@@ -405,11 +433,12 @@ fn Draft.drawn(self, side: Side) -> Segment {
   @ring.links[side.first]?.segment else panic("each side is drawn")
 }
 
-fn Draft.is_squeezed(self, side: Side) -> Bool {
+// Says whether a side still runs forward, for at least this share of its traced length.
+fn Draft.keeps_length(self, side: Side, share: F64) -> Bool {
   traced = @traced_segment(side).step()
   along = side.line?.along else traced.unit()
   length = @segment(side).step().dot(along)
-  not (length > 0.0 and length >= min_share_kept * traced.dot(along))
+  length > 0.0 and length >= share * traced.dot(along)
 }
 
 // Sides that are nearly parallel can meet a long way off, and a generous limit wouldn't stop that.

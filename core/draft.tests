@@ -116,3 +116,27 @@ test "the end of a stretch may not slide out of reach of a point that it dropped
   expect draft.try_side(snapped(0, 1, 0, 0.23)) == :too_far
   expect draft.try_side(snapped(0, 1, 0, 0.22)) is none
 }
+
+fn snapped_rectangle(max_move: F64) -> Draft {
+  var draft = Draft(Outline(rectangle(), []), max_move)
+  draft.try_together([snapped(0, 1, 0, 0.0), snapped(2, 1, 180, -6.0)])
+  draft
+}
+
+test "sides may move together where one alone would pass the other" {
+  var draft = snapped_rectangle(9.0)
+  expect not draft.try_moving([snapped(0, 1, 0, each(6.0, 7.0))])
+  expect draft.try_moving([snapped(0, 1, 0, 7.0), snapped(2, 1, 180, -13.0)])
+  expect draft.points() == points([(0, 7), (10, 7), (10, 13), (0, 13)])
+}
+
+test "if one side can't move, none does" {
+  var draft = snapped_rectangle(0.5)
+  expect not draft.try_moving([snapped(0, 1, 0, 0.5), snapped(2, 1, 180, -6.51)])
+  expect draft.points() == rectangle() and draft.ring.links == Ring(rectangle()).links
+}
+
+test "a move may squeeze an edge, or draw a corner out, more than a snap may" {
+  var draft = snapped_rectangle(99.0)
+  expect draft.try_moving([snapped(0, 1, 0, each(5.9, -11.0))])
+}
