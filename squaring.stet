@@ -11,6 +11,7 @@ import ./core/compass { Compass }
 import ./core/direction { mean_direction }
 import ./core/draft { Draft, Side, corners_are_simple, leads_to_next }
 import ./core/geometry
+import ./core/grid { put_on_grid }
 import ./core/outline {
   Outline, ends_as_traced, is_between, is_pinned_at, is_straight, starts_its_stretch,
 }
@@ -49,6 +50,9 @@ pub data Options {
   // How far the trace may stray from straight, from 0 to max_move. Neighboring edges that stay this
   // near to one segment are squared as one edge. 0 turns that off.
   wobble: F64 = 0.0,
+  // The spacing of a grid that square walls are moved to. Its lines run along the main direction
+  // and across it, and two of them meet at the origin. 0 turns it off.
+  grid: F64 = 0.0,
 }
 
 // A corner that survived. `source` is its position in the traced outline.
@@ -183,11 +187,14 @@ pub fn square_up(traced: [Point], options: Options) -> Squared fails Problem {
   direction = options.direction else mean_direction(outline, options.tolerance, options.diagonals)
   compass = Compass { direction, tolerance: options.tolerance, has_diagonals: options.diagonals }
   max_jog = options.max_jog else options.max_move
-  tidied = if options.direction is none {
+  var tidied = if options.direction is none {
     tidy_near(outline, compass, options.max_move, max_jog)
   } else {
     tidy(outline, compass, options.max_move, max_jog)
   }
+
+  // This comes after the direction is chosen, so that it has no say in that.
+  put_on_grid(tidied.survey.compass, edit tidied.draft, options.grid)
 
   prove every k, corner in outline.corners {
     if corner.is_pinned { tidied.draft.has_corner(k) }
@@ -220,6 +227,7 @@ fn check_options(options: Options) fails Problem {
   if options.max_jog is some(length) and not is_distance(length) { fail :bad_max_jog }
   if options.direction is some(angle) and not (angle.abs() <= 360.0) { fail :bad_direction }
   if not (0.0 <= options.wobble <= options.max_move) { fail :bad_wobble }
+  if not is_distance(options.grid) { fail :bad_grid }
 }
 
 fn is_distance(number: F64) -> Bool { number.is_finite() and number >= 0.0 }

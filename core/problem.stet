@@ -10,6 +10,7 @@ pub type Problem =
   | bad_max_jog
   | bad_direction
   | bad_wobble
+  | bad_grid
 
 pub Problem is Shown {
   fn text(self) -> Text {
@@ -23,6 +24,7 @@ pub Problem is Shown {
       :bad_max_jog => "max_jog has to be a finite number, 0 or more"
       :bad_direction => "direction has to be from -360 to 360 degrees"
       :bad_wobble => "wobble has to be from 0 to max_move"
+      :bad_grid => "grid has to be a finite number, 0 or more"
     }
   }
 }

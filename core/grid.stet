@@ -1,0 +1,96 @@
+// Moves square walls to the nearest lines of a grid. Its lines run along the main direction and
+// across it, and two of them meet at the origin.
+
+import ./compass { Compass, is_square }
+import ./draft { Draft, Side }
+import ./line { Line }
+
+// Lengths that differ by this many slacks are as good as equal. Each of their ends may have been
+// placed a slack away from where it was wanted, and then rounded.
+const slacks_to_tie = 4.0
+
+// Moves each square wall that can go to its line without breaking a rule.
+pub fn put_on_grid(compass: Compass, edit draft: Draft, spacing: F64) {
+  // There's no grid, or it's so fine that every wall is on it already.
+  if spacing <= slacks_to_tie * draft.slack { return }
+
+  var moves = draft.all_sides().filter_map(side => move_for(compass, draft, side, spacing))
+
+  // This gets past obstacles that stop each wall by itself, as when its corners are at their limit.
+  if draft.try_moving(moves.map(move => move.side)) { return }
+
+  moves.sort_with((a, b) => a.outranks(b, slacks_to_tie * draft.slack))
+  var waiting = moves.map(move => move.side)
+  loop {
+    held_back = move_in_turn(edit draft, waiting)
+    if held_back.size == waiting.size { return }
+    waiting = held_back
+  }
+}
+
+// `side` is a wall on its grid line. Of two that conflict, the one with the higher rank wins.
+data Move { side: Side, rank: [F64; 4] }
+
+fn move_for(compass: Compass, draft: Draft, side: Side, spacing: F64) -> Move? {
+  line = try side.line
+  if not is_square(line.heading) { return none }
+
+  offset = nearest_offset(line, spacing, draft.slack)
+  segment = draft.segment(side)
+  middle = (segment.from + segment.to) / 2.0
+
+  // None of this depends on where the trace began, or which way it ran.
+  rank = [
+    segment.length(),
+    -(offset - line.offset).abs(),
+    middle.dot(compass.along(0)),
+    middle.dot(compass.along(90)),
+  ]
+
+  Move { side: Side { ..side, line: Line { ..line, offset } }, rank }
+}
+
+// Returns the offset of the grid line that's nearest to a square line. If it's halfway, to within
+// rounding, that's the one that's farther along heading 0 or 90.
+fn nearest_offset(line: Line, spacing: F64, slack: F64) -> F64 {
+  // Offsets are measured to the left, which for these two is along heading 90 and heading 0.
+  sign = if line.heading is 0 | 270 { 1.0 } else { -1.0 }
+  sign * spacing * ((sign * line.offset + 2.0 * slack) / spacing).round_half_ceiling()
+}
+
+fn Move.outranks(self, other: Move, margin: F64) -> Bool {
+  for i, own in @rank {
+    if (own - other.rank[i]).abs() > margin { return own > other.rank[i] }
+  }
+
+  false
+}
+
+// Moves walls one at a time, with the earlier ones first, and returns those that were held back.
+fn move_in_turn(edit draft: Draft, walls: [Side]) -> List<Side> {
+  var turns = Heap.of(List.filled_by(walls.size, turn => turn), is_earlier)
+  var held_back = Map<Size, Size>()  // Each one's turn, by its first edge.
+  while turns.pop(is_earlier) is some(turn) {
+    wall = walls[turn]
+    if not draft.try_moving([wall]) {
+      held_back[wall.first] = turn
+      continue
+    }
+
+    // In a long row of walls that each wait for the next, a round for each would be quadratic.
+    for side in sides_near(draft, wall) {
+      if held_back.swap_remove(side.first) is some(missed) { turns.push(missed, is_earlier) }
+    }
+  }
+
+  walls.filter(wall => held_back.has(wall.first))
+}
+
+fn is_earlier(a: Size, b: Size) -> Bool { a < b }
+
+// Returns a wall's neighbors, and the sides beyond them, as on the other side of a cut corner.
+fn sides_near(draft: Draft, wall: Side) -> [Side; 4] {
+  before = draft.side_at(wall.first - 1)
+  after = draft.side_at(wall.end())
+  [before, after, draft.side_at(before.first - 1), draft.side_at(after.end())]
+}
