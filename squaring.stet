@@ -11,7 +11,7 @@ import ./core/compass { Compass }
 import ./core/direction { mean_direction }
 import ./core/draft { Draft, Side, corners_are_simple, leads_to_next }
 import ./core/geometry
-import ./core/grid { put_on_grid }
+import ./core/grid { put_on_grid, sides_off_grid }
 import ./core/outline {
   Outline, ends_as_traced, is_between, is_pinned_at, is_straight, starts_its_stretch,
 }
@@ -86,6 +86,9 @@ pub data Squared {
   edges: List<Edge>,
   // The stretches, in order of their first edges.
   stretches: List<Stretch> = [],
+  // The tidied edges that aren't square walls on a grid line, in rising order. Edge k starts at
+  // `corners[k]`. It's empty if there's no grid.
+  off_grid: List<Size> = [],
 }
 
 // Returns the tidied outline as plain points.
@@ -202,7 +205,7 @@ pub fn square_up(traced: [Point], options: Options) -> Squared fails Problem {
     edge_suits_its_side(tidied.survey, tidied.draft, k)
   }
 
-  squared = report(traced, tidied)
+  squared = report(traced, tidied, options.grid)
   proof stretches_stray_within(traced, tidied, squared.stretches, options.wobble)
   prove if squared.stretches.first() is some(stretch) { is_stretch_of(traced, tidied, stretch) }
   squared
@@ -232,7 +235,7 @@ fn check_options(options: Options) fails Problem {
 
 fn is_distance(number: F64) -> Bool { number.is_finite() and number >= 0.0 }
 
-fn report(traced: [Point], tidied: Tidied) -> Squared {
+fn report(traced: [Point], tidied: Tidied, spacing: F64) -> Squared {
   proved require is_tidied_from(traced, tidied)
   claim result.moves_within(traced, tidied.draft.max_move)
   claim result.is_in_order() and result.accounts_for(traced)
@@ -274,7 +277,8 @@ fn report(traced: [Point], tidied: Tidied) -> Squared {
 
   stretches = stretches_of(traced, tidied)
   proof stretches_cover(traced, tidied, stretches)
-  Squared { direction: tidied.survey.compass.direction, corners, edges, stretches }
+  off_grid = sides_off_grid(tidied.survey.compass, tidied.draft, spacing)
+  Squared { direction: tidied.survey.compass.direction, corners, edges, stretches, off_grid }
 }
 
 fn corners_of(draft: Draft) -> List<Corner> {

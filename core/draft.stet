@@ -15,7 +15,7 @@ import ./ring {
 const min_share_kept = 0.25
 
 // An error up to this share of a length is put down to rounding.
-const rounding = 32.0 * F64.epsilon()
+pub const rounding = 32.0 * F64.epsilon()
 
 // A corner this many slacks from an edge is as good as on it. Each of them may have been placed a
 // slack away from where it was wanted, and then rounded.

@@ -2,7 +2,8 @@
 // across it, and two of them meet at the origin.
 
 import ./compass { Compass, is_square }
-import ./draft { Draft, Side }
+import ./draft { Draft, Side, rounding }
+import ./geometry { Segment }
 import ./line { Line }
 
 // Lengths that differ by this many slacks are as good as equal. Each of their ends may have been
@@ -93,4 +94,31 @@ fn sides_near(draft: Draft, wall: Side) -> [Side; 4] {
   before = draft.side_at(wall.first - 1)
   after = draft.side_at(wall.end())
   [before, after, draft.side_at(before.first - 1), draft.side_at(after.end())]
+}
+
+// Returns the positions in `all_sides` of those that aren't square walls on a grid line.
+pub fn sides_off_grid(compass: Compass, draft: Draft, spacing: F64) -> List<Size> {
+  if spacing == 0.0 { return [] }
+
+  var off_grid = List<Size>()
+  for k, side in draft.all_sides() {
+    if not is_on_grid(compass, draft, side, spacing) { off_grid.push(k) }
+  }
+
+  off_grid
+}
+
+// This measures where the corners are, since a wall that couldn't move may not have needed to.
+fn is_on_grid(compass: Compass, draft: Draft, side: Side, spacing: F64) -> Bool {
+  heading = side.line?.heading else return false
+  if not is_square(heading) { return false }
+
+  // A generous limit lets a corner slide far beyond the trace, where rounding is coarser.
+  Segment { from, to } = draft.segment(side)
+  margin = max(slacks_to_tie * draft.slack, max(rounding * from.length(), rounding * to.length()))
+  if spacing <= margin { return true }
+
+  across = compass.along(if heading % 180 == 0 { 90 } else { 0 })
+  level = (across.dot(from) / spacing).round() * spacing
+  (across.dot(from) - level).abs() <= margin and (across.dot(to) - level).abs() <= margin
 }

@@ -7,8 +7,8 @@ const plain = Options { tolerance: 10.0, max_move: 0.3, direction: 0.0 }
 const tenths = Options { ..plain, grid: 0.1 }
 
 // Traces a room both ways around and from each point, level and turned. Every tracing has to give
-// these corners.
-fn expect_shape(room: [Point], expected: [Point], options: Options = tenths) {
+// these corners, and this many edges off the grid.
+fn expect_shape(room: [Point], expected: [Point], options: Options = tenths, off_grid: Int = 0) {
   for degrees in [0.0, 30.0, 180.0] {
     for start in 0..room.size {
       for step in [1, -1] {
@@ -17,6 +17,7 @@ fn expect_shape(room: [Point], expected: [Point], options: Options = tenths) {
         turned = Options { ..options, pinned, direction: degrees }
         squared = square_up(traced, turned)
         expect has_corners(squared.points(), rotated(expected, degrees), 1e-9)
+        expect squared.off_grid.size == off_grid
       }
     }
   }
@@ -43,7 +44,7 @@ test "the grid turns with the estimated direction" {
   squared = square_up(traced, Options { ..tenths, direction: none })
   expected = points([(0, 0), (3.464, 2), (1.964, 4.598), (-1.5, 2.598)])
   expect squared.direction.is_near(30.0, 1e-9)
-  expect has_corners(squared.points(), expected, 0.001)
+  expect has_corners(squared.points(), expected, 0.001) and squared.off_grid == []
 }
 
 test "walls are snapped before they go to the grid" {
@@ -54,18 +55,19 @@ test "walls are snapped before they go to the grid" {
 
 test "an edge that isn't snapped stays on its line" {
   room = points([(0.02, 0.03), (8.04, 0.03), (8.04, 2.98), (0.02, 6.99)])
-  expect_shape(room, points([(0, 0), (8, 0), (8, 3), (0, 7)]))
+  expect_shape(room, points([(0, 0), (8, 0), (8, 3), (0, 7)]), off_grid: 1)
 
   squared = square_up(room, tenths)
-  expect squared.edges[2].fate == :outside_tolerance
+  expect squared.edges[2].fate == :outside_tolerance and squared.off_grid == [2]
+  expect square_up(room, plain).off_grid == []
 }
 
 test "a diagonal wall stays on its line" {
   room = points([(0, 0), (3, 0), (6.03, 0), (6.03, 3.01), (4.02, 5.02), (0, 5.02)])
-  expect_shape(room, points([(0, 0), (6, 0), (6, 3.04), (4.04, 5), (0, 5)]))
+  expect_shape(room, points([(0, 0), (6, 0), (6, 3.04), (4.04, 5), (0, 5)]), off_grid: 1)
 
   squared = square_up(room, tenths)
-  expect squared.edges[3].fate == :snapped(135)
+  expect squared.edges[3].fate == :snapped(135) and squared.off_grid == [2]
 }
 
 test "a wall that's halfway goes farther along heading 0 or 90" {
@@ -92,4 +94,104 @@ fn courtyard(left_end: F64, right_end: F64) -> List<Point> {
 
 test "walls are aligned first, and so go to one line" {
   expect_shape(courtyard(12.14, 11.92), courtyard(12, 12))
+}
+
+test "a wall whose line is beyond the limit stays where it was" {
+  (room, options) = (box(0.1, 0.1, 4.4, 3.1), Options { ..plain, grid: 1.0 })
+  expect_shape(room, box(0, 0, 4.4, 3), options, off_grid: 1)
+  expect square_up(room, options).off_grid == [1]
+}
+
+test "if a corner can only follow one of its walls, it follows the longer" {
+  options = Options { ..plain, grid: 1.0 }
+  expect_shape(box(0, 0, 4.22, 3.25), box(0, 0, 4.22, 3), options, off_grid: 1)
+}
+
+test "a pinned wall stays, and is only listed if it's off the grid" {
+  pinned = Options { ..tenths, pinned: [0] }
+  expect_shape(sketch(), box(0.02, -0.03, 4, 3), pinned, off_grid: 2)
+  expect_shape(box(0.3, -0.03, 4.03, 2.96), box(0.3, -0.03, 4, 3), pinned, off_grid: 1)
+  expect_shape(box(0.3, 0.7, 4.03, 2.96), box(0.3, 0.7, 4, 3), pinned)
+  expect square_up(sketch(), pinned).off_grid == [0, 3]
+}
+
+test "a room that's on the grid already needs no room to move" {
+  room = box(0.3, 0.7, 4.1, 2.9)
+  expect_shape(room, room, Options { ..tenths, max_move: 0.0 })
+}
+
+fn slotted(left: F64, right: F64) -> List<Point> {
+  points([(0, 0), (10, 0), (10, 6), (right, 6), (right, 3), (left, 3), (left, 6), (0, 6)])
+}
+
+test "a narrow slot isn't shut, and the side that's nearer to the line gets it" {
+  expect_shape(slotted(4.98, 5.03), slotted(5, 5.03), off_grid: 1)
+  expect_shape(slotted(4.97, 5.03), slotted(4.97, 5), off_grid: 1)
+}
+
+test "a wall that's halfway and held back doesn't go to the other line" {
+  expect_shape(slotted(4.95, 5), slotted(4.95, 5), off_grid: 1)
+}
+
+test "a wall doesn't go to a line where it would touch or cross a corner" {
+  room = points([(0, -0.04), (10, -0.04), (10, 9), (5, each(0.0, -0.01)), (0, 9)])
+  expect_shape(room, room, off_grid: 3)
+}
+
+test "a wall doesn't leave a point that it dropped beyond the limit" {
+  room = points([(0, 0.15), (5, 0.35), (10, 0.15), (10, 6), (0, 6)])
+  options = Options { ..plain, grid: 1.0, wobble: each(0.0, 0.25) }
+  expect_shape(room, box(0, 0.25, 10, 6), options, off_grid: 1)
+}
+
+fn chamfered(right: F64, top: F64, cut: F64) -> List<Point> {
+  points([(0, 0), (right, 0), (right, top - cut), (right - cut, top), (0, top)])
+}
+
+test "a cut corner may be left a sliver, but doesn't vanish" {
+  options = Options { ..tenths, max_jog: 0.0 }
+  expect_shape(chamfered(4.04, 3.04, 0.09), chamfered(4, 3, 0.01), options, off_grid: 1)
+  expect_shape(chamfered(4.04, 3.04, 0.08), chamfered(4.04, 3, 0.04), options, off_grid: 2)
+}
+
+test "a wall goes once a shorter one has made room, though a third is held back" {
+  room = points([(0.4, 0), (7.8, 0), (7.8, 3.1), (7.7, 3.2), (0.4, 3.2)])
+  expected = points([(0.4, 0), (8, 0), (8, 2.9), (7.9, 3), (0.4, 3)])
+  expect_shape(room, expected, Options { ..plain, grid: 1.0, max_jog: 0.0 }, off_grid: 2)
+}
+
+test "a wall goes once a distant one has made room" {
+  // The floor can't rise to 0 until the notch's wall at 5.2 has taken its tip up the slope.
+  front = points([(0.4, -0.2), (20, -0.2), (20, 2), (18, 2), (18, 4)])
+  back = points([(5.2, 4), (5.2, -0.05), (3, 1.05), (3, 6), (0.4, 6)])
+  expected = points([(0.4, 0), (20, 0)]) + front[2..] + points([(5, 4), (5, 0.05)]) + back[2..]
+  expect_shape(front + back, expected, Options { ..plain, grid: 1.0 }, off_grid: 2)
+}
+
+test "walls that can only go together do" {
+  // Each wall's move uses up more of the limit at one of its ends, and frees some at the other.
+  room = points([(0.16, -0.24), (10.24, 0.16), (9.84, 10.24), (-0.24, 9.84)])
+  expect_shape(room, box(-0.04, -0.04, 10.04, 10.04), plain)
+  expect_shape(room, box(0, 0, 10, 10))
+}
+
+test "the grid may move a wall farther than its jog may drag it" {
+  room = points([(0, 0.15), (5, 0.15), (5, 0.25), (10, 0.25), (10, 6), (0, 6)])
+  expect_shape(room, box(0, 0, 10, 6), Options { ..plain, grid: 1.0 })
+}
+
+test "every square wall is on a grid that's as fine as rounding" {
+  expect_shape(sketch(), sketch(), Options { ..plain, grid: each(5e-324, 1e-13, 2e-13, 1e-12) })
+}
+
+test "a grid that's far coarser than the room doesn't flatten it" {
+  options = Options { ..plain, max_move: 100.0, grid: each(50.0, F64.max_value()) }
+  expect_shape(sketch(), box(0, 0, 4.03, 2.96), options, off_grid: 2)
+}
+
+test "a wall is on the grid though its corner slid a long way" {
+  wedge = rotated(points([(0, 0.4), (10, 0.4), (10, 0.401)]), 30.0)
+  options = Options { tolerance: 0.001, max_move: 1e6, direction: 30.0, grid: 1.0 }
+  squared = square_up(wedge, options)
+  expect squared.points()[0].length().is_near(4000.0, 1e-6) and squared.off_grid == [2]
 }
