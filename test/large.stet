@@ -71,6 +71,18 @@ fn spiked(spikes: Int) -> List<Point> {
   front + [Point { x: 10.0 * F64(spikes), y: 6.0 }] + back.reversed() + [Point { x: 0.0, y: 6.0 }]
 }
 
+// A flight of leaning steps. On a grid of 1, each wall has no room until the next has moved, and
+// the back wall can't move at all.
+fn leaning_stairs(steps: Int) -> List<Point> {
+  flight = List.filled_by(2 * steps + 1, i => {
+    lean = if i % 2 == 0 { Point { x: 0.16, y: -0.24 } } else { Point { x: -0.24, y: 0.16 } }
+    Point { x: 5.0 * F64((i + 1) / 2), y: 5.0 * F64(i / 2) } + lean
+  })
+
+  top = 5.0 * F64(steps)
+  flight + [Point { x: -20.4, y: 1.5 * top }, Point { x: -20.4, y: 60.0 }]
+}
+
 // Tidies an outline, and checks that it has at most this many corners and given-up snaps afterward.
 fn run(name: Str, traced: [Point], options: Options, max_corners: Int, max_given_up: Int) {
   start = Clock.monotonic()
@@ -134,6 +146,21 @@ fn check_zigzag() {
   if end - middle > (middle - start) * 30 { panic("keeping the zigzag takes too long") }
 }
 
+// Checks how many edges are left off a grid, and that it doesn't take quadratic time.
+fn check_grid(name: Str, traced: [Point], grid: F64, off_grid: Int) {
+  level = Options { ..usual, direction: 0.0 }
+
+  start = Clock.monotonic()
+  _ = squaring.square_up(traced, level)
+  middle = Clock.monotonic()
+  squared = squaring.square_up(traced, Options { ..level, grid })
+  end = Clock.monotonic()
+  Console.print("{name}: {end - middle} with a grid, and {middle - start} without")
+
+  if squared.off_grid.size != off_grid { panic("{squared.off_grid.size} edges are off the grid") }
+  if end - middle > (middle - start) * 20 { panic("the grid takes too long") }
+}
+
 fn main() {
   run("comb", comb(25_000), usual, 100_000, 0)
   check_aligning()
@@ -154,4 +181,8 @@ fn main() {
   run("smoothed circle", circle(100_000), wobbly, 300, 150)
   run("smoothed comb", comb(25_000), wobbly, 100_000, 0)
   run("spiked front", spiked(8_000), wobbly, 24_006, 16_000)
+
+  check_grid("comb", comb(25_000), 0.5, 0)
+  check_grid("leaning stairs", leaning_stairs(25_000), 1.0, 3)
+  check_grid("leaning stairs, turned", leaning_stairs(25_000).map(point => -point), 1.0, 3)
 }

@@ -2,6 +2,7 @@
 
 import squaring { Options, Point, Stretch, square_up }
 import ../shapes { has_corners, points, retraced, rotated }
+import ./rules { expect_rules }
 
 const plain = Options { tolerance: 10.0, max_move: 0.3, direction: 0.0 }
 const tenths = Options { ..plain, grid: 0.1 }
@@ -16,6 +17,7 @@ fn expect_shape(room: [Point], expected: [Point], options: Options = tenths, off
         pinned = options.pinned.map(pin => ((pin - start) * step).floor_mod(room.size))
         turned = Options { ..options, pinned, direction: degrees }
         squared = square_up(traced, turned)
+        expect_rules(traced, turned, squared)
         expect has_corners(squared.points(), rotated(expected, degrees), 1e-9)
         expect squared.off_grid.size == off_grid
       }

@@ -127,6 +127,10 @@ fn try_outline(edit rng: Rng, shape: [Point]) {
 
     wobble = min(pick(edit rng, [0.01, 0.05, 0.2, 0.2, 1.0, 1e160]) * scale, options.max_move)
     try_smoothing(edit rng, traced, Options { ..options, wobble })
+
+    grid = pick(edit rng, [1e-13, 0.01, 0.1, 0.1, 0.25, 0.5, 1.0, 2.0, 100.0]) * scale
+    gridded = Options { ..options, wobble: pick(edit rng, [0.0, wobble]), grid }
+    expect_rules(traced, gridded, square_up(traced, gridded))
   }
 }
 
@@ -225,5 +229,8 @@ test "outlines at the ends of the range of floats stay simple" (seed: Int) {
 
     expect is_simple(squared.points())
     expect is_simple(square_up(traced, Options { ..options, wobble: options.max_move }).points())
+
+    grid = pick(edit rng, [usual, usual, 5e-324, F64.max_value()])
+    expect is_simple(square_up(traced, Options { ..options, grid }).points())
   }
 }

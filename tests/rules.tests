@@ -2,8 +2,9 @@
 // the package.
 
 import big { Integer }
-import squaring { Heading, Options, Point, Squared }
+import squaring { Heading, Options, Point, Squared, square_up }
 import ../shapes { retraced }
+import ./grid_rules { expect_grid }
 import ./obstacles { expect_obstacles, is_aligned }
 import ./pieces { pieces_of }
 import ./plane { cross, distance, dot, step_at }
@@ -27,10 +28,18 @@ pub fn expect_rules(traced: [Point], options: Options, squared: Squared) {
 
   expect_no_pinch(traced, squared)
   expect_each_edge_once(traced, squared)
-  expect_obstacles(traced, options, squared, rounding)
-  expect_no_dragged_wall(traced, options, squared, rounding)
   expect_stretches(traced, options, squared, rounding)
-  if options.wobble > 0.0 { expect_none_left_apart(traced, options, squared, rounding) }
+  if options.grid == 0.0 {
+    expect squared.off_grid == []
+    expect_obstacles(traced, options, squared, rounding)
+    expect_no_dragged_wall(traced, options, squared, rounding)
+    if options.wobble > 0.0 { expect_none_left_apart(traced, options, squared, rounding) }
+  } else {
+    // Snaps, merges and stretches are settled before the grid, which has to leave them as they are.
+    plain = square_up(traced, Options { ..options, grid: 0.0 })
+    expect_grid(traced, options, squared, plain, rounding)
+  }
+
   for piece in pieces_of(squared) {
     path = path_of(traced, piece.first_edge, piece.edge_count)
     (from, to) = (path[0], path[piece.edge_count])
@@ -186,7 +195,7 @@ pub fn expect_no_pinch(traced: [Point], squared: Squared) {
 }
 
 // Returns the distance from a corner to the nearest edge that doesn't end at it.
-fn clearance(corners: [Point], corner: Size) -> F64 {
+pub fn clearance(corners: [Point], corner: Size) -> F64 {
   at = corners[corner]
   var least = F64.infinity()
   for i, from in corners {
@@ -228,7 +237,7 @@ fn runs_along(step: Point, along: Point, rounding: F64) -> Bool {
   dot(step, along) > 0.0 and cross(step, along).abs() <= rounding
 }
 
-fn distance_to_segment(point: Point, from: Point, to: Point) -> F64 {
+pub fn distance_to_segment(point: Point, from: Point, to: Point) -> F64 {
   along = (to - from) / distance(from, to)
   distance(point, from + along * dot(point - from, along).clamp(0.0, distance(from, to)))
 }
@@ -263,7 +272,7 @@ fn lies_on(point: Point, a: Point, b: Point) -> Bool {
 }
 
 // The area is scaled by a power of two, and is negative if the corners run clockwise.
-fn twice_area(corners: [Point]) -> Integer {
+pub fn twice_area(corners: [Point]) -> Integer {
   var total = Integer.from_int(0)
   for i, a in corners {
     b = corners[(i + 1) % corners.size]
