@@ -61,3 +61,4 @@ They're measured against the trace that I gave, with any `wobble` and any `grid`
 - A wall that's within rounding of halfway between two grid lines is halfway, as 0.35 is on a grid of 0.1.
 - A wall that's held back doesn't hold back those that it was aligned with, so the grid may part them.
 - A square wall that can't move isn't in `off_grid` if it's on a grid line already. An edge that isn't snapped is always in it.
+- A wall is held back if its corner would slide over 32 times as far from the origin as my farthest point, since rules 6 and 13 can't be kept to within rounding there.

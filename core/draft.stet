@@ -15,7 +15,7 @@ import ./ring {
 const min_share_kept = 0.25
 
 // An error up to this share of a length is put down to rounding.
-pub const rounding = 32.0 * F64.epsilon()
+const rounding = 32.0 * F64.epsilon()
 
 // A corner this many slacks from an edge is as good as on it. Each of them may have been placed a
 // slack away from where it was wanted, and then rounded.
@@ -232,9 +232,16 @@ fn Draft.fits_around(self, side: Side) -> Bool {
 fn Draft.fits(self, side: Side) -> Bool {
   @meeting(side.first) is :at(_)
     and @meeting(side.end()) is :at(_)
+    and @is_precise(side.first)
+    and @is_precise(side.end())
     and @keeps_length(side, 0.0)
     and not @strands_a_corner(side)
     and @find_touching(side) is none
+}
+
+// A generous limit could let a corner slide so far that rounding takes it off its sides' lines.
+fn Draft.is_precise(self, corner: Int) -> Bool {
+  F64.epsilon() * @corner(corner).length() <= @slack
 }
 
 // Returns the changed sides that are most likely to be why this one breaks a rule.

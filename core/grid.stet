@@ -2,7 +2,7 @@
 // across it, and two of them meet at the origin.
 
 import ./compass { Compass, is_square }
-import ./draft { Draft, Side, rounding }
+import ./draft { Draft, Side }
 import ./geometry { Segment }
 import ./line { Line }
 
@@ -113,11 +113,10 @@ fn is_on_grid(compass: Compass, draft: Draft, side: Side, spacing: F64) -> Bool 
   heading = side.line?.heading else return false
   if not is_square(heading) { return false }
 
-  // A generous limit lets a corner slide far beyond the trace, where rounding is coarser.
-  Segment { from, to } = draft.segment(side)
-  margin = max(slacks_to_tie * draft.slack, max(rounding * from.length(), rounding * to.length()))
+  margin = slacks_to_tie * draft.slack
   if spacing <= margin { return true }
 
+  Segment { from, to } = draft.segment(side)
   across = compass.along(if heading % 180 == 0 { 90 } else { 0 })
   level = (across.dot(from) / spacing).round() * spacing
   (across.dot(from) - level).abs() <= margin and (across.dot(to) - level).abs() <= margin

@@ -191,9 +191,34 @@ test "a grid that's far coarser than the room doesn't flatten it" {
   expect_shape(sketch(), box(0, 0, 4.03, 2.96), options, off_grid: 2)
 }
 
-test "a wall is on the grid though its corner slid a long way" {
-  wedge = rotated(points([(0, 0.4), (10, 0.4), (10, 0.401)]), 30.0)
-  options = Options { tolerance: 0.001, max_move: 1e6, direction: 30.0, grid: 1.0 }
-  squared = square_up(wedge, options)
-  expect squared.points()[0].length().is_near(4000.0, 1e-6) and squared.off_grid == [2]
+test "a corner may slide a long way, but not to where rounding is coarser than is promised" {
+  options = Options { ..plain, tolerance: 0.001, max_move: 1e6, max_jog: 0.0, grid: 1.0 }
+  wedge = points([(0, 0.4), (10, 0.4), (10, 0.5)])
+  expect_shape(wedge, points([(-40, 0), (10, 0), (10, 0.5)]), options, off_grid: 1)
+
+  needle = points([(0, 0.4), (10, 0.4), (10, 0.401)])
+  expect_shape(needle, needle, options, off_grid: 2)
+}
+
+test "a wall stays if only rounding keeps its neighbor from being parallel" {
+  traced = points([
+    (5.316512932674243, -2.394721327567682),
+    (1.3918101798979208, -0.25072778691744024),
+    (3.3541615562860816, -1.322724557242561),
+    (1.1410823929804805, -1.642537966815361),
+    (2.8527059824512015, -4.1063449170384025),
+  ])
+
+  options = Options {
+    tolerance: 22.5,
+    max_move: 1e160,
+    pinned: [4],
+    max_jog: 0.0,
+    wobble: 0.05,
+    grid: 0.25,
+  }
+
+  squared = square_up(traced, options)
+  expect_rules(traced, options, squared)
+  expect squared.headings()[0] == 180 and squared.off_grid.has(0)
 }

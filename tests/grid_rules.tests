@@ -2,7 +2,7 @@
 
 import squaring { Heading, Options, Point, Squared }
 import ./plane { cross, distance, dot, step_at }
-import ./rules { clearance, distance_to_segment, is_simple, twice_area }
+import ./rules { clearance, distance_to_segment, extent, is_simple, twice_area }
 
 // `plain` is the answer without the grid.
 data Case { traced: [Point], options: Options, squared: Squared, plain: Squared, rounding: F64 }
@@ -70,10 +70,12 @@ fn Case.may_break_a_rule(self, k: Size, shift: Point) -> Bool {
   for (end, beyond) in [(Int(k), k - 1), (k + 1, k + 2)] {
     if @options.pinned.any(pin => @traced[pin] == @corner(end)) { return true }
 
-    course = (@corner(beyond) - @corner(end)) / distance(@corner(beyond), @corner(end))
+    // A neighbor that's parallel, as far as rounding can tell, may never meet the wall.
+    course = @corner(beyond) - @corner(end)
     rise = dot(course, shift / reach)
-    if rise.abs() < 1e-9 { return true }
+    if rise.abs() < @rounding { return true }
     moved[@wrap(end)] += course * (reach / rise)
+    if extent(moved) > 32.0 * extent(@traced) - @rounding { return true }
   }
 
   limit = @options.max_move - @rounding

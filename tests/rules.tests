@@ -147,7 +147,7 @@ fn may_be_blunt_end(traced: [Point], first: Size, last: Size, wobble: F64) -> Bo
   dot(out, back) > 0.5
 }
 
-fn extent(traced: [Point]) -> F64 {
+pub fn extent(traced: [Point]) -> F64 {
   traced.map(point => distance(point, point * 0.0)).max() else 0.0
 }
 
