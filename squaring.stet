@@ -197,7 +197,7 @@ pub fn square_up(traced: [Point], options: Options) -> Squared fails Problem {
   }
 
   // This comes after the direction is chosen, so that it has no say in that.
-  put_on_grid(tidied.survey.compass, edit tidied.draft, options.grid)
+  put_on_grid(tidied.survey, edit tidied.draft, options.grid)
 
   prove every k, corner in outline.corners {
     if corner.is_pinned { tidied.draft.has_corner(k) }

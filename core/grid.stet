@@ -5,17 +5,19 @@ import ./compass { Compass, is_square }
 import ./draft { Draft, Side }
 import ./geometry { Segment }
 import ./line { Line }
+import ./placement { own_range }
+import ./walls { Survey, Wall }
 
 // Lengths that differ by this many slacks are as good as equal. Each of their ends may have been
 // placed a slack away from where it was wanted, and then rounded.
 const slacks_to_tie = 4.0
 
 // Moves each square wall that can go to its line without breaking a rule.
-pub fn put_on_grid(compass: Compass, edit draft: Draft, spacing: F64) {
+pub fn put_on_grid(survey: Survey, edit draft: Draft, spacing: F64) {
   // There's no grid, or it's so fine that every wall is on it already.
   if spacing <= slacks_to_tie * draft.slack { return }
 
-  var moves = draft.all_sides().filter_map(side => move_for(compass, draft, side, spacing))
+  var moves = draft.all_sides().filter_map(side => move_for(survey, draft, side, spacing))
 
   // This gets past obstacles that stop each wall by itself, as when its corners are at their limit.
   if draft.try_moving(moves.map(move => move.side)) { return }
@@ -32,11 +34,16 @@ pub fn put_on_grid(compass: Compass, edit draft: Draft, spacing: F64) {
 // `side` is a wall on its grid line. Of two that conflict, the one with the higher rank wins.
 data Move { side: Side, rank: [F64; 4] }
 
-fn move_for(compass: Compass, draft: Draft, side: Side, spacing: F64) -> Move? {
+fn move_for(survey: Survey, draft: Draft, side: Side, spacing: F64) -> Move? {
   line = try side.line
   if not is_square(line.heading) { return none }
 
-  offset = nearest_offset(line, spacing, draft.slack)
+  // A line that's right at the limit is within reach, but needs room for rounding.
+  wanted = nearest_offset(line, spacing, draft.slack)
+  wall = Wall { first: side.first, count: side.count, heading: line.heading }
+  reached = own_range(survey, draft, wall).nearest(wanted, draft.slack)
+  offset = if (reached - wanted).abs() <= 2.0 * draft.slack { reached } else { wanted }
+
   segment = draft.segment(side)
   middle = (segment.from + segment.to) / 2.0
 
@@ -44,8 +51,8 @@ fn move_for(compass: Compass, draft: Draft, side: Side, spacing: F64) -> Move? {
   rank = [
     segment.length(),
     -(offset - line.offset).abs(),
-    middle.dot(compass.along(0)),
-    middle.dot(compass.along(90)),
+    middle.dot(survey.compass.along(0)),
+    middle.dot(survey.compass.along(90)),
   ]
 
   Move { side: Side { ..side, line: Line { ..line, offset } }, rank }

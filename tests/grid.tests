@@ -104,6 +104,12 @@ test "a wall whose line is beyond the limit stays where it was" {
   expect square_up(room, options).off_grid == [1]
 }
 
+test "a wall goes to a line that's right at the limit" {
+  // As floats, the first two are a little over 0.3 from 1.
+  left = each(0.7, 1.3, 3.7)
+  expect_shape(box(left, 0, 9, 3), box(left.round(), 0, 9, 3), Options { ..plain, grid: 1.0 })
+}
+
 test "if a corner can only follow one of its walls, it follows the longer" {
   options = Options { ..plain, grid: 1.0 }
   expect_shape(box(0, 0, 4.22, 3.25), box(0, 0, 4.22, 3), options, off_grid: 1)
