@@ -212,24 +212,58 @@ pub spec fn Draft.has_only(self, offered: [Side]) -> Bool {
 // Moves snapped sides to other lines, all or none, and says whether it did. Unlike a snap, this may
 // leave a sliver or a spike.
 pub fn Draft.try_moving(edit self, moved: [Side]) -> Bool {
+  proved require @is_valid(), @can_move_to(moved)
+  claim @is_valid() and @is_moved_from(old self)
+
   unmoved = moved.map(side => @sides[side.first])
   @move(moved)
+  proof moved_clashes_are_near(old self, self, moved)
   if moved.all(side => @fits_around(side)) and not @is_inside_out() { return true }
 
   @move(unmoved)
+  proof same_sides_same_ring(old self, self)
   false
 }
 
+// Says that two sides are the same, or are one square wall on two lines.
+pub spec fn Side.is_moved_from(self, other: Side) -> Bool {
+  line = @line else return identical(self, other)
+  if line.heading % 90 != 0 { return identical(self, other) }
+  @first == other.first and @count == other.count and other.line?.heading == line.heading
+}
+
+pub spec fn Draft.is_moved_from(self, other: Draft) -> Bool {
+  @has_terms_of(other) and every edge, side in @sides { side.is_moved_from(other.sides[edge]) }
+}
+
+pub spec fn Draft.can_move_to(self, moved: [Side]) -> Bool {
+  every side in moved {
+    side.first < @sides.size and side.is_moved_from(@sides[side.first])
+  }
+}
+
 fn Draft.move(edit self, moved: [Side]) {
-  for side in moved { @cover(side) }
+  proved require @is_drawn(), @can_move_to(moved)
+  claim @is_drawn() and @has_moved(old self, moved)
+
+  for done, side in moved {
+    invariant @is_drawn() and @has_moved(old self, moved[..done])
+
+    proof ends_at_corners(@sides, side.first)
+    @cover(side)
+  }
 }
 
 fn Draft.fits_around(self, side: Side) -> Bool {
+  claim if result { @is_clear_around(side) }
+
   @with_neighbors(side).all(affected => @fits(affected))
 }
 
 // Says whether a side keeps the rules that must always hold. `obstacle_to` asks more of a snap.
 fn Draft.fits(self, side: Side) -> Bool {
+  claim if result { is_clear_at(@ring.links, side.first) }
+
   @meeting(side.first) is :at(_)
     and @meeting(side.end()) is :at(_)
     and @is_precise(side.first)

@@ -5,7 +5,7 @@ import ./compass { Compass, is_square }
 import ./draft { Draft, Side }
 import ./geometry { Segment }
 import ./line { Line }
-import ./placement { own_range }
+import ./placement { is_sound, own_range }
 import ./walls { Survey, Wall }
 
 // Lengths that differ by this many slacks are as good as equal. Each of their ends may have been
@@ -14,6 +14,12 @@ const slacks_to_tie = 4.0
 
 // Moves each square wall that can go to its line without breaking a rule.
 pub fn put_on_grid(survey: Survey, edit draft: Draft, spacing: F64) {
+  proved require is_sound(survey, draft)
+  claim is_sound(survey, draft)
+
+  // Only square walls change their lines, and every side keeps its edges and its heading.
+  claim draft.is_moved_from(old draft)
+
   // There's no grid, or it's so fine that every wall is on it already.
   if spacing <= slacks_to_tie * draft.slack { return }
 
@@ -25,6 +31,8 @@ pub fn put_on_grid(survey: Survey, edit draft: Draft, spacing: F64) {
   moves.sort_with((a, b) => a.outranks(b, slacks_to_tie * draft.slack))
   var waiting = moves.map(move => move.side)
   loop {
+    invariant draft.is_valid() and draft.is_moved_from(old draft) and draft.can_move_to(waiting)
+
     held_back = move_in_turn(edit draft, waiting)
     if held_back.size == waiting.size { return }
     waiting = held_back
@@ -35,6 +43,8 @@ pub fn put_on_grid(survey: Survey, edit draft: Draft, spacing: F64) {
 data Move { side: Side, rank: [F64; 4] }
 
 fn move_for(survey: Survey, draft: Draft, side: Side, spacing: F64) -> Move? {
+  claim if result is some(move) { move.side.is_moved_from(side) }
+
   line = try side.line
   if not is_square(line.heading) { return none }
 
@@ -76,9 +86,14 @@ fn Move.outranks(self, other: Move, margin: F64) -> Bool {
 
 // Moves walls one at a time, with the earlier ones first, and returns those that were held back.
 fn move_in_turn(edit draft: Draft, walls: [Side]) -> List<Side> {
+  proved require draft.is_valid(), draft.can_move_to(walls)
+  claim draft.is_valid() and draft.is_moved_from(old draft) and draft.can_move_to(result)
+
   var turns = Heap.of(List.filled_by(walls.size, turn => turn), is_earlier)
   var held_back = Map<Size, Size>()  // Each one's turn, by its first edge.
   while turns.pop(is_earlier) is some(turn) {
+    invariant draft.is_valid() and draft.is_moved_from(old draft)
+
     wall = walls[turn]
     if not draft.try_moving([wall]) {
       held_back[wall.first] = turn

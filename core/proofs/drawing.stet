@@ -106,6 +106,57 @@ proof fn clashes_are_near(before: Draft, after: Draft, side: Side) {
   if after.is_clear_around(side) { stays_clear(before.ring.links, after.ring.links) }
 }
 
+// Says that just these sides have taken the place of those that started where they do.
+spec fn Draft.has_moved(self, before: Draft, moved: [Side]) -> Bool {
+  @is_moved_from(before) and every edge, now in @sides {
+    if any side in moved { side.first == now.first } {
+      any side in moved { identical(side, now) }
+    } else {
+      identical(now, before.sides[edge])
+    }
+  }
+}
+
+// After sides are moved, only they and their neighbors need to be searched for clashes.
+proof fn moved_clashes_are_near(before: Draft, after: Draft, moved: [Side]) {
+  require before.is_valid(), after.is_drawn(), after.has_moved(before, moved)
+
+  spec are_clear = every side in moved { after.is_clear_around(side) }
+
+  claim if are_clear { after.is_valid() }
+
+  if are_clear {
+    prove every slot, link in after.ring.links {
+      link is none
+        or identical(link, before.ring.links[slot])
+        or is_clear_at(after.ring.links, slot)
+    } by {
+      link_stays_or_is_clear(before, after, moved, slot)
+    }
+
+    stays_clear(before.ring.links, after.ring.links)
+  }
+}
+
+proof fn link_stays_or_is_clear(before: Draft, after: Draft, moved: [Side], slot: Size) {
+  require is_tiled(after.sides), after.has_moved(before, moved), slot < after.sides.size
+  require every side in moved { after.is_clear_around(side) }
+
+  claim after.link(slot) is none
+    or identical(after.link(slot), before.link(slot))
+    or is_clear_at(after.ring.links, slot)
+
+  own = after.sides[slot]
+  if own.first == slot and not is_clear_at(after.ring.links, slot) {
+    ends_at_corners(after.sides, slot)
+    ends_at_corners(after.sides, after.outline.wrap(slot - 1))
+    prove after.outline.wrap(after.side_at(slot - 1).end()) == slot
+    prove after.side_at(after.side_at(own.end()).first - 1).first == slot
+    same_corner(before, after, slot, slot)
+    same_corner(before, after, own.end(), own.end())
+  }
+}
+
 // Each listed side ends where the next in the list starts.
 pub proof fn leads_to_next(draft: Draft, all: [Side], k: Size) {
   require is_tiled(draft.sides), draft.is_listed_by(all), k < all.size
