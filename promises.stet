@@ -102,6 +102,31 @@ spec fn Squared.treats_as_edge(
   }
 }
 
+spec fn Squared.lists_all_off_grid(self, traced: [Point], spacing: F64) -> Bool {
+  any far in traced {
+    every k in 0..@corners.size {
+      @off_grid.has(k) or @lies_on_grid(k, spacing, 4.0 * rounding_of(far))
+    }
+  }
+}
+
+spec fn Squared.lies_on_grid(self, edge: Int, spacing: F64, margin: F64) -> Bool {
+  require 0 <= edge < @corners.size
+
+  compass = Compass { direction: @direction, tolerance: 0.0, has_diagonals: false }
+  (from, to) = (@corners[edge].at, @corners[(edge + 1) % @corners.size].at)
+  spacing <= margin  // Every point is then that near to a line.
+    or are_on_grid_line(from, to, compass.along(0), spacing, margin)
+    or are_on_grid_line(from, to, compass.along(90), spacing, margin)
+}
+
+// Says that two points are the same whole number of spacings along an axis, to within a margin.
+spec fn are_on_grid_line(a: Point, b: Point, axis: Point, spacing: F64, margin: F64) -> Bool {
+  (first, second) = (axis.x * a.x + axis.y * a.y, axis.x * b.x + axis.y * b.y)
+  line = (first / spacing).round() * spacing
+  (first - line).abs() <= margin and (second - line).abs() <= margin
+}
+
 spec fn distance_to_segment(point: Point, from: Point, to: Point) -> F64 {
   along = (to - from) / (to.x - from.x).hypot(to.y - from.y)
   (first, last) = (point - from, point - to)

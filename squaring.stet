@@ -9,9 +9,9 @@ part promises, proofs/report
 
 import ./core/compass { Compass }
 import ./core/direction { mean_direction }
-import ./core/draft { Draft, Side, corners_are_simple, leads_to_next }
+import ./core/draft { Draft, Side, corners_are_simple, ends_at_next, leads_to_next }
 import ./core/geometry
-import ./core/grid { put_on_grid, sides_off_grid }
+import ./core/grid { is_on_grid, put_on_grid, rises_below, sides_off_grid }
 import ./core/outline {
   Outline, ends_as_traced, is_between, is_pinned_at, is_straight, starts_its_stretch,
 }
@@ -184,6 +184,11 @@ pub fn square_up(traced: [Point], options: Options) -> Squared fails Problem {
     }
   }
 
+  // With a grid, each tidied edge that isn't listed lies on a grid line.
+  claim if succeeds and options.grid > 0.0 { result.lists_all_off_grid(traced, options.grid) }
+  claim if succeeds and options.grid == 0.0 { result.off_grid.is_empty() }
+  claim if succeeds { rises_below(result.off_grid, result.corners.size) }
+
   check_options(options)
   outline = smoothed_outline(traced, options)
 
@@ -251,6 +256,13 @@ fn report(traced: [Point], tidied: Tidied, spacing: F64) -> Squared {
   claim identical(result.direction, tidied.survey.compass.direction)
   claim tidied.survey.compass.has_diagonals or result.has_no_diagonals()
   claim identical(result.corners, corners_of(tidied.draft))
+  claim if spacing == 0.0 {
+    result.off_grid.is_empty()
+  } else {
+    result.lists_all_off_grid(traced, spacing)
+  }
+
+  claim rises_below(result.off_grid, result.corners.size)
 
   corners = corners_of(tidied.draft)
   edges = List.filled_by(traced.size, edge => {
@@ -278,7 +290,16 @@ fn report(traced: [Point], tidied: Tidied, spacing: F64) -> Squared {
   stretches = stretches_of(traced, tidied)
   proof stretches_cover(traced, tidied, stretches)
   off_grid = sides_off_grid(tidied.survey.compass, tidied.draft, spacing)
-  Squared { direction: tidied.survey.compass.direction, corners, edges, stretches, off_grid }
+  squared = Squared {
+    direction: tidied.survey.compass.direction,
+    corners,
+    edges,
+    stretches,
+    off_grid,
+  }
+
+  proof off_grid_is_listed(traced, tidied, tidied.draft.all_sides(), squared, spacing)
+  squared
 }
 
 fn corners_of(draft: Draft) -> List<Corner> {

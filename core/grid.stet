@@ -120,6 +120,15 @@ fn sides_near(draft: Draft, wall: Side) -> [Side; 4] {
 
 // Returns the positions in `all_sides` of those that aren't square walls on a grid line.
 pub fn sides_off_grid(compass: Compass, draft: Draft, spacing: F64) -> List<Size> {
+  claim rises_below(result, draft.all_sides().size)
+  claim if spacing == 0.0 {
+    result.is_empty()
+  } else {
+    every k, side in draft.all_sides() {
+      result.has(k) != is_on_grid(compass, draft, side, spacing)
+    }
+  }
+
   if spacing == 0.0 { return [] }
 
   var off_grid = List<Size>()
@@ -130,8 +139,12 @@ pub fn sides_off_grid(compass: Compass, draft: Draft, spacing: F64) -> List<Size
   off_grid
 }
 
+pub spec fn rises_below(numbers: [Size], end: Int) -> Bool {
+  every i, number in numbers { number < (numbers.get(i + 1) else end) and number < end }
+}
+
 // This measures where the corners are, since a wall that couldn't move may not have needed to.
-fn is_on_grid(compass: Compass, draft: Draft, side: Side, spacing: F64) -> Bool {
+pub fn is_on_grid(compass: Compass, draft: Draft, side: Side, spacing: F64) -> Bool {
   heading = side.line?.heading else return false
   if not is_square(heading) { return false }
 

@@ -177,3 +177,52 @@ proof fn same_slide(from: Point, a: Point, b: Point, moved: Point, slack: F64) {
   prove identical(a - from + 0.0, b - from + 0.0)
   prove identical(moved - a + 0.0, moved - b + 0.0)
 }
+
+// The sides that were measured against the grid are the edges of the answer.
+proof fn off_grid_is_listed(
+  traced: [Point],
+  tidied: Tidied,
+  sides: [Side],
+  squared: Squared,
+  spacing: F64,
+) {
+  spec draft = tidied.draft
+  spec compass = tidied.survey.compass
+
+  require is_tidied_from(traced, tidied), are_corners_of(draft, sides, squared.corners)
+  require identical(squared.direction, compass.direction)
+
+  claim if every k, side in sides {
+    squared.off_grid.has(k) or is_on_grid(compass, draft, side, spacing)
+  } {
+    squared.lists_all_off_grid(traced, spacing)
+  }
+
+  prove any far in traced { identical(draft.slack, rounding_of(far)) }
+  prove every k, side in sides {
+    if is_on_grid(compass, draft, side, spacing) {
+      squared.lies_on_grid(k, spacing, 4.0 * draft.slack)
+    }
+  } by {
+    ends_at_next(draft, sides, k)
+    same_grid_line(compass, draft, side, squared, k, spacing)
+  }
+}
+
+// The claim measures as the code does.
+proof fn same_grid_line(
+  compass: Compass,
+  draft: Draft,
+  side: Side,
+  squared: Squared,
+  k: Size,
+  spacing: F64,
+) {
+  require k < squared.corners.size, identical(squared.direction, compass.direction)
+  require identical(draft.segment(side).from, squared.corners[k].at)
+  require identical(draft.segment(side).to, squared.corners[(k + 1) % squared.corners.size].at)
+
+  claim if is_on_grid(compass, draft, side, spacing) {
+    squared.lies_on_grid(k, spacing, 4.0 * draft.slack)
+  }
+}

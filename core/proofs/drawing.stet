@@ -169,6 +169,14 @@ pub proof fn leads_to_next(draft: Draft, all: [Side], k: Size) {
   ends_at_corners(draft.sides, all[k].first)
 }
 
+pub proof fn ends_at_next(draft: Draft, all: [Side], k: Size) {
+  require is_tiled(draft.sides), draft.is_listed_by(all), k < all.size
+  claim identical(draft.segment(all[k]).to, draft.corner(all[(k + 1) % all.size].first))
+
+  leads_to_next(draft, all, k)
+  same_corner(draft, draft, all[k].end(), all[(k + 1) % all.size].first)
+}
+
 pub proof fn corners_are_simple(draft: Draft, all: [Side], corners: [Point]) {
   require draft.is_valid(), draft.is_listed_by(all), draft.has_corners(all, corners)
   claim is_simple(corners)
