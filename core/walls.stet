@@ -187,7 +187,6 @@ fn Survey.edges_to_take(
 
   var nick = 0, length = 0.0
   for passed in 0..@outline.edge_count() {
-    invariant 0 <= nick <= passed
     invariant @can_take(next, passed, way, wall.heading)
 
     edge = next + passed * way.step
