@@ -1,5 +1,5 @@
 # squaring
-A Stet package that straightens a roughly traced outline, such as a building or a sketched room. It finds the main direction, snaps edges that are nearly square or diagonal to it, merges tiny jogs and aligns walls that are nearly collinear. No corner moves farther than you allow.
+A Stet package that straightens a roughly traced outline, such as a building or a sketched room. It finds the main direction, snaps edges that are nearly square or diagonal to it, merges tiny jogs and aligns walls that are nearly collinear. It can also put square walls on a grid. No corner moves farther than you allow.
 
 Add it with `stet add DIR local/squaring`, where DIR is this folder.
 
@@ -30,6 +30,7 @@ An outline is one closed ring of points, in either order and any flat unit, so p
 | `max_jog` | The longest jog that's merged, and the largest gap across which walls are aligned. 0 turns both off | `max_move` |
 | `direction` | The main direction, if you know it. 0 squares the outline to the page | Estimated |
 | `wobble` | How far your trace may stray from straight, from 0 to `max_move`. 0 turns smoothing off | 0 |
+| `grid` | The spacing of a grid that square walls are moved to. 0 turns it off | 0 |
 
 The call fails with a `Problem` if the outline has fewer than three different corners or already crosses or touches itself, or if a pin, an option or a coordinate is out of range. Coordinates go up to 1e150 either way.
 
@@ -43,11 +44,25 @@ Each edge is judged by its own angle, so set `wobble` if your walls have many po
 - A pinned point is never inside a stretch. More points are also kept wherever the outline would otherwise cross or touch itself, turn inside out or have fewer than three corners.
 - A stretch has the angle of its two traced ends. So a wall that's only a few pixels long may fall outside the tolerance.
 
+## Putting walls on a grid
+With a `grid` of 0.1, a room that would come back as 4.01 by 2.99 comes back as 4 by 3. The grid's lines run along the main direction and across it, and two of them meet at (0,0). So give a `direction` if several outlines should share one grid. A `grid` that's negative or not finite is refused as `:bad_grid`.
+
+After snapping, merging and aligning, each wall that's snapped to a square heading moves sideways to the nearest grid line that runs its way. One that's halfway goes farther along the main direction, or along heading 90. Diagonal walls, and edges and stretches that aren't snapped, stay on their lines, and their ends slide to meet the walls. Only corners move: the direction, the fates, the stretches and which corners survive are as they are without a grid.
+
+**A wall goes all the way to that line, or stays where it was and is listed in `off_grid`.** It stays if its move would:
+- move a pinned corner
+- take a corner farther than `max_move` from where you traced it, or leave a dropped point that far from its edge. Snapping has used some of that limit, and the grid may move a square corner another 0.71 of its spacing
+- make the outline cross or touch itself, or reverse an edge or leave it no length, as when both sides of a narrow slot have the same nearest line
+- slide a corner over 32 times as far from the origin as your farthest point, where rounding is too coarse
+
+If the walls can all go together, they do. Otherwise they go one at a time, longest first, until none that's left can. That may, rarely, leave some that could only have gone together. Unlike a snap, the grid may squeeze an edge to a sliver or draw a corner out to a spike, within your limit.
+
 ## What you get back
 - `corners` is the tidied outline, with the position that each corner had in yours. `points()` gives just the points.
 - `direction` is the main direction, which headings are measured from.
 - `edges` has an entry for each of your edges, with the tidied edge that it's now part of, and its fate. `headings()` and `given_up()` list the snaps that were made and given up.
 - `stretches` has each stretch's `first_edge`, `edge_count` and `fate`, in order of their first edges. One may run past your last point. `headings()` gives a smoothed edge its stretch's heading, and `given_up()` has a stretch once, under its first edge.
+- `off_grid` has the number of each tidied edge that isn't a square wall on a grid line, in rising order, so it's what is left to measure by hand. Tidied edge k runs from `corners[k]` to the next. With `grid` 0 it's empty.
 
 | Fate | The edge |
 |-|-|
@@ -59,7 +74,7 @@ Each edge is judged by its own angle, so set `wobble` if your walls have many po
 
 Neighboring edges with one heading are a wall. A wall is tried whole and then in pieces, and each piece takes in any snapped neighbor that has its heading.
 
-A jog isn't merged if its wall would then lie more than a quarter of `max_move` from the line that keeps your outline's area. It goes to the wall on its other side, or else stays and is snapped like any other edge. Like any other, it can then be in the way of a neighbor's snap. A wall with a pinned corner is exempt, and aligning may still move a wall farther.
+A jog isn't merged if its wall would then lie more than a quarter of `max_move` from the line that keeps your outline's area. It goes to the wall on its other side, or else stays and is snapped like any other edge. Like any other, it can then be in the way of a neighbor's snap. A wall with a pinned corner is exempt, and aligning or the grid may still move a wall farther.
 
 | Obstacle | Why the snap was given up |
 |-|-|
@@ -73,7 +88,7 @@ Longer walls win when snaps conflict. The search is greedy, so it may give up a 
 ## What's proved, checked and tested
 The claims are on `square_up` in squaring.stet, and their terms are in promises.stet and at the tops of core/ring.stet and core/proofs/stretches.stet.
 
-**Proved,** for every call that returns an answer, with any `wobble`, and with distances and angles as F64 arithmetic gives them:
+**Proved,** for every call that returns an answer, with any `wobble` and `grid`, and with distances and angles as F64 arithmetic gives them:
 - No surviving corner is farther than `max_move` from the point that it came from.
 - Every pinned point is a corner of the tidied outline, exactly where it was.
 - No two edges of the tidied outline cross or touch, except that neighbors share their corner. The proof covers every step and every pair of edges. It stops at the tests of one pair, `touches` and `doubles_back` in core/geometry.stet. That those are exact is only tested.
@@ -84,23 +99,27 @@ The claims are on `square_up` in squaring.stet, and their terms are in promises.
 - There's exactly one entry for each of your edges, and it names the tidied edge whose two corners it lay between.
 - An edge is reported as smoothed exactly if it has a length and is in a stretch that's listed. With `wobble` 0 there are no stretches.
 - Every point inside a stretch is within `wobble` of the segment between the stretch's traced ends.
+- `off_grid` only has numbers of tidied edges, in rising order. With `grid` 0 it's empty.
 
 It isn't proved that a call never panics, or that it ends.
 
 **Checked on every call:**
 - An edge or a stretch that's outside the tolerance or given up stays on the line through its traced ends. Each slide of a corner is measured, and refused if it strays by more than rounding. That's 32 times `F64.epsilon()` of the slide's length, or of your farthest point's distance from the origin. It's proved that no answer gets around this check.
 - A merge is refused if it would drag an unpinned wall more than a quarter of `max_move`. It's proved, on `snap_walls` and `merge_jogs`, that no wall gets around this check before aligning. That it measures from the right line is only tested.
+- With a grid, both ends of every tidied edge that isn't in `off_grid` are on one grid line, to within 128 times `F64.epsilon()` of your farthest point's distance from the origin. The finished edges are measured, and listed if they aren't. It's proved that no answer gets around this check. That the grid's axes are worked out rightly from `direction` is only tested.
 - A wall or a stretch only ever replaces whole edges of the outline so far. The proofs rely on this, and the call panics if a bug has broken it.
 
 **Only tested,** on examples and on random outlines, against a separate checker in tests/rules.tests:
 - Snapped edges and stretches run along their headings, to within rounding. That grows with your farthest point's distance from the origin, and is about 1e-14 of it.
 - No corner ends up within rounding of another edge, unless it was traced that close. The proof above only rules out touching exactly.
 - A point that's dropped, by smoothing or otherwise, is within `max_move` of the edge that replaces it. At least three corners are left, and the outline runs the same way around as before.
-- A wall that took in a jog is within a quarter of `max_move` of the line that keeps the area, unless it has a pin or shares its line with another wall.
+- Without a grid, a wall that took in a jog is within a quarter of `max_move` of the line that keeps the area, unless it has a pin or shares its line with another wall.
 - An edge that's given up was within the tolerance, and one that's reported as outside it wasn't.
 - An obstacle agrees with the pins and with the room that the edge had. The checker allows for any place where the edge's neighbors may have been when it was tried, and doesn't tell `:would_cross` from `:would_distort`. It doesn't work out the room for `:too_far` on or beside a stretch.
 - Stretches are listed in order, don't overlap, have no pin inside and have at least two edges with a length. They have the same ends from another starting point or the other way around, apart from the ties in NOTES.md.
 - Two neighbors that would make a stretch are only left apart if a rule forbids it. The checker is generous about what may be the end of a wing.
+- The direction, the fates, the stretches and which corners survive are the same with a grid as without. Part of that is proved, on `put_on_grid`: it changes no line but a square wall's, and no wall's edges or heading.
+- A square wall goes to its nearest grid line. If it's in `off_grid`, it hasn't moved, and moving it alone would break a rule. Every other edge stays on its line, and is listed.
 - Valid outlines are accepted, and others are refused for the right reason.
 
 **Only tested on examples,** and on random houses, terraces and fronts:
@@ -108,9 +127,10 @@ It isn't proved that a call never panics, or that it ends.
 - Jogs that only fit together are merged together, a wall that can't take them all takes the nearer ones, and those that it leaves go to the wall on their other side.
 - Walls that are aligned were at most `max_jog` apart once they were snapped.
 - Longer walls win, a wall keeps the area, and the limits in NOTES.md on jogs, gaps, slivers and spikes are where it says.
+- A wall that's halfway between grid lines goes the right way, the longer of two that conflict gets its line, and walls that can all go together do.
 - Stretches end at the real corners of pen and pixel traces, and thin wings keep their ends.
 
 ## Speed
-An outline of 100,000 corners takes about a second, and a comb of 400,000 whose teeth all have to be aligned takes about four (test/large.stet). Smoothing adds under a second for 100,000 points, and saves time where it drops most of them. Two kinds of outline are known to take time that grows with the square of their size:
+An outline of 100,000 corners takes about a second, and a comb of 400,000 whose teeth all have to be aligned takes about four (test/large.stet). Smoothing adds under a second for 100,000 points, and saves time where it drops most of them. A grid adds about half a second for 100,000 corners, and makes the spiral below take three or four times as long. Two kinds of outline are known to take time that grows with the square of their size:
 - Thousands of long edges whose bounding boxes overlap. At 20,000 corners a tight spiral takes about 3 seconds, a star 5, and a slanted comb with very long teeth 10.
 - Thousands of walls that are nearly in line but can't be aligned, as when they're pinned. That takes about 4 seconds at 20,000 corners.
