@@ -91,23 +91,22 @@ The claims are on `square_up` in squaring.stet, and their terms are in promises.
 **Proved,** for every call that returns an answer, with any `wobble` and `grid`, and with distances and angles as F64 arithmetic gives them:
 - No surviving corner is farther than `max_move` from the point that it came from.
 - Every pinned point is a corner of the tidied outline, exactly where it was.
-- No two edges of the tidied outline cross or touch, except that neighbors share their corner. The proof covers every step and every pair of edges. It stops at the tests of one pair, `touches` and `doubles_back` in core/geometry.stet. That those are exact is only tested.
+- No two edges of the tidied outline cross or touch, except that neighbors share their corner. The proof covers every pair of edges, but trusts the package's own test of whether two edges meet (`segments_clash` in core/ring.stet). That this test is right is only tested.
 - An edge or a stretch is only reported as snapped to a heading that it was within the tolerance of.
 - Headings are measured from your `direction` if you give one, and none is diagonal if you turn those off.
-- An edge or a stretch is only reported as merged if it's no longer than `max_jog`.
+- An edge or a stretch is only reported as merged if it's no longer than `max_jog`. A stretch is measured straight from end to end.
 - The corners come in the order that you traced them, and none comes twice.
 - There's exactly one entry for each of your edges, and it names the tidied edge whose two corners it lay between.
 - An edge is reported as smoothed exactly if it has a length and is in a stretch that's listed. With `wobble` 0 there are no stretches.
 - Every point inside a stretch is within `wobble` of the segment between the stretch's traced ends.
 - `off_grid` only has numbers of tidied edges, in rising order. With `grid` 0 it's empty.
 
-It isn't proved that a call never panics, or that it ends.
+These rules limit what may happen to your outline. They don't say that anything gets straightened, or that a wall goes to the best place within your limit. They cover the fates in `edges` and `stretches`, but the lists that `headings()` and `given_up()` make from those are only tested. It isn't proved that a call ends, or that it never panics. The proofs rely on some internal checks, which panic if a bug has broken them.
 
-**Checked on every call:**
-- An edge or a stretch that's outside the tolerance or given up stays on the line through its traced ends. Each slide of a corner is measured, and refused if it strays by more than rounding. That's 32 times `F64.epsilon()` of the slide's length, or of your farthest point's distance from the origin. It's proved that no answer gets around this check.
-- A merge is refused if it would drag an unpinned wall more than a quarter of `max_move`. It's proved, on `snap_walls` and `merge_jogs`, that no wall gets around this check before aligning. That it measures from the right line is only tested.
-- With a grid, both ends of every tidied edge that isn't in `off_grid` are on one grid line, to within 128 times `F64.epsilon()` of your farthest point's distance from the origin. The finished edges are measured, and listed if they aren't. It's proved that no answer gets around this check. That the grid's axes are worked out rightly from `direction` is only tested.
-- A wall or a stretch only ever replaces whole edges of the outline so far. The proofs rely on this, and the call panics if a bug has broken it.
+**Checked on every call,** with a proof that the check can't be skipped:
+- An edge or a stretch that's outside the tolerance or given up stays on the line through its traced ends, to within rounding. That's about 7e-15 of your farthest point's distance from the origin, or of how far the corner slid if that's more.
+- A jog isn't merged if that would put an unpinned wall more than a quarter of `max_move` from the line that keeps the area. The proof only covers snapping and merging, since aligning or the grid may then move the wall farther. That the check uses the right line and the right limit is only tested.
+- With a grid, both ends of every tidied edge that isn't in `off_grid` are on one grid line, to within about 3e-14 of your farthest point's distance from the origin. That the grid's lines run along and across `direction` is only tested, and so is that walls do get moved to them.
 
 **Only tested,** on examples and on random outlines, against a separate checker in tests/rules.tests:
 - Snapped edges and stretches run along their headings, to within rounding. That grows with your farthest point's distance from the origin, and is about 1e-14 of it.
@@ -118,7 +117,7 @@ It isn't proved that a call never panics, or that it ends.
 - An obstacle agrees with the pins and with the room that the edge had. The checker allows for any place where the edge's neighbors may have been when it was tried, and doesn't tell `:would_cross` from `:would_distort`. It doesn't work out the room for `:too_far` on or beside a stretch.
 - Stretches are listed in order, don't overlap, have no pin inside and have at least two edges with a length. They have the same ends from another starting point or the other way around, apart from the ties in NOTES.md.
 - Two neighbors that would make a stretch are only left apart if a rule forbids it. The checker is generous about what may be the end of a wing.
-- The direction, the fates, the stretches and which corners survive are the same with a grid as without. Part of that is proved, on `put_on_grid`: it changes no line but a square wall's, and no wall's edges or heading.
+- The direction, the fates, the stretches and which corners survive are the same with a grid as without. It's proved of the grid step alone (`put_on_grid`) that it moves no line but a square wall's, and changes no wall's edges or heading.
 - A square wall goes to its nearest grid line. If it's in `off_grid`, it hasn't moved, and moving it alone would break a rule. Every other edge stays on its line, and is listed.
 - Valid outlines are accepted, and others are refused for the right reason.
 
@@ -126,7 +125,7 @@ It isn't proved that a call never panics, or that it ends.
 - The direction is a good one, and snaps, merges and alignments do get made.
 - Jogs that only fit together are merged together, a wall that can't take them all takes the nearer ones, and those that it leaves go to the wall on their other side.
 - Walls that are aligned were at most `max_jog` apart once they were snapped.
-- Longer walls win, a wall keeps the area, and the limits in NOTES.md on jogs, gaps, slivers and spikes are where it says.
+- Longer walls win, a wall keeps the area, and the limits in NOTES.md on jogs, gaps, slivers and spikes are where it says. REVIEWS.md has an outline where the longer wall loses, and one where the area isn't kept.
 - A wall that's halfway between grid lines goes the right way, the longer of two that conflict gets its line, and walls that can all go together do.
 - Stretches end at the real corners of pen and pixel traces, and thin wings keep their ends.
 
