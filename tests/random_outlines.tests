@@ -2,7 +2,7 @@
 
 import random { Rng }
 import squaring { Options, Point, Squared, square_up }
-import ../shapes { around_pixels, densely, points, retraced, rotated }
+import ../shapes { around_pixels, densely, l_shape, points, retraced, rotated }
 import ./plane { step_at }
 import ./rules { expect_no_pinch, expect_rules, is_simple }
 
@@ -41,6 +41,21 @@ fn shaken(edit rng: Rng, corners: [Point]) -> List<Point> {
   }
 
   traced.map(point => point + Point { x: rng.float() - 0.5, y: rng.float() - 0.5 } * noise)
+}
+
+// A plain plan whose corners are so far out that many of its walls only just fit, or just don't.
+fn crooked(edit rng: Rng) -> List<Point> {
+  plans = [
+    l_shape(),
+    points([(0, 0), (20, 0), (20, 4), (3, 4)]),
+    points([(0, 0), (30, 0), (40, 1), (40, 9), (30, 8), (0, 8)]),
+    points([(0, 0), (9, 0), (9, 3), (6, 6), (4, 6), (4, 9), (3.7, 9), (3.7, 6), (0, 6)]),
+  ]
+
+  noise = pick(edit rng, [0.3, 0.6, 0.9])
+  plans[rng.below(plans.size)].map(
+    point => point + Point { x: rng.float() - 0.5, y: rng.float() - 0.5 } * noise
+  )
 }
 
 // Spikes around a center, which may be squashed until the whole outline is a sliver.
@@ -169,6 +184,11 @@ test "mazes keep the rules" (seed: Int) {
 test "buildings keep the rules" (seed: Int) {
   var rng = random.new(seed)
   for _ in 0..outlines_per_seed { try_outline(edit rng, building(edit rng)) }
+}
+
+test "crooked plans keep the rules" (seed: Int) {
+  var rng = random.new(seed)
+  for _ in 0..outlines_per_seed { try_outline(edit rng, crooked(edit rng)) }
 }
 
 test "ragged fronts keep the rules" (seed: Int) {
