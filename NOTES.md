@@ -1,8 +1,7 @@
 # Notes
 
 ## Open questions
-- **What if a wall can't reach its grid line without breaking a rule that must always hold?** The ticket doesn't say. Taken as: the rule wins, and the wall stays where it was and is listed in `off_grid`.
-- **May the grid leave a sliver or a spike that a snap would be given up for?** Taken as yes, since the ticket moves every square wall and `:would_distort` is only a rule for snaps. So a small cut corner may be left with under a quarter of its length, though it never vanishes or is reversed.
+- **Does an estimate cost a snap if it gives none up?** It may still leave an edge outside the tolerance, or merge it, where the longest edge's direction would snap it. Taken as yes, since rule 17 has to hold, so the direction changes there too. A merged edge doesn't count as snapped for that rule.
 
 ## Rules that must always hold
 They're measured against the trace that I gave, with any `wobble` and any `grid`.
@@ -22,6 +21,7 @@ They're measured against the trace that I gave, with any `wobble` and any `grid`
 14. A grid only moves corners. The direction, the fates, the stretches and which corners survive are as they are without it.
 15. A square wall goes all the way to its nearest grid line, or stays on its own. No other edge leaves its line.
 16. With `grid` 0, no wall is moved to a grid and `off_grid` is empty.
+17. If I give no direction, at least as much of my outline's length is snapped as if I had given that of my longest nearly square edge or stretch. If several are the longest, any of them will do.
 
 ## Other rules
 - An outline is one closed ring. There are no holes and no open paths.
@@ -45,7 +45,8 @@ They're measured against the trace that I gave, with any `wobble` and any `grid`
 - Walls only share a line if every two of them were within `max_jog` of each other. Those nearest to the longest get the first chance.
 - Walls are only aligned if they're farther apart along their line than across it, so a narrow neck is never pinched shut.
 - A wall is placed where it keeps the outline's area, as far as the limit, the pins and its neighbors allow. The area of its jogs and nicks themselves is left out of that, unless rule 10 needs it counted. Aligned walls go to their mean line, weighted by length.
-- The estimated direction is a mean of the nearly square edges, weighted by length. If that costs a snap, the directions of the median wall and of the longest wall that's pinned at both ends are tried too. The one that snaps the most length wins, and then the one that moves the corners least.
+- The estimated direction is a mean of the nearly square edges, weighted by length. If that costs a snap, the directions of the median wall and of the longest wall that's pinned at both ends are tried too. The one that snaps or merges the most length wins, and then the one that moves the corners least.
+- The direction of the longest nearly square edge only replaces that if it snaps more length. An edge is nearly square if it's within the tolerance of a square heading, by the mean or by the direction that has won so far.
 - Of several equal points in a row, the last survives, and takes over any pin on the others.
 - Once a stretch is made, these rules treat it as one edge. The area that they keep is that of the whole trace, with the dropped points counted.
 - Stretches don't overlap, and have no pinned point inside. Two neighbors that would make a stretch are joined, unless that would drop a pin, sharpen a blunt end, or make the outline cross or touch itself, turn inside out or have fewer than three corners.
@@ -56,6 +57,8 @@ They're measured against the trace that I gave, with any `wobble` and any `grid`
 - Smoothing counts coming within rounding as touching, as a snap does.
 - A stretch's first edge has a length. Its count includes the edges of no length inside it and at its end, which are still merged and have no heading.
 - A snap is given up as `:too_far` if it would leave a point that smoothing dropped beyond my limit, on its own stretch or on a neighbor.
+- A wall that can't reach its grid line without breaking a rule that must always hold stays where it was, and is listed in `off_grid`.
+- The grid may leave a sliver or a spike that a snap would be given up for, though no edge vanishes or is reversed.
 - If all the square walls can go to the grid together, they do. Otherwise they go one at a time, and those that are held back are tried again until none can move.
 - The longest wall goes to the grid first. Of equally long ones it's the nearest to its line, and then the one whose middle is farthest along the main direction, and then along heading 90.
 - A wall that's within rounding of halfway between two grid lines is halfway, as 0.35 is on a grid of 0.1.

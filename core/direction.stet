@@ -80,6 +80,15 @@ pub fn other_directions(survey: Survey) -> List<F64> {
   })
 }
 
+// Returns the direction of the longest edge that's nearly square, if any is.
+pub fn longest_edge_direction(survey: Survey) -> F64? {
+  square = List
+    .filled_by(survey.outline.edge_count(), edge => edge)
+    .filter(edge => survey.heading(edge) is some(heading) and is_square(heading))
+    .map(edge => survey.outline.edge(edge).step())
+  nearest_zero(angle_of(try square.max_by(step => step.length())), 90.0)
+}
+
 fn vote_of(survey: Survey, wall: Wall) -> Vote {
   chord = survey.outline.point(wall.end()) - survey.outline.point(wall.first)
   Vote { angle: survey.compass.deviation(chord, wall.heading), length: chord.length() }

@@ -2,7 +2,7 @@
 
 import ./aligning { align_walls }
 import ./compass { Compass }
-import ./direction { other_directions }
+import ./direction { longest_edge_direction, other_directions }
 import ./draft { Draft, Obstacle }
 import ./merging { merge_jogs }
 import ./outline { Outline }
@@ -41,20 +41,41 @@ pub fn tidy(outline: Outline, compass: Compass, max_move: F64, max_jog: F64) -> 
 }
 
 // Like `tidy`, for a direction that's only an estimate. If it costs some snaps, this tries the
-// others that the walls suggest, and keeps the best.
+// others that the walls suggest, and keeps the best. The longest edge's then wins if it snaps more.
 pub fn tidy_near(outline: Outline, estimate: Compass, max_move: F64, max_jog: F64) -> Tidied {
   proved require outline.is_simple()
   claim result.is_for(outline, estimate.tolerance, max_move, max_jog)
   claim result.survey.compass.has_diagonals == estimate.has_diagonals
 
   var best = tidy(outline, estimate, max_move, max_jog)
+  var waiting: List<F64?> = [longest_edge_direction(best.survey)]
   for direction in other_directions(best.survey) {
     if not best.gave_up_a_snap() { break }
     other = tidy(outline, Compass { ..estimate, direction }, max_move, max_jog)
     if other.is_better_than(best) { best = other }
   }
 
+  // Which edges are nearly square depends on the direction, so each winner names its own longest.
+  waiting.push_unique(longest_edge_direction(best.survey))
+  while waiting.pop() is some(longest) {
+    compass = Compass { ..estimate, direction: longest else continue }
+    if not best.may_snap_more_with(compass) { continue }
+
+    other = tidy(outline, compass, max_move, max_jog)
+    if other.snapped_length() > best.snapped_length() {
+      best = other
+      waiting.push_unique(longest_edge_direction(best.survey))
+    }
+  }
+
   best
+}
+
+// Even if no snap was given up, another direction may bring more edges within the tolerance.
+fn Tidied.may_snap_more_with(self, compass: Compass) -> Bool {
+  compass != @survey.compass
+    and @length_of(edge => compass.heading_of(@survey.outline.edge(edge).step()) is not none)
+      > @snapped_length()
 }
 
 fn Tidied.gave_up_a_snap(self) -> Bool {
@@ -62,7 +83,7 @@ fn Tidied.gave_up_a_snap(self) -> Bool {
 }
 
 fn Tidied.is_better_than(self, other: Tidied) -> Bool {
-  gain = @snapped_length() - other.snapped_length()
+  gain = @snapped_or_merged_length() - other.snapped_or_merged_length()
   gain > 0.0 or (gain == 0.0 and @total_movement() < other.total_movement())
 }
 
@@ -71,10 +92,20 @@ fn Tidied.total_movement(self) -> F64 {
     .sum(side => @draft.corner(side.first).distance_to(@draft.outline.point(side.first)))
 }
 
+fn Tidied.snapped_or_merged_length(self) -> F64 {
+  @length_of(edge => @draft.side_at(edge).line is not none)
+}
+
 fn Tidied.snapped_length(self) -> F64 {
+  @length_of(
+    edge => @draft.side_at(edge).line is some(line) and @survey.heading(edge) == line.heading
+  )
+}
+
+fn Tidied.length_of(self, is_counted: fn(Size) -> Bool) -> F64 {
   var total = 0.0
   for edge in 0..@survey.outline.edge_count() {
-    if @draft.side_at(edge).line is not none { total += @survey.outline.edge(edge).length() }
+    if is_counted(edge) { total += @survey.outline.edge(edge).length() }
   }
 
   total

@@ -32,3 +32,10 @@ test "a diagonal doesn't set the direction, though it's the longest edge" {
   room = points([(0, 0), (10, 0), (10, 2), (2, 10.3), (0, 10.3)])
   expect_each_tracing(room, usual, points([(0, 0), (10, 0), (10, 2.15), (1.85, 10.3), (0, 10.3)]))
 }
+
+test "an estimate costs a snap if it leaves an edge outside the tolerance, too" {
+  // The leaning sides pull the mean to 0.9, and the cut corner is 9.4 short of 135.
+  room = points([(0, 0), (20, 0), (19.65, 5), (18.935, 6), (-0.42, 6)])
+  squared = square_up(room, usual)
+  expect squared.direction == 0.0 and squared.headings() == [0, 90, 135, 180, 270]
+}
