@@ -1,15 +1,17 @@
-import ../shapes { points }
+import random { Rng }
+import ../shapes { points, rotated }
 import ./compass { Compass }
 import ./geometry { Point }
 import ./outline { Outline }
+
+const page = Compass { direction: 0.0, tolerance: 10.0, has_diagonals: true }
 
 data Snapped { corners: List<Point>, given_up: List<(Int, Obstacle)> }
 
 // Snaps an outline to the axes, with a tolerance of 10 degrees.
 fn snap(traced: [Point], max_move: F64, pinned: [Int] = []) -> Snapped {
   outline = Outline(traced, pinned)
-  survey =
-    Survey(outline, Compass { direction: 0.0, tolerance: 10.0, has_diagonals: true }, max_move)
+  survey = Survey(outline, page, max_move)
   var draft = Draft(outline, max_move), given_up = List<(Int, Obstacle)>()
   for edge, met in snap_walls(survey, edit draft) {
     if met is some(obstacle) and draft.side_at(edge).line is none {
@@ -110,4 +112,44 @@ test "walls of short edges are snapped together, though either alone would rever
     points([(0, 0), (10, 0.4), (10, 0.45), (10.4, 6), (10.35, 6), (0, 6.4), (0, 6.35), (0, 0.05)])
   snapped = snap(traced, 0.4)
   expect snapped.corners.size == 4 and snapped.given_up == []
+}
+
+// A shaky walk that turns to another heading at each corner. It often crosses itself.
+fn shaky_walk(edit rng: Rng) -> List<Point> {
+  var corners = List<Point>(), at = Point { x: 0.0, y: 0.0 }, degrees = 0.0
+  for _ in 0..rng.between(4, 7) {
+    corners.push(at + Point { x: rng.float(), y: rng.float() } * 0.7)
+    degrees += 45.0 * F64(rng.between(1, 7))
+    at += rotated(points([([0.5, 3.0, 6.0, 12.0][rng.below(4)], 0.0)]), degrees)[0]
+  }
+
+  corners
+}
+
+test "a wall that's given up wouldn't fit with the shorter ones left as traced" (seed: Int) {
+  var rng = random.new(seed)
+  for _ in 0..200 {
+    outline = Outline(shaky_walk(edit rng), []) catch :crosses_itself(_, _) { continue }
+    survey = Survey(outline, page, 0.0)
+    var draft = Draft(outline, 0.3), longer = List<Side>()
+    _ = snap_walls(survey, edit draft)
+
+    for wall in survey.walls().sorted_by(wall => -survey.length(wall)) {
+      side = draft.side_at(wall.first)
+      if wall_at(draft, wall.first) == wall {
+        longer.push(side)
+        continue
+      }
+
+      // A longer wall may need a shorter one's snap, and then that has to stay.
+      var bare = Draft(outline, 0.3)
+      bare.try_together(longer)
+      if longer.all(other => bare.side_at(other.first) == other) {
+        expect try_wall(survey, edit bare, wall) is not none
+      }
+
+      // This wall's pieces may have moved since the shorter walls were tried.
+      if wall.count > 1 { break }
+    }
+  }
 }
