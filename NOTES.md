@@ -1,6 +1,7 @@
 # Notes
 
 ## Open questions
+- **Which direction should (0,0) (9,0.5) (9.5,5) (4,5) get if none is given?** With tolerance 10 and `max_move` 0.3, the ticket's case 4 asks for 0, which snaps 14.5 of its length. But the front's direction of 3.18 snaps the diagonal too, and 20.9 in all, so that case and rule 17 can't both hold. Taken as: the rule wins. The front is snapped either way. If only square snaps counted for the rule, the case would hold.
 - **Does an estimate cost a snap if it gives none up?** It may still leave an edge outside the tolerance, or merge it, where the longest edge's direction would snap it. Taken as yes, since rule 17 has to hold, so the direction changes there too. A merged edge doesn't count as snapped for that rule.
 
 ## Rules that must always hold
@@ -32,6 +33,7 @@ They're measured against the trace that I gave, with any `wobble` and any `grid`
 - A jog or a nick that's left after snapping is offered again to the snapped walls beside it, longest first. An edge that isn't snapped never takes one in.
 - Rule 10 measures the whole wall, with the area of every jog and nick that it has taken in. It only holds back merges: it's never itself a reason to give up a snap, and aligning or the grid may move a wall farther.
 - A wall that can't take in all of its steps may take in fewer. The rest are offered to the wall on their other side, and those that neither takes are snapped like any other edge.
+- A wall that has no jogs and doesn't fit undoes the snaps of shorter walls that are in its way, and they're tried again after it. A merge never undoes a snap, and a wall that was handed another's steps keeps its own snap.
 - A step that stays may cost a snap. A neighbor that could only be snapped by reversing it is given up.
 - If steps that rule 10 left are in the way of their wall's snap, they're offered before it's given up. That's skipped if they have over 32 edges, or the other wall is partway through being snapped in pieces.
 - The short end of something narrow, between two walls that run opposite ways, is never merged.

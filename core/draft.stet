@@ -72,7 +72,7 @@ pub fn Draft.new(outline: Outline, max_move: F64) -> Draft {
   Draft { outline, max_move, slack: rounding * largest, winding, sides, ring }
 }
 
-fn traced_side(edge: Size) -> Side { Side { first: edge, count: 1, line: none } }
+pub fn traced_side(edge: Size) -> Side { Side { first: edge, count: 1, line: none } }
 
 pub spec fn Side.is_traced(self) -> Bool { @count == 1 and @line is none }
 
@@ -170,6 +170,58 @@ pub fn Draft.try_side(edit self, side: Side) -> Obstacle? {
   obstacle
 }
 
+// Like `try_side`, but takes out sides that give way until the rules hold, and returns those. If
+// that isn't enough, it leaves the draft as it was.
+pub fn Draft.try_displacing(
+  edit self,
+  side: Side,
+  gives_way: pure fn(Side) -> Bool,
+) -> List<Side>? {
+  proved require @is_valid()
+  claim @is_valid() and @has_terms_of(old self)
+  claim every edge, now in @sides {
+    identical(now, side) or identical(now, (old @sides)[edge]) or now.is_traced()
+  }
+
+  replaced = List.filled_by(side.count, i => @side_at(side.first + i))
+  @cover(side)
+
+  var displaced = List<Side>(), unchecked = @with_neighbors(side).map(near => near.first)
+  while unchecked.pop() is some(edge) {
+    if @obstacle_to(@side_at(edge)) is none { continue }
+
+    unchecked.push(edge)
+    suspects =
+      @suspects(@side_at(edge)).filter(other => other.first != side.first and gives_way(other))
+    culprit = @shortest(suspects) else break
+    @release(@side_at(culprit.first), edit unchecked)
+    displaced.push(culprit)
+  }
+
+  if unchecked.is_empty() and not @is_inside_out() { return displaced }
+
+  for other in displaced { @cover(other) }
+  @put(side.first, replaced)
+  none
+}
+
+// Says whether any side that gives way is near enough to be in the way of a snap from one corner to
+// another. Such a snap moves its two neighbors too.
+pub fn Draft.has_rival(self, start: Int, end: Int, gives_way: pure fn(Side) -> Bool) -> Bool {
+  (before, after) = (@drawn(@side_at(start - 1)), @drawn(@side_at(end)))
+
+  // A corner may go from one end of its limit to the other.
+  reach = 2.0 * @max_move + slacks_to_touch * @slack
+  bounds = before.bounds().including(after.bounds()).widened(reach)
+
+  // A huge limit makes the bounds infinite, and they then overlap even the ring's spare slots.
+  @ring.find_near(bounds, slot => slot < @sides.size and gives_way(@sides[slot])) is not none
+}
+
+fn Draft.shortest(self, sides: [Side]) -> Side? {
+  sides.min_by(side => @traced_segment(side).length())
+}
+
 // Puts in sides that don't overlap all at once, and then takes some out again until the rules hold.
 // This gets past obstacles that stop each side by itself, as with the two walls of a narrow
 // passage. No side may have been snapped yet.
@@ -189,7 +241,7 @@ pub fn Draft.try_together(edit self, sides: [Side]) {
     side = @side_at(edge)
     if @obstacle_to(side) is none { continue }
 
-    culprit = @suspects(side).min_by(suspect => @traced_segment(suspect).length()) else {
+    culprit = @shortest(@suspects(side)) else {
       panic("sides that are as they were traced keep the rules")
     }
 

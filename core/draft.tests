@@ -103,6 +103,23 @@ test "when sides that go in together clash, the shorter is taken out" {
   expect draft.all_sides().filter(side => side.line is not none).map(side => side.first) == [0, 2]
 }
 
+test "a side displaces all that are in its way, or none" {
+  // The bottom wall is raised past the lowered floors of two notches.
+  notch = points([(4, 6), (3, 1), (2, 1), (1, 6)])
+  back = notch.map(point => point + Point { x: 5.0, y: 0.0 }) + notch
+  var draft = Draft(Outline(points([(0, 6), (0, 0), (10, 0), (10, 6)]) + back, []), 1.0)
+  draft.try_together([snapped(2, 1, 90, -10.1), snapped(5, 1, 180, -0.4), snapped(9, 1, 180, -0.4)])
+  before = copy draft
+
+  (raised, stubborn) = (snapped(1, 1, 0, 0.6), each(5, 9))
+  expect draft.try_displacing(raised, side => side.first != stubborn) is none
+  expect draft.sides == before.sides and draft.ring.links == before.ring.links
+
+  displaced = draft.try_displacing(raised, _ => true) else panic("they all give way")
+  expect displaced.map(side => side.first).sorted() == [5, 9]
+  expect draft.all_sides().filter(side => side.line is not none).map(side => side.first) == [1, 2]
+}
+
 test "sides that together turn the outline inside out are taken out" {
   crescent = points([(0, 0), (5, -0.2), (10, 0), (5, -0.1)])
   var draft = Draft(Outline(crescent, []), 0.5)

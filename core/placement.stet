@@ -61,8 +61,9 @@ pub fn side_for(survey: Survey, wall: Wall, offset: F64) -> Side {
 }
 
 // Returns the snapped wall that an edge is in.
-pub fn wall_at(draft: Draft, edge: Int) -> Wall? {
-  side = draft.side_at(edge)
+pub fn wall_at(draft: Draft, edge: Int) -> Wall? { wall_of(draft.side_at(edge)) }
+
+pub fn wall_of(side: Side) -> Wall? {
   Wall { first: side.first, count: side.count, heading: try side.line?.heading }
 }
 
@@ -157,6 +158,13 @@ pub fn best_offset(survey: Survey, draft: Draft, wall: Wall, range: Range) -> F6
   if is_dragged(survey, draft, wall, nearest) { none } else { nearest }
 }
 
+// Returns the offset in a range that's nearest to one of a wall's ends, unless it would be dragged
+// there. Turning the wall about that end spares the neighbor there.
+pub fn offset_at(survey: Survey, draft: Draft, wall: Wall, range: Range, end: Int) -> F64? {
+  offset = range.nearest(across(survey, wall).dot(draft.corner(end)), draft.slack)
+  if is_dragged(survey, draft, wall, offset) { none } else { offset }
+}
+
 // Pins are only ignored in order to find out whether they're what stopped a snap.
 pub type Pins = kept | ignored
 
@@ -192,7 +200,7 @@ pub fn open_range(survey: Survey, draft: Draft, wall: Wall, pins: Pins = :kept) 
 }
 
 // Returns the offsets that a corner can reach by sliding along a neighbor, within the limit.
-fn sliding_range(draft: Draft, corner: Int, neighbor: Side, normal: Point) -> Range {
+pub fn sliding_range(draft: Draft, corner: Int, neighbor: Side, normal: Point) -> Range {
   traced = draft.outline.point(corner)
   line = neighbor.line else {
     course = draft.traced_segment(neighbor).step().unit()

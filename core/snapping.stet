@@ -1,9 +1,10 @@
 // Decides which walls are snapped. They're tried all together, and then the ones that are left over
 // are tried one at a time. Longer walls win, since they show the most.
 
+import ./displacing { displace }
 import ./draft { Draft, Obstacle, Side }
 import ./placement {
-  Pins, across, best_offset, drags_no_wall, is_allowed, is_dragged, is_in_place, is_sound,
+  Pins, best_offset, drags_no_wall, is_allowed, is_dragged, is_in_place, is_sound, offset_at,
   open_range, own_range, side_for, wall_at,
 }
 import ./walls { Survey, Wall, Way, joins }
@@ -23,6 +24,8 @@ pub fn snap_walls(survey: Survey, edit draft: Draft) -> List<Obstacle?> {
   walls = survey.walls()
   draft.try_together(walls.filter_map(wall => ideal_side(survey, draft, wall)))
 
+  // These went in ahead of their turn, so they give way to a longer wall that's left over.
+  early = copy draft.sides
   left_over = walls.filter(wall => draft.side_at(wall.first).line is none)
 
   // This has the wall that each edge is in, until that's tried.
@@ -31,7 +34,7 @@ pub fn snap_walls(survey: Survey, edit draft: Draft) -> List<Obstacle?> {
 
   var obstacles = List<Obstacle?>.filled(survey.outline.edge_count(), none)
   var waiting = Heap.of(left_over.map(wall => queued(survey, wall, false, false)), is_longer)
-  while waiting.pop(is_longer) is some(Queued { wall, was_cut_by_pin, was_held_back, .. }) {
+  while waiting.pop(is_longer) is some(Queued { wall, length, was_cut_by_pin, was_held_back }) {
     invariant is_sound(survey, draft) and can_merge_all(survey, untried)
     invariant every item in waiting.items() { survey.can_merge(item.wall) }
 
@@ -47,6 +50,17 @@ pub fn snap_walls(survey: Survey, edit draft: Draft) -> List<Obstacle?> {
     if was_held_back
         and Way.all.any(way => hand_over(survey, edit draft, wall, way, untried, obstacles)) {
       waiting.push(queued(survey, wall, was_cut_by_pin, was_held_back), is_longer)
+      continue
+    }
+
+    // A wall that has jogs may yet be snapped in pieces, and a merge isn't worth another's snap.
+    if not survey.has_jog(wall)
+        and displace(survey, edit draft, joined, length, early) is some(losers) {
+      for loser in losers {
+        mark(survey, edit untried, loser, loser)
+        waiting.push(queued(survey, loser, false, false), is_longer)
+      }
+
       continue
     }
 
@@ -148,10 +162,8 @@ pub fn try_wall(survey: Survey, edit draft: Draft, wall: Wall) -> Obstacle? {
   best = best_offset(survey, draft, wall, range) else return :too_far
   obstacle = try draft.try_side(side_for(survey, wall, best))
 
-  // Turning the wall about one of its ends spares the neighbor there.
   for end in [Int(wall.first), wall.end()] {
-    offset = range.nearest(across(survey, wall).dot(draft.corner(end)), draft.slack)
-    if is_dragged(survey, draft, wall, offset) { continue }
+    offset = offset_at(survey, draft, wall, range, end) else continue
     if draft.try_side(side_for(survey, wall, offset)) is none { return none }
   }
 

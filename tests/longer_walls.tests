@@ -1,28 +1,46 @@
 // A wall doesn't lose its snap to a shorter one.
 
-import squaring { Options, square_up }
+import squaring { Options, Point, square_up }
 import ../shapes { points }
 import ./tracings { expect_each_tracing }
 
 const usual = Options { tolerance: 10.0, max_move: 0.3 }
 const level = Options { ..usual, direction: 0.0 }
 
+fn long_room() -> List<Point> { points([(0, 0), (20, 0.5), (20.5, 4), (3, 4)]) }
+
+fn leveled_long_room() -> List<Point> { points([(0.18, 0.24), (19.963, 0.24), (20.5, 4), (3, 4)]) }
+
+fn short_room() -> List<Point> { points([(0, 0), (9, 0.5), (9.5, 5), (4, 5)]) }
+
 test "a long front wins against a short side, wherever the tracing began" {
-  (room, expected) = each(
-    (
-      [(0.0, 0.0), (20.0, 0.5), (20.5, 4.0), (3.0, 4.0)],
-      [(0.18, 0.24), (19.963, 0.24), (20.5, 4.0), (3.0, 4.0)],
-    ),
-    (
-      [(0.0, 0.0), (9.0, 0.5), (9.5, 5.0), (4.0, 5.0)],
-      [(0.187, 0.234), (8.97, 0.234), (9.5, 5.0), (4.0, 5.0)],
-    ),
+  (room, options, expected) = each(
+    (long_room(), usual, leveled_long_room()),
+    (long_room(), level, leveled_long_room()),
+    (short_room(), level, points([(0.187, 0.234), (8.97, 0.234), (9.5, 5), (4, 5)])),
   )
 
-  options = each(usual, level)
-  expect_each_tracing(points(room), options, points(expected))
+  expect_each_tracing(room, options, expected)
 
-  squared = square_up(points(room), options)
+  squared = square_up(room, options)
   expect squared.headings() == [0, none, 180, none]
   expect squared.given_up().map(snap => snap.edge) == [1, 3]
+}
+
+// NOTES.md has an open question about this.
+test "the short room's front sets the direction if none is given, since that snaps more" {
+  expected = points([(-0.249, -0.014), (9, 0.5), (9.517, 5.154), (4.105, 4.853)])
+  expect_each_tracing(short_room(), usual, expected, 0.5.atan2(9.0).to_degrees())
+  expect square_up(short_room(), usual).headings() == [0, none, 180, 225]
+}
+
+test "a front wins as a whole, though each of its edges is shorter than the side" {
+  front = List.filled_by(10, i => Point { x: 2.0, y: 0.05 } * F64(i))
+  expect_each_tracing(front + long_room()[1..], level, leveled_long_room())
+}
+
+test "the longer side of a spike wins under the largest limit" {
+  spike = points([(0, 0), (10, 0), (1, 0.2)])
+  squared = square_up(spike, Options { ..level, max_move: F64.max_value(), max_jog: 0.0 })
+  expect squared.headings() == [0, none, none]
 }
