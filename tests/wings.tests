@@ -2,6 +2,7 @@
 
 import squaring { Options, Point, square_up }
 import ../shapes { around_pixels, densely, has_corners, points, retraced, rotated }
+import ./tracings { expect_each_tracing }
 
 const wobbly = Options { tolerance: 10.0, max_move: 0.3, wobble: 0.2 }
 
@@ -44,6 +45,18 @@ test "an end may be slanted, and a wing may taper" {
     room_with([(5.5, 6), (5.05, 9), (4.95, 9), (4.5, 6)]),
   )
 
+  expect square_up(room, wobbly).stretches == []
+}
+
+test "a point on its side doesn't cost a wing or a slot its slanted end" {
+  (extra, shoulder, tip) = each((8.6, 9.0, 9.4), (3.4, 3.0, 2.6))
+  traced = room_with([(5.2, 6), (5.2, extra), (5.2, shoulder), (5, tip), (5, 6)])
+  expect_each_tracing(traced, wobbly, room_with([(5.2, 6), (5.2, shoulder), (5, tip), (5, 6)]))
+}
+
+test "a short wing keeps an end that's only just blunt" {
+  room = room_with([(5.15, 6), (5.15, 7), (5, 7.4), (5, 6)])
+  expect_each_tracing(room, wobbly, room)
   expect square_up(room, wobbly).stretches == []
 }
 
