@@ -1,7 +1,10 @@
 // A thin wing or slot keeps its blunt end.
 
+import random { Rng }
 import squaring { Options, Point, square_up }
 import ../shapes { around_pixels, densely, has_corners, points, retraced, rotated }
+import ./pieces { pieces_of }
+import ./plane { step_at }
 import ./tracings { expect_each_tracing }
 
 const wobbly = Options { tolerance: 10.0, max_move: 0.3, wobble: 0.2 }
@@ -85,4 +88,61 @@ test "a nick in a corner that's too wide to be a wing is smoothed" {
 test "nor is a corner a wing if its sides only run close at the very tip" {
   room = room_with([(6, 6), (5.18, 8.2), (5.05, 9), (4.95, 9), (4.82, 8.2), (4, 6)])
   expect square_up(room, wobbly).corners.size == 7
+}
+
+// Returns a number in a range, and often one of its ends.
+fn drawn(edit rng: Rng, low: F64, high: F64) -> F64 {
+  low + (high - low) * [0.0, 1.0, rng.float(), rng.float().powi(4)][rng.below(4)]
+}
+
+// Returns the four corners of any wing or slot that's thin and blunt by NOTES.md.
+fn any_wing(edit rng: Rng) -> List<Point> {
+  degrees = if rng.chance(0.2) {
+    10.0 * F64(rng.between(2, 9))
+  } else {
+    drawn(edit rng, 20.0, 90.0)
+  }
+
+  end = step_at(90.0 + degrees) * drawn(edit rng, 0.01, 0.4999)
+  shoulder = Point { x: 5.0, y: drawn(edit rng, 0.8001, 5.0) }
+  tip = shoulder + end
+
+  // The sides may close in toward the base too, so long as they don't meet.
+  most = 12.499.to_radians().tan()
+  least = max(-most, 0.9 * end.x / (shoulder.y + tip.y))
+  flare = if rng.chance(0.3) { 0.0 } else { drawn(edit rng, least, most) }
+  right = Point { x: shoulder.x + flare * shoulder.y, y: 0.0 }
+  left = Point { x: tip.x - flare * tip.y, y: 0.0 }
+
+  outward = if rng.chance(0.5) { 1.0 } else { -1.0 }
+  [right, shoulder, tip, left].map(point => Point { ..point, y: 6.0 + outward * point.y })
+}
+
+// Adds points along each edge, which may be none, a few or many, and evenly spaced or not.
+fn with_any_points(edit rng: Rng, plan: [Point]) -> List<Point> {
+  var traced = List<Point>()
+  for i, corner in plan {
+    (count, is_even) = ([0, 0, 1, 2, 5, 12, 60][rng.below(7)], rng.chance(0.5))
+    traced.push(corner)
+    for part in 0..count {
+      share = (F64(part) + if is_even { 0.5 } else { drawn(edit rng, 0.01, 0.99) }) / F64(count)
+      traced.push(corner + (plan[(i + 1) % plan.size] - corner) * share)
+    }
+  }
+
+  traced
+}
+
+test "smoothing keeps any blunt end, however many points its sides have" (seed: Int) {
+  var rng = random.new(seed)
+  for _ in 0..10 {
+    mirror = if rng.chance(0.5) { 1.0 } else { -1.0 }
+    room = room_with(any_wing(edit rng).map(point => (point.x, point.y)))
+      .map(point => Point { ..point, x: mirror * point.x })
+    plan = rotated(room, drawn(edit rng, 0.0, 360.0))
+    traced = with_any_points(edit rng, plan)
+
+    kept = pieces_of(square_up(traced, wobbly)).map(piece => traced[piece.first_edge])
+    expect kept.has(plan[4]) and kept.has(plan[5])
+  }
 }
