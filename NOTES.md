@@ -3,6 +3,7 @@
 ## Open questions
 - **Which direction should (0,0) (9,0.5) (9.5,5) (4,5) get if none is given?** With tolerance 10 and `max_move` 0.3, the ticket's case 4 asks for 0, which snaps 14.5 of its length. But the front's direction of 3.18 snaps the diagonal too, and 20.9 in all, so that case and rule 17 can't both hold. Taken as: the rule wins. The front is snapped either way. If only square snaps counted for the rule, the case would hold.
 - **Does an estimate cost a snap if it gives none up?** It may still leave an edge outside the tolerance, or merge it, where the longest edge's direction would snap it. Taken as yes, since rule 17 has to hold, so the direction changes there too. A merged edge doesn't count as snapped for that rule.
+- **Is a slanted end measured along itself, or across its wing?** Taken as along itself, as before. So with `wobble` 0.2, a wing that's 0.2 wide may lose an end that turns only 22 degrees, since that end is 0.53 long.
 
 ## Rules that must always hold
 They're measured against the trace that I gave, with any `wobble` and any `grid`.
@@ -23,6 +24,7 @@ They're measured against the trace that I gave, with any `wobble` and any `grid`
 15. A square wall goes all the way to its nearest grid line, or stays on its own. No other edge leaves its line.
 16. With `grid` 0, no wall is moved to a grid and `off_grid` is empty.
 17. If I give no direction, at least as much of my outline's length is snapped as if I had given that of my longest nearly square edge or stretch. If several are the longest, any of them will do.
+18. Smoothing keeps a thin wing's or slot's blunt end, however many points I traced along its straight sides.
 
 ## Other rules
 - An outline is one closed ring. There are no holes and no open paths.
@@ -52,9 +54,9 @@ They're measured against the trace that I gave, with any `wobble` and any `grid`
 - Of several equal points in a row, the last survives, and takes over any pin on the others.
 - Once a stretch is made, these rules treat it as one edge. The area that they keep is that of the whole trace, with the dropped points counted.
 - Stretches don't overlap, and have no pinned point inside. Two neighbors that would make a stretch are joined, unless that would drop a pin, sharpen a blunt end, or make the outline cross or touch itself, turn inside out or have fewer than three corners.
-- A thin wing or slot, whose sides are each over four times `wobble` long, keeps its blunt end. It's thin if that end is at most 2.5 times `wobble` wide, and its sides are straight to within `wobble` and within 25 degrees of running opposite ways. An end is blunt if it turns at least 20 degrees from the way that the wing points.
+- A wing or slot is thin if its end is at most 2.5 times `wobble` from corner to corner, and its sides are each over four times `wobble` long, straight to within `wobble` and within 25 degrees of running opposite ways. An end is blunt if it turns at least 20 degrees from the way that the wing points.
 - A tiny stretch that doubles back may be merged though one of its edges is longer than `max_jog`. That edge is reported as smoothed.
-- A side's length is measured along the trace for as far as that's straight to within `wobble`, so a densely traced wing that's a little too short may keep its end too.
+- A side's length is measured along the trace for as far as that's straight to within `wobble`, so a densely traced wing that's a little too short may keep its end too. Sides that only run close near the tip, and then spread gently, don't make a wing.
 - Of two stretches that would cross, the shorter is cut up. If they're equally long, or several cross, the choice may depend on where I began tracing.
 - Smoothing counts coming within rounding as touching, as a snap does.
 - A stretch's first edge has a length. Its count includes the edges of no length inside it and at its end, which are still merged and have no heading.

@@ -63,6 +63,16 @@ test "a short wing keeps an end that's only just blunt" {
   expect square_up(room, wobbly).stretches == []
 }
 
+test "a step between pixels isn't taken for the whole of a slanted end" {
+  plan = rotated(room_with([(5.2, 6), (5.2, 9), (5, 9.3), (5, 6)]), 10.0 * F64(each(0..9)))
+  expect has_corners(square_up(around_pixels(plan, 0.02), wobbly).points(), plan, 0.2)
+}
+
+test "points on the wall at its base don't cost a tapering wing its end" {
+  plan = room_with([(5.51, 6), (5, 8.32), (4.8, 8.32), (4.29, 6)])
+  expect square_up(densely(plan, 0.01 * F64(each(5..30))), wobbly).corners.size == 8
+}
+
 test "a pin on a wing's side or end doesn't cost it a corner" {
   room = room_with([(5.1, 6), (5.1, 8.5), (5.1, 9), (5.05, 9), (5, 9), (5, 6)])
   tidied = square_up(room, Options { ..wobbly, pinned: [each(4, 6)], direction: 0.0 }).points()
