@@ -1,6 +1,7 @@
 import random
 import squaring { Options, Point, square_up }
 import ../shapes { points, rotated }
+import ./tracings { expect_each_tracing }
 
 const level = Options { tolerance: 10.0, max_move: 0.3, direction: 0.0 }
 
@@ -79,6 +80,20 @@ test "neither wall moves if one would cross the outline" {
     (0, 9),
   ])
   expect fronts(traced, Options { ..level, tolerance: 1.0 }) == (0.0, -0.25)
+}
+
+test "walls that were right stay put, unless the wall that they'd move toward joins them" {
+  porches = points([(0, 0), (6, 0), (6, -2), (8, -2), (8, 0), (14, 0), (14, -2), (16, -2)])
+  front = porches + points([(16, -0.25), (28, -0.25)])
+  options = each(level, Options { ..level, direction: none })
+
+  with_garden_wall = front + points([(28, -0.15), (17, -0.15), (17, 6), (0, 6)])
+  expect_each_tracing(with_garden_wall, options, with_garden_wall)
+  expect square_up(with_garden_wall, options).edges.all(edge => edge.fate is :snapped(_))
+
+  back = points([(28, 6), (0, 6)])
+  aligned = front.map(point => if point.y == -2.0 { point } else { Point { ..point, y: -0.125 } })
+  expect_each_tracing(front + back, options, aligned + back)
 }
 
 // Tidies a row of fronts with porches between them, and returns their new levels. Each is given as
