@@ -25,6 +25,7 @@ They're measured against the trace that I gave, with any `wobble` and any `grid`
 16. With `grid` 0, no wall is moved to a grid and `off_grid` is empty.
 17. If I give no direction, at least as much of my outline's length is snapped as if I had given that of my longest nearly square edge or stretch. If several are the longest, any of them will do.
 18. Smoothing keeps a thin wing's or slot's blunt end, however many points I traced along its straight sides.
+19. Aligning only moves a wall toward walls that it ends up in line with.
 
 ## Other rules
 - An outline is one closed ring. There are no holes and no open paths.
@@ -47,6 +48,7 @@ They're measured against the trace that I gave, with any `wobble` and any `grid`
 - A snap that was given up isn't tried again, though its edge may still be taken into a wall if it's no longer than `max_jog`.
 - A merge or an alignment that can't be made isn't reported. Only snaps are.
 - Walls only share a line if every two of them were within `max_jog` of each other. Those nearest to the longest get the first chance.
+- A wall that can't reach the line that it was to share stays where it is, and isn't offered another. The line is then chosen again without it.
 - Walls are only aligned if they're farther apart along their line than across it, so a narrow neck is never pinched shut.
 - A wall is placed where it keeps the outline's area, as far as the limit, the pins and its neighbors allow. The area of its jogs and nicks themselves is left out of that, unless rule 10 needs it counted. Aligned walls go to their mean line, weighted by length.
 - The estimated direction is a mean of the nearly square edges, weighted by length. If that costs a snap, the directions of the median wall and of the longest wall that's pinned at both ends are tried too. The one that snaps or merges the most length wins, and then the one that moves the corners least.

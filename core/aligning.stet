@@ -32,7 +32,7 @@ pub fn align_walls(survey: Survey, edit draft: Draft) {
         if not is_taken[other] and row.add(survey, draft, members[other]) { is_taken[other] = true }
       }
 
-      if row.members.size > 1 { row.line_up(survey, edit draft) }
+      row.line_up(survey, edit draft)
     }
   }
 }
@@ -107,26 +107,43 @@ fn are_apart(first: Member, second: Member, slack: F64) -> Bool {
   second.start - first.end > (second.offset - first.offset).abs() + slack
 }
 
-// Moves the walls toward their mean line, in which the longer ones count for more.
+// Moves the walls toward their mean line. One that can't get there has no say in where that is, so
+// the rest go back and start again without it.
 fn Row.line_up(self, survey: Survey, edit draft: Draft) {
   proved require is_sound(survey, draft)
   claim is_sound(survey, draft)
 
-  members = @members.values()
+  var members = @members.values(), range = @range
+  while members.size > 1 {
+    offset = range.nearest(mean_offset(members), draft.slack)
+    var moved = List<Member>()
+    for member in members {
+      if member.move_to(offset, survey, edit draft) { moved.push(member) }
+    }
+
+    if moved.size == members.size { return }
+
+    for member in reverse moved {
+      if not member.move_to(member.offset, survey, edit draft) {
+        panic("the last move can be undone")
+      }
+    }
+
+    members = moved
+    range = Range { low: -F64.infinity(), high: F64.infinity() }
+    for member in members { range = range.intersect(member.range(survey, draft)) }
+  }
+}
+
+// The longer walls count for more.
+fn mean_offset(members: [Member]) -> F64 {
   var mean = 0.0, total = 0.0
   for member in members {
     total += member.length()
     mean += (member.offset - mean) * (member.length() / total)
   }
 
-  offset = @range.nearest(mean, draft.slack)
-  var moved = List<Member>()
-  for member in members {
-    if member.move_to(offset, survey, edit draft) { moved.push(member) }
-  }
-
-  // A wall that none of the others could join was better off where it was.
-  if moved is [alone] { _ = alone.move_to(alone.offset, survey, edit draft) }
+  mean
 }
 
 // Changes only the offset of a member's side. Returns false if that would break a rule.
