@@ -2,8 +2,8 @@
 
 import ./draft { Draft, Side, traced_side }
 import ./placement {
-  Range, across, best_offset, drags_no_wall, is_sound, offset_at, own_range, side_for,
-  sliding_range, wall_of,
+  Range, across, best_offset, drags_no_wall, is_allowed, is_in_place, is_sound, offset_at,
+  own_range, side_for, sliding_range, wall_of,
 }
 import ./walls { Survey, Wall, Way }
 
@@ -29,6 +29,9 @@ pub fn displace(
   }
 
   for range in ranges(survey, draft, wall, side => gives_way(survey, side, length, early)) {
+    invariant is_sound(survey, draft)
+    invariant if drags_no_wall(survey, old draft) { drags_no_wall(survey, draft) }
+
     offsets = [
       best_offset(survey, draft, wall, range),
       offset_at(survey, draft, wall, range, wall.first),
@@ -36,7 +39,11 @@ pub fn displace(
     ]
 
     for offset in offsets {
+      invariant is_sound(survey, draft)
+      invariant if drags_no_wall(survey, old draft) { drags_no_wall(survey, draft) }
+
       own = side_for(survey, wall, offset else continue)
+      prove is_allowed(survey, own) and is_in_place(survey, draft, own)
       losers =
         draft.try_displacing(own, side => gives_way(survey, side, length, early)) else continue
       return losers.filter_map(wall_of)

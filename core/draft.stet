@@ -183,26 +183,64 @@ pub fn Draft.try_displacing(
     identical(now, side) or identical(now, (old @sides)[edge]) or now.is_traced()
   }
 
-  replaced = List.filled_by(side.count, i => @side_at(side.first + i))
-  @cover(side)
-
-  var displaced = List<Side>(), unchecked = @with_neighbors(side).map(near => near.first)
-  while unchecked.pop() is some(edge) {
-    if @obstacle_to(@side_at(edge)) is none { continue }
-
-    unchecked.push(edge)
-    suspects =
-      @suspects(@side_at(edge)).filter(other => other.first != side.first and gives_way(other))
-    culprit = @shortest(suspects) else break
-    @release(@side_at(culprit.first), edit unchecked)
-    displaced.push(culprit)
+  claim if result is some(displaced) {
+    every other in displaced { (old self).has_side(other) }
   }
 
-  if unchecked.is_empty() and not @is_inside_out() { return displaced }
+  replaced = List.filled_by(side.count, i => @side_at(side.first + i))
+  @cover(side)
+  spec covered = self
 
-  for other in displaced { @cover(other) }
+  moved = @with_neighbors(side).map(near => near.first)
+  proof clashes_start_near(old self, self, side, moved)
+  var displaced = List<Side>()
+  if @make_room(side, moved, gives_way, edit displaced) { return displaced }
+
+  while displaced.pop() is some(other) {
+    invariant @is_drawn() and @has_released(covered, displaced)
+
+    @cover(other)
+  }
+
   @put(side.first, replaced)
+  proof same_sides_same_ring(old self, self)
   none
+}
+
+// Takes out other sides until those in the unchecked slots keep the rules. Returns false if it
+// can't.
+fn Draft.make_room(
+  edit self,
+  side: Side,
+  take unchecked: List<Size>,
+  gives_way: pure fn(Side) -> Bool,
+  edit displaced: List<Side>,
+) -> Bool {
+  proved require @is_drawn(), @clashes_only_at(unchecked), displaced.is_empty()
+  claim @is_drawn() and @has_released(old self, displaced)
+  claim every other in displaced { other.first != side.first }
+  claim if result { @is_valid() }
+
+  while unchecked.pop() is some(edge) {
+    invariant @is_drawn() and @has_released(old self, displaced)
+    invariant every other in displaced { other.first != side.first }
+    invariant @clashes_only_at(unchecked)
+
+    near = @side_at(edge)
+    if @obstacle_to(near) is none { continue }
+
+    suspects = @suspects(near).filter(other => other.first != side.first and gives_way(other))
+    culprit = @shortest(suspects) else return false
+    @release(culprit, edit unchecked)
+    displaced.push(culprit)
+    unchecked.push(edge)
+  }
+
+  not @is_inside_out()
+}
+
+pub spec fn Draft.has_side(self, side: Side) -> Bool {
+  side.first < @sides.size and identical(@sides[side.first], side)
 }
 
 // Says whether any side that gives way is near enough to be in the way of a snap from one corner to
@@ -332,6 +370,10 @@ fn Draft.is_precise(self, corner: Int) -> Bool {
 
 // Returns the changed sides that are most likely to be why this one breaks a rule.
 fn Draft.suspects(self, side: Side) -> List<Side> {
+  claim if is_tiled(@sides) and @has_side(side) {
+    every suspect in result { @has_side(suspect) and suspect.is_changed() }
+  }
+
   for corner in [Int(side.first), side.end()] {
     if @meeting(corner) is :blocked(_) {
       return only_changed([@side_at(corner - 1), @side_at(corner)])

@@ -106,6 +106,30 @@ proof fn clashes_are_near(before: Draft, after: Draft, side: Side) {
   if after.is_clear_around(side) { stays_clear(before.ring.links, after.ring.links) }
 }
 
+proof fn clashes_start_near(before: Draft, after: Draft, side: Side, slots: [Size]) {
+  require before.is_valid(), after.is_drawn(), after.redrew_only(before, side.first, side.count)
+  require after.has_side(side), slots.size == 3, slots[0] == side.first
+  require slots[1] == after.side_at(side.first - 1).first,
+    slots[2] == after.side_at(side.end()).first
+
+  claim after.clashes_only_at(slots)
+
+  ends_at_corners(after.sides, side.first)
+  prove every slot, link in after.ring.links {
+    link is none or identical(link, before.ring.links[slot]) or slots.has(slot)
+  }
+}
+
+// Says that a draft is as it was before, except that these of its sides may be back as traced.
+spec fn Draft.has_released(self, before: Draft, released: [Side]) -> Bool {
+  @has_terms_of(before)
+    and (every side in released { before.has_side(side) })
+    and every edge, now in @sides {
+      identical(now, before.sides[edge])
+        or (now.is_traced() and any side in released { side.first == before.sides[edge].first })
+    }
+}
+
 // Says that just these sides have taken the place of those that started where they do.
 spec fn Draft.has_moved(self, before: Draft, moved: [Side]) -> Bool {
   @is_moved_from(before) and every edge, now in @sides {
