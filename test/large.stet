@@ -71,6 +71,22 @@ fn spiked(spikes: Int) -> List<Point> {
   front + [Point { x: 10.0 * F64(spikes), y: 6.0 }] + back.reversed() + [Point { x: 0.0, y: 6.0 }]
 }
 
+// A row of fronts that are nearly in line, each with a spike close behind it. Leaving out those
+// that can't reach their mean line moves it out of reach of more.
+fn crowded_terrace(fronts: Int) -> List<Point> {
+  var rng = random.new(3), front = List<(F64, F64)>(), back = List<(F64, F64)>()
+  for i in 0..fronts {
+    (x, y) = (8.0 * F64(i), -0.28 * rng.float())
+    front.extend([(x, y), (x + 6.0, y), (x + 6.0, -3.0), (x + 8.0, -3.0)])
+    back.extend([(x + 1.0, 6.0), (x + 3.0, y + 0.001 + 0.2 * rng.float()), (x + 5.0, 6.0)])
+  }
+
+  (front + [(8.0 * F64(fronts), 6.0)] + back.reversed() + [(0.0, 6.0)]).map(((x, y)) => Point {
+    x,
+    y,
+  })
+}
+
 // A flight of leaning steps. On a grid of 1, each wall has no room until the next has moved, and
 // the back wall can't move at all.
 fn leaning_stairs(steps: Int) -> List<Point> {
@@ -164,6 +180,7 @@ fn check_grid(name: Str, traced: [Point], grid: F64, off_grid: Int) {
 fn main() {
   run("comb", comb(25_000), usual, 100_000, 0)
   check_aligning()
+  run("crowded terrace", crowded_terrace(15_000), usual, 105_002, 0)
   run("stairs", stairs(50_000), usual, 50_000, 0)
   check_cutting()
   run("spiral", spiral(2_500), usual, 20_000, 0)
