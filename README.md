@@ -32,6 +32,8 @@ An outline is one closed ring of points, in either order and any flat unit, so p
 | `wobble` | How far your trace may stray from straight, from 0 to `max_move`. 0 turns smoothing off | 0 |
 | `grid` | The spacing of a grid that square walls are moved to. 0 turns it off | 0 |
 
+If you give no `direction`, at least as much length is snapped as if you had given that of your longest nearly square edge or stretch. It's still a guess, and some other direction may snap more.
+
 The call fails with a `Problem` if the outline has fewer than three different corners or already crosses or touches itself, or if a pin, an option or a coordinate is out of range. Coordinates go up to 1e150 either way.
 
 ## Dense and pixel traces
@@ -39,13 +41,15 @@ Each edge is judged by its own angle, so set `wobble` if your walls have many po
 
 **For a trace around pixels, use a `wobble` of two pixels and a `max_move` of at least three.** With pixels of 0.1, that's 0.2 and 0.3. The steps along a slanted wall are up to 1.42 pixels deep, so much less leaves walls in pieces. For a pen, use the width of its wobble from one side to the other.
 
-- **A real step of up to twice `wobble` may be smoothed away, and so may a gentle curve,** since a trace can't tell them from wobble. So may steps of under three times `wobble` that are as close as that to each other or to a corner.
-- A thin wing or slot keeps its blunt end if each of its sides is over four times `wobble` long. Squaring may still merge that end: if one side is outside the tolerance, the other may take the end in as a nick.
+- **A real step of up to twice `wobble` may be smoothed away, and so may a gentle curve,** since a trace can't tell them from wobble. So may steps of under three times `wobble` that are as close as that to each other or to a corner. A short wall whose real step is smoothed away may be left slanted.
+- A thin wing or slot keeps its blunt end if each of its sides is over four times `wobble` long, however many points they have. NOTES.md says what's thin and what's blunt. Squaring may still merge that end: if one side is outside the tolerance, the other may take the end in as a nick.
 - A pinned point is never inside a stretch. More points are also kept wherever the outline would otherwise cross or touch itself, turn inside out or have fewer than three corners.
 - A stretch has the angle of its two traced ends. So a wall that's only a few pixels long may fall outside the tolerance.
 
 ## Putting walls on a grid
-With a `grid` of 0.1, a room that would come back as 4.01 by 2.99 comes back as 4 by 3. The grid's lines run along the main direction and across it, and two of them meet at (0,0). So give a `direction` if several outlines should share one grid. A `grid` that's negative or not finite is refused as `:bad_grid`.
+With a `grid` of 0.1, a room that would come back as 4.01 by 2.99 usually comes back as 4 by 3. **The grid rounds each wall's place, and not lengths,** so that room may also become 4.1 by 2.9. It may part walls that were in line too, if one is held back.
+
+The grid's lines run along the main direction and across it, and two of them meet at (0,0). So give a `direction` if several outlines should share one grid. A `grid` that's negative or not finite is refused as `:bad_grid`.
 
 After snapping, merging and aligning, each wall that's snapped to a square heading moves sideways to the nearest grid line that runs its way. One that's halfway goes farther along the main direction, or along heading 90. Diagonal walls, and edges and stretches that aren't snapped, stay on their lines, and their ends slide to meet the walls. Only corners move: the direction, the fates, the stretches and which corners survive are as they are without a grid.
 
@@ -85,6 +89,12 @@ A jog isn't merged if its wall would then lie more than a quarter of `max_move` 
 
 Longer walls win when snaps conflict. The search is greedy, so it may give up a snap that some other arrangement would have allowed, or that later snaps made room for. An obstacle is what the edge met when it was tried.
 
+Aligning only moves a wall toward walls that it ends up in line with.
+
+Take care with parts that are about as small as your limit:
+- A snap may squeeze a pointed wing almost shut, and merging a nick may cost a narrow outline several percent of its area.
+- Rounding decides whether a step of exactly `max_jog` is merged.
+
 ## What's proved, checked and tested
 The claims are on `square_up` in squaring.stet, and their terms are in promises.stet and at the tops of core/ring.stet and core/proofs/stretches.stet.
 
@@ -119,17 +129,18 @@ These rules limit what may happen to your outline. They don't say that anything 
 - Two neighbors that would make a stretch are only left apart if a rule forbids it. The checker is generous about what may be the end of a wing.
 - The direction, the fates, the stretches and which corners survive are the same with a grid as without. It's proved of the grid step alone (`put_on_grid`) that it moves no line but a square wall's, and changes no wall's edges or heading.
 - A square wall goes to its nearest grid line. If it's in `off_grid`, it hasn't moved, and moving it alone would break a rule. Every other edge stays on its line, and is listed.
+- An estimated direction snaps at least as much length as that of the longest edge or stretch that's nearly square to it.
 - Valid outlines are accepted, and others are refused for the right reason.
 
-**Only tested on examples,** and on random houses, terraces and fronts:
+**Only tested on examples,** and on random houses, terraces, fronts and wings:
 - The direction is a good one, and snaps, merges and alignments do get made.
 - Jogs that only fit together are merged together, a wall that can't take them all takes the nearer ones, and those that it leaves go to the wall on their other side.
-- Walls that are aligned were at most `max_jog` apart once they were snapped.
-- Longer walls win, a wall keeps the area, and the limits in NOTES.md on jogs, gaps, slivers and spikes are where it says. REVIEWS.md has an outline where the longer wall loses, and one where the area isn't kept.
+- Walls that are aligned were at most `max_jog` apart once they were snapped, and only move toward those that end up in line with them.
+- Longer walls win, a wall keeps the area, and the limits in NOTES.md on jogs, gaps, slivers and spikes are where it says.
 - A wall that's halfway between grid lines goes the right way, the longer of two that conflict gets its line, and walls that can all go together do.
 - Stretches end at the real corners of pen and pixel traces, and thin wings keep their ends.
 
 ## Speed
-An outline of 100,000 corners takes about a second, and a comb of 400,000 whose teeth all have to be aligned takes about four (test/large.stet). Smoothing adds under a second for 100,000 points, and saves time where it drops most of them. A grid adds about half a second for 100,000 corners, and makes the spiral below take three or four times as long. Two kinds of outline are known to take time that grows with the square of their size:
+An outline of 100,000 corners takes about a second, and a comb of 400,000 whose teeth all have to be aligned takes about four (test/large.stet). Each direction that's tried takes that long again, and without a `direction` a large curve may need three or four. Smoothing adds under a second for 100,000 points, and saves time where it drops most of them. A grid adds about half a second for 100,000 corners, and makes the spiral below take three or four times as long. Two kinds of outline are known to take time that grows with the square of their size:
 - Thousands of long edges whose bounding boxes overlap. At 20,000 corners a tight spiral takes about 3 seconds, a star 5, and a slanted comb with very long teeth 10.
 - Thousands of walls that are nearly in line but can't be aligned, as when they're pinned. That takes about 4 seconds at 20,000 corners.
