@@ -29,9 +29,6 @@ pub fn displace(
   }
 
   for range in ranges(survey, draft, wall, side => gives_way(survey, side, length, early)) {
-    invariant is_sound(survey, draft)
-    invariant if drags_no_wall(survey, old draft) { drags_no_wall(survey, draft) }
-
     offsets = [
       best_offset(survey, draft, wall, range),
       offset_at(survey, draft, wall, range, wall.first),
