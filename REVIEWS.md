@@ -1,5 +1,7 @@
 # Reviews
 
+Bugs 1 to 4 have since been fixed. What was left for the owner to decide stays as it was, and README.md warns of it.
+
 ## 2027-01-08, at dc7f0d4
 I found two bugs. Each input here has tolerance 10 and `max_move` 0.3, and the other options at their defaults, unless it says otherwise.
 
