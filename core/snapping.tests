@@ -134,7 +134,10 @@ test "a wall that's given up wouldn't fit with the shorter ones left as traced" 
     var draft = Draft(outline, 0.3), longer = List<Side>()
     _ = snap_walls(survey, edit draft)
 
-    for wall in survey.walls().sorted_by(wall => -survey.length(wall)) {
+    // Either of two equally long walls may win, so the one that did comes first.
+    walls =
+      survey.walls().sorted_by(wall => (-survey.length(wall), wall_at(draft, wall.first) != wall))
+    for wall in walls {
       side = draft.side_at(wall.first)
       if wall_at(draft, wall.first) == wall {
         longer.push(side)
