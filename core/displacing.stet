@@ -2,8 +2,8 @@
 
 import ./draft { Draft, Side, traced_side }
 import ./placement {
-  Range, across, best_offset, drags_no_wall, is_allowed, is_in_place, is_sound, offset_at,
-  own_range, side_for, sliding_range, wall_of,
+  Range, across, best_offset, drags_no_wall, is_allowed, is_dragged, is_in_place, is_sound,
+  offset_at, own_range, side_for, sliding_range, wall_of,
 }
 import ./walls { Survey, Wall, Way }
 
@@ -29,17 +29,11 @@ pub fn displace(
   }
 
   for range in ranges(survey, draft, wall, side => gives_way(survey, side, length, early)) {
-    offsets = [
-      best_offset(survey, draft, wall, range),
-      offset_at(survey, draft, wall, range, wall.first),
-      offset_at(survey, draft, wall, range, wall.end()),
-    ]
-
-    for offset in offsets {
+    for offset in offsets(survey, draft, wall, range) {
       invariant is_sound(survey, draft)
       invariant if drags_no_wall(survey, old draft) { drags_no_wall(survey, draft) }
 
-      own = side_for(survey, wall, offset else continue)
+      own = side_for(survey, wall, offset)
       prove is_allowed(survey, own) and is_in_place(survey, draft, own)
       losers =
         draft.try_displacing(own, side => gives_way(survey, side, length, early)) else continue
@@ -48,6 +42,22 @@ pub fn displace(
   }
 
   none
+}
+
+// Returns the places to try in a range, best first. An end goes back to where it was traced if the
+// neighbor there gives way, so the wall may be turned about either point.
+fn offsets(survey: Survey, draft: Draft, wall: Wall, range: Range) -> List<F64> {
+  claim every offset in result { not is_dragged(survey, draft, wall, offset) }
+
+  best = best_offset(survey, draft, wall, range) else return []
+  var found: List<F64> = [best]
+  for corner in [Int(wall.first), wall.end()] {
+    for end in [draft.corner(corner), survey.outline.point(corner)] {
+      if offset_at(survey, draft, wall, range, end) is some(offset) { found.push_unique(offset) }
+    }
+  }
+
+  found
 }
 
 fn gives_way(survey: Survey, side: Side, length: F64, early: [Side]) -> Bool {

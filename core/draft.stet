@@ -229,14 +229,28 @@ fn Draft.make_room(
     near = @side_at(edge)
     if @obstacle_to(near) is none { continue }
 
-    suspects = @suspects(near).filter(other => other.first != side.first and gives_way(other))
-    culprit = @shortest(suspects) else return false
+    culprit =
+      @culprit(near, other => other.first != side.first and gives_way(other)) else return false
     @release(culprit, edit unchecked)
     displaced.push(culprit)
     unchecked.push(edge)
   }
 
   not @is_inside_out()
+}
+
+// Of the sides that may go, finds the one that's most likely to be why this one breaks a rule.
+fn Draft.culprit(self, side: Side, may_go: pure fn(Side) -> Bool) -> Side? {
+  proved require is_tiled(@sides), @has_side(side)
+  claim if result is some(found) { @has_side(found) and found.is_changed() and may_go(found) }
+
+  if @shortest(@suspects(side).filter(may_go)) is some(suspect) { return suspect }
+
+  // Two sides that have to stay may only touch because a neighbor has dragged an end along.
+  other = @side_at(try @find_touching(side))
+  neighbors = [side.first - 1, side.end(), other.first - 1, other.end()].map(edge => @side_at(edge))
+  prove every neighbor in neighbors { @has_side(neighbor) }
+  @shortest(neighbors.filter(neighbor => neighbor.is_changed() and may_go(neighbor)))
 }
 
 pub spec fn Draft.has_side(self, side: Side) -> Bool {
@@ -257,6 +271,10 @@ pub fn Draft.has_rival(self, start: Int, end: Int, gives_way: pure fn(Side) -> B
 }
 
 fn Draft.shortest(self, sides: [Side]) -> Side? {
+  claim if result is some(found) {
+    any side in sides { identical(side, found) }
+  }
+
   sides.min_by(side => @traced_segment(side).length())
 }
 

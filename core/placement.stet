@@ -160,8 +160,8 @@ pub fn best_offset(survey: Survey, draft: Draft, wall: Wall, range: Range) -> F6
 
 // Returns the offset in a range that's nearest to one of a wall's ends, unless it would be dragged
 // there. Turning the wall about that end spares the neighbor there.
-pub fn offset_at(survey: Survey, draft: Draft, wall: Wall, range: Range, end: Int) -> F64? {
-  offset = range.nearest(across(survey, wall).dot(draft.corner(end)), draft.slack)
+pub fn offset_at(survey: Survey, draft: Draft, wall: Wall, range: Range, end: Point) -> F64? {
+  offset = range.nearest(across(survey, wall).dot(end), draft.slack)
   if is_dragged(survey, draft, wall, offset) { none } else { offset }
 }
 

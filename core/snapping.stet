@@ -163,7 +163,7 @@ pub fn try_wall(survey: Survey, edit draft: Draft, wall: Wall) -> Obstacle? {
   obstacle = try draft.try_side(side_for(survey, wall, best))
 
   for end in [Int(wall.first), wall.end()] {
-    offset = offset_at(survey, draft, wall, range, end) else continue
+    offset = offset_at(survey, draft, wall, range, draft.corner(end)) else continue
     if draft.try_side(side_for(survey, wall, offset)) is none { return none }
   }
 

@@ -138,21 +138,19 @@ test "a wall that's given up wouldn't fit with the shorter ones left as traced" 
     walls =
       survey.walls().sorted_by(wall => (-survey.length(wall), wall_at(draft, wall.first) != wall))
     for wall in walls {
-      side = draft.side_at(wall.first)
-      if wall_at(draft, wall.first) == wall {
-        longer.push(side)
-        continue
-      }
-
-      // A longer wall may need a shorter one's snap, and then that has to stay.
       var bare = Draft(outline, 0.3)
       bare.try_together(longer)
-      if longer.all(other => bare.side_at(other.first) == other) {
-        expect try_wall(survey, edit bare, wall) is not none
+      has_all = longer.all(other => bare.side_at(other.first) == other)
+      fits = try_wall(survey, edit bare, wall) is none
+
+      if wall_at(draft, wall.first) == wall {
+        longer.push(draft.side_at(wall.first))
+      } else if has_all {  // A longer wall may need a shorter one's snap, and then that has to stay.
+        expect not fits
       }
 
-      // This wall's pieces may have moved since the shorter walls were tried.
-      if wall.count > 1 { break }
+      // A wall that went in as pieces may have moved since the shorter walls were tried.
+      if wall.count > 1 and not (fits and has_all) { break }
     }
   }
 }

@@ -44,3 +44,15 @@ test "the longer side of a spike wins under the largest limit" {
   squared = square_up(spike, Options { ..level, max_move: F64.max_value(), max_jog: 0.0 })
   expect squared.headings() == [0, none, none]
 }
+
+test "a short wall gives way if it has dragged the end of a long one across another's path" {
+  room = points([(0.471, 0.552), (4.504, 4.481), (6.806, 2.737), (8.672, 4.329), (3.103, 4.755)])
+  headings = square_up(room, level).headings()
+  expect headings[0] == 45 and headings[3] == 180
+}
+
+test "a wall may turn about the traced end that a short neighbor had moved" {
+  tip = points([(2.872, 5.596), (2.969, 4.722), (2.696, 4.646), (2.54, 5.132)])
+  traced = points([(0.679, 0.251), (0.586, 3.414), (0.7, 3.132)]) + tip
+  expect square_up(traced, Options { ..level, max_jog: 0.0 }).headings()[2] == 45
+}
