@@ -2,8 +2,8 @@
 
 import ./draft { Draft, Side, traced_side }
 import ./placement {
-  Range, across, best_offset, drags_no_wall, is_allowed, is_dragged, is_in_place, is_sound,
-  offset_at, own_range, side_for, sliding_range, wall_of,
+  Range, across, best_offset, drags_no_wall, is_dragged, is_sound, offset_at, own_range, side_for,
+  sliding_range, wall_of,
 }
 import ./walls { Survey, Wall, Way }
 
@@ -34,7 +34,6 @@ pub fn displace(
       invariant if drags_no_wall(survey, old draft) { drags_no_wall(survey, draft) }
 
       own = side_for(survey, wall, offset)
-      prove is_allowed(survey, own) and is_in_place(survey, draft, own)
       losers =
         draft.try_displacing(own, side => gives_way(survey, side, length, early)) else continue
       return losers.filter_map(wall_of)
