@@ -1,6 +1,7 @@
-// A direction that's estimated doesn't cost an outline the snaps that its longest edge would allow.
+// An estimated direction doesn't cost an outline the snaps and merges that its longest edge or its
+// mean would allow.
 
-import squaring { GivenUp, Options, square_up }
+import squaring { Fate, GivenUp, Options, Point, square_up }
 import ../shapes { points, rotated }
 import ./tracings { expect_each_tracing }
 
@@ -36,6 +37,47 @@ test "a diagonal doesn't set the direction, though it's the longest edge" {
 test "an estimate costs a snap if it leaves an edge outside the tolerance, too" {
   // The leaning sides pull the mean to 0.9, and the cut corner is 9.4 short of 135.
   room = points([(0, 0), (20, 0), (19.65, 5), (18.935, 6), (-0.42, 6)])
+  expected = points([(-0.21, 0), (19.825, 0), (19.825, 4.967), (18.792, 6), (-0.21, 6)])
+  expect_each_tracing(room, usual, expected)
+
   squared = square_up(room, usual)
   expect squared.direction == 0.0 and squared.headings() == [0, 90, 135, 180, 270]
+}
+
+fn slipped_room() -> List<Point> {
+  points([(0.1, -0.1), (5, -0.1), (5, 0), (12.2, 0.3), (12.1, 7.9), (0.2, 8.2)])
+}
+
+fn fates(traced: [Point]) -> List<Fate> { square_up(traced, usual).edges.map(edge => edge.fate) }
+
+test "a slip is merged, though the longest edge's direction would snap it" {
+  level = points([(0.15, 0.049), (12.15, 0.049), (12.15, 8.05), (0.15, 8.05)])
+  turned = points([(0.106, 0.117), (10.498, 6.117), (6.497, 13.047), (-3.895, 7.047)])
+  (degrees, expected) = each((0.0, level), (30.0, turned))
+
+  room = rotated(slipped_room(), degrees)
+  expect_each_tracing(room, usual, expected, degrees)
+  expect fates(room)
+    == [:snapped(0), :merged, :snapped(0), :snapped(90), :snapped(180), :snapped(270)]
+}
+
+test "a slip is snapped if merging is turned off" {
+  expected =
+    points([(0.15, -0.1), (5, -0.1), (5, 0.15), (12.15, 0.15), (12.15, 8.05), (0.15, 8.05)])
+  expect_each_tracing(slipped_room(), Options { ..usual, max_jog: 0.0 }, expected)
+}
+
+test "two slips are both merged, wherever the tracing began" {
+  room = points([(0, 0), (6, 0), (6, 0.2), (13, 0.2), (13, 0.4), (20, 0.4), (20, 9.8), (0, 10)])
+  expected = points([(-0.016, 0.243), (19.984, 0.177), (20.016, 9.867), (0.016, 9.933)])
+  expect_each_tracing(room, usual, expected, (-0.2).atan2(59.8).to_degrees())  // About -0.192.
+  expect fates(room)[..5] == [:snapped(0), :merged, :snapped(0), :merged, :snapped(0)]
+}
+
+test "a slanted slip isn't left outside the tolerance so that a square one can be snapped" {
+  room =
+    points([(0, -0.1), (6, 0), (6, 0.1), (13, 0.2), (13.1, 0.4), (20, 0.4), (19.9, 9.8), (0, 10.2)])
+  expected = points([(-0.008, 0.193), (19.942, 0.16), (19.958, 9.983), (0.008, 10.017)])
+  expect_each_tracing(room, usual, expected, (-0.1).atan2(59.6).to_degrees())  // About -0.096.
+  expect fates(room)[..5] == [:snapped(0), :merged, :snapped(0), :merged, :snapped(0)]
 }
