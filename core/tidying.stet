@@ -47,6 +47,11 @@ pub fn tidy_near(outline: Outline, estimate: Compass, max_move: F64, max_jog: F6
   claim result.is_for(outline, estimate.tolerance, max_move, max_jog)
   claim result.survey.compass.has_diagonals == estimate.has_diagonals
 
+  // An estimate that gets every edge snapped or merged stays.
+  claim if tidy(outline, estimate, max_move, max_jog) returns first {
+    if every side in first.draft.sides { side.line is not none } { identical(result, first) }
+  }
+
   var best = tidy(outline, estimate, max_move, max_jog)
   var waiting: List<F64?> = [longest_edge_direction(best.survey)]
   for direction in other_directions(best.survey) {

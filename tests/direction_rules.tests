@@ -1,10 +1,14 @@
-// Checks an estimated direction against the one that the caller could most easily have given.
+// Checks an estimated direction against the mean, and against the one that the caller could most
+// easily have given.
 
 import squaring { Options, Point, Squared, Stretch, square_up }
+import ../core/direction { mean_direction }
+import ../core/outline { Outline }
 import ./pieces { pieces_of }
 import ./plane { distance }
 
-// At least as much is snapped as with the direction of the longest nearly square edge or stretch.
+// At least as much is snapped or merged as with the direction of the longest nearly square edge or
+// stretch.
 pub fn expect_no_better_direction(traced: [Point], options: Options, squared: Squared) {
   limit = min(options.tolerance, if options.diagonals { 22.5 } else { 45.0 })
   pieces = pieces_of(squared).map(piece => measured(traced, piece))
@@ -19,8 +23,19 @@ pub fn expect_no_better_direction(traced: [Point], options: Options, squared: Sq
     if piece.length < longest or piece.skew(squared) > limit + 1e-9 { return false }
 
     given = square_up(traced, Options { ..options, direction: within_45(piece.degrees) })
-    snapped_length(traced, squared) >= snapped_length(traced, given)
+    snapped_or_merged_length(traced, squared) >= snapped_or_merged_length(traced, given)
   })
+}
+
+// A mean direction that gets every edge and stretch snapped or merged stays. The mean is the
+// package's own, and has its own tests.
+pub fn expect_good_mean_stays(traced: [Point], options: Options, squared: Squared) {
+  smoothed = Outline(pieces_of(squared).map(piece => traced[piece.first_edge]), [])
+  mean = mean_direction(smoothed, options.tolerance, options.diagonals)
+  if squared.direction == mean { return }
+
+  given = square_up(traced, Options { ..options, direction: mean })
+  expect pieces_of(given).any(piece => piece.fate is :outside_tolerance | :given_up(_, _))
 }
 
 data Measured { length: F64, degrees: F64, has_square_heading: Bool }
@@ -40,8 +55,8 @@ fn Measured.skew(self, squared: Squared) -> F64 { within_45(@degrees - squared.d
 
 fn within_45(degrees: F64) -> F64 { degrees - 90.0 * (degrees / 90.0).round() }
 
-fn snapped_length(traced: [Point], squared: Squared) -> F64 {
+fn snapped_or_merged_length(traced: [Point], squared: Squared) -> F64 {
   pieces_of(squared)
-    .filter(piece => piece.fate is :snapped(_))
+    .filter(piece => piece.fate is :snapped(_) | :merged)
     .sum(piece => measured(traced, piece).length)
 }

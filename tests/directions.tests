@@ -81,3 +81,9 @@ test "a slanted slip isn't left outside the tolerance so that a square one can b
   expect_each_tracing(room, usual, expected, (-0.1).atan2(59.6).to_degrees())  // About -0.096.
   expect fates(room)[..5] == [:snapped(0), :merged, :snapped(0), :merged, :snapped(0)]
 }
+
+test "the longest edge's direction wins if all that it gains is a merge" {
+  // The leaning sides pull the mean to -0.43, where the front has no room to take in its slip.
+  room = points([(-0.1, -0.1), (5, 0.1), (5.1, 0.3), (11.9, 0.4), (12.2, 8), (0.2, 8)])
+  expect_each_tracing(room, usual, points([(-0.089, 0.2), (12.05, 0.2), (12.05, 8), (-0.089, 8)]))
+}

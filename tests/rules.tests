@@ -4,7 +4,7 @@
 import big { Integer }
 import squaring { Heading, Options, Point, Squared, square_up }
 import ../shapes { retraced }
-import ./direction_rules { expect_no_better_direction }
+import ./direction_rules { expect_good_mean_stays, expect_no_better_direction }
 import ./grid_rules { expect_grid }
 import ./obstacles { expect_obstacles, is_aligned }
 import ./pieces { pieces_of }
@@ -34,7 +34,11 @@ pub fn expect_rules(traced: [Point], options: Options, squared: Squared) {
     expect squared.off_grid == []
     expect_obstacles(traced, options, squared, rounding)
     expect_no_dragged_wall(traced, options, squared, rounding)
-    if options.direction is none { expect_no_better_direction(traced, options, squared) }
+    if options.direction is none {
+      expect_no_better_direction(traced, options, squared)
+      expect_good_mean_stays(traced, options, squared)
+    }
+
     if options.wobble > 0.0 { expect_none_left_apart(traced, options, squared, rounding) }
   } else {
     // Snaps, merges and stretches are settled before the grid, which has to leave them as they are.
