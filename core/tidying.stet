@@ -41,7 +41,8 @@ pub fn tidy(outline: Outline, compass: Compass, max_move: F64, max_jog: F64) -> 
 }
 
 // Like `tidy`, for a direction that's only an estimate. If it costs some snaps, this tries the
-// others that the walls suggest, and keeps the best. The longest edge's then wins if it snaps more.
+// others that the walls suggest, and keeps the best. The longest edge's then wins if it snaps or
+// merges more.
 pub fn tidy_near(outline: Outline, estimate: Compass, max_move: F64, max_jog: F64) -> Tidied {
   proved require outline.is_simple()
   claim result.is_for(outline, estimate.tolerance, max_move, max_jog)
@@ -53,6 +54,8 @@ pub fn tidy_near(outline: Outline, estimate: Compass, max_move: F64, max_jog: F6
   }
 
   var best = tidy(outline, estimate, max_move, max_jog)
+  if best.draft.sides.all(side => side.line is not none) { return best }
+
   var waiting: List<F64?> = [longest_edge_direction(best.survey)]
   for direction in other_directions(best.survey) {
     if not best.gave_up_a_snap() { break }
@@ -64,10 +67,10 @@ pub fn tidy_near(outline: Outline, estimate: Compass, max_move: F64, max_jog: F6
   waiting.push_unique(longest_edge_direction(best.survey))
   while waiting.pop() is some(longest) {
     compass = Compass { ..estimate, direction: longest else continue }
-    if not best.may_snap_more_with(compass) { continue }
+    if not best.may_gain_with(compass) { continue }
 
     other = tidy(outline, compass, max_move, max_jog)
-    if other.snapped_length() > best.snapped_length() {
+    if other.snapped_or_merged_length() > best.snapped_or_merged_length() {
       best = other
       waiting.push_unique(longest_edge_direction(best.survey))
     }
@@ -76,11 +79,17 @@ pub fn tidy_near(outline: Outline, estimate: Compass, max_move: F64, max_jog: F6
   best
 }
 
-// Even if no snap was given up, another direction may bring more edges within the tolerance.
-fn Tidied.may_snap_more_with(self, compass: Compass) -> Bool {
-  compass != @survey.compass
-    and @length_of(edge => compass.heading_of(@survey.outline.edge(edge).step()) is not none)
-      > @snapped_length()
+// Even if no snap was given up, another direction may bring more edges within the tolerance, or
+// make room to merge a short one that's outside it.
+fn Tidied.may_gain_with(self, compass: Compass) -> Bool {
+  if compass == @survey.compass { return false }
+
+  most = @length_of(edge => {
+    step = @survey.outline.edge(edge).step()
+    step.length() <= @survey.max_jog or compass.heading_of(step) is not none
+  })
+
+  most > @snapped_or_merged_length()
 }
 
 fn Tidied.gave_up_a_snap(self) -> Bool {
@@ -99,12 +108,6 @@ fn Tidied.total_movement(self) -> F64 {
 
 fn Tidied.snapped_or_merged_length(self) -> F64 {
   @length_of(edge => @draft.side_at(edge).line is not none)
-}
-
-fn Tidied.snapped_length(self) -> F64 {
-  @length_of(
-    edge => @draft.side_at(edge).line is some(line) and @survey.heading(edge) == line.heading
-  )
 }
 
 fn Tidied.length_of(self, is_counted: fn(Size) -> Bool) -> F64 {

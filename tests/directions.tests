@@ -2,7 +2,7 @@
 // mean would allow.
 
 import squaring { Fate, GivenUp, Options, Point, square_up }
-import ../shapes { points, rotated }
+import ../shapes { has_corners, points, rotated }
 import ./tracings { expect_each_tracing }
 
 const usual = Options { tolerance: 10.0, max_move: 0.3 }
@@ -83,7 +83,13 @@ test "a slanted slip isn't left outside the tolerance so that a square one can b
 }
 
 test "the longest edge's direction wins if all that it gains is a merge" {
-  // The leaning sides pull the mean to -0.43, where the front has no room to take in its slip.
-  room = points([(-0.1, -0.1), (5, 0.1), (5.1, 0.3), (11.9, 0.4), (12.2, 8), (0.2, 8)])
-  expect_each_tracing(room, usual, points([(-0.089, 0.2), (12.05, 0.2), (12.05, 8), (-0.089, 8)]))
+  // The leaning sides pull the mean to -0.87, where the front has no room to take in its slip.
+  room = points([(-0.1, 0.2), (4.8, -0.2), (4.9, 0), (11.9, 0.3), (12.1, 8), (0.2, 8)])
+  expect_each_tracing(room, usual, points([(0.05, 0.088), (12, 0.088), (12, 8), (0.05, 8)]))
+
+  // This one's mean of -0.43 merges the slip in some other tracings, and then has to stay.
+  tight = points([(-0.1, -0.1), (5, 0.1), (5.1, 0.3), (11.9, 0.4), (12.2, 8), (0.2, 8)])
+  expected = points([(-0.089, 0.2), (12.05, 0.2), (12.05, 8), (-0.089, 8)])
+  squared = square_up(tight, usual)
+  expect squared.direction == 0.0 and has_corners(squared.points(), expected, 0.001)
 }
