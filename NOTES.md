@@ -1,9 +1,7 @@
 # Notes
 
 ## Open questions
-- **Which direction should (0,0) (9,0.5) (9.5,5) (4,5) get if none is given?** With tolerance 10 and `max_move` 0.3, the ticket's case 4 asks for 0, which snaps 14.5 of its length. But the front's direction of 3.18 snaps the diagonal too, and 20.9 in all, so that case and rule 17 can't both hold. Taken as: the rule wins. The front is snapped either way. If only square snaps counted for the rule, the case would hold.
-- **Does an estimate cost a snap if it gives none up?** It may still leave an edge outside the tolerance, or merge it, where the longest edge's direction would snap it. Taken as yes, since rule 17 has to hold, so the direction changes there too. A merged edge doesn't count as snapped for that rule.
-- **Is a slanted end measured along itself, or across its wing?** Taken as along itself, as before. So with `wobble` 0.2, a wing that's 0.2 wide may lose an end that turns only 22 degrees, since that end is 0.53 long.
+None.
 
 ## Rules that must always hold
 They're measured against the trace that I gave, with any `wobble` and any `grid`.
@@ -23,9 +21,10 @@ They're measured against the trace that I gave, with any `wobble` and any `grid`
 14. A grid only moves corners. The direction, the fates, the stretches and which corners survive are as they are without it.
 15. A square wall goes all the way to its nearest grid line, or stays on its own. No other edge leaves its line.
 16. With `grid` 0, no wall is moved to a grid and `off_grid` is empty.
-17. If I give no direction, at least as much of my outline's length is snapped as if I had given that of my longest nearly square edge or stretch. If several are the longest, any of them will do.
+17. If I give no direction, at least as much of my outline's length is snapped or merged as if I had given that of my longest nearly square edge or stretch. If several are the longest, any of them will do.
 18. Smoothing keeps a thin wing's or slot's blunt end, however many points I traced along its straight sides.
 19. Aligning only moves a wall toward walls that it ends up in line with.
+20. If the mean direction gets every edge and stretch snapped or merged, it stays.
 
 ## Other rules
 - An outline is one closed ring. There are no holes and no open paths.
@@ -52,11 +51,11 @@ They're measured against the trace that I gave, with any `wobble` and any `grid`
 - Walls are only aligned if they're farther apart along their line than across it, so a narrow neck is never pinched shut.
 - A wall is placed where it keeps the outline's area, as far as the limit, the pins and its neighbors allow. The area of its jogs and nicks themselves is left out of that, unless rule 10 needs it counted. Aligned walls go to their mean line, weighted by length.
 - The estimated direction is a mean of the nearly square edges, weighted by length. If that costs a snap, the directions of the median wall and of the longest wall that's pinned at both ends are tried too. The one that snaps or merges the most length wins, and then the one that moves the corners least.
-- The direction of the longest nearly square edge only replaces that if it snaps more length. An edge is nearly square if it's within the tolerance of a square heading, by the mean or by the direction that has won so far.
+- The direction of the longest nearly square edge only replaces that if it snaps or merges more length. It's tried even if no snap was given up, since an edge that's left outside the tolerance is a lost snap too. An edge is nearly square if it's within the tolerance of a square heading, by the mean or by the direction that has won so far.
 - Of several equal points in a row, the last survives, and takes over any pin on the others.
 - Once a stretch is made, these rules treat it as one edge. The area that they keep is that of the whole trace, with the dropped points counted.
 - Stretches don't overlap, and have no pinned point inside. Two neighbors that would make a stretch are joined, unless that would drop a pin, sharpen a blunt end, or make the outline cross or touch itself, turn inside out or have fewer than three corners.
-- A wing or slot is thin if its end is at most 2.5 times `wobble` from corner to corner, and its sides are each over four times `wobble` long, straight to within `wobble` and within 25 degrees of running opposite ways. An end is blunt if it turns at least 20 degrees from the way that the wing points.
+- A wing or slot is thin if its end is at most 2.5 times `wobble` from corner to corner, however it slants, and its sides are each over four times `wobble` long, straight to within `wobble` and within 25 degrees of running opposite ways. An end is blunt if it turns at least 20 degrees from the way that the wing points.
 - A tiny stretch that doubles back may be merged though one of its edges is longer than `max_jog`. That edge is reported as smoothed.
 - A side's length is measured along the trace for as far as that's straight to within `wobble`, so a densely traced wing that's a little too short may keep its end too. Sides that only run close near the tip, and then spread gently, don't make a wing.
 - Of two stretches that would cross, the shorter is cut up. If they're equally long, or several cross, the choice may depend on where I began tracing.

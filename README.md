@@ -32,7 +32,7 @@ An outline is one closed ring of points, in either order and any flat unit, so p
 | `wobble` | How far your trace may stray from straight, from 0 to `max_move`. 0 turns smoothing off | 0 |
 | `grid` | The spacing of a grid that square walls are moved to. 0 turns it off | 0 |
 
-If you give no `direction`, at least as much length is snapped as if you had given that of your longest nearly square edge or stretch. It's still a guess, and some other direction may snap more.
+If you give no `direction`, at least as much length is snapped or merged as if you had given that of your longest nearly square edge or stretch. A merge or a diagonal snap counts as much as a square snap, and an edge that's given up or left outside the tolerance doesn't count. If the mean direction of your nearly square edges gets every edge and stretch snapped or merged, it stays. The direction is still a guess, and some other one may snap or merge more.
 
 The call fails with a `Problem` if the outline has fewer than three different corners or already crosses or touches itself, or if a pin, an option or a coordinate is out of range. Coordinates go up to 1e150 either way.
 
@@ -96,7 +96,7 @@ Take care with parts that are about as small as your limit:
 - Rounding decides whether a step of exactly `max_jog` is merged.
 
 ## What's proved, checked and tested
-The claims are on `square_up` in squaring.stet, and their terms are in promises.stet and at the tops of core/ring.stet and core/proofs/stretches.stet.
+The claims are on `square_up` in squaring.stet, apart from the one about the mean direction, which is on `tidy_near` in core/tidying.stet. Their terms are in promises.stet and at the tops of core/ring.stet and core/proofs/stretches.stet.
 
 **Proved,** for every call that returns an answer, with any `wobble` and `grid`, and with distances and angles as F64 arithmetic gives them:
 - No surviving corner is farther than `max_move` from the point that it came from.
@@ -104,6 +104,7 @@ The claims are on `square_up` in squaring.stet, and their terms are in promises.
 - No two edges of the tidied outline cross or touch, except that neighbors share their corner. The proof covers every pair of edges, but trusts the package's own test of whether two edges meet (`segments_clash` in core/ring.stet). That this test is right is only tested.
 - An edge or a stretch is only reported as snapped to a heading that it was within the tolerance of.
 - Headings are measured from your `direction` if you give one, and none is diagonal if you turn those off.
+- If you give no `direction`, and the first estimate gets every edge and stretch snapped or merged, no other direction replaces it. The proof covers the step that chooses between directions. That it starts from the mean, and that you get its choice, is only tested.
 - An edge or a stretch is only reported as merged if it's no longer than `max_jog`. A stretch is measured straight from end to end.
 - The corners come in the order that you traced them, and none comes twice.
 - There's exactly one entry for each of your edges, and it names the tidied edge whose two corners it lay between.
@@ -129,7 +130,7 @@ These rules limit what may happen to your outline. They don't say that anything 
 - Two neighbors that would make a stretch are only left apart if a rule forbids it. The checker is generous about what may be the end of a wing.
 - The direction, the fates, the stretches and which corners survive are the same with a grid as without. It's proved of the grid step alone (`put_on_grid`) that it moves no line but a square wall's, and changes no wall's edges or heading.
 - A square wall goes to its nearest grid line. If it's in `off_grid`, it hasn't moved, and moving it alone would break a rule. Every other edge stays on its line, and is listed.
-- An estimated direction snaps at least as much length as that of the longest edge or stretch that's nearly square to it.
+- An estimated direction snaps or merges at least as much length as that of the longest edge or stretch that's nearly square to it.
 - Valid outlines are accepted, and others are refused for the right reason.
 
 **Only tested on examples,** and on random houses, terraces, fronts and wings:
