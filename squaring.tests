@@ -1,4 +1,4 @@
-import ./shapes { points, rectangle, rotated }
+import ./shapes { has_corners, points, rectangle, rotated }
 
 const usual = Options { tolerance: 10.0, max_move: 0.3 }
 const level = Options { ..usual, direction: 0.0 }
@@ -6,6 +6,15 @@ const level = Options { ..usual, direction: 0.0 }
 fn Squared.fates(self) -> List<Fate> { @edges.map(edge => edge.fate) }
 
 fn Squared.sources(self) -> List<Size> { @corners.map(corner => corner.source) }
+
+test "README.md's example gives what it shows" {
+  room = points([(0, 0.1), (10, -0.1), (10.2, 6), (5, 6.1), (-0.1, 5.9)])
+  squared = square_up(room, Options { ..usual, pinned: [0] })
+  expected = points([(0, 0.1), (10.082, 0.037), (10.119, 5.994), (0.037, 6.056)])
+  expect squared.direction.is_near(-0.356, 0.001) and has_corners(squared.points(), expected, 0.001)
+  expect squared.sources() == [0, 1, 2, 4] and squared.headings() == [0, 90, 180, 180, 270]
+  expect squared.given_up() == []
+}
 
 test "a rough room comes out with right angles, whichever way it faces" {
   degrees = each(-40.0, 0.0, 17.0)
@@ -29,6 +38,13 @@ test "an outline that's already square comes back as it was" {
   room = rotated(rectangle(), each(0.0, 30.0, 45.0)).map(point => point + far_away)
   squared = square_up(room, Options { ..usual, max_move: each(0.0, 0.3) })
   expect squared.points() == room and squared.given_up() == []
+}
+
+test "a direction comes back as given, and headings are measured from it" {
+  direction = each(90.0, -270.0)
+  squared = square_up(points([(0, 0), (10, 0.2), (10, 6), (0, 6)]), Options { ..usual, direction })
+  expect has_corners(squared.points(), points([(0, 0.1), (10, 0.1), (10, 6), (0, 6)]), 1e-9)
+  expect squared.direction == direction and squared.headings() == [270, 0, 90, 180]
 }
 
 test "a cut corner is snapped to a diagonal, unless those are turned off" {
@@ -173,10 +189,28 @@ test "each limit itself is allowed" {
   expect square_up(huge, options).headings() == [0, 90, 180, 270]
 }
 
-test "a refusal says what's wrong" {
-  message = "{square_up(points([(0, 0), (4, 4), (4, 0), (0, 4)]), usual).direction}" catch e {
-    "{e}"
-  }
+fn refusal(traced: [Point], options: Options) -> Text {
+  _ = square_up(traced, options) catch e { return "{e}" }
+  panic("it wasn't refused")
+}
 
-  expect message == "edges 0 and 2 cross or touch"
+test "a refusal says what's wrong" {
+  expect refusal(points([(0, 0), (4, 4), (4, 0), (0, 4)]), usual) == "edges 0 and 2 cross or touch"
+}
+
+test "of several faults, an option's is reported first, then a coordinate's and then a pin's" {
+  var traced = points([(0, 0), (1, 1)]), options = level
+  expect refusal(traced, options) == "an outline needs at least three different corners"
+
+  options.pinned = [9]
+  expect refusal(traced, options) == "there's no corner 9 to pin"
+
+  traced[1].y = F64.infinity()
+  expect refusal(traced, options) == "corner 1 needs coordinates from -1e150 to 1e150"
+
+  options.max_move = -1.0
+  expect refusal(traced, options) == "max_move has to be a finite number, 0 or more"
+
+  options.tolerance = 50.0
+  expect refusal(traced, options) == "tolerance has to be from 0 to 45 degrees"
 }

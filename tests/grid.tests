@@ -36,6 +36,10 @@ test "a room of 4.01 by 2.99 becomes 4 by 3" {
   expect square_up(sketch(), Options { ..plain, grid: 0.0 }).points() == sketch()
 }
 
+test "it's places that are rounded and not lengths, so that room may become 4.1 by 2.9" {
+  expect_shape(box(0.045, 0.055, 4.055, 3.045), box(0, 0.1, 4.1, 3))
+}
+
 test "a grid that's negative or not finite is refused" {
   grid = each(-0.1, F64.infinity(), F64.nan())
   expect square_up(sketch(), Options { ..plain, grid }) fails :bad_grid
@@ -72,6 +76,17 @@ test "a diagonal wall stays on its line" {
   expect squared.edges[3].fate == :snapped(135) and squared.off_grid == [2]
 }
 
+test "level walls are diagonal to a direction of 45, and so stay off its grid" {
+  room = points([(0, 0), (10, 0.2), (10, 6), (0, 6)])
+  options = Options { ..plain, direction: 45.0, grid: 0.5 }
+  squared = square_up(room, options)
+  expect has_corners(squared.points(), box(0, 0.1, 10, 6), 1e-9)
+  expect squared.headings() == [315, 45, 135, 225] and squared.off_grid == [0, 1, 2, 3]
+
+  unsnapped = square_up(room, Options { ..options, diagonals: false })
+  expect unsnapped.points() == room and unsnapped.edges.all(edge => edge.fate == :outside_tolerance)
+}
+
 test "a wall that's halfway goes farther along heading 0 or 90" {
   quarters = Options { ..plain, grid: 0.25 }
   expect_shape(box(-0.125, 0.125, 3.875, 3.125), box(0, 0.25, 4, 3.25), quarters)
@@ -96,6 +111,12 @@ fn courtyard(left_end: F64, right_end: F64) -> List<Point> {
 
 test "walls are aligned first, and so go to one line" {
   expect_shape(courtyard(12.14, 11.92), courtyard(12, 12))
+}
+
+test "walls that were in line are parted if one is held back" {
+  (room, pinned) = (courtyard(12.03, 12.03), Options { ..tenths, pinned: [2] })
+  expect_shape(room, courtyard(12, 12.03), pinned, off_grid: 1)
+  expect square_up(room, pinned).off_grid == [2]
 }
 
 test "a wall whose line is beyond the limit stays where it was" {

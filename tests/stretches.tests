@@ -109,6 +109,20 @@ test "a stretch that's a tiny jog is merged" {
   expect squared.headings() == [0, none, none, 0, 90, 180, 270]
 }
 
+test "a tiny stretch that doubles back is merged, though one of its edges is longer than max_jog" {
+  room = points([(0, 0), (5, 0), (5, 0.32), (5.02, 0.25), (10, 0.25), (10, 6), (0, 6)])
+  squared = square_up(room, Options { ..wobbly, wobble: 0.1 })
+  expect has_corners(squared.points(), points([(0, 0.125), (10, 0.125), (10, 6), (0, 6)]), 0.001)
+  expect squared.edges[1..3].all(edge => edge.fate == :smoothed)
+  expect squared.stretches == [stretch(1, 2, :merged)]
+}
+
+test "a short wall whose real step is smoothed away is left slanted" {
+  room = points([(0, 0), (5.3, 0), (5.3, 1.5), (0.3, 1.5), (0.3, 0.5), (0, 0.5)])
+  expect_shape(room, room[..4])
+  expect square_up(room, wobbly).stretches == [stretch(3, 3, :outside_tolerance)]
+}
+
 test "a trace that crosses itself is refused, though smoothing would hide that" {
   room = points([(0, 0), (2, 0), (5.1, 0), (5, 0.1), (5, -0.1), (10, 0), (10, 6), (0, 6)])
   expect square_up(room, wobbly) fails :crosses_itself(1, 3)
