@@ -119,7 +119,7 @@ These rules limit what may happen to your outline. They don't say that anything 
 - A jog isn't merged if that would put an unpinned wall more than a quarter of `max_move` from the line that keeps the area. The proof only covers snapping and merging, since aligning or the grid may then move the wall farther. That the check uses the right line and the right limit is only tested.
 - With a grid, both ends of every tidied edge that isn't in `off_grid` are on one grid line, to within about 3e-14 of your farthest point's distance from the origin. That the grid's lines run along and across `direction` is only tested, and so is that walls do get moved to them.
 
-**Only tested,** on examples and on random outlines, against a separate checker in tests/rules.tests:
+**Only tested,** on examples and on random outlines, against a separate checker in tests/checkers/:
 - Snapped edges and stretches run along their headings, to within rounding. That grows with your farthest point's distance from the origin, and is about 1e-14 of it.
 - No corner ends up within rounding of another edge, unless it was traced that close. The proof above only rules out touching exactly.
 - A point that's dropped, by smoothing or otherwise, is within `max_move` of the edge that replaces it. At least three corners are left, and the outline runs the same way around as before.

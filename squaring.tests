@@ -1,4 +1,4 @@
-import ./shapes { has_corners, points, rectangle, rotated }
+import ./tests/support/shapes { has_corners, points, rectangle, rotated }
 
 const usual = Options { tolerance: 10.0, max_move: 0.3 }
 const level = Options { ..usual, direction: 0.0 }

@@ -1,5 +1,5 @@
 import random { Rng }
-import ../shapes { points, rotated }
+import ../tests/support/shapes { points, rotated }
 import ./compass { Compass }
 import ./geometry { Point }
 import ./outline { Outline }

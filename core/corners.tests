@@ -1,4 +1,6 @@
-import ../shapes { densely, has_corners, l_shape, points, rectangle, retraced, rotated }
+import ../tests/support/shapes {
+  densely, has_corners, l_shape, points, rectangle, retraced, rotated,
+}
 import ./geometry { Point }
 import ./outline { Outline }
 

@@ -1,4 +1,4 @@
-import ../shapes { points, rectangle, rotated }
+import ../tests/support/shapes { points, rectangle, rotated }
 
 fn direction_of(traced: [Point], tolerance: F64 = 10.0) -> F64 {
   mean_direction(Outline(traced, []), tolerance, true)

@@ -1,4 +1,4 @@
-import ../shapes { points, rectangle }
+import ../tests/support/shapes { points, rectangle }
 import ./compass { Compass, Heading }
 
 fn snapped(first: Size, count: Size, heading: Heading, offset: F64) -> Side {

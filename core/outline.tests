@@ -1,4 +1,4 @@
-import ../shapes { points, rectangle }
+import ../tests/support/shapes { points, rectangle }
 
 test "repeated points are left out, and pass their pins on" {
   traced = points([(0, 0), (4, 0), (4, 0), (4, 3), (0, 3), (0, 0)])

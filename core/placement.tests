@@ -1,4 +1,4 @@
-import ../shapes { points }
+import ../tests/support/shapes { points }
 import ./compass { Compass }
 import ./outline { Outline }
 

@@ -1,4 +1,4 @@
-import ../shapes { densely, has_corners, points, rectangle }
+import ../tests/support/shapes { densely, has_corners, points, rectangle }
 import ./geometry { Point }
 
 // Returns the corners that a wobble of 0.2 leaves.

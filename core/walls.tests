@@ -1,5 +1,5 @@
 import random
-import ../shapes { points }
+import ../tests/support/shapes { points }
 import ./geometry { Point }
 
 // Returns each wall's first edge, count and heading.

@@ -1,7 +1,7 @@
 import random
 import squaring { Options, Point, square_up }
-import ../shapes { points, rotated }
-import ./tracings { expect_each_tracing }
+import ./support/shapes { points, rotated }
+import ./support/tracings { expect_each_tracing }
 
 const level = Options { tolerance: 10.0, max_move: 0.3, direction: 0.0 }
 

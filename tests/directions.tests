@@ -2,8 +2,8 @@
 // mean would allow.
 
 import squaring { Fate, GivenUp, Options, Point, square_up }
-import ../shapes { has_corners, points, rotated }
-import ./tracings { expect_each_tracing }
+import ./support/shapes { has_corners, points, rotated }
+import ./support/tracings { expect_each_tracing }
 
 const usual = Options { tolerance: 10.0, max_move: 0.3 }
 

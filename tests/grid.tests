@@ -1,8 +1,8 @@
 // Square walls go to the nearest grid line, unless a rule that must always hold is in the way.
 
 import squaring { Options, Point, Stretch, square_up }
-import ../shapes { has_corners, points, retraced, rotated }
-import ./rules { expect_rules }
+import ./checkers/rules { expect_rules }
+import ./support/shapes { has_corners, points, retraced, rotated }
 
 const plain = Options { tolerance: 10.0, max_move: 0.3, direction: 0.0 }
 const tenths = Options { ..plain, grid: 0.1 }

@@ -2,8 +2,8 @@
 
 import random
 import squaring { GivenUp, Options, Point, square_up }
-import ../shapes { points, rotated }
-import ./rules { expect_rules }
+import ./checkers/rules { expect_rules }
+import ./support/shapes { points, rotated }
 
 const level = Options { tolerance: 10.0, max_move: 0.3, direction: 0.0 }
 

@@ -1,8 +1,8 @@
 // A wall doesn't lose its snap to a shorter one.
 
 import squaring { Options, Point, square_up }
-import ../shapes { points }
-import ./tracings { expect_each_tracing }
+import ./support/shapes { points }
+import ./support/tracings { expect_each_tracing }
 
 const usual = Options { tolerance: 10.0, max_move: 0.3 }
 const level = Options { ..usual, direction: 0.0 }

@@ -1,8 +1,8 @@
 // Outlines that the random ones would never come near.
 
 import squaring { Options, square_up }
-import ../shapes { points }
-import ./rules { expect_rules }
+import ./checkers/rules { expect_rules }
+import ./support/shapes { points }
 
 test "a wall whose jogs lead all the way around to its own start keeps the rules" {
   // The roof is a saw, whose level teeth all point the same way as the floor.

@@ -1,7 +1,7 @@
 // A corner that lands on an edge touches it, even if rounding leaves it a hair to one side.
 
 import squaring { GivenUp, Options, square_up }
-import ../shapes { points, rotated }
+import ./support/shapes { points, rotated }
 
 test "a wall isn't snapped onto the tip of a notch, whichever way the room faces" {
   degrees = F64(each(0..45))

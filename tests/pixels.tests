@@ -1,8 +1,8 @@
 // A plan that's traced around its pixels comes back as the plan.
 
 import squaring { Options, square_up }
-import ../shapes { around_pixels, has_corners, l_shape, rotated }
-import ./rules { expect_rules }
+import ./checkers/rules { expect_rules }
+import ./support/shapes { around_pixels, has_corners, l_shape, rotated }
 
 const pixel = 0.1
 const two_pixels = Options { tolerance: 10.0, max_move: 0.3, wobble: 0.2 }

@@ -2,9 +2,9 @@
 
 import random { Rng }
 import squaring { Options, Point, Squared, square_up }
-import ../shapes { around_pixels, densely, l_shape, points, retraced, rotated }
-import ./plane { step_at }
-import ./rules { expect_no_pinch, expect_rules, is_simple }
+import ./checkers/plane { step_at }
+import ./checkers/rules { expect_no_pinch, expect_rules, is_simple }
+import ./support/shapes { around_pixels, densely, l_shape, points, retraced, rotated }
 
 const outlines_per_seed = 20
 const dense_outlines_per_seed = 3

@@ -2,7 +2,7 @@
 
 import random
 import squaring { Options, Point, square_up }
-import ../shapes { points, rotated }
+import ./support/shapes { points, rotated }
 
 // It has a porch, a cut corner and a wing.
 fn house() -> List<Point> {

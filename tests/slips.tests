@@ -2,8 +2,8 @@
 
 import random { Rng }
 import squaring { Options, Point, square_up }
-import ../shapes { points, retraced, rotated }
-import ./direction_rules { expect_no_better_direction }
+import ./checkers/direction_rules { expect_no_better_direction }
+import ./support/shapes { points, retraced, rotated }
 
 const usual = Options { tolerance: 10.0, max_move: 0.3 }
 const rooms_per_seed = 20

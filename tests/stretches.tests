@@ -1,8 +1,8 @@
 // Edges that only wobble are squared as one, and reported in the caller's numbering.
 
 import squaring { Fate, GivenUp, Options, Point, Stretch, square_up }
-import ../shapes { densely, has_corners, points, rectangle, retraced, rotated }
-import ./rules { expect_rules }
+import ./checkers/rules { expect_rules }
+import ./support/shapes { densely, has_corners, points, rectangle, retraced, rotated }
 
 const wobbly = Options { tolerance: 10.0, max_move: 0.3, wobble: 0.2, direction: 0.0 }
 

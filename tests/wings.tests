@@ -2,10 +2,10 @@
 
 import random { Rng }
 import squaring { Options, Point, square_up }
-import ../shapes { around_pixels, densely, has_corners, points, retraced, rotated }
-import ./pieces { pieces_of }
-import ./plane { step_at }
-import ./tracings { expect_each_tracing }
+import ./checkers/pieces { pieces_of }
+import ./checkers/plane { step_at }
+import ./support/shapes { around_pixels, densely, has_corners, points, retraced, rotated }
+import ./support/tracings { expect_each_tracing }
 
 const wobbly = Options { tolerance: 10.0, max_move: 0.3, wobble: 0.2 }
 

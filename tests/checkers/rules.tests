@@ -3,7 +3,7 @@
 
 import big { Integer }
 import squaring { Heading, Options, Point, Squared, square_up }
-import ../shapes { retraced }
+import ../support/shapes { retraced }
 import ./direction_rules { expect_good_mean_stays, expect_no_better_direction }
 import ./grid_rules { expect_grid }
 import ./obstacles { expect_obstacles, is_aligned }

@@ -1,6 +1,6 @@
 // Outlines for the tests to share.
 
-import ./core/geometry { Point }
+import ../../core/geometry { Point }
 
 pub fn points(pairs: [(F64, F64)]) -> List<Point> { pairs.map(((x, y)) => Point { x, y }) }
 

@@ -1,6 +1,6 @@
 import squaring { Options, Point, square_up }
-import ../shapes { has_corners, retraced }
-import ./rules { expect_rules }
+import ../checkers/rules { expect_rules }
+import ./shapes { has_corners, retraced }
 
 // Traces an outline that has no pins both ways around and from each point. Every tracing has to get
 // this direction, and these corners to within 0.001.

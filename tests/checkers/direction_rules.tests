@@ -2,8 +2,8 @@
 // easily have given.
 
 import squaring { Options, Point, Squared, Stretch, square_up }
-import ../core/direction { mean_direction }
-import ../core/outline { Outline }
+import ../../core/direction { mean_direction }
+import ../../core/outline { Outline }
 import ./pieces { pieces_of }
 import ./plane { distance }
 
