@@ -1,7 +1,5 @@
+import ./tests/support/options { level, usual }
 import ./tests/support/shapes { has_corners, points, rectangle, rotated }
-
-const usual = Options { tolerance: 10.0, max_move: 0.3 }
-const level = Options { ..usual, direction: 0.0 }
 
 fn Squared.fates(self) -> List<Fate> { @edges.map(edge => edge.fate) }
 
@@ -118,26 +116,27 @@ test "the mean direction is kept if it costs no snap" {
   expect square_up(room, usual).direction.is_near(0.3.atan2(63.7).to_degrees(), 1e-9)
 }
 
-fn stepped_room(step: F64) -> List<Point> {
+// A room whose front steps up halfway along.
+fn jogged_room(step: F64) -> List<Point> {
   points([(0, 0), (5, 0), (5, step), (10, step), (10, 6), (0, 6)])
 }
 
 test "a tiny jog is merged into its wall" {
-  squared = square_up(stepped_room(0.25), usual)
+  squared = square_up(jogged_room(0.25), usual)
   expect squared.points() == points([(0, 0.125), (10, 0.125), (10, 6), (0, 6)])
   expect squared.fates()[..3] == [:snapped(0), :merged, :snapped(0)]
 }
 
 test "a jog of exactly max_jog is merged, and a longer one isn't" {
   options = each(Options { ..level, max_jog: 0.25 }, Options { ..level, max_move: 0.25 })
-  expect square_up(stepped_room(0.25), options).fates()[1] == :merged
-  expect square_up(stepped_room(0.25.nextafter(1.0)), options).fates()[1] == :snapped(90)
+  expect square_up(jogged_room(0.25), options).fates()[1] == :merged
+  expect square_up(jogged_room(0.25.nextafter(1.0)), options).fates()[1] == :snapped(90)
 }
 
 test "a jog that's a quarter of its wall is merged, and a longer one isn't" {
   generous = Options { ..level, max_move: 2.0 }
-  expect square_up(stepped_room(1.25), generous).fates()[1] == :merged
-  expect square_up(stepped_room(1.25.nextafter(2.0)), generous).fates()[1] == :snapped(90)
+  expect square_up(jogged_room(1.25), generous).fates()[1] == :merged
+  expect square_up(jogged_room(1.25.nextafter(2.0)), generous).fates()[1] == :snapped(90)
 }
 
 test "a step is kept if it isn't tiny, or can't be merged within the limit" {
@@ -149,8 +148,8 @@ test "a step is kept if it isn't tiny, or can't be merged within the limit" {
     (0.25, Options { ..usual, pinned: [0, 3] }),
   )
 
-  squared = square_up(stepped_room(step), options)
-  expect squared.points() == stepped_room(step)
+  squared = square_up(jogged_room(step), options)
+  expect squared.points() == jogged_room(step)
   expect squared.headings() == [0, 90, 0, 90, 180, 270]
 }
 

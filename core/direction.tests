@@ -1,3 +1,4 @@
+import ../tests/support/options { level_compass }
 import ../tests/support/shapes { points, rectangle, rotated }
 
 fn direction_of(traced: [Point], tolerance: F64 = 10.0) -> F64 {
@@ -37,7 +38,7 @@ test "an edge that comes within the tolerance as the estimate turns is counted" 
 test "the other directions are the median square wall's and the longest held wall's" {
   // The long diagonal would be the median if it counted.
   outline = Outline(points([(0, 0), (4, 0.1), (24, 22), (23.9, 25), (-5, 12)]), [0, 1, 2, 3])
-  survey = Survey(outline, Compass { direction: 0.0, tolerance: 10.0, has_diagonals: true }, 0.0)
+  survey = Survey(outline, level_compass, 0.0)
   directions = other_directions(survey)
   expect directions[0].is_near(0.1.atan2(4.0).to_degrees(), 1e-9)
   expect directions[1].is_near(21.9.atan2(20.0).to_degrees() - 45.0, 1e-9)

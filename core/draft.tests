@@ -1,9 +1,9 @@
+import ../tests/support/options { level_compass }
 import ../tests/support/shapes { points, rectangle }
 import ./compass { Compass, Heading }
 
 fn snapped(first: Size, count: Size, heading: Heading, offset: F64) -> Side {
-  compass = Compass { direction: 0.0, tolerance: 10.0, has_diagonals: true }
-  Side { first, count, line: Line(compass, heading, offset) }
+  Side { first, count, line: Line(level_compass, heading, offset) }
 }
 
 fn Draft.points(self) -> List<Point> { @all_sides().map(side => @corner(side.first)) }

@@ -1,17 +1,15 @@
 import random { Rng }
+import ../tests/support/options { level_compass }
 import ../tests/support/shapes { points, rotated }
-import ./compass { Compass }
 import ./geometry { Point }
 import ./outline { Outline }
-
-const page = Compass { direction: 0.0, tolerance: 10.0, has_diagonals: true }
 
 data Snapped { corners: List<Point>, given_up: List<(Int, Obstacle)> }
 
 // Snaps an outline to the axes, with a tolerance of 10 degrees.
 fn snap(traced: [Point], max_move: F64, pinned: [Int] = []) -> Snapped {
   outline = Outline(traced, pinned)
-  survey = Survey(outline, page, max_move)
+  survey = Survey(outline, level_compass, max_move)
   var draft = Draft(outline, max_move), given_up = List<(Int, Obstacle)>()
   for edge, met in snap_walls(survey, edit draft) {
     if met is some(obstacle) and draft.side_at(edge).line is none {
@@ -130,7 +128,7 @@ test "a wall that's given up wouldn't fit with the shorter ones left as traced" 
   var rng = random.new(seed)
   for _ in 0..200 {
     outline = Outline(shaky_walk(edit rng), []) catch :crosses_itself(_, _) { continue }
-    survey = Survey(outline, page, 0.0)
+    survey = Survey(outline, level_compass, 0.0)
     var draft = Draft(outline, 0.3), longer = List<Side>()
     _ = snap_walls(survey, edit draft)
 

@@ -1,11 +1,11 @@
 import random
+import ../tests/support/options { level_compass }
 import ../tests/support/shapes { points }
 import ./geometry { Point }
 
 // Returns each wall's first edge, count and heading.
 fn walls_of(traced: [Point], pinned: [Int] = []) -> List<(Int, Int, Int)> {
-  compass = Compass { direction: 0.0, tolerance: 10.0, has_diagonals: true }
-  Survey(Outline(traced, pinned), compass, 0.3)
+  Survey(Outline(traced, pinned), level_compass, 0.3)
     .walls()
     .map(wall => { (Int(wall.first), Int(wall.count), Int(wall.heading)) })
 }
@@ -63,8 +63,7 @@ test "a wall is cut up in few rounds, whatever order its jogs come in" (seed: In
     y += 0.1 + trend * F64(i) / 10_000.0 + noise * rng.float()
   }
 
-  compass = Compass { direction: 0.0, tolerance: 10.0, has_diagonals: true }
-  survey = Survey(Outline(front + points([(1000, 900), (0, 900)]), []), compass, 0.3)
+  survey = Survey(Outline(front + points([(1000, 900), (0, 900)]), []), level_compass, 0.3)
   wall = survey.walls().max_by(found => found.count) else panic("there are walls")
   expect wall.count == 999 and edges_tried(survey, wall) <= 30 * wall.count
 }
@@ -81,8 +80,7 @@ test "a wall of any length is cut at a jog, wherever its jogs are" (seed: Int) {
     }
   }
 
-  compass = Compass { direction: 0.0, tolerance: 10.0, has_diagonals: true }
-  survey = Survey(Outline(front + points([(F64(count), 9), (0, 9)]), []), compass, 0.3)
+  survey = Survey(Outline(front + points([(F64(count), 9), (0, 9)]), []), level_compass, 0.3)
   wall = Wall { first: 0, count: front.size - 1, heading: 0 }
   [before, after, _] = survey.pieces(wall) else panic("there's a piece for the jog")
   expect before.end() + 1 == after.first

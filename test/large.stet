@@ -2,7 +2,8 @@
 
 import random
 import squaring { Options, Point }
-import ./support/cases { circle, comb, run, usual }
+import ../tests/support/options { level, usual }
+import ./support/cases { circle, comb, run }
 
 // A flight of tiny steps, which is one wall with too many jogs to merge.
 fn stairs(steps: Int) -> List<Point> {
@@ -49,7 +50,6 @@ fn crowded_terrace(fronts: Int) -> List<Point> {
 fn check_aligning() {
   teeth = 100_000
   traced = comb(teeth)
-  level = Options { ..usual, direction: 0.0 }
 
   start = Clock.monotonic()
   _ = squaring.square_up(traced, Options { ..level, max_jog: 0.0 })
@@ -65,7 +65,6 @@ fn check_aligning() {
 // The order of a wall's jogs shouldn't matter much to the time that it takes to cut it up.
 fn check_cutting() {
   steps = 20_000
-  level = Options { ..usual, direction: 0.0 }
 
   start = Clock.monotonic()
   _ = squaring.square_up(stairs(steps), level)
@@ -87,5 +86,5 @@ fn main() {
 
   // Every wall is nearly in line with thousands of others, and none can move to join them.
   pinned = List.filled_by(10_000, i => 2 * i)
-  run("pinned comb", comb(5_000), Options { ..usual, direction: 0.0, pinned }, 20_001, 0)
+  run("pinned comb", comb(5_000), Options { ..level, pinned }, 20_001, 0)
 }

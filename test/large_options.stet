@@ -1,7 +1,8 @@
 // Smooths outlines far larger than a building's, and puts them on a grid.
 
 import squaring { Options, Point }
-import ./support/cases { circle, comb, run, usual }
+import ../tests/support/options { level, level_wobbly, usual, wobbly }
+import ./support/cases { circle, comb, run }
 
 // A room whose front zigzags 0.16 deep, with its points this far apart.
 fn zigzag(edges: Int, spacing: F64) -> List<Point> {
@@ -39,10 +40,9 @@ fn leaning_stairs(steps: Int) -> List<Point> {
 // Cutting a zigzag at each of its points shouldn't take quadratic time.
 fn check_zigzag() {
   traced = zigzag(100_000, 0.5)
-  level = Options { ..usual, direction: 0.0 }
 
   start = Clock.monotonic()
-  smoothed = squaring.square_up(traced, Options { ..level, wobble: 0.2 }).points()
+  smoothed = squaring.square_up(traced, level_wobbly).points()
   middle = Clock.monotonic()
   kept = squaring.square_up(traced, Options { ..level, wobble: 0.05 }).points()
   end = Clock.monotonic()
@@ -59,8 +59,6 @@ fn check_zigzag() {
 
 // Checks how many edges are left off a grid, and that it doesn't take quadratic time.
 fn check_grid(name: Str, traced: [Point], grid: F64, off_grid: Int) {
-  level = Options { ..usual, direction: 0.0 }
-
   start = Clock.monotonic()
   _ = squaring.square_up(traced, level)
   middle = Clock.monotonic()
@@ -74,7 +72,6 @@ fn check_grid(name: Str, traced: [Point], grid: F64, off_grid: Int) {
 
 fn main() {
   check_zigzag()
-  wobbly = Options { ..usual, wobble: 0.2 }
   run("crowded zigzag", zigzag(100_000, 1e-5), Options { ..usual, wobble: 0.05 }, 100_003, 100_000)
   run("smoothed circle", circle(100_000), wobbly, 300, 150)
   run("smoothed comb", comb(25_000), wobbly, 100_000, 0)

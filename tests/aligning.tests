@@ -1,9 +1,8 @@
 import random
 import squaring { Options, Point, square_up }
+import ./support/options { level, usual }
 import ./support/shapes { points, rotated }
 import ./support/tracings { expect_each_tracing }
-
-const level = Options { tolerance: 10.0, max_move: 0.3, direction: 0.0 }
 
 // A front that's 6 long at y = 0 and 2 long at y = step, with a porch between.
 fn house(step: F64) -> List<Point> {
@@ -22,7 +21,7 @@ test "walls on each side of a porch are aligned, and the longer moves less" {
 
 test "walls are aligned whichever way the house faces" {
   degrees = each(30.0, 45.0, 90.0, 200.0)
-  squared = square_up(rotated(house(0.25), degrees), Options { ..level, direction: none })
+  squared = square_up(rotated(house(0.25), degrees), usual)
   corners = rotated(squared.points(), -degrees)
   expect corners[0].y.is_near(0.0625, 1e-9) and corners[4].y.is_near(0.0625, 1e-9)
 }
@@ -85,7 +84,7 @@ test "neither wall moves if one would cross the outline" {
 test "walls that were right stay put, unless the wall that they'd move toward joins them" {
   porches = points([(0, 0), (6, 0), (6, -2), (8, -2), (8, 0), (14, 0), (14, -2), (16, -2)])
   front = porches + points([(16, -0.25), (28, -0.25)])
-  options = each(level, Options { ..level, direction: none })
+  options = each(level, usual)
 
   with_garden_wall = front + points([(28, -0.15), (17, -0.15), (17, 6), (0, 6)])
   expect_each_tracing(with_garden_wall, options, with_garden_wall)

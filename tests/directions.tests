@@ -2,10 +2,9 @@
 // mean would allow.
 
 import squaring { Fate, GivenUp, Options, Point, square_up }
+import ./support/options { usual }
 import ./support/shapes { has_corners, points, rotated }
 import ./support/tracings { expect_each_tracing }
-
-const usual = Options { tolerance: 10.0, max_move: 0.3 }
 
 test "a square block with a bent extension comes back as traced" {
   degrees = each(0.0, 30.0)
@@ -51,9 +50,9 @@ fn slipped_room() -> List<Point> {
 fn fates(traced: [Point]) -> List<Fate> { square_up(traced, usual).edges.map(edge => edge.fate) }
 
 test "a slip is merged, though the longest edge's direction would snap it" {
-  level = points([(0.15, 0.049), (12.15, 0.049), (12.15, 8.05), (0.15, 8.05)])
+  upright = points([(0.15, 0.049), (12.15, 0.049), (12.15, 8.05), (0.15, 8.05)])
   turned = points([(0.106, 0.117), (10.498, 6.117), (6.497, 13.047), (-3.895, 7.047)])
-  (degrees, expected) = each((0.0, level), (30.0, turned))
+  (degrees, expected) = each((0.0, upright), (30.0, turned))
 
   room = rotated(slipped_room(), degrees)
   expect_each_tracing(room, usual, expected, degrees)

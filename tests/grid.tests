@@ -2,10 +2,10 @@
 
 import squaring { Options, Point, Stretch, square_up }
 import ./checkers/rules { expect_rules }
+import ./support/options { level }
 import ./support/shapes { has_corners, points, retraced, rotated }
 
-const plain = Options { tolerance: 10.0, max_move: 0.3, direction: 0.0 }
-const tenths = Options { ..plain, grid: 0.1 }
+const tenths = Options { ..level, grid: 0.1 }
 
 // Traces a room both ways around and from each point, level and turned. Every tracing has to give
 // these corners, and this many edges off the grid.
@@ -33,7 +33,7 @@ fn sketch() -> List<Point> { box(0.02, -0.03, 4.03, 2.96) }
 
 test "a room of 4.01 by 2.99 becomes 4 by 3" {
   expect_shape(sketch(), box(0, 0, 4, 3))
-  expect square_up(sketch(), Options { ..plain, grid: 0.0 }).points() == sketch()
+  expect square_up(sketch(), Options { ..level, grid: 0.0 }).points() == sketch()
 }
 
 test "it's places that are rounded and not lengths, so that room may become 4.1 by 2.9" {
@@ -42,7 +42,7 @@ test "it's places that are rounded and not lengths, so that room may become 4.1 
 
 test "a grid that's negative or not finite is refused" {
   grid = each(-0.1, F64.infinity(), F64.nan())
-  expect square_up(sketch(), Options { ..plain, grid }) fails :bad_grid
+  expect square_up(sketch(), Options { ..level, grid }) fails :bad_grid
 }
 
 test "the grid turns with the estimated direction" {
@@ -56,7 +56,7 @@ test "the grid turns with the estimated direction" {
 test "walls are snapped before they go to the grid" {
   room = points([(0, 0.1), (10, -0.04), (10.16, 6), (-0.06, 5.84)])
   expect_shape(room, box(0, 0, 10.1, 5.9))
-  expect_shape(room, box(-0.03, 0.03, 10.08, 5.92), plain)
+  expect_shape(room, box(-0.03, 0.03, 10.08, 5.92), level)
 }
 
 test "an edge that isn't snapped stays on its line" {
@@ -65,7 +65,7 @@ test "an edge that isn't snapped stays on its line" {
 
   squared = square_up(room, tenths)
   expect squared.edges[2].fate == :outside_tolerance and squared.off_grid == [2]
-  expect square_up(room, plain).off_grid == []
+  expect square_up(room, level).off_grid == []
 }
 
 test "a diagonal wall stays on its line" {
@@ -78,7 +78,7 @@ test "a diagonal wall stays on its line" {
 
 test "level walls are diagonal to a direction of 45, and so stay off its grid" {
   room = points([(0, 0), (10, 0.2), (10, 6), (0, 6)])
-  options = Options { ..plain, direction: 45.0, grid: 0.5 }
+  options = Options { ..level, direction: 45.0, grid: 0.5 }
   squared = square_up(room, options)
   expect has_corners(squared.points(), box(0, 0.1, 10, 6), 1e-9)
   expect squared.headings() == [315, 45, 135, 225] and squared.off_grid == [0, 1, 2, 3]
@@ -88,7 +88,7 @@ test "level walls are diagonal to a direction of 45, and so stay off its grid" {
 }
 
 test "a wall that's halfway goes farther along heading 0 or 90" {
-  quarters = Options { ..plain, grid: 0.25 }
+  quarters = Options { ..level, grid: 0.25 }
   expect_shape(box(-0.125, 0.125, 3.875, 3.125), box(0, 0.25, 4, 3.25), quarters)
 
   // As floats, these are only halfway to within rounding.
@@ -98,9 +98,9 @@ test "a wall that's halfway goes farther along heading 0 or 90" {
 test "a stretch that's snapped goes to the grid" {
   room =
     points([(0, 0), (0.5, 0.16), (1, 0), (1.5, 0.16), (2, 0), (2.5, 0.16), (3, 0), (3, 4), (0, 4)])
-  wobbly = Options { ..tenths, wobble: 0.2 }
-  expect_shape(room, box(0, 0.1, 3, 4), wobbly)
-  expect square_up(room, wobbly).stretches
+  smoothing = Options { ..tenths, wobble: 0.2 }
+  expect_shape(room, box(0, 0.1, 3, 4), smoothing)
+  expect square_up(room, smoothing).stretches
     == [Stretch { first_edge: 0, edge_count: 6, fate: :snapped(0) }]
 }
 
@@ -120,7 +120,7 @@ test "walls that were in line are parted if one is held back" {
 }
 
 test "a wall whose line is beyond the limit stays where it was" {
-  (room, options) = (box(0.1, 0.1, 4.4, 3.1), Options { ..plain, grid: 1.0 })
+  (room, options) = (box(0.1, 0.1, 4.4, 3.1), Options { ..level, grid: 1.0 })
   expect_shape(room, box(0, 0, 4.4, 3), options, off_grid: 1)
   expect square_up(room, options).off_grid == [1]
 }
@@ -128,11 +128,11 @@ test "a wall whose line is beyond the limit stays where it was" {
 test "a wall goes to a line that's right at the limit" {
   // As floats, the first two are a little over 0.3 from 1.
   left = each(0.7, 1.3, 3.7)
-  expect_shape(box(left, 0, 9, 3), box(left.round(), 0, 9, 3), Options { ..plain, grid: 1.0 })
+  expect_shape(box(left, 0, 9, 3), box(left.round(), 0, 9, 3), Options { ..level, grid: 1.0 })
 }
 
 test "if a corner can only follow one of its walls, it follows the longer" {
-  options = Options { ..plain, grid: 1.0 }
+  options = Options { ..level, grid: 1.0 }
   expect_shape(box(0, 0, 4.22, 3.25), box(0, 0, 4.22, 3), options, off_grid: 1)
 }
 
@@ -169,7 +169,7 @@ test "a wall doesn't go to a line where it would touch or cross a corner" {
 
 test "a wall doesn't leave a point that it dropped beyond the limit" {
   room = points([(0, 0.15), (5, 0.35), (10, 0.15), (10, 6), (0, 6)])
-  options = Options { ..plain, grid: 1.0, wobble: each(0.0, 0.25) }
+  options = Options { ..level, grid: 1.0, wobble: each(0.0, 0.25) }
   expect_shape(room, box(0, 0.25, 10, 6), options, off_grid: 1)
 }
 
@@ -186,7 +186,7 @@ test "a cut corner may be left a sliver, but doesn't vanish" {
 test "a wall goes once a shorter one has made room, though a third is held back" {
   room = points([(0.4, 0), (7.8, 0), (7.8, 3.1), (7.7, 3.2), (0.4, 3.2)])
   expected = points([(0.4, 0), (8, 0), (8, 2.9), (7.9, 3), (0.4, 3)])
-  expect_shape(room, expected, Options { ..plain, grid: 1.0, max_jog: 0.0 }, off_grid: 2)
+  expect_shape(room, expected, Options { ..level, grid: 1.0, max_jog: 0.0 }, off_grid: 2)
 }
 
 test "a wall goes once a distant one has made room" {
@@ -194,32 +194,32 @@ test "a wall goes once a distant one has made room" {
   front = points([(0.4, -0.2), (20, -0.2), (20, 2), (18, 2), (18, 4)])
   back = points([(5.2, 4), (5.2, -0.05), (3, 1.05), (3, 6), (0.4, 6)])
   expected = points([(0.4, 0), (20, 0)]) + front[2..] + points([(5, 4), (5, 0.05)]) + back[2..]
-  expect_shape(front + back, expected, Options { ..plain, grid: 1.0 }, off_grid: 2)
+  expect_shape(front + back, expected, Options { ..level, grid: 1.0 }, off_grid: 2)
 }
 
 test "walls that can only go together do" {
   // Each wall's move uses up more of the limit at one of its ends, and frees some at the other.
   room = points([(0.16, -0.24), (10.24, 0.16), (9.84, 10.24), (-0.24, 9.84)])
-  expect_shape(room, box(-0.04, -0.04, 10.04, 10.04), plain)
+  expect_shape(room, box(-0.04, -0.04, 10.04, 10.04), level)
   expect_shape(room, box(0, 0, 10, 10))
 }
 
 test "the grid may move a wall farther than its jog may drag it" {
   room = points([(0, 0.15), (5, 0.15), (5, 0.25), (10, 0.25), (10, 6), (0, 6)])
-  expect_shape(room, box(0, 0, 10, 6), Options { ..plain, grid: 1.0 })
+  expect_shape(room, box(0, 0, 10, 6), Options { ..level, grid: 1.0 })
 }
 
 test "every square wall is on a grid that's as fine as rounding" {
-  expect_shape(sketch(), sketch(), Options { ..plain, grid: each(5e-324, 1e-13, 2e-13, 1e-12) })
+  expect_shape(sketch(), sketch(), Options { ..level, grid: each(5e-324, 1e-13, 2e-13, 1e-12) })
 }
 
 test "a grid that's far coarser than the room doesn't flatten it" {
-  options = Options { ..plain, max_move: 100.0, grid: each(50.0, F64.max_value()) }
+  options = Options { ..level, max_move: 100.0, grid: each(50.0, F64.max_value()) }
   expect_shape(sketch(), box(0, 0, 4.03, 2.96), options, off_grid: 2)
 }
 
 test "a corner may slide a long way, but not to where rounding is coarser than is promised" {
-  options = Options { ..plain, tolerance: 0.001, max_move: 1e6, max_jog: 0.0, grid: 1.0 }
+  options = Options { ..level, tolerance: 0.001, max_move: 1e6, max_jog: 0.0, grid: 1.0 }
   wedge = points([(0, 0.4), (10, 0.4), (10, 0.5)])
   expect_shape(wedge, points([(-40, 0), (10, 0), (10, 0.5)]), options, off_grid: 1)
 

@@ -3,9 +3,8 @@
 import random
 import squaring { GivenUp, Options, Point, square_up }
 import ./checkers/rules { expect_rules }
+import ./support/options { level }
 import ./support/shapes { points, rotated }
-
-const level = Options { tolerance: 10.0, max_move: 0.3, direction: 0.0 }
 
 // Returns the positions of the corners that survive.
 fn survivors(corners: [(F64, F64)]) -> List<Size> {

@@ -1,11 +1,9 @@
 // A wall doesn't lose its snap to a shorter one.
 
 import squaring { Options, Point, square_up }
+import ./support/options { level, usual }
 import ./support/shapes { points }
 import ./support/tracings { expect_each_tracing }
-
-const usual = Options { tolerance: 10.0, max_move: 0.3 }
-const level = Options { ..usual, direction: 0.0 }
 
 fn long_room() -> List<Point> { points([(0, 0), (20, 0.5), (20.5, 4), (3, 4)]) }
 

@@ -2,6 +2,7 @@
 
 import squaring { Options, square_up }
 import ./checkers/rules { expect_rules }
+import ./support/options { level, usual }
 import ./support/shapes { points }
 
 test "a wall whose jogs lead all the way around to its own start keeps the rules" {
@@ -14,7 +15,7 @@ test "a wall whose jogs lead all the way around to its own start keeps the rules
   }
 
   traced = points(corners + [(-3.0, 0.0)])
-  options = Options { tolerance: 10.0, max_move: each(0.5, 99.0), pinned: [0], direction: 0.0 }
+  options = Options { ..level, max_move: each(0.5, 99.0), pinned: [0] }
   squared = square_up(traced, options)
   expect_rules(traced, options, squared)
   expect squared.headings()[0] == 0
@@ -22,7 +23,7 @@ test "a wall whose jogs lead all the way around to its own start keeps the rules
 
 test "a pinned point that's repeated with the other zero, across the start, keeps the rules" {
   traced = points([(-0.0, 0), (0, -0.0), (10, 0.2), (10, 6), (3, 6), (0, 0), (-0.0, -0.0)])
-  options = Options { tolerance: 10.0, max_move: 0.3, pinned: [each(0, 1, 5, 6)] }
+  options = Options { ..usual, pinned: [each(0, 1, 5, 6)] }
   squared = square_up(traced, options)
   expect_rules(traced, options, squared)
   expect squared.headings() == [none, 0, 90, 180, none, none, none]

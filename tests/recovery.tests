@@ -2,6 +2,7 @@
 
 import random
 import squaring { Options, Point, square_up }
+import ./support/options { usual }
 import ./support/shapes { points, rotated }
 
 // It has a porch, a cut corner and a wing.
@@ -33,7 +34,7 @@ test "a shakily traced house is recovered" (seed: Int) {
     }
   }
 
-  squared = square_up(traced, Options { tolerance: 10.0, max_move: 0.3 })
+  squared = square_up(traced, usual)
   expect squared.headings().all(heading => heading is not none)
 
   tidied = squared.points()

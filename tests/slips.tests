@@ -3,9 +3,9 @@
 import random { Rng }
 import squaring { Options, Point, square_up }
 import ./checkers/direction_rules { expect_no_better_direction }
+import ./support/options { usual }
 import ./support/shapes { points, retraced, rotated }
 
-const usual = Options { tolerance: 10.0, max_move: 0.3 }
 const rooms_per_seed = 20
 
 fn between(edit rng: Rng, low: F64, high: F64) -> F64 { low + (high - low) * rng.float() }

@@ -4,10 +4,9 @@ import random { Rng }
 import squaring { Options, Point, square_up }
 import ./checkers/pieces { pieces_of }
 import ./checkers/plane { step_at }
+import ./support/options { level_wobbly, usual, wobbly }
 import ./support/shapes { around_pixels, densely, has_corners, points, retraced, rotated }
 import ./support/tracings { expect_each_tracing }
-
-const wobbly = Options { tolerance: 10.0, max_move: 0.3, wobble: 0.2 }
 
 // A room with these points in the middle of its back wall.
 fn room_with(wing: [(F64, F64)]) -> List<Point> {
@@ -21,13 +20,13 @@ fn winged(width: F64, length: F64) -> List<Point> {
 
 test "a thin wing or slot comes back as traced" {
   room = retraced(winged(0.1, each(3.0, -3.0, 0.81)), each(0..8), each(1, -1))
-  squared = square_up(room, Options { ..wobbly, direction: 0.0 })
+  squared = square_up(room, level_wobbly)
   expect squared.points() == room and squared.stretches == []
   expect squared.edges.all(edge => edge.fate is :snapped(_))
 }
 
 test "a wing that isn't over four wobbles long is smoothed" {
-  squared = square_up(winged(0.1, each(1.0, -1.0)), Options { ..wobbly, wobble: 0.25 })
+  squared = square_up(winged(0.1, each(1.0, -1.0)), Options { ..usual, wobble: 0.25 })
   expect squared.stretches.size == 1
 }
 
@@ -75,7 +74,7 @@ test "points on the wall at its base don't cost a tapering wing its end" {
 
 test "a pin on a wing's side or end doesn't cost it a corner" {
   room = room_with([(5.1, 6), (5.1, 8.5), (5.1, 9), (5.05, 9), (5, 9), (5, 6)])
-  tidied = square_up(room, Options { ..wobbly, pinned: [each(4, 6)], direction: 0.0 }).points()
+  tidied = square_up(room, Options { ..level_wobbly, pinned: [each(4, 6)] }).points()
   expect tidied.size == 9 and tidied.has(room[5]) and tidied.has(room[7])
 }
 

@@ -3,8 +3,6 @@
 import random
 import squaring { Options, Point }
 
-pub const usual = Options { tolerance: 10.0, max_move: 0.3 }
-
 // A shaky comb, whose teeth all have to be squared and aligned.
 pub fn comb(teeth: Int) -> List<Point> {
   var rng = random.new(1), corners = List<Point>()
