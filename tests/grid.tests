@@ -4,24 +4,15 @@ import squaring { Options, Point, Stretch, square_up }
 import ./checkers/rules { expect_rules }
 import ./support/options { level }
 import ./support/shapes { has_corners, points, retraced, rotated }
+import ./support/tracings { expect_each_tracing }
 
 const tenths = Options { ..level, grid: 0.1 }
 
-// Traces a room both ways around and from each point, level and turned. Every tracing has to give
-// these corners, and this many edges off the grid.
-fn expect_shape(room: [Point], expected: [Point], options: Options = tenths, off_grid: Int = 0) {
-  for degrees in [0.0, 30.0, 180.0] {
-    for start in 0..room.size {
-      for step in [1, -1] {
-        traced = retraced(rotated(room, degrees), start, step)
-        pinned = options.pinned.map(pin => ((pin - start) * step).floor_mod(room.size))
-        turned = Options { ..options, pinned, direction: degrees }
-        squared = square_up(traced, turned)
-        expect_rules(traced, turned, squared)
-        expect has_corners(squared.points(), rotated(expected, degrees), 1e-9)
-        expect squared.off_grid.size == off_grid
-      }
-    }
+// Checks each tracing of a room as it's given, and with both it and the grid turned.
+fn expect_each_turn(room: [Point], options: Options, expected: [Point], off_grid: Size = 0) {
+  for direction in [0.0, 30.0, 180.0] {
+    (plan, corners) = (rotated(room, direction), rotated(expected, direction))
+    expect_each_tracing(plan, Options { ..options, direction }, corners, off_grid: off_grid)
   }
 }
 
@@ -32,12 +23,12 @@ fn box(left: F64, bottom: F64, right: F64, top: F64) -> List<Point> {
 fn sketch() -> List<Point> { box(0.02, -0.03, 4.03, 2.96) }
 
 test "a room of 4.01 by 2.99 becomes 4 by 3" {
-  expect_shape(sketch(), box(0, 0, 4, 3))
+  expect_each_turn(sketch(), tenths, box(0, 0, 4, 3))
   expect square_up(sketch(), Options { ..level, grid: 0.0 }).points() == sketch()
 }
 
 test "it's places that are rounded and not lengths, so that room may become 4.1 by 2.9" {
-  expect_shape(box(0.045, 0.055, 4.055, 3.045), box(0, 0.1, 4.1, 3))
+  expect_each_turn(box(0.045, 0.055, 4.055, 3.045), tenths, box(0, 0.1, 4.1, 3))
 }
 
 test "a grid that's negative or not finite is refused" {
@@ -55,13 +46,13 @@ test "the grid turns with the estimated direction" {
 
 test "walls are snapped before they go to the grid" {
   room = points([(0, 0.1), (10, -0.04), (10.16, 6), (-0.06, 5.84)])
-  expect_shape(room, box(0, 0, 10.1, 5.9))
-  expect_shape(room, box(-0.03, 0.03, 10.08, 5.92), level)
+  expect_each_turn(room, tenths, box(0, 0, 10.1, 5.9))
+  expect_each_turn(room, level, box(-0.03, 0.03, 10.08, 5.92))
 }
 
 test "an edge that isn't snapped stays on its line" {
   room = points([(0.02, 0.03), (8.04, 0.03), (8.04, 2.98), (0.02, 6.99)])
-  expect_shape(room, points([(0, 0), (8, 0), (8, 3), (0, 7)]), off_grid: 1)
+  expect_each_turn(room, tenths, points([(0, 0), (8, 0), (8, 3), (0, 7)]), off_grid: 1)
 
   squared = square_up(room, tenths)
   expect squared.edges[2].fate == :outside_tolerance and squared.off_grid == [2]
@@ -70,7 +61,8 @@ test "an edge that isn't snapped stays on its line" {
 
 test "a diagonal wall stays on its line" {
   room = points([(0, 0), (3, 0), (6.03, 0), (6.03, 3.01), (4.02, 5.02), (0, 5.02)])
-  expect_shape(room, points([(0, 0), (6, 0), (6, 3.04), (4.04, 5), (0, 5)]), off_grid: 1)
+  expected = points([(0, 0), (6, 0), (6, 3.04), (4.04, 5), (0, 5)])
+  expect_each_turn(room, tenths, expected, off_grid: 1)
 
   squared = square_up(room, tenths)
   expect squared.edges[3].fate == :snapped(135) and squared.off_grid == [2]
@@ -89,17 +81,17 @@ test "level walls are diagonal to a direction of 45, and so stay off its grid" {
 
 test "a wall that's halfway goes farther along heading 0 or 90" {
   quarters = Options { ..level, grid: 0.25 }
-  expect_shape(box(-0.125, 0.125, 3.875, 3.125), box(0, 0.25, 4, 3.25), quarters)
+  expect_each_turn(box(-0.125, 0.125, 3.875, 3.125), quarters, box(0, 0.25, 4, 3.25))
 
   // As floats, these are only halfway to within rounding.
-  expect_shape(box(-0.45, 0.15, 4.05, 0.35), box(-0.4, 0.2, 4.1, 0.4))
+  expect_each_turn(box(-0.45, 0.15, 4.05, 0.35), tenths, box(-0.4, 0.2, 4.1, 0.4))
 }
 
 test "a stretch that's snapped goes to the grid" {
   room =
     points([(0, 0), (0.5, 0.16), (1, 0), (1.5, 0.16), (2, 0), (2.5, 0.16), (3, 0), (3, 4), (0, 4)])
   smoothing = Options { ..tenths, wobble: 0.2 }
-  expect_shape(room, box(0, 0.1, 3, 4), smoothing)
+  expect_each_turn(room, smoothing, box(0, 0.1, 3, 4))
   expect square_up(room, smoothing).stretches
     == [Stretch { first_edge: 0, edge_count: 6, fate: :snapped(0) }]
 }
@@ -110,43 +102,43 @@ fn courtyard(left_end: F64, right_end: F64) -> List<Point> {
 }
 
 test "walls are aligned first, and so go to one line" {
-  expect_shape(courtyard(12.14, 11.92), courtyard(12, 12))
+  expect_each_turn(courtyard(12.14, 11.92), tenths, courtyard(12, 12))
 }
 
 test "walls that were in line are parted if one is held back" {
   (room, pinned) = (courtyard(12.03, 12.03), Options { ..tenths, pinned: [2] })
-  expect_shape(room, courtyard(12, 12.03), pinned, off_grid: 1)
+  expect_each_turn(room, pinned, courtyard(12, 12.03), off_grid: 1)
   expect square_up(room, pinned).off_grid == [2]
 }
 
 test "a wall whose line is beyond the limit stays where it was" {
   (room, options) = (box(0.1, 0.1, 4.4, 3.1), Options { ..level, grid: 1.0 })
-  expect_shape(room, box(0, 0, 4.4, 3), options, off_grid: 1)
+  expect_each_turn(room, options, box(0, 0, 4.4, 3), off_grid: 1)
   expect square_up(room, options).off_grid == [1]
 }
 
 test "a wall goes to a line that's right at the limit" {
   // As floats, the first two are a little over 0.3 from 1.
   left = each(0.7, 1.3, 3.7)
-  expect_shape(box(left, 0, 9, 3), box(left.round(), 0, 9, 3), Options { ..level, grid: 1.0 })
+  expect_each_turn(box(left, 0, 9, 3), Options { ..level, grid: 1.0 }, box(left.round(), 0, 9, 3))
 }
 
 test "if a corner can only follow one of its walls, it follows the longer" {
   options = Options { ..level, grid: 1.0 }
-  expect_shape(box(0, 0, 4.22, 3.25), box(0, 0, 4.22, 3), options, off_grid: 1)
+  expect_each_turn(box(0, 0, 4.22, 3.25), options, box(0, 0, 4.22, 3), off_grid: 1)
 }
 
 test "a pinned wall stays, and is only listed if it's off the grid" {
   pinned = Options { ..tenths, pinned: [0] }
-  expect_shape(sketch(), box(0.02, -0.03, 4, 3), pinned, off_grid: 2)
-  expect_shape(box(0.3, -0.03, 4.03, 2.96), box(0.3, -0.03, 4, 3), pinned, off_grid: 1)
-  expect_shape(box(0.3, 0.7, 4.03, 2.96), box(0.3, 0.7, 4, 3), pinned)
+  expect_each_turn(sketch(), pinned, box(0.02, -0.03, 4, 3), off_grid: 2)
+  expect_each_turn(box(0.3, -0.03, 4.03, 2.96), pinned, box(0.3, -0.03, 4, 3), off_grid: 1)
+  expect_each_turn(box(0.3, 0.7, 4.03, 2.96), pinned, box(0.3, 0.7, 4, 3))
   expect square_up(sketch(), pinned).off_grid == [0, 3]
 }
 
 test "a room that's on the grid already needs no room to move" {
   room = box(0.3, 0.7, 4.1, 2.9)
-  expect_shape(room, room, Options { ..tenths, max_move: 0.0 })
+  expect_each_turn(room, Options { ..tenths, max_move: 0.0 }, room)
 }
 
 fn slotted(left: F64, right: F64) -> List<Point> {
@@ -154,23 +146,23 @@ fn slotted(left: F64, right: F64) -> List<Point> {
 }
 
 test "a narrow slot isn't shut, and the side that's nearer to the line gets it" {
-  expect_shape(slotted(4.98, 5.03), slotted(5, 5.03), off_grid: 1)
-  expect_shape(slotted(4.97, 5.03), slotted(4.97, 5), off_grid: 1)
+  expect_each_turn(slotted(4.98, 5.03), tenths, slotted(5, 5.03), off_grid: 1)
+  expect_each_turn(slotted(4.97, 5.03), tenths, slotted(4.97, 5), off_grid: 1)
 }
 
 test "a wall that's halfway and held back doesn't go to the other line" {
-  expect_shape(slotted(4.95, 5), slotted(4.95, 5), off_grid: 1)
+  expect_each_turn(slotted(4.95, 5), tenths, slotted(4.95, 5), off_grid: 1)
 }
 
 test "a wall doesn't go to a line where it would touch or cross a corner" {
   room = points([(0, -0.04), (10, -0.04), (10, 9), (5, each(0.0, -0.01)), (0, 9)])
-  expect_shape(room, room, off_grid: 3)
+  expect_each_turn(room, tenths, room, off_grid: 3)
 }
 
 test "a wall doesn't leave a point that it dropped beyond the limit" {
   room = points([(0, 0.15), (5, 0.35), (10, 0.15), (10, 6), (0, 6)])
   options = Options { ..level, grid: 1.0, wobble: each(0.0, 0.25) }
-  expect_shape(room, box(0, 0.25, 10, 6), options, off_grid: 1)
+  expect_each_turn(room, options, box(0, 0.25, 10, 6), off_grid: 1)
 }
 
 fn chamfered(right: F64, top: F64, cut: F64) -> List<Point> {
@@ -179,14 +171,14 @@ fn chamfered(right: F64, top: F64, cut: F64) -> List<Point> {
 
 test "a cut corner may be left a sliver, but doesn't vanish" {
   options = Options { ..tenths, max_jog: 0.0 }
-  expect_shape(chamfered(4.04, 3.04, 0.09), chamfered(4, 3, 0.01), options, off_grid: 1)
-  expect_shape(chamfered(4.04, 3.04, 0.08), chamfered(4.04, 3, 0.04), options, off_grid: 2)
+  expect_each_turn(chamfered(4.04, 3.04, 0.09), options, chamfered(4, 3, 0.01), off_grid: 1)
+  expect_each_turn(chamfered(4.04, 3.04, 0.08), options, chamfered(4.04, 3, 0.04), off_grid: 2)
 }
 
 test "a wall goes once a shorter one has made room, though a third is held back" {
   room = points([(0.4, 0), (7.8, 0), (7.8, 3.1), (7.7, 3.2), (0.4, 3.2)])
   expected = points([(0.4, 0), (8, 0), (8, 2.9), (7.9, 3), (0.4, 3)])
-  expect_shape(room, expected, Options { ..level, grid: 1.0, max_jog: 0.0 }, off_grid: 2)
+  expect_each_turn(room, Options { ..level, grid: 1.0, max_jog: 0.0 }, expected, off_grid: 2)
 }
 
 test "a wall goes once a distant one has made room" {
@@ -194,37 +186,37 @@ test "a wall goes once a distant one has made room" {
   front = points([(0.4, -0.2), (20, -0.2), (20, 2), (18, 2), (18, 4)])
   back = points([(5.2, 4), (5.2, -0.05), (3, 1.05), (3, 6), (0.4, 6)])
   expected = points([(0.4, 0), (20, 0)]) + front[2..] + points([(5, 4), (5, 0.05)]) + back[2..]
-  expect_shape(front + back, expected, Options { ..level, grid: 1.0 }, off_grid: 2)
+  expect_each_turn(front + back, Options { ..level, grid: 1.0 }, expected, off_grid: 2)
 }
 
 test "walls that can only go together do" {
   // Each wall's move uses up more of the limit at one of its ends, and frees some at the other.
   room = points([(0.16, -0.24), (10.24, 0.16), (9.84, 10.24), (-0.24, 9.84)])
-  expect_shape(room, box(-0.04, -0.04, 10.04, 10.04), level)
-  expect_shape(room, box(0, 0, 10, 10))
+  expect_each_turn(room, level, box(-0.04, -0.04, 10.04, 10.04))
+  expect_each_turn(room, tenths, box(0, 0, 10, 10))
 }
 
 test "the grid may move a wall farther than its jog may drag it" {
   room = points([(0, 0.15), (5, 0.15), (5, 0.25), (10, 0.25), (10, 6), (0, 6)])
-  expect_shape(room, box(0, 0, 10, 6), Options { ..level, grid: 1.0 })
+  expect_each_turn(room, Options { ..level, grid: 1.0 }, box(0, 0, 10, 6))
 }
 
 test "every square wall is on a grid that's as fine as rounding" {
-  expect_shape(sketch(), sketch(), Options { ..level, grid: each(5e-324, 1e-13, 2e-13, 1e-12) })
+  expect_each_turn(sketch(), Options { ..level, grid: each(5e-324, 1e-13, 2e-13, 1e-12) }, sketch())
 }
 
 test "a grid that's far coarser than the room doesn't flatten it" {
   options = Options { ..level, max_move: 100.0, grid: each(50.0, F64.max_value()) }
-  expect_shape(sketch(), box(0, 0, 4.03, 2.96), options, off_grid: 2)
+  expect_each_turn(sketch(), options, box(0, 0, 4.03, 2.96), off_grid: 2)
 }
 
 test "a corner may slide a long way, but not to where rounding is coarser than is promised" {
   options = Options { ..level, tolerance: 0.001, max_move: 1e6, max_jog: 0.0, grid: 1.0 }
   wedge = points([(0, 0.4), (10, 0.4), (10, 0.5)])
-  expect_shape(wedge, points([(-40, 0), (10, 0), (10, 0.5)]), options, off_grid: 1)
+  expect_each_turn(wedge, options, points([(-40, 0), (10, 0), (10, 0.5)]), off_grid: 1)
 
   needle = points([(0, 0.4), (10, 0.4), (10, 0.401)])
-  expect_shape(needle, needle, options, off_grid: 2)
+  expect_each_turn(needle, options, needle, off_grid: 2)
 }
 
 test "a wall stays if only rounding keeps its neighbor from being parallel" {

@@ -5,36 +5,11 @@ import squaring { GivenUp, Options, Point, square_up }
 import ./checkers/rules { expect_rules }
 import ./support/options { level }
 import ./support/shapes { points, rotated }
+import ./support/tracings { expect_each_tracing }
 
 // Returns the positions of the corners that survive.
 fn survivors(corners: [(F64, F64)]) -> List<Size> {
   square_up(points(corners), level).corners.map(corner => corner.source)
-}
-
-// Traces a room both ways around and from each corner. Every tracing has to give these corners, and
-// give up no snap.
-fn expect_shape(
-  room: [(F64, F64)],
-  expected: [(F64, F64)],
-  margin: F64 = 1e-9,
-  options: Options = level,
-) {
-  corners = points(room)
-  for start in 0..corners.size {
-    for step in [1, -1] {
-      traced =
-        List.filled_by(corners.size, i => corners[(start + i * step).floor_mod(corners.size)])
-      pinned = options.pinned.map(pin => ((pin - start) * step).floor_mod(corners.size))
-      squared = square_up(traced, Options { ..options, pinned })
-      expect_rules(traced, Options { ..options, pinned }, squared)
-
-      tidied = squared.points()
-      expect tidied.size == expected.size and squared.given_up() == []
-      for point in points(expected) {
-        expect tidied.any(corner => corner.distance_to(point) <= margin)
-      }
-    }
-  }
 }
 
 test "a jog is merged though its wall bends too far at the other end" {
@@ -70,55 +45,55 @@ test "a jog is merged though the ones beyond it can't be" {
 test "jogs that only fit together are merged together" {
   steps: List<(F64, F64)> = [(5, 0), (5, -0.05), (5.21, -0.05), (5.21, 0.23), (5.48, 0.23)]
   rest: List<(F64, F64)> = [(5.48, 0.35), (5.69, 0.35), (5.69, 9), (0, 9), (0, 0)]
-  expect_shape(steps + rest, [(0, 0), (5.69, 0), (5.69, 9), (0, 9)], 0.03)
+  expected = points([(0, 0), (5.69, 0), (5.69, 9), (0, 9)])
+  expect_each_tracing(points(steps + rest), level, expected, margin: 0.03)
 }
 
 test "a wall that can't take in all of its jogs takes in the nearer ones" {
   steps: List<(F64, F64)> = [(0.1, 0), (0.1, 0.28), (1.1, 0.28), (1.1, 0.56), (1.3, 0.56)]
   rest: List<(F64, F64)> = [(1.3, 0.76), (2.3, 0.76), (2.3, 9), (0, 9), (0, 0)]
-  expect_shape(
-    steps + rest,
-    [(0, 0), (0.1, 0), (0.1, 0.5236), (2.3, 0.5236), (2.3, 9), (0, 9)],
-    0.001,
-  )
+  expected = points([(0, 0), (0.1, 0), (0.1, 0.5236), (2.3, 0.5236), (2.3, 9), (0, 9)])
+  expect_each_tracing(points(steps + rest), level, expected, margin: 0.001)
 }
 
 test "a bump near a corner goes, and the room keeps its width" {
   bump: List<(F64, F64)> = [(0, 0), (0.1, 0), (0.1, -0.02), (0.3, -0.02), (0.3, 0)]
   rest: List<(F64, F64)> = [(4.3, 0), (4.3, 9), (0, 9)]
-  expect_shape(bump + rest, [(0, 0), (4.3, 0), (4.3, 9), (0, 9)], 0.01)
+  expected = points([(0, 0), (4.3, 0), (4.3, 9), (0, 9)])
+  expect_each_tracing(points(bump + rest), level, expected, margin: 0.01)
 }
 
 test "a flight of tiny steps that would drag one wall goes to the wall on its other side" {
   steps: List<(F64, F64)> = [(4, 0), (4, 0.05), (4.28, 0.05), (4.28, 0.1), (4.56, 0.1)]
   rest: List<(F64, F64)> = [(4.56, 9), (0, 9), (0, 0)]
-  expect_shape(steps + rest, [(0, 0), (4.56, 0), (4.56, 9), (0, 9)], 0.02)
+  expected = points([(0, 0), (4.56, 0), (4.56, 9), (0, 9)])
+  expect_each_tracing(points(steps + rest), level, expected, margin: 0.02)
 }
 
 // A room that's 10 wide, whose front steps up at x.
-fn stepped_room(x: F64, step: F64) -> List<(F64, F64)> {
-  [(0, 0), (x, 0), (x, step), (10, step), (10, 9), (0, 9)]
+fn stepped_room(x: F64, step: F64) -> List<Point> {
+  points([(0, 0), (x, 0), (x, step), (10, step), (10, 9), (0, 9)])
 }
 
-fn plain_room(front: F64) -> List<(F64, F64)> { [(0, front), (10, front), (10, 9), (0, 9)] }
+fn plain_room(front: F64) -> List<Point> { points([(0, front), (10, front), (10, 9), (0, 9)]) }
 
 test "the halves of a wall may move far, onto the line that keeps the area" {
-  expect_shape(stepped_room(5.0, 0.28), plain_room(0.14))
+  expect_each_tracing(stepped_room(5.0, 0.28), level, plain_room(0.14))
 }
 
 test "a step stays if the limit would hold its wall too far from the line that keeps the area" {
   options = Options { ..level, max_jog: 0.6 }
-  expect_shape(stepped_room(9.0, 0.4), plain_room(0.1), options: options)
-  expect_shape(stepped_room(9.0, 0.42), stepped_room(9.0, 0.42), options: options)
-  expect square_up(points(stepped_room(9.0, 0.42)), options).headings() == [0, 90, 0, 90, 180, 270]
+  expect_each_tracing(stepped_room(9.0, 0.4), options, plain_room(0.1))
+  expect_each_tracing(stepped_room(9.0, 0.42), options, stepped_room(9.0, 0.42))
+  expect square_up(stepped_room(9.0, 0.42), options).headings() == [0, 90, 0, 90, 180, 270]
 }
 
 test "a wall may be exactly a quarter of the limit from that line, and no farther" {
   // The area would be kept at 0.125, and the limit holds the front at 0.25.
   options = Options { ..level, max_move: 0.5, max_jog: 1.0 }
   x = 10.0 * 5.0 / 6.0
-  expect_shape(stepped_room(x, 0.75), plain_room(0.25), options: options)
-  expect_shape(stepped_room(x, 0.75 + 1e-9), stepped_room(x, 0.75 + 1e-9), options: options)
+  expect_each_tracing(stepped_room(x, 0.75), options, plain_room(0.25))
+  expect_each_tracing(stepped_room(x, 0.75 + 1e-9), options, stepped_room(x, 0.75 + 1e-9))
 }
 
 test "the area that slanted jogs cut off counts too" {
@@ -128,7 +103,8 @@ test "the area that slanted jogs cut off counts too" {
     .flat_map(x => [(x, 0.0), (x + 0.45, 0.3), (x + 0.9, 0.0)])
   rest: List<(F64, F64)> = [(10, 0), (10, 3), (0, 3), (0, 0)]
   options = Options { ..level, max_jog: 1.1 }
-  expect_shape(teeth + rest, [(0, 0.081), (10, 0.081), (10, 3), (0, 3)], options: options)
+  expected = points([(0, 0.081), (10, 0.081), (10, 3), (0, 3)])
+  expect_each_tracing(points(teeth + rest), options, expected)
 }
 
 test "a jog stays if a bend would hold its wall too far from the line that keeps the area" {
@@ -146,7 +122,7 @@ test "a wall isn't dragged to keep it clear of the outline" {
 }
 
 test "a wall that has no jog is snapped, however far that is from the line that keeps the area" {
-  expect_shape([(0, 0), (7, 0), (10, 0.5), (10, 9), (0, 9)], plain_room(0.2))
+  expect_each_tracing(points([(0, 0), (7, 0), (10, 0.5), (10, 9), (0, 9)]), level, plain_room(0.2))
 }
 
 test "a jog at one end of a wall doesn't cost a snap at the other, however densely it's traced" {
@@ -208,7 +184,7 @@ test "a step that no wall can take stays, even if it's then in the way of a snap
 }
 
 test "a wall goes through its pin, whatever that does to the area" {
-  expect_shape(stepped_room(9.0, 0.2), plain_room(0.2), options: Options { ..level, pinned: [3] })
+  expect_each_tracing(stepped_room(9.0, 0.2), Options { ..level, pinned: [3] }, plain_room(0.2))
 }
 
 // Returns the level at which a straight front would keep the area of one with these corners.

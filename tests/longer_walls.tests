@@ -18,7 +18,7 @@ test "a long front wins against a short side, wherever the tracing began" {
     (short_room(), level, points([(0.187, 0.234), (8.97, 0.234), (9.5, 5), (4, 5)])),
   )
 
-  expect_each_tracing(room, options, expected)
+  expect_each_tracing(room, options, expected, margin: 0.001, given_up: 2)
 
   squared = square_up(room, options)
   expect squared.headings() == [0, none, 180, none]
@@ -28,13 +28,15 @@ test "a long front wins against a short side, wherever the tracing began" {
 // NOTES.md has an open question about this.
 test "the short room's front sets the direction if none is given, since that snaps more" {
   expected = points([(-0.249, -0.014), (9, 0.5), (9.517, 5.154), (4.105, 4.853)])
-  expect_each_tracing(short_room(), usual, expected, 0.5.atan2(9.0).to_degrees())
+  front = 0.5.atan2(9.0).to_degrees()
+  expect_each_tracing(short_room(), usual, expected, margin: 0.001, estimate: front, given_up: 1)
   expect square_up(short_room(), usual).headings() == [0, none, 180, 225]
 }
 
 test "a front wins as a whole, though each of its edges is shorter than the side" {
   front = List.filled_by(10, i => Point { x: 2.0, y: 0.05 } * F64(i))
-  expect_each_tracing(front + long_room()[1..], level, leveled_long_room())
+  room = front + long_room()[1..]
+  expect_each_tracing(room, level, leveled_long_room(), margin: 0.001, given_up: 2)
 }
 
 test "the longer side of a spike wins under the largest limit" {

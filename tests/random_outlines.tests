@@ -4,7 +4,9 @@ import random { Rng }
 import squaring { Options, Point, Squared, square_up }
 import ./checkers/plane { step_at }
 import ./checkers/rules { expect_no_pinch, expect_rules, is_simple }
-import ./support/shapes { around_pixels, densely, l_shape, points, retraced, rotated }
+import ./support/shapes {
+  around_pixels, densely, l_shape, points, retraced, retraced_pins, rotated,
+}
 
 const outlines_per_seed = 20
 const dense_outlines_per_seed = 3
@@ -156,7 +158,7 @@ fn try_smoothing(edit rng: Rng, traced: [Point], options: Options) {
 
   (start, step) = (rng.below(traced.size), if rng.chance(0.5) { 1 } else { -1 })
   again = retraced(traced, start, step)
-  pinned = options.pinned.map(pin => ((pin - start) * step).floor_mod(traced.size))
+  pinned = retraced_pins(options.pinned, traced.size, start, step)
   expect ends_of_stretches(again, square_up(again, Options { ..options, pinned }))
     == ends_of_stretches(traced, squared)
 }

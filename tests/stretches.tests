@@ -4,22 +4,10 @@ import squaring { Fate, GivenUp, Options, Point, Stretch, square_up }
 import ./checkers/rules { expect_rules }
 import ./support/options { level, level_wobbly, wobbly }
 import ./support/shapes { densely, has_corners, points, rectangle, retraced, rotated }
+import ./support/tracings { expect_each_tracing }
 
 fn stretch(first_edge: Size, edge_count: Size, fate: Fate) -> Stretch {
   Stretch { first_edge, edge_count, fate }
-}
-
-// Traces a room both ways around and from each point. Every tracing has to give these corners.
-fn expect_shape(room: [Point], expected: [Point], options: Options = level_wobbly) {
-  for start in 0..room.size {
-    for step in [1, -1] {
-      traced = retraced(room, start, step)
-      pinned = options.pinned.map(pin => ((pin - start) * step).floor_mod(room.size))
-      squared = square_up(traced, Options { ..options, pinned })
-      expect_rules(traced, Options { ..options, pinned }, squared)
-      expect has_corners(squared.points(), expected, 1e-9)
-    }
-  }
 }
 
 fn zigzag_room() -> List<Point> {
@@ -27,7 +15,7 @@ fn zigzag_room() -> List<Point> {
 }
 
 test "a zigzag becomes one wall, which keeps the area of the whole trace" {
-  expect_shape(zigzag_room(), points([(0, 0.08), (3, 0.08), (3, 4), (0, 4)]))
+  expect_each_tracing(zigzag_room(), level_wobbly, points([(0, 0.08), (3, 0.08), (3, 4), (0, 4)]))
 
   squared = square_up(zigzag_room(), level_wobbly)
   expect squared.edges[..6].all(edge => edge.fate == :smoothed)
@@ -47,14 +35,15 @@ test "a wobble of 0 smooths nothing, even where the trace is exactly straight" {
 
 test "a pinned point ends a stretch" {
   pinned = Options { ..level_wobbly, pinned: [3] }
-  expect_shape(zigzag_room(), points([(0, 0.16), (1.5, 0.16), (3, 0.16), (3, 4), (0, 4)]), pinned)
+  expected = points([(0, 0.16), (1.5, 0.16), (3, 0.16), (3, 4), (0, 4)])
+  expect_each_tracing(zigzag_room(), pinned, expected)
   expect square_up(zigzag_room(), pinned).stretches
     == [stretch(0, 3, :snapped(0)), stretch(3, 3, :snapped(0))]
 }
 
 test "a stretch that's outside the tolerance becomes one straight edge" {
   room = points([(0, 0), (8, 0), (8, 3), (6, 4.1), (4, 4.9), (2, 6.1), (0, 7)])
-  expect_shape(room, points([(0, 0), (8, 0), (8, 3), (0, 7)]))
+  expect_each_tracing(room, level_wobbly, points([(0, 0), (8, 0), (8, 3), (0, 7)]))
 
   squared = square_up(room, Options { ..level, wobble: each(0.2, 0.3) })
   expect squared.stretches == [stretch(2, 4, :outside_tolerance)]
@@ -64,7 +53,7 @@ test "a stretch that's outside the tolerance becomes one straight edge" {
 
 test "a stretch that's given up becomes one straight edge, and is listed once" {
   room = points([(0, 0), (2.5, 0.35), (5, 0.4), (7.5, 0.85), (10, 1), (10, 6), (0, 6)])
-  expect_shape(room, points([(0, 0), (10, 1), (10, 6), (0, 6)]))
+  expect_each_tracing(room, level_wobbly, points([(0, 0), (10, 1), (10, 6), (0, 6)]), given_up: 1)
 
   squared = square_up(room, level_wobbly)
   expect squared.edges[..4].all(edge => edge.fate == :smoothed)
@@ -81,7 +70,7 @@ test "a wall that would cross a notch stays, and the rest is still smoothed" {
   back = points([(10, 6), (6, 6), (5, -0.05), (4, 6), (0, 6)])
   room = front + points([(10.1, 2), (9.9, 4)]) + back
   strict = Options { ..level_wobbly, tolerance: 1.0 }
-  expect_shape(room, front + back, strict)
+  expect_each_tracing(room, strict, front + back)
 
   squared = square_up(room, strict)
   expect squared.edges[..2].all(edge => edge.fate == :outside_tolerance)
@@ -118,7 +107,7 @@ test "a tiny stretch that doubles back is merged, though one of its edges is lon
 
 test "a short wall whose real step is smoothed away is left slanted" {
   room = points([(0, 0), (5.3, 0), (5.3, 1.5), (0.3, 1.5), (0.3, 0.5), (0, 0.5)])
-  expect_shape(room, room[..4])
+  expect_each_tracing(room, level_wobbly, room[..4])
   expect square_up(room, level_wobbly).stretches == [stretch(3, 3, :outside_tolerance)]
 }
 
@@ -130,10 +119,8 @@ test "a trace that crosses itself is refused, though smoothing would hide that" 
 test "a wall stops short of keeping the area if a dropped point would be out of reach" {
   front = points([(0, 0), (1, 0.19), (8, 0.19), (9, -0.19), (10, 0)])
   back = points([(10, 6), (0, 6)])
-  expect_shape(front + back, points([(0, 0.01), (10, 0.01)]) + back, Options {
-    ..level_wobbly,
-    max_move: 0.2,
-  })
+  tight = Options { ..level_wobbly, max_move: 0.2 }
+  expect_each_tracing(front + back, tight, points([(0, 0.01), (10, 0.01)]) + back)
 }
 
 test "a jog is merged if its wall keeps the area with the dropped points counted" {
@@ -142,7 +129,7 @@ test "a jog is merged if its wall keeps the area with the dropped points counted
   right = left.map(point => point + Point { x: 5.0, y: -0.5 })
   back = points([(10, 6), (0, 6)])
   generous = Options { ..level_wobbly, max_move: 0.5 }
-  expect_shape(left + right + back, points([(0, -0.394), (10, -0.394)]) + back, generous)
+  expect_each_tracing(left + right + back, generous, points([(0, -0.394), (10, -0.394)]) + back)
 }
 
 test "a point that strays by the wobble to within rounding has one fate, whichever way it's traced" {

@@ -37,6 +37,11 @@ pub fn retraced(outline: [Point], start: Int, step: Int) -> List<Point> {
   List.filled_by(outline.size, i => outline[(start + i * step).floor_mod(outline.size)])
 }
 
+// Returns where some pins are once an outline of this size is retraced.
+pub fn retraced_pins(pinned: [Int], size: Size, start: Int, step: Int) -> List<Int> {
+  pinned.map(pin => ((pin - start) * step).floor_mod(size))
+}
+
 // Says whether two outlines have the same corners, to within a margin and in any order.
 pub fn has_corners(outline: [Point], expected: [Point], margin: F64 = 0.0) -> Bool {
   outline.size == expected.size
