@@ -1,4 +1,5 @@
 import random { Rng }
+import ../tests/support/draws { any_angle, between }
 import ../tests/support/shapes { points, rotated }
 import ./compass { Compass }
 import ./geometry { Point }
@@ -10,11 +11,11 @@ import ./snapping { snap_walls }
 fn crowded_terrace(edit rng: Rng) -> List<Point> {
   var front = List<(F64, F64)>(), back = List<(F64, F64)>(), x = 0.0
   for _ in 0..rng.between(2, 8) {
-    (end, y) =
-      (x + 2.0 + 9.0 * rng.float(), if rng.chance(0.3) { 0.0 } else { 0.4 * rng.float() - 0.3 })
+    end = x + between(edit rng, 2.0, 11.0)
+    y = if rng.chance(0.3) { 0.0 } else { between(edit rng, -0.3, 0.1) }
     front.extend([(x, y), (end, y), (end, -3.0), (end + 2.0, -3.0)])
 
-    behind = y + 0.01 + 0.15 * rng.float()
+    behind = y + between(edit rng, 0.01, 0.16)
     match rng.below(4) {
       0 => back.extend([(x + 0.5, 6.0), (x + 1.0, behind), (x + 1.5, 6.0)])
       1 => back.extend([(x + 0.5, 6.0), (x + 0.5, behind), (end - 0.5, behind), (end - 0.5, 6.0)])
@@ -29,10 +30,10 @@ fn crowded_terrace(edit rng: Rng) -> List<Point> {
 
 test "a wall only moves toward the walls that it ends up in line with" (seed: Int) {
   var rng = random.new(seed)
-  direction = 360.0 * rng.float()
+  direction = any_angle(edit rng)
   traced = rotated(crowded_terrace(edit rng), direction + 45.0 * F64(rng.below(8)))
   pinned = List.filled_by(rng.below(3), _ => rng.below(traced.size))
-  max_move = if rng.chance(0.5) { 1.0 } else { 0.3 * rng.float() }
+  max_move = if rng.chance(0.5) { 1.0 } else { between(edit rng, 0.0, 0.3) }
 
   outline = Outline(traced, pinned)
   survey = Survey(outline, Compass { direction, tolerance: 1.0, has_diagonals: true }, 0.3)

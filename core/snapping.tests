@@ -1,4 +1,5 @@
 import random { Rng }
+import ../tests/support/draws { pick, shaken }
 import ../tests/support/options { level_compass }
 import ../tests/support/shapes { points, rotated }
 import ./geometry { Point }
@@ -116,9 +117,9 @@ test "walls of short edges are snapped together, though either alone would rever
 fn shaky_walk(edit rng: Rng) -> List<Point> {
   var corners = List<Point>(), at = Point { x: 0.0, y: 0.0 }, degrees = 0.0
   for _ in 0..rng.between(4, 7) {
-    corners.push(at + Point { x: rng.float(), y: rng.float() } * 0.7)
+    corners.push(shaken(edit rng, at, 0.0, 0.7))
     degrees += 45.0 * F64(rng.between(1, 7))
-    at += rotated(points([([0.5, 3.0, 6.0, 12.0][rng.below(4)], 0.0)]), degrees)[0]
+    at += rotated(points([(pick(edit rng, [0.5, 3.0, 6.0, 12.0]), 0.0)]), degrees)[0]
   }
 
   corners

@@ -2,6 +2,7 @@
 
 import random
 import squaring { Options, Point }
+import ../tests/support/draws { between, shaken }
 import ../tests/support/options { level, usual }
 import ./support/cases { circle, comb, run }
 
@@ -22,7 +23,7 @@ fn spiral(turns: Int) -> List<Point> {
   for i in 0..4 * turns {
     (x, y) = [(1.0, 1.0), (-1.0, 1.0), (-1.0, -1.0), (1.0, -1.0)][i % 4]
     corner = Point { x: x * (9.0 + 4.0 * F64((i + 1) / 4)), y: y * (9.0 + 4.0 * F64(i / 4)) }
-    outer.push(corner + Point { x: rng.float(), y: rng.float() } * 0.1)
+    outer.push(shaken(edit rng, corner, 0.0, 0.1))
     inner.push(corner - Point { x, y } * 2.0)
   }
 
@@ -34,9 +35,9 @@ fn spiral(turns: Int) -> List<Point> {
 fn crowded_terrace(fronts: Int) -> List<Point> {
   var rng = random.new(3), front = List<(F64, F64)>(), back = List<(F64, F64)>()
   for i in 0..fronts {
-    (x, y) = (8.0 * F64(i), -0.28 * rng.float())
+    (x, y) = (8.0 * F64(i), -between(edit rng, 0.0, 0.28))
     front.extend([(x, y), (x + 6.0, y), (x + 6.0, -3.0), (x + 8.0, -3.0)])
-    back.extend([(x + 1.0, 6.0), (x + 3.0, y + 0.001 + 0.2 * rng.float()), (x + 5.0, 6.0)])
+    back.extend([(x + 1.0, 6.0), (x + 3.0, y + between(edit rng, 0.001, 0.201)), (x + 5.0, 6.0)])
   }
 
   (front + [(8.0 * F64(fronts), 6.0)] + back.reversed() + [(0.0, 6.0)]).map(((x, y)) => Point {

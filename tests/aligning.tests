@@ -1,5 +1,6 @@
 import random
 import squaring { Options, Point, square_up }
+import ./support/draws { between }
 import ./support/options { level, usual }
 import ./support/shapes { points, rotated }
 import ./support/tracings { expect_each_tracing }
@@ -141,9 +142,9 @@ test "walls that are more than max_jog apart aren't aligned by way of one betwee
 
 test "any two walls that end up in line were at most max_jog apart" (seed: Int) {
   var rng = random.new(seed)
-  parts = List.filled_by(rng.between(2, 8), _ => (1.0 + 9.0 * rng.float(), rng.float()))
-  max_jog = 0.5 * rng.float()
-  levels = terrace(parts, Options { ..level, max_move: 0.1 + rng.float(), max_jog })
+  parts = List.filled_by(rng.between(2, 8), _ => (between(edit rng, 1.0, 10.0), rng.float()))
+  max_jog = between(edit rng, 0.0, 0.5)
+  levels = terrace(parts, Options { ..level, max_move: between(edit rng, 0.1, 1.1), max_jog })
 
   for i in 0..parts.size {
     for j in 0..i {

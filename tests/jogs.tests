@@ -3,6 +3,7 @@
 import random
 import squaring { GivenUp, Options, Point, square_up }
 import ./checkers/rules { expect_rules }
+import ./support/draws { any_angle, between, pick }
 import ./support/options { level }
 import ./support/shapes { points, rotated }
 import ./support/tracings { expect_each_tracing }
@@ -140,8 +141,8 @@ test "steps that would drag a bent wall go to its neighbor, and don't cost it it
   seed: Int,
 ) {
   var rng = random.new(seed)
-  x = 0.01 + 0.09 * rng.float()
-  y = (0.02 + 0.08 * rng.float()) * if rng.chance(0.5) { 1.0 } else { -1.0 }
+  x = between(edit rng, 0.01, 0.1)
+  y = between(edit rng, 0.02, 0.1) * pick(edit rng, [1.0, -1.0])
   steps: List<(F64, F64)> = if rng.chance(0.5) {
     [(0, y), (x, 0)]
   } else {
@@ -149,7 +150,7 @@ test "steps that would drag a bent wall go to its neighbor, and don't cost it it
   }
 
   // A side wall that leans may not be snapped yet when the steps are offered to it.
-  lean = if rng.chance(0.5) { 0.0 } else { 0.4 * rng.float() - 0.2 }
+  lean = if rng.chance(0.5) { 0.0 } else { between(edit rng, -0.2, 0.2) }
   var traced = points(steps) + points([(9, 0), (12, 0.48), (12, 6), (lean, 6)])
   if rng.chance(0.5) { traced.reverse() }
 
@@ -206,13 +207,13 @@ test "a front that fits on one line becomes one edge, unless a bend would drag i
   smooth = rng.below(count - 3)
   for run in 0..count {
     if run > 0 {
-      step = (0.1 + 0.9 * rng.float()) * if smooth < run < smooth + 4 { 0.05 } else { 0.2 }
+      step = between(edit rng, 0.1, 1.0) * if smooth < run < smooth + 4 { 0.05 } else { 0.2 }
       y += if y > 0.05 or (y > -0.05 and rng.chance(0.5)) { -step } else { step }
       x += if rng.chance(0.5) { 0.0 } else { step / 3.0 }
       corners.push((x, y))
     }
 
-    x += 0.3 + 0.3 * rng.float()
+    x += between(edit rng, 0.3, 0.6)
     corners.push((x, y))
   }
 
@@ -222,7 +223,7 @@ test "a front that fits on one line becomes one edge, unless a bend would drag i
   if has_bend { corners.push((x + 10.0, y + 1.5)) }
   corners.extend([(corners[corners.size - 1].0, 9.0), (0.0, 9.0)])
 
-  degrees = 360.0 * rng.float()
+  degrees = any_angle(edit rng)
   var traced = rotated(points(corners), degrees)
   first = traced[0]
   if rng.chance(0.5) { traced.reverse() }

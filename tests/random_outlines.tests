@@ -4,14 +4,13 @@ import random { Rng }
 import squaring { Options, Point, Squared, square_up }
 import ./checkers/plane { step_at }
 import ./checkers/rules { expect_no_pinch, expect_rules, is_simple }
+import ./support/draws { any_angle, between, pick, shaken }
 import ./support/shapes {
   around_pixels, densely, l_shape, points, retraced, retraced_pins, rotated,
 }
 
 const outlines_per_seed = 20
 const dense_outlines_per_seed = 3
-
-fn pick(edit rng: Rng, choices: [F64]) -> F64 { choices[rng.below(choices.size)] }
 
 // A row of rooms of different depths, with steps, slots and slanted walls.
 fn building(edit rng: Rng) -> List<Point> {
@@ -28,11 +27,11 @@ fn building(edit rng: Rng) -> List<Point> {
 
   var corners = front + back.reversed()
   corners.dedup()
-  shaken(edit rng, corners)
+  roughly_traced(edit rng, corners)
 }
 
 // Adds points along the edges and near the corners, and moves every point a little.
-fn shaken(edit rng: Rng, corners: [Point]) -> List<Point> {
+fn roughly_traced(edit rng: Rng, corners: [Point]) -> List<Point> {
   noise = pick(edit rng, [0.0, 0.01, 0.05, 0.2])
   var traced = List<Point>()
   for i, corner in corners {
@@ -42,7 +41,7 @@ fn shaken(edit rng: Rng, corners: [Point]) -> List<Point> {
     if step.length() > 1.0 and rng.chance(0.2) { traced.push(corner + step * 0.96) }
   }
 
-  traced.map(point => point + Point { x: rng.float() - 0.5, y: rng.float() - 0.5 } * noise)
+  traced.map(point => shaken(edit rng, point, -noise / 2.0, noise / 2.0))
 }
 
 // A plain plan whose corners are so far out that many of its walls only just fit, or just don't.
@@ -55,9 +54,7 @@ fn crooked(edit rng: Rng) -> List<Point> {
   ]
 
   noise = pick(edit rng, [0.3, 0.6, 0.9])
-  plans[rng.below(plans.size)].map(
-    point => point + Point { x: rng.float() - 0.5, y: rng.float() - 0.5 } * noise
-  )
+  pick(edit rng, plans).map(point => shaken(edit rng, point, -noise / 2.0, noise / 2.0))
 }
 
 // Spikes around a center, which may be squashed until the whole outline is a sliver.
@@ -66,8 +63,9 @@ fn star(edit rng: Rng) -> List<Point> {
   spikiness = pick(edit rng, [0.0, 0.05, 0.95])
   squash = pick(edit rng, [1.0, 0.1, 0.02])
   List.filled_by(count, i => {
-    angle = (360.0 * (F64(i) + 0.9 * rng.float()) / F64(count)).to_radians()
-    Point { x: angle.cos(), y: angle.sin() * squash } * (8.0 - 8.0 * spikiness * rng.float())
+    angle = (360.0 * (F64(i) + between(edit rng, 0.0, 0.9)) / F64(count)).to_radians()
+    Point { x: angle.cos(), y: angle.sin() * squash }
+      * between(edit rng, 8.0 - 8.0 * spikiness, 8.0)
   })
 }
 
@@ -81,7 +79,7 @@ fn ragged(edit rng: Rng) -> List<Point> {
   var front: List<Point> = [Point { x: 0.0, y: 0.0 }]
   for _ in 0..rng.between(2, 30) {
     degrees = pick(edit rng, [0.0, 0.0, 0.0, 45.0, -45.0, 90.0, -90.0, 25.0, 180.0])
-    skew = pick(edit rng, [0.0, 9.0]) * (2.0 * rng.float() - 1.0)
+    skew = pick(edit rng, [0.0, 9.0]) * between(edit rng, -1.0, 1.0)
     length = pick(edit rng, if degrees == 0.0 { [0.1, 0.5, 5.0] } else { [0.01, 0.05, 0.25] })
     front.push(front[front.size - 1] + step_at(degrees + skew) * length)
   }
@@ -107,7 +105,7 @@ fn maze(edit rng: Rng) -> List<Point> {
   var tour = points([(0, 0), (3, 0), (1, 1)])
   for _ in 0..60 {
     at = rng.below(tour.size)
-    tour.insert(at, tour[at] + step_at(360.0 * rng.float()) * rng.float())
+    tour.insert(at, tour[at] + step_at(any_angle(edit rng)) * rng.float())
     if not is_simple(tour) { _ = tour.remove(at) }
   }
 
@@ -117,7 +115,7 @@ fn maze(edit rng: Rng) -> List<Point> {
 fn try_outline(edit rng: Rng, shape: [Point]) {
   scale = pick(edit rng, [1.0, 1.0, 1.0, 1e-170, 1e140])
   origin = Point { x: 0.1, y: 1.0 } * pick(edit rng, [0.0, 0.0, 5e6])
-  degrees = if rng.chance(0.3) { 0.0 } else { 360.0 * rng.float() }
+  degrees = if rng.chance(0.3) { 0.0 } else { any_angle(edit rng) }
   var traced = rotated(shape, degrees).map(point => (point + origin) * scale)
   if rng.chance(0.5) { traced.reverse() }
   if rng.chance(0.2) { traced.push(traced[0]) }
@@ -156,7 +154,7 @@ fn try_smoothing(edit rng: Rng, traced: [Point], options: Options) {
   squared = square_up(traced, options)
   expect_rules(traced, options, squared)
 
-  (start, step) = (rng.below(traced.size), if rng.chance(0.5) { 1 } else { -1 })
+  (start, step) = (rng.below(traced.size), pick(edit rng, [1, -1]))
   again = retraced(traced, start, step)
   pinned = retraced_pins(options.pinned, traced.size, start, step)
   expect ends_of_stretches(again, square_up(again, Options { ..options, pinned }))
@@ -217,7 +215,7 @@ test "scribbles keep the rules, or are refused for the right reason" (seed: Int)
 test "scribbles on a turned grid aren't pinched shut" (seed: Int) {
   var rng = random.new(seed)
   for _ in 0..10 * outlines_per_seed {
-    degrees = 360.0 * rng.float()
+    degrees = any_angle(edit rng)
     traced = rotated(scribble(edit rng), degrees)
     options = Options {
       tolerance: 20.0,
@@ -236,12 +234,12 @@ test "outlines at the ends of the range of floats stay simple" (seed: Int) {
   var rng = random.new(seed)
   for _ in 0..outlines_per_seed {
     sizes = [5e-324, 1e-320, 1e-160, 1.0, 1e149]
-    usual = pick(edit rng, sizes)
+    size = pick(edit rng, sizes)
     traced = star(edit rng)
-      .map(point => point * if rng.chance(0.1) { pick(edit rng, sizes) } else { usual })
+      .map(point => point * if rng.chance(0.1) { pick(edit rng, sizes) } else { size })
     options = Options {
       tolerance: pick(edit rng, [10.0, 45.0]),
-      max_move: pick(edit rng, [usual, F64.max_value()]),
+      max_move: pick(edit rng, [size, F64.max_value()]),
     }
 
     squared = square_up(traced, options) catch e {
@@ -252,7 +250,7 @@ test "outlines at the ends of the range of floats stay simple" (seed: Int) {
     expect is_simple(squared.points())
     expect is_simple(square_up(traced, Options { ..options, wobble: options.max_move }).points())
 
-    grid = pick(edit rng, [usual, usual, 5e-324, F64.max_value()])
+    grid = pick(edit rng, [size, size, 5e-324, F64.max_value()])
     expect is_simple(square_up(traced, Options { ..options, grid }).points())
   }
 }

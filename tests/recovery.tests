@@ -2,6 +2,7 @@
 
 import random
 import squaring { Options, Point, square_up }
+import ./support/draws { any_angle, shaken }
 import ./support/options { usual }
 import ./support/shapes { points, rotated }
 
@@ -24,13 +25,12 @@ fn house() -> List<Point> {
 
 test "a shakily traced house is recovered" (seed: Int) {
   var rng = random.new(seed), traced = List<Point>()
-  plan = rotated(house(), 360.0 * rng.float())
+  plan = rotated(house(), any_angle(edit rng))
   for i, corner in plan {
     step = plan[(i + 1) % plan.size] - corner
     parts = rng.between(1, max(1, (step.length() / 1.5).to_int_clamped()))
     for part in 0..parts {
-      shake = Point { x: rng.float() - 0.5, y: rng.float() - 0.5 } * 0.14
-      traced.push(corner + step * (F64(part) / F64(parts)) + shake)
+      traced.push(shaken(edit rng, corner + step * (F64(part) / F64(parts)), -0.07, 0.07))
     }
   }
 

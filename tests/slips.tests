@@ -3,12 +3,11 @@
 import random { Rng }
 import squaring { Options, Point, square_up }
 import ./checkers/direction_rules { expect_no_better_direction }
+import ./support/draws { any_angle, between, pick }
 import ./support/options { usual }
 import ./support/shapes { points, retraced, rotated }
 
 const rooms_per_seed = 20
-
-fn between(edit rng: Rng, low: F64, high: F64) -> F64 { low + (high - low) * rng.float() }
 
 // A room at any angle, traced any way. Its front rises by `front` besides its slip, and its back,
 // which is its longest edge, rises by `back`. Both of its sides lean by `lean`.
@@ -17,8 +16,8 @@ fn room(edit rng: Rng, slip: Point, front: F64, back: F64 = 0.0, lean: F64 = 0.0
   foot = Point { x: width, y: front } * between(edit rng, 0.4, 0.6)
   plan = [foot, foot + slip]
     + points([(width, front + slip.y), (width + lean, 8.0 + back), (lean, 8), (0, 0)])
-  step = if rng.chance(0.5) { 1 } else { -1 }
-  retraced(rotated(plan, 360.0 * rng.float()), rng.below(plan.size), step)
+  step = pick(edit rng, [1, -1])
+  retraced(rotated(plan, any_angle(edit rng)), rng.below(plan.size), step)
 }
 
 test "a tapered room with a slip in its front becomes a rectangle" (seed: Int) {

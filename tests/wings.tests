@@ -4,6 +4,7 @@ import random { Rng }
 import squaring { Options, Point, square_up }
 import ./checkers/pieces { pieces_of }
 import ./checkers/plane { step_at }
+import ./support/draws { pick }
 import ./support/options { level_wobbly, usual, wobbly }
 import ./support/shapes { around_pixels, densely, has_corners, points, retraced, rotated }
 import ./support/tracings { expect_each_tracing }
@@ -99,9 +100,10 @@ test "nor is a corner a wing if its sides only run close at the very tip" {
   expect square_up(room, wobbly).corners.size == 7
 }
 
-// Returns a number in a range, and often one of its ends.
-fn drawn(edit rng: Rng, low: F64, high: F64) -> F64 {
-  low + (high - low) * [0.0, 1.0, rng.float(), rng.float().powi(4)][rng.below(4)]
+// Unlike `between`, this often gives an end of the range, or a number just above the low end.
+fn often_extreme(edit rng: Rng, low: F64, high: F64) -> F64 {
+  shares = [0.0, 1.0, rng.float(), rng.float().powi(4)]
+  low + (high - low) * pick(edit rng, shares)
 }
 
 // Returns the four corners of any wing or slot that's thin and blunt by NOTES.md.
@@ -109,21 +111,21 @@ fn any_wing(edit rng: Rng) -> List<Point> {
   degrees = if rng.chance(0.2) {
     10.0 * F64(rng.between(2, 9))
   } else {
-    drawn(edit rng, 20.0, 90.0)
+    often_extreme(edit rng, 20.0, 90.0)
   }
 
-  end = step_at(90.0 + degrees) * drawn(edit rng, 0.01, 0.4999)
-  shoulder = Point { x: 5.0, y: drawn(edit rng, 0.8001, 5.0) }
+  end = step_at(90.0 + degrees) * often_extreme(edit rng, 0.01, 0.4999)
+  shoulder = Point { x: 5.0, y: often_extreme(edit rng, 0.8001, 5.0) }
   tip = shoulder + end
 
   // The sides may close in toward the base too, so long as they don't meet.
   most = 12.499.to_radians().tan()
   least = max(-most, 0.9 * end.x / (shoulder.y + tip.y))
-  flare = if rng.chance(0.3) { 0.0 } else { drawn(edit rng, least, most) }
+  flare = if rng.chance(0.3) { 0.0 } else { often_extreme(edit rng, least, most) }
   right = Point { x: shoulder.x + flare * shoulder.y, y: 0.0 }
   left = Point { x: tip.x - flare * tip.y, y: 0.0 }
 
-  outward = if rng.chance(0.5) { 1.0 } else { -1.0 }
+  outward = pick(edit rng, [1.0, -1.0])
   [right, shoulder, tip, left].map(point => Point { ..point, y: 6.0 + outward * point.y })
 }
 
@@ -131,10 +133,11 @@ fn any_wing(edit rng: Rng) -> List<Point> {
 fn with_any_points(edit rng: Rng, plan: [Point]) -> List<Point> {
   var traced = List<Point>()
   for i, corner in plan {
-    (count, is_even) = ([0, 0, 1, 2, 5, 12, 60][rng.below(7)], rng.chance(0.5))
+    (count, is_even) = (pick(edit rng, [0, 0, 1, 2, 5, 12, 60]), rng.chance(0.5))
     traced.push(corner)
     for part in 0..count {
-      share = (F64(part) + if is_even { 0.5 } else { drawn(edit rng, 0.01, 0.99) }) / F64(count)
+      share =
+        (F64(part) + if is_even { 0.5 } else { often_extreme(edit rng, 0.01, 0.99) }) / F64(count)
       traced.push(corner + (plan[(i + 1) % plan.size] - corner) * share)
     }
   }
@@ -145,10 +148,10 @@ fn with_any_points(edit rng: Rng, plan: [Point]) -> List<Point> {
 test "smoothing keeps any blunt end, however many points its sides have" (seed: Int) {
   var rng = random.new(seed)
   for _ in 0..10 {
-    mirror = if rng.chance(0.5) { 1.0 } else { -1.0 }
+    mirror = pick(edit rng, [1.0, -1.0])
     room = room_with(any_wing(edit rng).map(point => (point.x, point.y)))
       .map(point => Point { ..point, x: mirror * point.x })
-    plan = rotated(room, drawn(edit rng, 0.0, 360.0))
+    plan = rotated(room, often_extreme(edit rng, 0.0, 360.0))
     traced = with_any_points(edit rng, plan)
 
     kept = pieces_of(square_up(traced, wobbly)).map(piece => traced[piece.first_edge])

@@ -2,14 +2,14 @@
 
 import random
 import squaring { Options, Point }
+import ../../tests/support/draws { shaken }
 
 // A shaky comb, whose teeth all have to be squared and aligned.
 pub fn comb(teeth: Int) -> List<Point> {
   var rng = random.new(1), corners = List<Point>()
   for tooth in 0..teeth {
     for (x, y) in [(0.0, 0.0), (0.0, 5.0), (2.0, 5.0), (2.0, 0.0)] {
-      shake = Point { x: rng.float(), y: rng.float() } * 0.1
-      corners.push(Point { x: 4.0 * F64(tooth) + x, y } + shake)
+      corners.push(shaken(edit rng, Point { x: 4.0 * F64(tooth) + x, y }, 0.0, 0.1))
     }
   }
 
