@@ -4,7 +4,7 @@ import random
 import squaring { Options, Point }
 import ../tests/support/draws { between, shaken }
 import ../tests/support/options { level, usual }
-import ./support/cases { circle, comb, run }
+import ./support/cases { circle, comb, timed }
 
 // A flight of tiny steps, which is one wall with too many jogs to merge.
 fn stairs(steps: Int) -> List<Point> {
@@ -51,41 +51,35 @@ fn crowded_terrace(fronts: Int) -> List<Point> {
 fn check_aligning() {
   teeth = 100_000
   traced = comb(teeth)
+  unaligned = timed("long comb without aligning", traced, Options { ..level, max_jog: 0.0 })
+  aligned = timed("long comb", traced, level)
+  aligned.check_time(3, unaligned)
 
-  start = Clock.monotonic()
-  _ = squaring.square_up(traced, Options { ..level, max_jog: 0.0 })
-  middle = Clock.monotonic()
-  aligned = squaring.square_up(traced, level).points()
-  end = Clock.monotonic()
-  Console.print("long comb: {end - middle} with aligning, and {middle - start} without")
-
-  if aligned.count(point => point.y == aligned[1].y) != 2 * teeth { panic("a tip is out of line") }
-  if end - middle > (middle - start) * 3 { panic("aligning takes too long") }
+  corners = aligned.squared.points()
+  if corners.count(point => point.y == corners[1].y) != 2 * teeth { panic("a tip is out of line") }
 }
 
 // The order of a wall's jogs shouldn't matter much to the time that it takes to cut it up.
 fn check_cutting() {
   steps = 20_000
-
-  start = Clock.monotonic()
-  _ = squaring.square_up(stairs(steps), level)
-  middle = Clock.monotonic()
-  run("steepening stairs", steepening_stairs(steps), level, steps, 0)
-  if Clock.monotonic() - middle > (middle - start) * 8 { panic("cutting takes too long") }
+  even = timed("even stairs", stairs(steps), level)
+  steepening = timed("steepening stairs", steepening_stairs(steps), level)
+  steepening.check_time(8, even)
+  steepening.check_counts(steps, 0)
 }
 
 fn main() {
-  run("comb", comb(25_000), usual, 100_000, 0)
+  timed("comb", comb(25_000), usual).check_counts(100_000, 0)
   check_aligning()
-  run("crowded terrace", crowded_terrace(15_000), usual, 105_002, 0)
-  run("stairs", stairs(50_000), usual, 50_000, 0)
+  timed("crowded terrace", crowded_terrace(15_000), usual).check_counts(105_002, 0)
+  timed("stairs", stairs(50_000), usual).check_counts(50_000, 0)
   check_cutting()
-  run("spiral", spiral(2_500), usual, 20_000, 0)
+  timed("spiral", spiral(2_500), usual).check_counts(20_000, 0)
 
   // A circle has 44,444 edges within 10 degrees of a heading, and only the flattest can be snapped.
-  run("circle", circle(100_000), usual, 99_900, 44_300)
+  timed("circle", circle(100_000), usual).check_counts(99_900, 44_300)
 
   // Every wall is nearly in line with thousands of others, and none can move to join them.
   pinned = List.filled_by(10_000, i => 2 * i)
-  run("pinned comb", comb(5_000), Options { ..level, pinned }, 20_001, 0)
+  timed("pinned comb", comb(5_000), Options { ..level, pinned }).check_counts(20_001, 0)
 }

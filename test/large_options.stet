@@ -2,7 +2,7 @@
 
 import squaring { Options, Point }
 import ../tests/support/options { level, level_wobbly, usual, wobbly }
-import ./support/cases { circle, comb, run }
+import ./support/cases { circle, comb, timed }
 
 // A room whose front zigzags 0.16 deep, with its points this far apart.
 fn zigzag(edges: Int, spacing: F64) -> List<Point> {
@@ -40,44 +40,38 @@ fn leaning_stairs(steps: Int) -> List<Point> {
 // Cutting a zigzag at each of its points shouldn't take quadratic time.
 fn check_zigzag() {
   traced = zigzag(100_000, 0.5)
+  smoothed = timed("smoothed zigzag", traced, level_wobbly)
+  kept = timed("kept zigzag", traced, Options { ..level, wobble: 0.05 })
+  kept.check_time(30, smoothed)
 
-  start = Clock.monotonic()
-  smoothed = squaring.square_up(traced, level_wobbly).points()
-  middle = Clock.monotonic()
-  kept = squaring.square_up(traced, Options { ..level, wobble: 0.05 }).points()
-  end = Clock.monotonic()
-  Console.print("zigzag: {middle - start} to smooth it, and {end - middle} to keep it")
-
-  if smoothed.size != 4 { panic("{smoothed.size} corners are left") }
+  corners = smoothed.squared.points()
+  if corners.size != 4 { panic("{corners.size} corners are left") }
   for i, (x, y) in [(0.0, 0.08), (50_000.0, 0.08), (50_000.0, 4.0), (0.0, 4.0)] {
-    if smoothed[i].distance_to(Point { x, y }) > 0.001 { panic("corner {i} is out of place") }
+    if corners[i].distance_to(Point { x, y }) > 0.001 { panic("corner {i} is out of place") }
   }
 
-  if kept != traced { panic("the zigzag didn't come back as traced") }
-  if end - middle > (middle - start) * 30 { panic("keeping the zigzag takes too long") }
+  if kept.squared.points() != traced { panic("the zigzag didn't come back as traced") }
 }
 
 // Checks how many edges are left off a grid, and that it doesn't take quadratic time.
 fn check_grid(name: Str, traced: [Point], grid: F64, off_grid: Int) {
-  start = Clock.monotonic()
-  _ = squaring.square_up(traced, level)
-  middle = Clock.monotonic()
-  squared = squaring.square_up(traced, Options { ..level, grid })
-  end = Clock.monotonic()
-  Console.print("{name}: {end - middle} with a grid, and {middle - start} without")
+  plain = timed("{name} without a grid", traced, level)
+  gridded = timed("{name} with a grid", traced, Options { ..level, grid })
+  gridded.check_time(20, plain)
 
-  if squared.off_grid.size != off_grid { panic("{squared.off_grid.size} edges are off the grid") }
-  if end - middle > (middle - start) * 20 { panic("the grid takes too long") }
+  count = gridded.squared.off_grid.size
+  if count != off_grid { panic("{count} edges are off the grid") }
 }
 
 fn main() {
   check_zigzag()
-  run("crowded zigzag", zigzag(100_000, 1e-5), Options { ..usual, wobble: 0.05 }, 100_003, 100_000)
-  run("smoothed circle", circle(100_000), wobbly, 300, 150)
-  run("smoothed comb", comb(25_000), wobbly, 100_000, 0)
-  run("spiked front", spiked(8_000), wobbly, 24_006, 16_000)
+  timed("crowded zigzag", zigzag(100_000, 1e-5), Options { ..usual, wobble: 0.05 })
+    .check_counts(100_003, 100_000)
+  timed("smoothed circle", circle(100_000), wobbly).check_counts(300, 150)
+  timed("smoothed comb", comb(25_000), wobbly).check_counts(100_000, 0)
+  timed("spiked front", spiked(8_000), wobbly).check_counts(24_006, 16_000)
 
   check_grid("comb", comb(25_000), 0.5, 0)
   check_grid("leaning stairs", leaning_stairs(25_000), 1.0, 3)
-  check_grid("leaning stairs, turned", leaning_stairs(25_000).map(point => -point), 1.0, 3)
+  check_grid("turned leaning stairs", leaning_stairs(25_000).map(point => -point), 1.0, 3)
 }

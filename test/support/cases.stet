@@ -1,7 +1,7 @@
 // What the scripts that tidy large outlines share.
 
 import random
-import squaring { Options, Point }
+import squaring { Options, Point, Squared }
 import ../../tests/support/draws { shaken }
 
 // A shaky comb, whose teeth all have to be squared and aligned.
@@ -24,14 +24,26 @@ pub fn circle(count: Int) -> List<Point> {
   })
 }
 
-// Tidies an outline, and checks that it has at most this many corners and given-up snaps afterward.
-pub fn run(name: Str, traced: [Point], options: Options, max_corners: Int, max_given_up: Int) {
+pub data Timed { name: Text, squared: Squared, time: Duration }
+
+// Tidies an outline, and prints how long that took.
+pub fn timed(name: Str, traced: [Point], options: Options) -> Timed {
   start = Clock.monotonic()
   squared = squaring.square_up(traced, options)
-  Console.print("{name}: {traced.size} corners in {Clock.monotonic() - start}")
+  time = Clock.monotonic() - start
+  Console.print("{name}: {traced.size} corners in {time}")
+  Timed { name, squared, time }
+}
 
-  if squared.corners.size > max_corners { panic("{squared.corners.size} corners are left") }
-  if squared.given_up().size > max_given_up {
-    panic("{squared.given_up().size} snaps were given up")
+// Two runs are compared, since their own times depend on the machine.
+pub fn Timed.check_time(self, max_ratio: Int, baseline: Timed) {
+  if @time > baseline.time * max_ratio {
+    panic("{@name} takes over {max_ratio} times as long as {baseline.name}")
   }
+}
+
+pub fn Timed.check_counts(self, max_corners: Int, max_given_up: Int) {
+  (corners, given_up) = (@squared.corners.size, @squared.given_up().size)
+  if corners > max_corners { panic("{corners} corners are left") }
+  if given_up > max_given_up { panic("{given_up} snaps were given up") }
 }
