@@ -4,7 +4,7 @@
 import sorted { SortedMap }
 import ./compass { Heading }
 import ./draft { Draft, Side }
-import ./placement { Range, is_sound, open_range, side_for }
+import ./placement { Range, is_sound, open_range, side_for, wall_at, wall_of }
 import ./walls { Survey, Wall }
 
 // A snapped wall, measured along and across an axis. `sign` is -1 if it runs against the axis, in
@@ -38,14 +38,13 @@ pub fn align_walls(survey: Survey, edit draft: Draft) {
 }
 
 fn member_of(draft: Draft, side: Side, axis: Heading) -> Member? {
-  line = try side.line
+  (wall, line) = (try wall_of(side), try side.line)
   if line.heading % 180 != axis { return none }
 
   sign = if line.heading == axis { 1.0 } else { -1.0 }
   segment = draft.segment(side)
   from = sign * line.along.dot(segment.from)
   to = sign * line.along.dot(segment.to)
-  wall = Wall { first: side.first, count: side.count, heading: line.heading }
   Member { wall, sign, offset: sign * line.offset, start: min(from, to), end: max(from, to) }
 }
 
@@ -151,8 +150,6 @@ fn Member.move_to(self, offset: F64, survey: Survey, edit draft: Draft) -> Bool 
   proved require is_sound(survey, draft)
   claim is_sound(survey, draft)
 
-  side = draft.side_at(@wall.first)
-  line = side.line else panic("a member is snapped")
-  wall = Wall { first: side.first, count: side.count, heading: line.heading }
+  wall = wall_at(draft, @wall.first) else panic("a member is snapped")
   draft.try_side(side_for(survey, wall, @sign * offset)) is none
 }

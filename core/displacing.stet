@@ -5,7 +5,8 @@ import ./placement {
   Range, across, best_offset, drags_no_wall, is_dragged, is_sound, offset_at, own_range, side_for,
   sliding_range, wall_of,
 }
-import ./walls { Survey, Wall, Way }
+import ./walls { Survey, Wall }
+import ./way { Way }
 
 // Snaps a wall if all that's in its way is among the `early` sides, and shorter than `length`.
 // Returns the walls that lost their snaps, or none if nothing was changed.

@@ -17,8 +17,7 @@ const min_share_kept = 0.25
 // An error up to this share of a length is put down to rounding.
 const rounding = 32.0 * F64.epsilon()
 
-// A corner this many slacks from an edge is as good as on it. Each of them may have been placed a
-// slack away from where it was wanted, and then rounded.
+// A corner this many slacks from an edge is as good as on it, since each of them may have drifted.
 const slacks_to_touch = 4.0
 
 // What stands in the way of a snap.
@@ -71,6 +70,10 @@ pub fn Draft.new(outline: Outline, max_move: F64) -> Draft {
   winding = turn(outline.point(leftmost - 1), outline.point(leftmost), outline.point(leftmost + 1))
   Draft { outline, max_move, slack: rounding * largest, winding, sides, ring }
 }
+
+// How far rounding may leave a line or a corner from where it was wanted. It may have been placed a
+// slack away, and then rounded by another.
+pub fn Draft.drift(self) -> F64 { 2.0 * @slack }
 
 pub fn traced_side(edge: Size) -> Side { Side { first: edge, count: 1, line: none } }
 

@@ -5,12 +5,15 @@ import ./compass { Compass, is_square }
 import ./draft { Draft, Side }
 import ./geometry { Segment }
 import ./line { Line }
-import ./placement { is_sound, own_range }
-import ./walls { Survey, Wall }
+import ./placement { is_sound, own_range, wall_of }
+import ./walls { Survey }
 
-// Lengths that differ by this many slacks are as good as equal. Each of their ends may have been
-// placed a slack away from where it was wanted, and then rounded.
+// Lengths that differ by this many slacks are as good as equal, since each end may have drifted.
 const slacks_to_tie = 4.0
+
+// A corner this many slacks from a grid line is on it. Its wall may have been put a drift short of
+// the line to keep within the limit, and the corner may drift from there.
+const slacks_to_be_on_grid = 4.0
 
 // Moves each square wall that can go to its line without breaking a rule.
 pub fn put_on_grid(survey: Survey, edit draft: Draft, spacing: F64) {
@@ -21,7 +24,7 @@ pub fn put_on_grid(survey: Survey, edit draft: Draft, spacing: F64) {
   claim draft.is_moved_from(old draft)
 
   // There's no grid, or it's so fine that every wall is on it already.
-  if spacing <= slacks_to_tie * draft.slack { return }
+  if spacing <= slacks_to_be_on_grid * draft.slack { return }
 
   var moves = draft.all_sides().filter_map(side => move_for(survey, draft, side, spacing))
 
@@ -45,14 +48,13 @@ data Move { side: Side, rank: [F64; 4] }
 fn move_for(survey: Survey, draft: Draft, side: Side, spacing: F64) -> Move? {
   claim if result is some(move) { move.side.is_moved_from(side) }
 
-  line = try side.line
+  (wall, line) = (try wall_of(side), try side.line)
   if not is_square(line.heading) { return none }
 
   // A line that's right at the limit is within reach, but needs room for rounding.
-  wanted = nearest_offset(line, spacing, draft.slack)
-  wall = Wall { first: side.first, count: side.count, heading: line.heading }
+  wanted = nearest_offset(line, spacing, draft.drift())
   reached = own_range(survey, draft, wall).nearest(wanted, draft.slack)
-  offset = if (reached - wanted).abs() <= 2.0 * draft.slack { reached } else { wanted }
+  offset = if (reached - wanted).abs() <= draft.drift() { reached } else { wanted }
 
   segment = draft.segment(side)
   middle = (segment.from + segment.to) / 2.0
@@ -70,10 +72,10 @@ fn move_for(survey: Survey, draft: Draft, side: Side, spacing: F64) -> Move? {
 
 // Returns the offset of the grid line that's nearest to a square line. If it's halfway, to within
 // rounding, that's the one that's farther along heading 0 or 90.
-fn nearest_offset(line: Line, spacing: F64, slack: F64) -> F64 {
+fn nearest_offset(line: Line, spacing: F64, drift: F64) -> F64 {
   // Offsets are measured to the left, which for these two is along heading 90 and heading 0.
   sign = if line.heading is 0 | 270 { 1.0 } else { -1.0 }
-  sign * spacing * ((sign * line.offset + 2.0 * slack) / spacing).round_half_ceiling()
+  sign * spacing * ((sign * line.offset + drift) / spacing).round_half_ceiling()
 }
 
 fn Move.outranks(self, other: Move, margin: F64) -> Bool {
@@ -148,7 +150,7 @@ pub fn is_on_grid(compass: Compass, draft: Draft, side: Side, spacing: F64) -> B
   heading = side.line?.heading else return false
   if not is_square(heading) { return false }
 
-  margin = slacks_to_tie * draft.slack
+  margin = slacks_to_be_on_grid * draft.slack
   if spacing <= margin { return true }
 
   Segment { from, to } = draft.segment(side)

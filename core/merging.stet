@@ -4,7 +4,8 @@
 import ./draft { Draft }
 import ./placement { drags_no_wall, edge_suits_its_side, is_sound, wall_at }
 import ./snapping { try_wall }
-import ./walls { Survey, Wall, Way }
+import ./walls { Survey, Wall }
+import ./way { Way }
 
 // Each try costs as much as the whole wall has edges, so a wall tries to double at once and not to
 // take one jog at a time. A small one looks at least this many edges ahead, since two jogs can

@@ -115,8 +115,7 @@ fn bulge(survey: Survey, edge: Int, width: F64) -> F64 {
 pub fn is_dragged(survey: Survey, draft: Draft, wall: Wall, offset: F64) -> Bool {
   if survey.has_pin(wall) or not survey.has_jog(wall) { return false }
 
-  // The wall may have been placed a slack away from where it was wanted, and then rounded.
-  limit = max_drag * draft.max_move + 2.0 * draft.slack
+  limit = max_drag * draft.max_move + draft.drift()
   not ((offset - area_offset(survey, wall)).abs() <= limit)
 }
 

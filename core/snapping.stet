@@ -7,7 +7,8 @@ import ./placement {
   Pins, best_offset, drags_no_wall, is_allowed, is_dragged, is_in_place, is_sound, offset_at,
   open_range, own_range, side_for, wall_at,
 }
-import ./walls { Survey, Wall, Way, joins }
+import ./walls { Survey, Wall, joins }
+import ./way { Way }
 
 // How many edges a piece looks past for a wall to take its steps. If each piece of a densely traced
 // wall looked all the way, that would take quadratic time.

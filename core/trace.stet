@@ -3,7 +3,7 @@
 
 import ./geometry { Point, Segment, turn }
 import ./outline { Outline }
-import ./walls { Way }
+import ./way { Way }
 
 // The points start at the leftmost, which is the outline's corner `origin`, and run around to the
 // left. The methods take any position, and count on around the trace.

@@ -4,6 +4,7 @@ part proofs/walls
 
 import ./compass { Compass, Heading }
 import ./outline { Outline }
+import ./way { Way }
 
 // A step is only tiny beside a wall that's this many times as long. Otherwise a generous limit
 // would flatten the wings of a building.
@@ -105,20 +106,6 @@ pub fn Survey.walls(self) -> List<Wall> {
   }
 
   walls
-}
-
-pub table Way | step: Int {
-  forward     | 1
-  backward    | -1
-}
-
-pub fn Way.opposite(self) -> Way {
-  if self == :forward { :backward } else { :forward }
-}
-
-// Returns the corner that's passed on the way into an edge.
-pub fn Way.entrance(self, edge: Int) -> Int {
-  if self == :forward { edge } else { edge + 1 }
 }
 
 // Returns the first edge beyond one end of a wall.

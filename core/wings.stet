@@ -4,6 +4,7 @@ import ./compass { angle_of, nearest_zero }
 import ./cuts { Cuts }
 import ./geometry { Point }
 import ./trace { Span, Trace }
+import ./way { Way }
 
 // Each side of a wing is more than this many wobbles long.
 const min_side = 4.0
@@ -52,8 +53,8 @@ pub fn blunt_ends(trace: Trace, cuts: Cuts, wobble: F64) -> List<Span> {
 fn blunt_end_near(trace: Trace, tip: Int, room: Span, wobble: F64) -> Span? {
   // Sides that start at the tip have the end in them, which tilts the wing toward it, so that a
   // slanted end seems sharper than it is. So the bends beside the tip are tried as its corners too.
-  before = bend_beside(trace, tip, -1, room, max_end * wobble) else tip
-  after = bend_beside(trace, tip, 1, room, max_end * wobble) else tip
+  before = bend_beside(trace, tip, :backward, room, max_end * wobble) else tip
+  after = bend_beside(trace, tip, :forward, room, max_end * wobble) else tip
   for (start, end) in [(tip, tip), (before, tip), (tip, after), (before, after)] {
     if blunt_end_from(trace, Span { start, end }, room, wobble) is some(found) { return found }
   }
@@ -62,8 +63,8 @@ fn blunt_end_near(trace: Trace, tip: Int, room: Span, wobble: F64) -> Span? {
 }
 
 // Returns the position where the trace bends the most, on its way from a tip to beyond a distance.
-fn bend_beside(trace: Trace, tip: Int, step: Int, room: Span, distance: F64) -> Int? {
-  far = try first_beyond(trace, tip, step, room, distance)
+fn bend_beside(trace: Trace, tip: Int, way: Way, room: Span, distance: F64) -> Int? {
+  far = try first_beyond(trace, tip, way, room, distance)
   span = Span { start: min(tip, far), end: max(tip, far) }
   if span.count() > 1 { trace.farthest(span) } else { none }
 }
@@ -108,8 +109,8 @@ fn Wing.is_thin(self, trace: Trace, wobble: F64) -> Bool {
 // Follows the trace both ways from an end, until each side is longer than `length`. Returns none if
 // there's no room for that, or the trace doesn't turn back.
 fn wing_at(trace: Trace, end: Span, room: Span, length: F64) -> Wing? {
-  out = Span { start: try first_beyond(trace, end.start, -1, room, length), end: end.start }
-  back = Span { start: end.end, end: try first_beyond(trace, end.end, 1, room, length) }
+  out = Span { start: try first_beyond(trace, end.start, :backward, room, length), end: end.start }
+  back = Span { start: end.end, end: try first_beyond(trace, end.end, :forward, room, length) }
   (outward, homeward) = (trace.course(out).along, trace.course(back).along)
   taper = nearest_zero(angle_of(outward) - angle_of(-homeward), 360.0).abs()
   if taper < 90.0 {
@@ -120,11 +121,11 @@ fn wing_at(trace: Trace, end: Span, room: Span, length: F64) -> Wing? {
 }
 
 // Steps along the trace to the first position that's more than a distance from where it started.
-fn first_beyond(trace: Trace, start: Int, step: Int, room: Span, distance: F64) -> Int? {
-  var position = start + step
+fn first_beyond(trace: Trace, start: Int, way: Way, room: Span, distance: F64) -> Int? {
+  var position = start + way.step
   while room.start <= position <= room.end {
     if trace.point(position).distance_to(trace.point(start)) > distance { return position }
-    position += step
+    position += way.step
   }
 
   none
