@@ -2,7 +2,7 @@
 
 import ./draft { Draft, Side, traced_side }
 import ./placement {
-  Range, across, best_offset, drags_no_wall, is_dragged, is_sound, offset_at, own_range, side_for,
+  Range, across, best_offset, drags_no_wall, fallback_offsets, is_sound, own_range, side_for,
   sliding_range, wall_of,
 }
 import ./walls { Survey, Wall }
@@ -29,8 +29,18 @@ pub fn displace(
     return none
   }
 
+  // An end goes back to where it was traced if the neighbor there gives way, so the wall may be
+  // turned about that point as well as the present one.
+  pivots = [
+    draft.corner(wall.first),
+    survey.outline.point(wall.first),
+    draft.corner(wall.end()),
+    survey.outline.point(wall.end()),
+  ]
+
   for range in ranges(survey, draft, wall, side => gives_way(survey, side, length, early)) {
-    for offset in offsets(survey, draft, wall, range) {
+    best = best_offset(survey, draft, wall, range) else continue
+    for offset in [best] + fallback_offsets(survey, draft, wall, range, best, pivots) {
       invariant is_sound(survey, draft)
       invariant if drags_no_wall(survey, old draft) { drags_no_wall(survey, draft) }
 
@@ -42,22 +52,6 @@ pub fn displace(
   }
 
   none
-}
-
-// Returns the places to try in a range, best first. An end goes back to where it was traced if the
-// neighbor there gives way, so the wall may be turned about either point.
-fn offsets(survey: Survey, draft: Draft, wall: Wall, range: Range) -> List<F64> {
-  claim every offset in result { not is_dragged(survey, draft, wall, offset) }
-
-  best = best_offset(survey, draft, wall, range) else return []
-  var found: List<F64> = [best]
-  for corner in [Int(wall.first), wall.end()] {
-    for end in [draft.corner(corner), survey.outline.point(corner)] {
-      if offset_at(survey, draft, wall, range, end) is some(offset) { found.push_unique(offset) }
-    }
-  }
-
-  found
 }
 
 fn gives_way(survey: Survey, side: Side, length: F64, early: [Side]) -> Bool {

@@ -157,11 +157,28 @@ pub fn best_offset(survey: Survey, draft: Draft, wall: Wall, range: Range) -> F6
   if is_dragged(survey, draft, wall, nearest) { none } else { nearest }
 }
 
-// Returns the offset in a range that's nearest to one of a wall's ends, unless it would be dragged
-// there. Turning the wall about that end spares the neighbor there.
-pub fn offset_at(survey: Survey, draft: Draft, wall: Wall, range: Range, end: Point) -> F64? {
-  offset = range.nearest(across(survey, wall).dot(end), draft.slack)
-  if is_dragged(survey, draft, wall, offset) { none } else { offset }
+// Returns the other places to try in a range if a wall's best is refused. They're the nearest to
+// each pivot, since turning a wall about its end spares the neighbor there.
+pub fn fallback_offsets(
+  survey: Survey,
+  draft: Draft,
+  wall: Wall,
+  range: Range,
+  best: F64,
+  pivots: [Point],
+) -> List<F64> {
+  claim every offset in result { not is_dragged(survey, draft, wall, offset) }
+
+  normal = across(survey, wall)
+  var offsets = List<F64>()
+  for pivot in pivots {
+    offset = range.nearest(normal.dot(pivot), draft.slack)
+    if offset != best and not is_dragged(survey, draft, wall, offset) {
+      offsets.push_unique(offset)
+    }
+  }
+
+  offsets
 }
 
 // Pins are only ignored in order to find out whether they're what stopped a snap.

@@ -4,8 +4,8 @@
 import ./displacing { displace }
 import ./draft { Draft, Obstacle, Side }
 import ./placement {
-  Pins, best_offset, drags_no_wall, is_allowed, is_dragged, is_in_place, is_sound, offset_at,
-  open_range, own_range, side_for, wall_at,
+  Pins, best_offset, drags_no_wall, fallback_offsets, is_allowed, is_in_place, is_sound, open_range,
+  own_range, side_for, wall_at,
 }
 import ./walls { Survey, Wall, joins }
 import ./way { Way }
@@ -163,8 +163,8 @@ pub fn try_wall(survey: Survey, edit draft: Draft, wall: Wall) -> Obstacle? {
   best = best_offset(survey, draft, wall, range) else return :too_far
   obstacle = try draft.try_side(side_for(survey, wall, best))
 
-  for end in [Int(wall.first), wall.end()] {
-    offset = offset_at(survey, draft, wall, range, draft.corner(end)) else continue
+  pivots = [draft.corner(wall.first), draft.corner(wall.end())]
+  for offset in fallback_offsets(survey, draft, wall, range, best, pivots) {
     if draft.try_side(side_for(survey, wall, offset)) is none { return none }
   }
 
