@@ -1,6 +1,7 @@
 // Decides which walls are snapped. They're tried all together, and then the ones that are left over
 // are tried one at a time. Longer walls win, since they show the most.
 
+import ./backlog { Backlog, Queued }
 import ./displacing { displace }
 import ./draft { Draft, Obstacle, Side }
 import ./placement {
@@ -25,73 +26,14 @@ pub fn snap_walls(survey: Survey, edit draft: Draft) -> List<Obstacle?> {
   walls = survey.walls()
   draft.try_together(walls.filter_map(wall => ideal_side(survey, draft, wall)))
 
-  // These went in ahead of their turn, so they give way to a longer wall that's left over.
-  early = copy draft.sides
-  left_over = walls.filter(wall => draft.side_at(wall.first).line is none)
+  var backlog = Backlog(survey, draft, walls)
+  while backlog.pop(survey) is some(queued) {
+    invariant is_sound(survey, draft) and backlog.is_for(survey)
 
-  // This has the wall that each edge is in, until that's tried.
-  var untried = List<Wall?>.filled(survey.outline.edge_count(), none)
-  for wall in left_over { mark(survey, edit untried, wall, wall) }
-
-  var obstacles = List<Obstacle?>.filled(survey.outline.edge_count(), none)
-  var waiting = Heap.of(left_over.map(wall => queued(survey, wall, false, false)), is_longer)
-  while waiting.pop(is_longer) is some(Queued { wall, length, was_cut_by_pin, was_held_back }) {
-    invariant is_sound(survey, draft) and can_merge_all(survey, untried)
-    invariant every item in waiting.items() { survey.can_merge(item.wall) }
-
-    mark(survey, edit untried, wall, none)
-
-    // This may be a step that was handed over, or the wall that took it.
-    if draft.side_at(wall.first).line is not none { continue }
-
-    joined = joined_to_neighbors(survey, draft, wall)
-    obstacle = try_wall(survey, edit draft, joined) else continue
-
-    // The steps that its wall had to leave may be all that's in its way.
-    if was_held_back
-        and Way.all.any(way => hand_over(survey, edit draft, wall, way, untried, obstacles)) {
-      waiting.push(queued(survey, wall, was_cut_by_pin, was_held_back), is_longer)
-      continue
-    }
-
-    // A wall that has jogs may yet be snapped in pieces, and a merge isn't worth another's snap.
-    if not survey.has_jog(wall)
-        and displace(survey, edit draft, joined, length, early) is some(losers) {
-      for loser in losers {
-        mark(survey, edit untried, loser, loser)
-        waiting.push(queued(survey, loser, false, false), is_longer)
-      }
-
-      continue
-    }
-
-    is_held_back = was_held_back or fits_only_dragged(survey, draft, joined)
-    is_cut_by_pin =
-      was_cut_by_pin or (obstacle == :too_far and fits_without_pins(survey, draft, joined))
-    for piece in survey.pieces(wall) {
-      waiting.push(
-        queued(survey, piece, is_cut_by_pin and piece.heading == wall.heading, is_held_back),
-        is_longer,
-      )
-    }
-
-    if wall.count == 1 {
-      // No limit would be enough for a wall that's pinned at both ends.
-      blames_pin = obstacle == :too_far and (is_cut_by_pin or survey.is_held(joined))
-      obstacles[wall.first] = if blames_pin { :pinned } else { obstacle }
-    }
+    take_turn(survey, edit draft, edit backlog, queued)
   }
 
-  obstacles
-}
-
-// Sets the entry for each of a wall's edges.
-fn mark(survey: Survey, edit entries: List<Wall?>, wall: Wall, entry: Wall?) {
-  claim if can_merge_all(survey, old entries) and can_merge_all(survey, [entry]) {
-    can_merge_all(survey, entries)
-  }
-
-  for edge in wall.first..wall.end() { entries[survey.outline.wrap(edge)] = entry }
+  backlog.obstacles
 }
 
 // Returns the side that a wall would become if its neighbors didn't matter.
@@ -104,15 +46,77 @@ fn ideal_side(survey: Survey, draft: Draft, wall: Wall) -> Side? {
   side_for(survey, wall, try best_offset(survey, draft, wall, range))
 }
 
-// `was_cut_by_pin` says that this is a piece of a wall that would have fitted but for its pins, and
-// `was_held_back` that it's a piece of one that its jogs would have dragged.
-data Queued { wall: Wall, length: F64, was_cut_by_pin: Bool, was_held_back: Bool }
+// Tries a wall that was waiting. If it doesn't fit, this clears its way or else cuts it up.
+fn take_turn(survey: Survey, edit draft: Draft, edit backlog: Backlog, queued: Queued) {
+  proved require is_sound(survey, draft), backlog.is_for(survey), survey.can_merge(queued.wall)
+  claim is_sound(survey, draft) and backlog.is_for(survey)
+  claim if drags_no_wall(survey, old draft) { drags_no_wall(survey, draft) }
 
-fn queued(survey: Survey, wall: Wall, was_cut_by_pin: Bool, was_held_back: Bool) -> Queued {
-  Queued { wall, length: survey.length(wall), was_cut_by_pin, was_held_back }
+  // This may be a step that was handed over, or the wall that took it.
+  wall = queued.wall
+  if draft.side_at(wall.first).line is not none { return }
+
+  joined = joined_to_neighbors(survey, draft, wall)
+  obstacle = try_wall(survey, edit draft, joined) else return
+
+  // The steps that its wall had to leave may be all that's in its way.
+  if queued.was_held_back
+      and Way.all.any(way => hand_over(survey, edit draft, backlog, wall, way)) {
+    backlog.add_piece(queued)
+    return
+  }
+
+  // A wall that has jogs may yet be snapped in pieces, and a merge isn't worth another's snap.
+  if not survey.has_jog(wall)
+      and displace(survey, edit draft, joined, queued.length, backlog.early) is some(losers) {
+    for loser in losers { backlog.add_whole(survey, loser) }
+    return
+  }
+
+  if wall.count > 1 {
+    for piece in pieces_to_try(survey, draft, queued, joined, obstacle) { backlog.add_piece(piece) }
+  } else {
+    backlog.give_up(wall.first, obstacle_to_report(survey, draft, queued, joined, obstacle))
+  }
 }
 
-fn is_longer(a: Queued, b: Queued) -> Bool { a.length > b.length }
+// Cuts up a wall that met an obstacle, as part of `joined`. Its pieces remember why it didn't fit.
+fn pieces_to_try(
+  survey: Survey,
+  draft: Draft,
+  queued: Queued,
+  joined: Wall,
+  obstacle: Obstacle,
+) -> List<Queued> {
+  proved require survey.can_merge(queued.wall)
+  claim every piece in result { survey.can_merge(piece.wall) }
+
+  is_held_back = queued.was_held_back or fits_only_dragged(survey, draft, joined)
+  is_cut_by_pin =
+    queued.was_cut_by_pin or (obstacle == :too_far and fits_without_pins(survey, draft, joined))
+  survey.pieces(queued.wall).map(piece => Queued {
+    wall: piece,
+    length: survey.length(piece),
+    was_cut_by_pin: is_cut_by_pin and piece.heading == queued.wall.heading,
+    was_held_back: is_held_back,
+  })
+}
+
+// Blames the pins if they're why an edge had no room, as part of `joined` or of an earlier wall.
+fn obstacle_to_report(
+  survey: Survey,
+  draft: Draft,
+  queued: Queued,
+  joined: Wall,
+  obstacle: Obstacle,
+) -> Obstacle {
+  if obstacle != :too_far { return obstacle }
+
+  // No limit would be enough for a wall that's pinned at both ends.
+  blames_pin =
+    queued.was_cut_by_pin or fits_without_pins(survey, draft, joined) or survey.is_held(joined)
+  if blames_pin { :pinned } else { :too_far }
+}
 
 // Neighbors with one heading have to share a line, so a wall takes in any that's already snapped.
 fn joined_to_neighbors(survey: Survey, draft: Draft, wall: Wall, pins: Pins = :kept) -> Wall {
@@ -187,24 +191,17 @@ fn fits_only_dragged(survey: Survey, draft: Draft, wall: Wall) -> Bool {
 
 // Offers the steps beyond one end of a piece to the wall on their other side, and returns true if
 // it takes them. It has to take them all, so that nothing that's waiting is left half snapped.
-fn hand_over(
-  survey: Survey,
-  edit draft: Draft,
-  piece: Wall,
-  way: Way,
-  untried: [Wall?],
-  obstacles: [Obstacle?],
-) -> Bool {
-  proved require is_sound(survey, draft), can_merge_all(survey, untried)
+fn hand_over(survey: Survey, edit draft: Draft, backlog: Backlog, piece: Wall, way: Way) -> Bool {
+  proved require is_sound(survey, draft), backlog.is_for(survey)
   claim is_sound(survey, draft)
   claim if drags_no_wall(survey, old draft) { drags_no_wall(survey, draft) }
 
-  (neighbor, steps) = wall_past_steps(survey, draft, piece, way, untried) else return false
+  (neighbor, steps) = wall_past_steps(survey, draft, backlog, piece, way) else return false
   if steps == 0 { return false }
 
   // If it may yet have to share its line with another edge, the steps could hold that snap back.
   beyond = survey.outline.wrap(neighbor.next(way))
-  is_unfinished = survey.continues_run(way.entrance(beyond)) and obstacles[beyond] is none
+  is_unfinished = survey.continues_run(way.entrance(beyond)) and backlog.obstacles[beyond] is none
   if is_unfinished or neighbor.heading == piece.heading { return false }
 
   last = survey.outline.wrap(piece.next(way) - way.step)
@@ -220,24 +217,21 @@ fn hand_over(
 fn wall_past_steps(
   survey: Survey,
   draft: Draft,
+  backlog: Backlog,
   piece: Wall,
   way: Way,
-  untried: [Wall?],
 ) -> (Wall, Int)? {
-  proved require is_sound(survey, draft), can_merge_all(survey, untried)
+  proved require is_sound(survey, draft), backlog.is_for(survey)
   claim if result is some((wall, _)) { survey.can_merge(wall) }
 
   for steps in 0..=max_steps_to_hand_over {
     edge = survey.outline.wrap(piece.next(way) + steps * way.step)
-    if (wall_at(draft, edge) else untried[edge]) is some(wall) { return (wall, steps) }
+    if (wall_at(draft, edge) else backlog.untried_wall_at(edge)) is some(wall) {
+      return (wall, steps)
+    }
+
     if survey.outline.edge(edge).length() > survey.max_jog { break }
   }
 
   none
-}
-
-spec fn can_merge_all(survey: Survey, walls: [Wall?]) -> Bool {
-  every entry in walls {
-    if entry is some(wall) { survey.can_merge(wall) }
-  }
 }
