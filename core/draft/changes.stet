@@ -44,7 +44,9 @@ pub fn Draft.try_displacing(
   moved = @with_neighbors(side).map(near => near.first)
   proof clashes_start_near(old self, self, side, moved)
   var displaced = List<Side>()
-  if @make_room(side, moved, gives_way, edit displaced) { return displaced }
+  has_room =
+    @make_room(moved, other => other.first != side.first and gives_way(other), edit displaced)
+  if has_room and not @is_inside_out() { return displaced }
 
   while displaced.pop() is some(other) {
     invariant @is_drawn() and @has_released(covered, displaced)
@@ -68,20 +70,9 @@ pub fn Draft.try_together(edit self, sides: [Side]) {
 
   for side in sides { @cover(side) }
 
-  var unchecked = @all_sides().map(side => side.first)
-  while unchecked.pop() is some(edge) {
-    invariant @is_drawn() and @has_terms_of(old self) and @has_only(sides)
-    invariant @clashes_only_at(unchecked)
-
-    side = @side_at(edge)
-    if @obstacle_to(side) is none { continue }
-
-    culprit = @shortest(@suspects(side)) else {
-      panic("sides that are as they were traced keep the rules")
-    }
-
-    @release(@side_at(culprit.first), edit unchecked)
-    unchecked.push(edge)
+  var displaced = List<Side>()
+  if not @make_room(@all_sides().map(side => side.first), _ => true, edit displaced) {
+    panic("sides that are as they were traced keep the rules")
   }
 
   if @is_inside_out() {
@@ -96,36 +87,34 @@ pub spec fn Draft.has_only(self, offered: [Side]) -> Bool {
   }
 }
 
-// Takes out other sides until those in the unchecked slots keep the rules. Returns false if it
-// can't.
+// Takes out sides that may go, until those in the unchecked slots and all that this moves keep the
+// rules. Returns false if it can't.
 fn Draft.make_room(
   edit self,
-  side: Side,
   take unchecked: List<Size>,
-  gives_way: pure fn(Side) -> Bool,
+  may_go: pure fn(Side) -> Bool,
   edit displaced: List<Side>,
 ) -> Bool {
   proved require @is_drawn(), @clashes_only_at(unchecked), displaced.is_empty()
   claim @is_drawn() and @has_released(old self, displaced)
-  claim every other in displaced { other.first != side.first }
+  claim every other in displaced { may_go(other) }
   claim if result { @is_valid() }
 
   while unchecked.pop() is some(edge) {
     invariant @is_drawn() and @has_released(old self, displaced)
-    invariant every other in displaced { other.first != side.first }
+    invariant every other in displaced { may_go(other) }
     invariant @clashes_only_at(unchecked)
 
-    near = @side_at(edge)
-    if @obstacle_to(near) is none { continue }
+    side = @side_at(edge)
+    if @obstacle_to(side) is none { continue }
 
-    culprit =
-      @culprit(near, other => other.first != side.first and gives_way(other)) else return false
+    culprit = @culprit(side, may_go) else return false
     @release(culprit, edit unchecked)
     displaced.push(culprit)
     unchecked.push(edge)
   }
 
-  not @is_inside_out()
+  true
 }
 
 // Moves snapped sides to other lines, all or none, and says whether it did. Unlike a snap, this may
