@@ -106,7 +106,7 @@ fn Draft.make_room(
     invariant @clashes_only_at(unchecked)
 
     side = @side_at(edge)
-    if @obstacle_to(side) is none { continue }
+    if @obstacle_to(side, :snap) is none { continue }
 
     culprit = @culprit(side, may_go) else return false
     @release(culprit, edit unchecked)

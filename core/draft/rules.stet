@@ -8,45 +8,49 @@ const min_share_kept = 0.25
 // A corner this many slacks from an edge is as good as on it, since each of them may have drifted.
 const slacks_to_touch = 4.0
 
+// Smoothing and aligning keep the same rules as a snap.
+type Change = snap | move_to_grid
+
+// Returns what's in the way of a snap that has just been made.
 fn Draft.obstacle_around(self, side: Side) -> Obstacle? {
   claim if result is none { @is_clear_around(side) }
 
   for affected in @with_neighbors(side) {
-    if @obstacle_to(affected) is some(obstacle) { return obstacle }
+    if @obstacle_to(affected, :snap) is some(obstacle) { return obstacle }
   }
 
   if @is_inside_out() { :would_cross } else { none }
 }
 
+// Checks a side that has just moved to the grid. Whether the outline is inside out is left to the
+// caller, which may have moved several.
 fn Draft.fits_around(self, side: Side) -> Bool {
   claim if result { @is_clear_around(side) }
 
-  @with_neighbors(side).all(affected => @fits(affected))
+  @with_neighbors(side).all(affected => @obstacle_to(affected, :move_to_grid) is none)
 }
 
-fn Draft.obstacle_to(self, side: Side) -> Obstacle? {
+fn Draft.obstacle_to(self, side: Side, change: Change) -> Obstacle? {
   claim if result is none { is_clear_at(@ring.links, side.first) }
 
   if @meeting(side.first) is :blocked(obstacle) { return obstacle }
   if @meeting(side.end()) is :blocked(obstacle) { return obstacle }
-  if not @keeps_length(side, min_share_kept) { return :would_distort }
-  if @is_drawn_out(side.first) or @is_drawn_out(side.end()) { return :would_distort }
+  if not @keeps_shape(side, change) { return :would_distort }
   if @strands_a_corner(side) { return :too_far }
   if @find_touching(side) is not none { return :would_cross }
   none
 }
 
-// Says whether a side keeps the rules that must always hold. `obstacle_to` asks more of a snap.
-fn Draft.fits(self, side: Side) -> Bool {
-  claim if result { is_clear_at(@ring.links, side.first) }
-
-  @meeting(side.first) is :at(_)
-    and @meeting(side.end()) is :at(_)
-    and @is_precise(side.first)
-    and @is_precise(side.end())
-    and @keeps_length(side, 0.0)
-    and not @strands_a_corner(side)
-    and @find_touching(side) is none
+// This is the only rule that depends on the change. A snap may leave no sliver and no spike. A move
+// to the grid may leave either, so long as the side runs forward and its ends can be placed.
+fn Draft.keeps_shape(self, side: Side, change: Change) -> Bool {
+  match change {
+    :snap => @keeps_length(side, min_share_kept)
+      and not @is_drawn_out(side.first)
+      and not @is_drawn_out(side.end())
+    :move_to_grid =>
+      @keeps_length(side, 0.0) and @is_precise(side.first) and @is_precise(side.end())
+  }
 }
 
 // Says whether a side still runs forward, for at least this share of its traced length.
