@@ -80,13 +80,19 @@ pub fn other_directions(survey: Survey) -> List<F64> {
   })
 }
 
-// Returns the direction of the longest edge that's nearly square, if any is.
-pub fn longest_edge_direction(survey: Survey) -> F64? {
-  square = List
-    .filled_by(survey.outline.edge_count(), edge => edge)
-    .filter(edge => survey.heading(edge) is some(heading) and is_square(heading))
-    .map(edge => survey.outline.edge(edge).step())
-  nearest_zero(angle_of(try square.max_by(step => step.length())), 90.0)
+// Returns the direction of the longest edge that's nearly square by a compass, if any is.
+pub fn longest_edge_direction(outline: Outline, compass: Compass) -> F64? {
+  var direction: F64? = none, longest = 0.0
+  for edge in 0..outline.edge_count() {
+    step = outline.edge(edge).step()
+    length = step.length()
+    if length > longest and compass.heading_of(step) is some(heading) and is_square(heading) {
+      direction = nearest_zero(angle_of(step), 90.0)
+      longest = length
+    }
+  }
+
+  direction
 }
 
 fn vote_of(survey: Survey, wall: Wall) -> Vote {

@@ -3,7 +3,7 @@
 import ./aligning { align_walls }
 import ./compass { Compass }
 import ./direction { longest_edge_direction, other_directions }
-import ./draft { Draft, Obstacle }
+import ./draft { Draft, Obstacle, Side }
 import ./merging { merge_jogs }
 import ./outline { Outline }
 import ./placement { is_sound }
@@ -40,9 +40,9 @@ pub fn tidy(outline: Outline, compass: Compass, max_move: F64, max_jog: F64) -> 
   Tidied { survey, draft, obstacles }
 }
 
-// Like `tidy`, for a direction that's only an estimate. If it costs some snaps, this tries the
-// others that the walls suggest, and keeps the best. The longest edge's then wins if it snaps or
-// merges more.
+// Like `tidy`, for a direction that's only an estimate. The estimate stays if it gets everything
+// snapped or merged. Otherwise the answer snaps or merges at least as much length as it does, and
+// as the direction of the longest nearly square edge does.
 pub fn tidy_near(outline: Outline, estimate: Compass, max_move: F64, max_jog: F64) -> Tidied {
   proved require outline.is_simple()
   claim result.is_for(outline, estimate.tolerance, max_move, max_jog)
@@ -53,37 +53,85 @@ pub fn tidy_near(outline: Outline, estimate: Compass, max_move: F64, max_jog: F6
     if every side in first.draft.sides { side.line is not none } { identical(result, first) }
   }
 
-  var best = tidy(outline, estimate, max_move, max_jog)
-  if best.draft.sides.all(side => side.line is not none) { return best }
+  estimated = tidy(outline, estimate, max_move, max_jog)
+  if estimated.snaps_or_merges_everything() { return estimated }
+  estimated.or_better_by_walls().or_better_by_longest_edge(estimate)
+}
 
-  var waiting: List<F64?> = [longest_edge_direction(best.survey)]
-  for direction in other_directions(best.survey) {
+// Tries the directions that the walls suggest, for as long as some snap is given up. The one that
+// snaps or merges the most length wins, and then the one that moves the corners least.
+fn Tidied.or_better_by_walls(take self) -> Tidied {
+  proved require @can_be_redone()
+  claim result.is_redone_from(old self)
+
+  directions = other_directions(@survey)
+  var best = self
+  for direction in directions {
     if not best.gave_up_a_snap() { break }
-    other = tidy(outline, Compass { ..estimate, direction }, max_move, max_jog)
-    if other.is_better_than(best) { best = other }
-  }
 
-  // Which edges are nearly square depends on the direction, so each winner names its own longest.
-  waiting.push_unique(longest_edge_direction(best.survey))
-  while waiting.pop() is some(longest) {
-    compass = Compass { ..estimate, direction: longest else continue }
-    if not best.may_gain_with(compass) { continue }
-
-    other = tidy(outline, compass, max_move, max_jog)
-    if other.snapped_or_merged_length() > best.snapped_or_merged_length() {
+    other = best.redone(direction)
+    gain = other.gain_over(best)
+    if gain > 0.0 or (gain == 0.0 and other.total_movement() < best.total_movement()) {
       best = other
-      waiting.push_unique(longest_edge_direction(best.survey))
     }
   }
 
   best
 }
 
+// Tries the direction of the longest nearly square edge, which only wins if it snaps or merges more
+// length. Which edges are nearly square depends on the direction, so the estimate and each winner
+// have their own longest. The latest winner's is tried first.
+fn Tidied.or_better_by_longest_edge(take self, estimate: Compass) -> Tidied {
+  proved require @can_be_redone()
+  claim result.is_redone_from(old self)
+
+  var best = self, directions = List<F64>()
+  best.queue_longest_edge(estimate, edit directions)
+  best.queue_longest_edge(best.survey.compass, edit directions)
+  while directions.pop() is some(direction) {
+    if not best.may_gain_with(direction) { continue }
+
+    other = best.redone(direction)
+    if other.gain_over(best) > 0.0 {
+      best = other
+      best.queue_longest_edge(best.survey.compass, edit directions)
+    }
+  }
+
+  best
+}
+
+fn Tidied.queue_longest_edge(self, compass: Compass, edit directions: List<F64>) {
+  if longest_edge_direction(@survey.outline, compass) is some(direction) {
+    directions.push_unique(direction)
+  }
+}
+
+// Tidies the same outline again, with only the direction changed.
+fn Tidied.redone(self, direction: F64) -> Tidied {
+  proved require @can_be_redone()
+  claim result.is_redone_from(self)
+
+  tidy(@survey.outline, Compass { ..@survey.compass, direction }, @draft.max_move, @survey.max_jog)
+}
+
+spec fn Tidied.can_be_redone(self) -> Bool {
+  @survey.outline.is_simple() and is_sound(@survey, @draft)
+}
+
+spec fn Tidied.is_redone_from(self, other: Tidied) -> Bool {
+  Survey { outline, compass, max_jog, .. } = other.survey
+  @is_for(outline, compass.tolerance, other.draft.max_move, max_jog)
+    and @survey.compass.has_diagonals == compass.has_diagonals
+}
+
 // Even if no snap was given up, another direction may bring more edges within the tolerance, or
 // make room to merge a short one that's outside it.
-fn Tidied.may_gain_with(self, compass: Compass) -> Bool {
-  if compass == @survey.compass { return false }
+fn Tidied.may_gain_with(self, direction: F64) -> Bool {
+  if direction == @survey.compass.direction { return false }
 
+  compass = Compass { ..@survey.compass, direction }
   most = @length_of(edge => {
     step = @survey.outline.edge(edge).step()
     step.length() <= @survey.max_jog or compass.heading_of(step) is not none
@@ -92,13 +140,18 @@ fn Tidied.may_gain_with(self, compass: Compass) -> Bool {
   most > @snapped_or_merged_length()
 }
 
+fn Tidied.snaps_or_merges_everything(self) -> Bool { @draft.sides.all(is_snapped_or_merged) }
+
 fn Tidied.gave_up_a_snap(self) -> Bool {
-  @draft.all_sides().any(side => side.line is none and @survey.heading(side.first) is not none)
+  @draft.all_sides()
+    .any(side => not is_snapped_or_merged(side) and @survey.heading(side.first) is not none)
 }
 
-fn Tidied.is_better_than(self, other: Tidied) -> Bool {
-  gain = @snapped_or_merged_length() - other.snapped_or_merged_length()
-  gain > 0.0 or (gain == 0.0 and @total_movement() < other.total_movement())
+// A side that has a line is a wall, and each of a wall's edges is either snapped or a merged jog.
+fn is_snapped_or_merged(side: Side) -> Bool { side.line is not none }
+
+fn Tidied.gain_over(self, other: Tidied) -> F64 {
+  @snapped_or_merged_length() - other.snapped_or_merged_length()
 }
 
 fn Tidied.total_movement(self) -> F64 {
@@ -107,7 +160,7 @@ fn Tidied.total_movement(self) -> F64 {
 }
 
 fn Tidied.snapped_or_merged_length(self) -> F64 {
-  @length_of(edge => @draft.side_at(edge).line is not none)
+  @length_of(edge => is_snapped_or_merged(@draft.side_at(edge)))
 }
 
 fn Tidied.length_of(self, is_counted: fn(Size) -> Bool) -> F64 {
