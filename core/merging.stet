@@ -57,6 +57,9 @@ fn try_growing(survey: Survey, edit draft: Draft, edge: Size, way: Way, is_taken
     if draft.has_corner(way.entrance(wall.next(way))) { choices.push(wall) }
   }
 
+  // The widest is tried first. Each try costs as much as the wall has edges, so going back one
+  // choice at a time would take quadratic time. If a narrower one fits, the next call grows it
+  // further.
   var count = choices.size
   while count > 0 {
     if try_wall(survey, edit draft, choices[count - 1]) is none { return true }

@@ -148,7 +148,8 @@ spec fn first_repeat(corners: [TracedCorner], k: Int) -> Int {
   if corners.get(k - 1) is some(before) { before.source + 1 } else { 0 }
 }
 
-// Finds the edge that has this number for the caller, or none if that one had no length.
+// Finds the edge that starts with this one of the caller's. Returns none if the caller's edge had
+// no length, or is in a stretch and isn't its first.
 pub fn Outline.find_edge(self, source: Size) -> Size? {
   edge = @corners.partition_point(corner => corner.source < source)
   if @corners.get(edge)?.source == source { edge } else { none }

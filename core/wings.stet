@@ -30,6 +30,11 @@ const slanted_end = 20.0
 // An end may fall this many degrees short, so that rounding can't lose one that's just blunt.
 const angle_rounding = 1e-4
 
+// Finding an end needs the way that its wing points, which is measured along the sides up to that
+// end. A guess may leave part of the end in the sides, so the end that it gives is found once more
+// from its own sides. A wing that's traced around pixels needs that second round.
+const refining_rounds = 2
+
 // A straight side can't have many cuts in it. Looking any farther for its end would take quadratic
 // time where the points are crowded.
 const max_cuts_in_side = 8
@@ -72,7 +77,7 @@ fn bend_beside(trace: Trace, tip: Int, way: Way, room: Span, distance: F64) -> I
 // Refines a guess at an end, and returns it if it's the blunt end of a thin wing.
 fn blunt_end_from(trace: Trace, guess: Span, room: Span, wobble: F64) -> Span? {
   var wing = try wing_at(trace, guess, room, min_side * wobble)
-  for _ in 0..2 {
+  for _ in 0..refining_rounds {
     wing = try wing_at(trace, wing.find_end(trace, wobble), room, min_side * wobble)
   }
 

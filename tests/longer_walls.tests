@@ -25,7 +25,6 @@ test "a long front wins against a short side, wherever the tracing began" {
   expect squared.given_up().map(snap => snap.edge) == [1, 3]
 }
 
-// NOTES.md has an open question about this.
 test "the short room's front sets the direction if none is given, since that snaps more" {
   expected = points([(-0.249, -0.014), (9, 0.5), (9.517, 5.154), (4.105, 4.853)])
   front = 0.5.atan2(9.0).to_degrees()

@@ -1,4 +1,4 @@
-// Arithmetic on points for the checkers, which share none with the package.
+// Arithmetic on points for the checkers, so that they needn't use the package's.
 
 import squaring { Point }
 

@@ -1,5 +1,6 @@
-// Checks an answer against the rules in NOTES.md. It's slow and plain, and shares no geometry with
-// the package.
+// Checks an answer against the rules in README.md and NOTES.md. It's slow and plain, and does its
+// own geometry. The exception is `expect_good_mean_stays`, which takes the mean direction from the
+// package, and so can't tell whether that's right.
 
 import big { Integer }
 import squaring { Heading, Options, Point, Squared, square_up }
