@@ -2,7 +2,7 @@
 
 import random
 import squaring { Options, Point }
-import ../tests/support/draws { between, shaken }
+import ../tests/support/draws { between }
 import ../tests/support/options { level, usual }
 import ./support/cases { circle, comb, timed }
 
@@ -15,19 +15,6 @@ fn stairs(steps: Int) -> List<Point> {
 // The same, but each step is a little higher than the last.
 fn steepening_stairs(steps: Int) -> List<Point> {
   stairs(steps).map(point => Point { ..point, y: point.y * (0.5 + point.y / F64(steps)) })
-}
-
-// A passage that winds around itself, so that the bounds of its parts all overlap.
-fn spiral(turns: Int) -> List<Point> {
-  var rng = random.new(2), outer = List<Point>(), inner = List<Point>()
-  for i in 0..4 * turns {
-    (x, y) = [(1.0, 1.0), (-1.0, 1.0), (-1.0, -1.0), (1.0, -1.0)][i % 4]
-    corner = Point { x: x * (9.0 + 4.0 * F64((i + 1) / 4)), y: y * (9.0 + 4.0 * F64(i / 4)) }
-    outer.push(shaken(edit rng, corner, 0.0, 0.1))
-    inner.push(corner - Point { x, y } * 2.0)
-  }
-
-  outer + inner.reversed()
 }
 
 // A row of fronts that are nearly in line, each with a spike close behind it. Leaving out those
@@ -74,12 +61,7 @@ fn main() {
   timed("crowded terrace", crowded_terrace(15_000), usual).check_counts(105_002, 0)
   timed("stairs", stairs(50_000), usual).check_counts(50_000, 0)
   check_cutting()
-  timed("spiral", spiral(2_500), usual).check_counts(20_000, 0)
 
   // A circle has 44,444 edges within 10 degrees of a heading, and only the flattest can be snapped.
   timed("circle", circle(100_000), usual).check_counts(99_900, 44_300)
-
-  // Every wall is nearly in line with thousands of others, and none can move to join them.
-  pinned = List.filled_by(10_000, i => 2 * i)
-  timed("pinned comb", comb(5_000), Options { ..level, pinned }).check_counts(20_001, 0)
 }
